@@ -1,0 +1,24 @@
+# Notes
+
+## Open questions
+SPEC.md names what the rules cover, but gives no formula, table or message format. These are the
+choices that the authority should confirm.
+
+- **How do the year's totals count?** Withholding is cumulative. The pay so far is projected to a
+  year, and this paycheck withholds the tax to date, less what has been withheld already.
+- **Does a midyear change reach back?** Only if its table says that it's backdated.
+- **May payroll refund tax?** No. If too much was withheld, nothing is withheld until that's used up.
+- **May catching up take a whole paycheck?** Yes, but never more. The spec gives no protected share.
+- **When does the tax year begin?** On 1 January.
+- **Who may ask?** Anyone who can reach the port. Datagrams are neither signed nor encrypted, and
+  they name no worker or employer.
+
+## Rules that must always hold
+1. A gross figure that was found by working backward leaves me at least what I was promised, when
+   it's run forward.
+2. No cent appears or disappears: what's withheld and what I take home add up to my gross pay, and
+   neither is negative.
+3. My tax is what the tables say, to the cent, and is rounded only where and how they say.
+4. A date without a rate table is refused, and never taxed by some other date's table.
+5. The same question gets the same answer, whoever asks and whatever was asked before.
+6. Nobody can use the server to flood someone else, by forging their address.
