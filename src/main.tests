@@ -1,0 +1,65 @@
+// These tests run the real main on a simulated network and clock.
+import server/scenarios { checkpoint, send_sigterm, udp_connect_to, write_bytes }
+
+with scenarios
+
+const sample_tables: [u8] = embed "../tables.json"
+
+fn with_server(scenario: fn()) {
+  scenarios.run(
+    main,
+    settings: ["--listen", "127.0.0.1:8090", "--tables", "tables.json"],
+    files: [("tables.json", sample_tables)],
+    scenario,
+  )
+}
+
+// Sends one datagram, and returns the reply, which is empty if none arrives within a second.
+fn send(terminal: Str, datagram: Str) -> Text {
+  udp_connect_to(terminal, 8090)
+  write_bytes(terminal, datagram, 1s).bytes().utf8_lossy()
+}
+
+fn question(id: Int, date: Str = "2027-01-29", pay: Int = 500_000) -> Text {
+  "\{\"id\":{id},\"ask\":\"withholding\",\"date\":\"{date}\",\"pay\":{pay}}"
+}
+
+test "a question is answered with its id" {
+  with_server(() => {
+    expect send("a", question(7))
+      == `{"status":"ok","id":7,"pay":500000,"withhold":50000,"take_home":450000}`
+  })
+}
+
+test "a date without a table is refused" {
+  with_server(() => {
+    expect send("a", question(7, date: "2028-01-01"))
+      == `{"status":"no_table","id":7,"date":"2028-01-01"}`
+  })
+}
+
+test "a mistake in a question is named" {
+  with_server(() => {
+    expect send("a", question(7, pay: -1))
+      == `{"status":"bad_request","id":7,"message":"\"pay\": must be 0 to 10000000000"}`
+  })
+}
+
+test "what isn't a question gets no reply, and that includes the server's own replies" {
+  with_server(() => {
+    for datagram in ["hello", "[1]", `{"id":1,"ask":`, `{"ask":"withholding"}`] {
+      expect send("a", datagram) == ""
+    }
+
+    expect send("a", send("a", question(1))) == ""
+    expect send("a", send("a", question(1, pay: -1))) == ""
+  })
+}
+
+test "it stops at once when it's told to" {
+  with_server(() => {
+    since = checkpoint()
+    send_sigterm()
+    expect since.exit_codes() == [0] and checkpoint().at - since.at < 1000
+  })
+}
