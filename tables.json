@@ -3,7 +3,11 @@
     {
       "from": "2027-01-01",
       "through": "2027-12-31",
-      "rate": 0.10,
+      "brackets": [
+        {"over": 0, "rate": 0.10},
+        {"over": 1200000, "rate": 0.22},
+        {"over": 5000000, "rate": 0.37}
+      ],
       "rounding": {
         "tax_to_date": {"cents": 1, "mode": "half_up"}
       }

@@ -1,13 +1,14 @@
 // The rate tables that the authority supplies, and which of them is in force on a date.
 import json { Json }
 import time { Date }
-import ./money { Rate, Rounding }
+import ./brackets { Brackets }
+import ./money { Rounding }
 
 // Every step that can leave a fraction of a cent has a rule here, and none has a default.
 pub data Roundings is Json { tax_to_date: Rounding }
 
 // It's in force on `from`, on `through` and on the days between.
-pub data RateTable is Json { from: Date, through: Date, rate: Rate, rounding: Roundings }
+pub data RateTable is Json { from: Date, through: Date, brackets: Brackets, rounding: Roundings }
   where from <= through, "can't end before it begins"
 
 pub data Tables is Json { tables: List<RateTable> }
