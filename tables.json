@@ -9,6 +9,8 @@
         {"over": 5000000, "rate": 0.37}
       ],
       "rounding": {
+        "yearly_pay": {"cents": 100, "mode": "down"},
+        "yearly_tax": {"cents": 1, "mode": "half_up"},
         "tax_to_date": {"cents": 1, "mode": "half_up"}
       }
     }

@@ -20,13 +20,16 @@ fn send(terminal: Str, datagram: Str) -> Text {
 }
 
 fn question(id: Int, date: Str = "2027-01-29", pay: Int = 500_000) -> Text {
-  "\{\"id\":{id},\"ask\":\"withholding\",\"date\":\"{date}\",\"pay\":{pay}}"
+  """
+    \{"id":{id},"ask":"withholding","date":"{date}","frequency":"monthly","pay":{pay},
+    "year_to_date":\{"pay":0,"pay_tax":0}}
+    """
 }
 
 test "a question is answered with its id" {
   with_server(() => {
     expect send("a", question(7))
-      .starts_with(`{"status":"ok","id":7,"pay":500000,"withhold":50000,"take_home":450000,`)
+      .starts_with(`{"status":"ok","id":7,"pay":500000,"withhold":110500,"take_home":389500,`)
   })
 }
 
@@ -41,6 +44,24 @@ test "a mistake in a question is named" {
   with_server(() => {
     expect send("a", question(7, pay: -1))
       == `{"status":"bad_request","id":7,"message":"\"pay\": must be 0 to 10000000000"}`
+  })
+}
+
+test "a question that's wrong in any way is refused" {
+  (before, after) = each(
+    ("monthly", "hourly"),
+    ("2027-01-29", "2027-02-29"),
+    ("500000", "5000.50"),
+    ("500000", "10000000001"),
+    ("withholding", "refund"),
+    (`,"pay_tax":0`, ""),
+    (`"id":7`, `"id":7,"tip":1`),
+    (`"id":7`, `"id":7,"period":12`),
+    (`"id":7`, `"id":7,"first_period":2`),
+  )
+  with_server(() => {
+    expect send("a", question(7).replace(before, after))
+      .starts_with(`{"status":"bad_request","id":7,`)
   })
 }
 

@@ -1,15 +1,15 @@
 // A question is one datagram of JSON, and so is its reply.
 import format { Flat }
 import json { Json }
-import time { Date }
+import ./calendar { BadPeriod, Payday }
 import ./money { Cents }
 import ./tables { NoTable, Tables }
-import ./withholding { Paycheck }
+import ./withholding { Basis, Paycheck, YearToDate }
 
 type Question = withholding(WithholdingQuestion)
 Question is Json { tag = :member("ask") }
 
-data WithholdingQuestion { id: Int, date: Date, pay: Cents }
+data WithholdingQuestion { id: Int, payday: Flat<Payday>, year_to_date: YearToDate, pay: Cents }
 
 type Answer = ok(Paycheck) | bad_request(Mistake) | no_table(NoTable)
 Answer is Json { tag = :member("status") }
@@ -31,6 +31,7 @@ fn answer_or_refuse(tables: Tables, datagram: [u8]) -> Answer {
   answer(tables, json.decode_strict<Question>(datagram)) catch e {
     match e {
       json.Error(mistake) => :bad_request(Mistake { message: mistake.public_message() })
+      BadPeriod(mistake) => :bad_request(Mistake { message: mistake.message })
       NoTable(missing) => :no_table(missing)
     }
   }
@@ -38,6 +39,7 @@ fn answer_or_refuse(tables: Tables, datagram: [u8]) -> Answer {
 
 fn answer(tables: Tables, question: Question) -> Answer {
   match question {
-    :withholding(asked) => :ok(withholding.paycheck(tables.in_force(asked.date), asked.pay))
+    :withholding(asked) =>
+      :ok(Basis(tables, asked.payday.value, asked.year_to_date).paycheck(asked.pay))
   }
 }

@@ -5,7 +5,7 @@ import ./brackets { Brackets }
 import ./money { Rounding }
 
 // Every step that can leave a fraction of a cent has a rule here, and none has a default.
-pub data Roundings is Json { tax_to_date: Rounding }
+pub data Roundings is Json { yearly_pay: Rounding, yearly_tax: Rounding, tax_to_date: Rounding }
 
 // It's in force on `from`, on `through` and on the days between.
 pub data RateTable is Json { from: Date, through: Date, brackets: Brackets, rounding: Roundings }
