@@ -3,6 +3,10 @@
     {
       "from": "2027-01-01",
       "through": "2027-12-31",
+      "allowances": [
+        {"name": "personal", "amount": 1000000, "shrinks": {"over": 10000000, "rate": 0.5}},
+        {"name": "work", "amount": 200000}
+      ],
       "brackets": [
         {"over": 0, "rate": 0.10},
         {"over": 1200000, "rate": 0.22},
@@ -10,6 +14,7 @@
       ],
       "rounding": {
         "yearly_pay": {"cents": 100, "mode": "down"},
+        "allowance_cut": {"cents": 100, "mode": "down"},
         "yearly_tax": {"cents": 1, "mode": "half_up"},
         "tax_to_date": {"cents": 1, "mode": "half_up"}
       }

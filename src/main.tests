@@ -29,7 +29,7 @@ fn question(id: Int, date: Str = "2027-01-29", pay: Int = 500_000) -> Text {
 test "a question is answered with its id" {
   with_server(() => {
     expect send("a", question(7))
-      .starts_with(`{"status":"ok","id":7,"pay":500000,"withhold":110500,"take_home":389500,`)
+      .starts_with(`{"status":"ok","id":7,"pay":500000,"withhold":76000,"take_home":424000,`)
   })
 }
 

@@ -18,6 +18,7 @@ test "tables that make no sense are refused" {
   expect refusal(`"2027-12-31"`, `"2026-12-31"`).contains("can't end before it begins")
   expect refusal(`"over": 0,`, `"over": 1,`).contains("begin at 0 and rise")
   expect refusal(`"over": 5000000,`, `"over": 1000000,`).contains("begin at 0 and rise")
+  expect refusal(`"rate": 0.5`, `"rate": 0.5, "floor": 1000001`).contains("floor above its amount")
   expect refusal("0.37", "37").contains("rate")
   expect refusal("0.37", "0.3700001").contains("rate")
   expect refusal(`"cents": 1,`, `"cents": 0,`).contains("cents")

@@ -3,10 +3,10 @@
 // The method is cumulative. The pay so far is projected to a year, and the periods so far owe their
 // share of that year's tax. A paycheck withholds whatever part of that hasn't been withheld yet.
 import json { Json }
-import ./brackets { Band }
 import ./calendar { Frequency, Payday, Period, Periods }
-import ./money { Cents, millionths }
+import ./money { Cents }
 import ./tables { RateTable, Tables }
+import ./yearly { YearlySteps }
 
 // The totals before this paycheck.
 pub data YearToDate is Json { pay: Cents, pay_tax: Cents }
@@ -20,8 +20,7 @@ pub data PaySteps is Json {
   periods_per_year: Int,
   pay_to_date: Int,
   yearly_pay: Int,
-  bands: List<Band>,
-  yearly_tax: Int,
+  year: YearlySteps,
   tax_to_date: Int,
   owed: Int,  // It's negative if too much has been withheld.
 }
@@ -39,17 +38,15 @@ fn Basis.pay_steps(self, pay: Cents) -> PaySteps {
   periods_per_year = @frequency.per_year
   pay_to_date = @so_far.pay + pay
   yearly_pay = rounding.yearly_pay.apply(pay_to_date * periods_per_year, periods)
-  taxed = brackets.tax(@rates.brackets, yearly_pay)
-  yearly_tax = rounding.yearly_tax.apply(taxed.millionths, millionths)
-  tax_to_date = rounding.tax_to_date.apply(yearly_tax * periods, periods_per_year)
+  year = yearly.steps(@rates, yearly_pay)
+  tax_to_date = rounding.tax_to_date.apply(year.tax * periods, periods_per_year)
   PaySteps {
     period: @periods.current,
     periods,
     periods_per_year,
     pay_to_date,
     yearly_pay,
-    bands: taxed.bands,
-    yearly_tax,
+    year,
     tax_to_date,
     owed: tax_to_date - @so_far.pay_tax,
   }

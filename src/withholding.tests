@@ -20,27 +20,28 @@ fn withheld_by_month(tables: Tables, pays: [Cents]) -> List<Int> {
 }
 
 test "steady pay is taxed evenly" {
-  // $60,000 a year owes $1,200 + $8,360 + $3,700.
-  expect withheld_by_month(sample_tables(), [500_000; 3]) == [110_500; 3]
+  // $60,000 a year owes $9,120.
+  expect withheld_by_month(sample_tables(), [500_000; 3]) == [76_000; 3]
 }
 
-test "uneven pay owes the same in the end as steady pay" {
-  expect withheld_by_month(sample_tables(), [900_000, 200_000, 400_000]).sum() == 3 * 110_500
+test "uneven pay owes the same in the end as steady pay, unless that would take a refund" {
+  expect withheld_by_month(sample_tables(), [400_000, 200_000, 900_000]).sum() == 3 * 76_000
+  expect withheld_by_month(sample_tables(), [900_000, 200_000, 400_000]) == [233_833, 0, 0]
 }
 
 test "a worker who starts in May is taxed as if they'd had that pay all year" {
-  expect monthly("2027-05-28", first_period: 5).paycheck(500_000).withhold == 110_500
+  expect monthly("2027-05-28", first_period: 5).paycheck(500_000).withhold == 76_000
 }
 
 test "too much withheld is never refunded" {
   paycheck = monthly("2027-02-28", pay: 500_000, pay_tax: 400_000).paycheck(500_000)
-  expect paycheck.pay_steps.owed == 221_000 - 400_000
+  expect paycheck.pay_steps.owed == 152_000 - 400_000
   expect paycheck.withhold == 0 and paycheck.take_home == 500_000
 }
 
 test "too little withheld never takes more than the paycheck" {
   paycheck = monthly("2027-02-28", pay: 990_000).paycheck(10_000)
-  expect paycheck.pay_steps.owed == 221_000
+  expect paycheck.pay_steps.owed == 152_000
   expect paycheck.withhold == 10_000 and paycheck.take_home == 0
 }
 
