@@ -2,7 +2,7 @@
   "tables": [
     {
       "from": "2027-01-01",
-      "through": "2027-12-31",
+      "through": "2027-06-30",
       "allowances": [
         {"name": "personal", "amount": 1000000, "shrinks": {"over": 10000000, "rate": 0.5}},
         {"name": "work", "amount": 200000}
@@ -10,6 +10,25 @@
       "brackets": [
         {"over": 0, "rate": 0.10},
         {"over": 1200000, "rate": 0.22},
+        {"over": 5000000, "rate": 0.37}
+      ],
+      "rounding": {
+        "yearly_pay": {"cents": 100, "mode": "down"},
+        "allowance_cut": {"cents": 100, "mode": "down"},
+        "yearly_tax": {"cents": 1, "mode": "half_up"},
+        "tax_to_date": {"cents": 1, "mode": "half_up"}
+      }
+    },
+    {
+      "from": "2027-07-01",
+      "through": "2027-12-31",
+      "allowances": [
+        {"name": "personal", "amount": 1000000, "shrinks": {"over": 10000000, "rate": 0.5}},
+        {"name": "work", "amount": 260000}
+      ],
+      "brackets": [
+        {"over": 0, "rate": 0.10},
+        {"over": 1200000, "rate": 0.24},
         {"over": 5000000, "rate": 0.37}
       ],
       "rounding": {

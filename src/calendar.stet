@@ -42,6 +42,30 @@ pub fn Frequency.period_of(self, date: Date) -> Period {
   }
 }
 
+// The last day of a period that's over, or else the date of this payday.
+pub fn Payday.end_of(self, period: Period) -> Date {
+  if period >= @frequency.period_of(@date) { return @date }
+
+  year = @date.year
+  end = match @frequency {
+    :weekly => nth_day(year, 7 * period)
+    :biweekly => nth_day(year, 14 * period)
+    :semimonthly if period % 2 == 1 => Date.of(year, period.ceil_div(2), 15)
+    :semimonthly => month_end(year, period / 2)
+    :monthly => month_end(year, period)
+    :quarterly => month_end(year, 3 * period)
+    :yearly => month_end(year, 12)
+  }
+
+  end else panic("a period that's over ends in the same year")
+}
+
+fn nth_day(year: Int, n: Int) -> Date? { (try Date.of(year, 1, 1)).plus_days(n - 1) }
+
+fn month_end(year: Int, month: Int) -> Date? {
+  (try Date.of(year, month, 1)).year_month().last_day()
+}
+
 pub fn Payday.periods(self) -> Periods {
   by_date = @frequency.period_of(@date)
   current = @period else by_date

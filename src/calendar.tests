@@ -27,3 +27,18 @@ test "a new worker's periods are counted from their first" {
   expect Payday { ..march, first_period: 3 }.periods().count() == 1
   expect Payday { ..march, first_period: 4 }.periods() fails :before_first_period
 }
+
+test "each earlier period ends on its own last day" {
+  frequency = each(Frequency.all)
+  payday = Payday { date: day(each("2027-12-31", "2028-12-31", "9999-12-31")), frequency }
+  for period in 1..frequency.period_of(payday.date) {
+    end = payday.end_of(period)
+    expect end.year == payday.date.year and frequency.period_of(end) == period
+    expect frequency.period_of(end.plus_days(1) else never) == period + 1
+  }
+}
+
+test "a period that isn't over yet counts as ending on the payday" {
+  payday = Payday { date: day("2027-06-29"), frequency: :monthly, period: 7 }
+  expect payday.end_of(6) == payday.date and payday.end_of(7) == payday.date
+}

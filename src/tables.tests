@@ -8,14 +8,15 @@ fn refusal(before: Str, after: Str) -> Text {
 
 test "a table is in force from its first day through its last, and on no other" {
   tables = sample_tables()
-  expect tables.in_force(day("2027-01-01")).covers(day("2027-01-01"))
-  expect tables.in_force(day("2027-12-31")).covers(day("2027-12-31"))
+  expect tables.in_force(day(each("2027-01-01", "2027-06-30"))).from == day("2027-01-01")
+  expect tables.in_force(day(each("2027-07-01", "2027-12-31"))).from == day("2027-07-01")
   expect tables.in_force(day("2026-12-31")) fails NoTable { .. }
   expect tables.in_force(day("2028-01-01")) fails NoTable { .. }
 }
 
 test "tables that make no sense are refused" {
   expect refusal(`"2027-12-31"`, `"2026-12-31"`).contains("can't end before it begins")
+  expect refusal(`"2027-06-30"`, `"2027-07-01"`).contains("can't overlap")
   expect refusal(`"over": 0,`, `"over": 1,`).contains("begin at 0 and rise")
   expect refusal(`"over": 5000000,`, `"over": 1000000,`).contains("begin at 0 and rise")
   expect refusal(`"rate": 0.5`, `"rate": 0.5, "floor": 1000001`).contains("floor above its amount")
@@ -23,4 +24,27 @@ test "tables that make no sense are refused" {
   expect refusal("0.37", "0.3700001").contains("rate")
   expect refusal(`"cents": 1,`, `"cents": 0,`).contains("cents")
   expect refusal(`"tax_to_date"`, `"tax_todate"`).contains("rounding")
+}
+
+// One table for each day from 1 January, of which those on the listed days are backdated.
+fn daily_tables(count: Int, backdated: [Int] = []) -> List<RateTable> {
+  List.filled_by(count, at => RateTable {
+    ..sample_tables().tables[0],
+    from: january(at + 1),
+    through: january(at + 1),
+    backdated: backdated.has(at + 1),
+  })
+}
+
+fn january(day_of_month: Int) -> Date { day("2027-01-{day_of_month.zero_pad(2)}") }
+
+test "the latest backdated table that has come into force replaces those before it" {
+  tables = Tables { tables: daily_tables(6, backdated: [2, 4]) }
+  applied = List.filled_by(6, at => tables.applying_to(january(1), january(at + 1)).from.day)
+  expect applied == [1, 2, 2, 4, 4, 4]
+  expect tables.applying_to(january(5), january(6)).from == january(5)
+}
+
+test "a year can have 20 tables" {
+  expect are_few_in_each_year(daily_tables(20)) and not are_few_in_each_year(daily_tables(21))
 }

@@ -1,4 +1,5 @@
-import ./samples { day, sample_tables }
+import ./samples { day, sample_tables, tables_with }
+import ./tables { NoTable }
 
 fn monthly(date: Str, pay: Cents = 0, pay_tax: Cents = 0, first_period: Period = 1) -> Basis {
   payday = Payday { date: day(date), frequency: :monthly, first_period }
@@ -52,4 +53,33 @@ test "a 53rd payday is taxed like the others" {
   steps =
     Basis(sample_tables(), payday, YearToDate { pay: 52 * 100_000, pay_tax: 0 }).pay_steps(100_000)
   expect steps.periods == 53 and steps.yearly_pay == first.pay_steps(100_000).yearly_pay
+}
+
+// From July, $60,000 a year owes $1,200 + $8,496, which is $808 a month.
+test "a midyear change applies from its date, and leaves earlier months alone" {
+  withheld = withheld_by_month(sample_tables(), [500_000; 12])
+  expect withheld[..6] == [76_000; 6] and withheld[6..] == [80_800; 6]
+}
+
+test "a backdated change catches up in the first paycheck after it, and not before" {
+  tables = tables_with(`"from": "2027-07-01",`, `"from": "2027-07-01", "backdated": true,`)
+  withheld = withheld_by_month(tables, [500_000; 8])
+  expect withheld[..6] == [76_000; 6] and withheld[6..] == [80_800 + 6 * 4800, 80_800]
+}
+
+test "a payday is taxed by its own date's table, even if that changes later in its period" {
+  payday = Payday { date: day("2027-06-30"), frequency: :weekly }
+  nothing = YearToDate { pay: 0, pay_tax: 0 }
+  expect Basis(sample_tables(), payday, nothing).terms.map(term => Int(term.periods)) == [26]
+
+  next = Payday { ..payday, date: day("2027-07-07") }
+  expect Basis(sample_tables(), next, nothing).terms.map(term => Int(term.periods)) == [25, 2]
+}
+
+test "an earlier period without a table is refused, unless the totals leave it out" {
+  tables = tables_with("2027-06-30", "2027-05-31")
+  payday = Payday { date: day("2027-07-28"), frequency: :monthly }
+  nothing = YearToDate { pay: 0, pay_tax: 0 }
+  expect Basis(tables, payday, nothing) fails NoTable { date: Date { month: 6, day: 30, .. } }
+  expect Basis(tables, Payday { ..payday, first_period: 7 }, nothing).terms.size == 1
 }
