@@ -12,11 +12,16 @@
         {"over": 1200000, "rate": 0.22},
         {"over": 5000000, "rate": 0.37}
       ],
+      "bonus": {
+        "method": "separate",
+        "brackets": [{"over": 0, "rate": 0.22}, {"over": 100000000, "rate": 0.37}]
+      },
       "rounding": {
         "yearly_pay": {"cents": 100, "mode": "down"},
         "allowance_cut": {"cents": 100, "mode": "down"},
         "yearly_tax": {"cents": 1, "mode": "half_up"},
-        "tax_to_date": {"cents": 1, "mode": "half_up"}
+        "tax_to_date": {"cents": 1, "mode": "half_up"},
+        "bonus_tax": {"cents": 1, "mode": "half_up"}
       }
     },
     {
@@ -31,11 +36,13 @@
         {"over": 1200000, "rate": 0.24},
         {"over": 5000000, "rate": 0.37}
       ],
+      "bonus": {"method": "on_top"},
       "rounding": {
         "yearly_pay": {"cents": 100, "mode": "down"},
         "allowance_cut": {"cents": 100, "mode": "down"},
         "yearly_tax": {"cents": 1, "mode": "half_up"},
-        "tax_to_date": {"cents": 1, "mode": "half_up"}
+        "tax_to_date": {"cents": 1, "mode": "half_up"},
+        "bonus_tax": {"cents": 1, "mode": "half_up"}
       }
     }
   ]

@@ -22,14 +22,21 @@ fn send(terminal: Str, datagram: Str) -> Text {
 fn question(id: Int, date: Str = "2027-01-29", pay: Int = 500_000) -> Text {
   """
     \{"id":{id},"ask":"withholding","date":"{date}","frequency":"monthly","pay":{pay},
-    "year_to_date":\{"pay":0,"pay_tax":0}}
+    "year_to_date":\{"pay":0,"pay_tax":0,"bonus":0}}
     """
 }
 
 test "a question is answered with its id" {
   with_server(() => {
     expect send("a", question(7))
-      .starts_with(`{"status":"ok","id":7,"pay":500000,"withhold":76000,"take_home":424000,`)
+      .starts_with(`{"status":"ok","id":7,"pay":500000,"bonus":0,"pay_tax":76000,`)
+  })
+}
+
+test "a question can have a bonus" {
+  with_server(() => {
+    expect send("a", question(7).replace(`"id":7`, `"id":7,"bonus":100000`))
+      .contains(`"pay_tax":76000,"bonus_tax":22000,"withhold":98000,"take_home":502000,`)
   })
 }
 

@@ -9,7 +9,13 @@ import ./withholding { Basis, Paycheck, YearToDate }
 type Question = withholding(WithholdingQuestion)
 Question is Json { tag = :member("ask") }
 
-data WithholdingQuestion { id: Int, payday: Flat<Payday>, year_to_date: YearToDate, pay: Cents }
+data WithholdingQuestion {
+  id: Int,
+  payday: Flat<Payday>,
+  year_to_date: YearToDate,
+  pay: Cents,
+  bonus: Cents = 0,
+}
 
 type Answer = ok(Paycheck) | bad_request(Mistake) | no_table(NoTable)
 Answer is Json { tag = :member("status") }
@@ -40,6 +46,6 @@ fn answer_or_refuse(tables: Tables, datagram: [u8]) -> Answer {
 fn answer(tables: Tables, question: Question) -> Answer {
   match question {
     :withholding(asked) =>
-      :ok(Basis(tables, asked.payday.value, asked.year_to_date).paycheck(asked.pay))
+      :ok(Basis(tables, asked.payday.value, asked.year_to_date).paycheck(asked.pay, asked.bonus))
   }
 }

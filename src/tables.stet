@@ -13,7 +13,14 @@ pub data Roundings is Json {
   allowance_cut: Rounding,
   yearly_tax: Rounding,
   tax_to_date: Rounding,
+  bonus_tax: Rounding,
 }
+
+// Bonuses either have brackets of their own, or are taxed as income on top of the year's pay.
+pub type BonusRule = separate(BonusBrackets) | on_top
+pub BonusRule is Json { tag = :member("method") }
+
+pub data BonusBrackets { brackets: Brackets }
 
 // It's in force on `from`, on `through` and on the days between. If it's `backdated`, then once
 // it has come into force it also applies to the earlier periods of that year.
@@ -23,6 +30,7 @@ pub data RateTable is Json {
   backdated: Bool = false,
   allowances: Allowances,
   brackets: Brackets,
+  bonus: BonusRule,
   rounding: Roundings,
 } where from <= through, "can't end before it begins"
 

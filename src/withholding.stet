@@ -5,13 +5,14 @@
 // After a midyear change, each period owes its share under its own table.
 import json { Json }
 import time { Date }
+import ./bonus as bonuses { BonusSteps }
 import ./calendar { Frequency, Payday, Period, Periods }
 import ./money { Cents }
 import ./tables { RateTable, Tables }
 import ./yearly { YearlySteps }
 
-// The totals before this paycheck.
-pub data YearToDate is Json { pay: Cents, pay_tax: Cents }
+// The totals before this paycheck. `pay` and `pay_tax` leave out bonuses and their tax.
+pub data YearToDate is Json { pay: Cents, pay_tax: Cents, bonus: Cents }
 
 // A run of periods that one table applies to.
 pub data Term { rates: RateTable, periods: Period }
@@ -39,7 +40,16 @@ pub data PaySteps is Json {
   owed: Int,  // It's negative if too much has been withheld.
 }
 
-pub data Paycheck is Json { pay: Cents, withhold: Int, take_home: Int, pay_steps: PaySteps }
+pub data Paycheck is Json {
+  pay: Cents,
+  bonus: Cents,
+  pay_tax: Int,
+  bonus_tax: Int,
+  withhold: Int,
+  take_home: Int,
+  pay_steps: PaySteps,
+  bonus_steps: BonusSteps?,
+}
 
 pub fn Basis.new(tables: Tables, payday: Payday, so_far: YearToDate) -> Basis {
   rates = tables.in_force(payday.date)
@@ -87,10 +97,18 @@ fn Basis.pay_steps(self, pay: Cents) -> PaySteps {
   }
 }
 
-pub fn Basis.paycheck(self, pay: Cents) -> Paycheck {
+pub fn Basis.paycheck(self, pay: Cents, bonus: Cents = 0) -> Paycheck {
   pay_steps = @pay_steps(pay)
+  bonus_steps: BonusSteps? = if bonus > 0 {
+    bonuses.steps(@rates, pay_steps.yearly_pay, @so_far.bonus, bonus)
+  } else {
+    none
+  }
 
-  // Payroll gives no refunds, and takes no more than the pay. Later paychecks make up for both.
-  withhold = pay_steps.owed.clamp(0, pay)
-  Paycheck { pay, withhold, take_home: pay - withhold, pay_steps }
+  // Payroll gives no refunds, and takes no more than it pays.
+  pay_tax = pay_steps.owed.clamp(0, pay)
+  bonus_tax = min(bonus_steps?.owed() else 0, bonus)
+  withhold = pay_tax + bonus_tax
+  take_home = pay + bonus - withhold
+  Paycheck { pay, bonus, pay_tax, bonus_tax, withhold, take_home, pay_steps, bonus_steps }
 }

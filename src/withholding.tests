@@ -3,12 +3,12 @@ import ./tables { NoTable }
 
 fn monthly(date: Str, pay: Cents = 0, pay_tax: Cents = 0, first_period: Period = 1) -> Basis {
   payday = Payday { date: day(date), frequency: :monthly, first_period }
-  Basis(sample_tables(), payday, YearToDate { pay, pay_tax })
+  Basis(sample_tables(), payday, YearToDate { pay, pay_tax, bonus: 0 })
 }
 
 // Pays these amounts on the 28th of each month from January, and returns what each withheld.
 fn withheld_by_month(tables: Tables, pays: [Cents]) -> List<Int> {
-  var so_far = YearToDate { pay: 0, pay_tax: 0 }, withheld = List<Int>()
+  var so_far = YearToDate { pay: 0, pay_tax: 0, bonus: 0 }, withheld = List<Int>()
   for at, pay in pays {
     payday = Payday { date: day("2027-{(at + 1).zero_pad(2)}-28"), frequency: :monthly }
     paycheck = Basis(tables, payday, so_far).paycheck(pay)
@@ -48,10 +48,13 @@ test "too little withheld never takes more than the paycheck" {
 
 test "a 53rd payday is taxed like the others" {
   payday = Payday { date: day("2027-12-31"), frequency: :weekly }
-  first =
-    Basis(sample_tables(), Payday { ..payday, first_period: 53 }, YearToDate { pay: 0, pay_tax: 0 })
-  steps =
-    Basis(sample_tables(), payday, YearToDate { pay: 52 * 100_000, pay_tax: 0 }).pay_steps(100_000)
+  first = Basis(
+    sample_tables(),
+    Payday { ..payday, first_period: 53 },
+    YearToDate { pay: 0, pay_tax: 0, bonus: 0 },
+  )
+  steps = Basis(sample_tables(), payday, YearToDate { pay: 52 * 100_000, pay_tax: 0, bonus: 0 })
+    .pay_steps(100_000)
   expect steps.periods == 53 and steps.yearly_pay == first.pay_steps(100_000).yearly_pay
 }
 
@@ -69,7 +72,7 @@ test "a backdated change catches up in the first paycheck after it, and not befo
 
 test "a payday is taxed by its own date's table, even if that changes later in its period" {
   payday = Payday { date: day("2027-06-30"), frequency: :weekly }
-  nothing = YearToDate { pay: 0, pay_tax: 0 }
+  nothing = YearToDate { pay: 0, pay_tax: 0, bonus: 0 }
   expect Basis(sample_tables(), payday, nothing).terms.map(term => Int(term.periods)) == [26]
 
   next = Payday { ..payday, date: day("2027-07-07") }
@@ -79,7 +82,25 @@ test "a payday is taxed by its own date's table, even if that changes later in i
 test "an earlier period without a table is refused, unless the totals leave it out" {
   tables = tables_with("2027-06-30", "2027-05-31")
   payday = Payday { date: day("2027-07-28"), frequency: :monthly }
-  nothing = YearToDate { pay: 0, pay_tax: 0 }
+  nothing = YearToDate { pay: 0, pay_tax: 0, bonus: 0 }
   expect Basis(tables, payday, nothing) fails NoTable { date: Date { month: 6, day: 30, .. } }
   expect Basis(tables, Payday { ..payday, first_period: 7 }, nothing).terms.size == 1
+}
+
+test "a bonus doesn't change the tax on the pay beside it" {
+  paycheck = monthly("2027-01-28").paycheck(500_000, bonus: 100_000)
+  expect paycheck.pay_tax == 76_000 and paycheck.bonus_tax == 22_000
+  expect paycheck.withhold == 98_000 and paycheck.take_home == 502_000
+}
+
+test "a bonus that's paid by itself, after the month's pay, owes only its own tax" {
+  paycheck = monthly("2027-01-30", pay: 500_000, pay_tax: 76_000).paycheck(0, bonus: 100_000)
+  expect paycheck.pay_steps.owed == 0 and paycheck.withhold == 22_000
+}
+
+test "rounding up never takes more than the bonus" {
+  tables = tables_with(`"cents": 1, "mode": "half_up"`, `"cents": 100, "mode": "up"`)
+  payday = Payday { date: day("2027-01-28"), frequency: :monthly }
+  paycheck = Basis(tables, payday, YearToDate { pay: 0, pay_tax: 0, bonus: 0 }).paycheck(0, 30)
+  expect paycheck.bonus_tax == 30 and paycheck.take_home == 0
 }
