@@ -40,6 +40,33 @@ test "a question can have a bonus" {
   })
 }
 
+fn pay_question(take_home: Int) -> Text {
+  question(7, pay: take_home)
+    .replace(`"withholding"`, `"gross_pay"`)
+    .replace(`"monthly","pay"`, `"monthly","take_home"`)
+}
+
+test "a gross pay comes with the same steps as when it's run forward" {
+  with_server(() => {
+    backward = send("a", pay_question(424_000))
+    expect backward.contains(`"take_home":424000,`) and backward.contains(`"is_least":true`)
+    expect backward.replace(`,"is_least":true`, "") == send("a", question(7, pay: 499_998))
+  })
+}
+
+test "a gross bonus can be asked for" {
+  with_server(() => {
+    expect send("a", question(7).replace(`"withholding"`, `"gross_bonus","take_home":502000`))
+      .starts_with(`{"status":"ok","id":7,"pay":500000,"bonus":100000,`)
+  })
+}
+
+test "a promise that's too large to keep is refused" {
+  with_server(() => {
+    expect send("a", pay_question(10_000_000_000)) == `{"status":"out_of_reach","id":7}`
+  })
+}
+
 test "a date without a table is refused" {
   with_server(() => {
     expect send("a", question(7, date: "2028-01-01"))

@@ -2,11 +2,16 @@
 import format { Flat }
 import json { Json }
 import ./calendar { BadPeriod, Payday }
+import ./gross_up { OutOfReach, Unknown }
 import ./money { Cents }
 import ./tables { NoTable, Tables }
 import ./withholding { Basis, Paycheck, YearToDate }
 
-type Question = withholding(WithholdingQuestion)
+type Question =
+  | withholding(WithholdingQuestion)
+  | gross_pay(PayQuestion)
+  | gross_bonus(BonusQuestion)
+
 Question is Json { tag = :member("ask") }
 
 data WithholdingQuestion {
@@ -17,9 +22,20 @@ data WithholdingQuestion {
   bonus: Cents = 0,
 }
 
-type Answer = ok(Paycheck) | bad_request(Mistake) | no_table(NoTable)
+data PayQuestion { id: Int, payday: Flat<Payday>, year_to_date: YearToDate, take_home: Cents }
+
+data BonusQuestion {
+  id: Int,
+  payday: Flat<Payday>,
+  year_to_date: YearToDate,
+  pay: Cents,
+  take_home: Cents,
+}
+
+type Answer = ok(Figures) | bad_request(Mistake) | no_table(NoTable) | out_of_reach
 Answer is Json { tag = :member("status") }
 
+data Figures { paycheck: Flat<Paycheck>, is_least: Bool? = none }
 data Mistake { message: Text }
 data Reply is Json { id: Int, answer: Flat<Answer> }
 
@@ -34,18 +50,34 @@ pub fn reply_to(tables: Tables, datagram: [u8]) -> Text? {
 }
 
 fn answer_or_refuse(tables: Tables, datagram: [u8]) -> Answer {
-  answer(tables, json.decode_strict<Question>(datagram)) catch e {
+  Answer.ok(figures(tables, json.decode_strict<Question>(datagram))) catch e {
     match e {
       json.Error(mistake) => :bad_request(Mistake { message: mistake.public_message() })
       BadPeriod(mistake) => :bad_request(Mistake { message: mistake.message })
       NoTable(missing) => :no_table(missing)
+      OutOfReach(_) => :out_of_reach
     }
   }
 }
 
-fn answer(tables: Tables, question: Question) -> Answer {
+fn figures(tables: Tables, question: Question) -> Figures {
   match question {
-    :withholding(asked) =>
-      :ok(Basis(tables, asked.payday.value, asked.year_to_date).paycheck(asked.pay, asked.bonus))
+    :withholding(asked) => {
+      basis = Basis(tables, asked.payday.value, asked.year_to_date)
+      Figures { paycheck: Flat(basis.paycheck(asked.pay, asked.bonus)) }
+    }
+    :gross_pay(asked) => {
+      basis = Basis(tables, asked.payday.value, asked.year_to_date)
+      work_backward(basis, :pay, asked.take_home)
+    }
+    :gross_bonus(asked) => {
+      basis = Basis(tables, asked.payday.value, asked.year_to_date)
+      work_backward(basis, :bonus(asked.pay), asked.take_home)
+    }
   }
+}
+
+fn work_backward(basis: Basis, unknown: Unknown, promised: Cents) -> Figures {
+  solution = gross_up.solve(basis, unknown, promised)
+  Figures { paycheck: Flat(unknown.paycheck(basis, solution.gross)), is_least: solution.is_least }
 }

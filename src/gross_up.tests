@@ -1,0 +1,87 @@
+import ./calendar { Frequency, Payday }
+import ./samples { day, sample_tables, tables_with }
+import ./tables { Tables }
+import ./withholding { YearToDate }
+
+fn basis_on(tables: Tables, date: Str, frequency: Frequency = :monthly, pay: Cents = 0) -> Basis {
+  Basis(tables, Payday { date: day(date), frequency }, YearToDate { pay, pay_tax: 0, bonus: 0 })
+}
+
+fn least(gross: Cents) -> Solution { Solution { gross, is_least: true } }
+
+test "the pay for a take-home amount" {
+  january = basis_on(sample_tables(), "2027-01-28")
+  expect solve(january, :pay, 0) == least(0)
+  expect solve(january, :pay, 90_000) == least(90_000)
+
+  // A cent under $5,000 projects to a dollar less a year, which saves two cents of tax.
+  expect solve(january, :pay, 424_000) == least(499_998)
+}
+
+test "the bonus for a take-home amount, which is nothing if the pay is enough" {
+  january = basis_on(sample_tables(), "2027-01-28")
+  expect solve(january, :bonus(0), 78_000) == least(100_000)
+  expect solve(january, :bonus(500_000), 502_000) == least(100_000)
+  expect solve(january, :bonus(500_000), 424_000) == least(0)
+}
+
+test "a small promise is kept even if arrears would take all of a small paycheck" {
+  behind = basis_on(sample_tables(), "2027-12-28", pay: 500_000_000)
+  solution = solve(behind, :pay, 1)
+  expect solution.is_least and behind.paycheck(solution.gross).take_home == 1
+}
+
+test "it finds what trying every cent would, when tax is rounded to dollars" {
+  tables = tables_with(`"cents": 1, "mode": "half_up"`, `"cents": 100, "mode": "up"`)
+  basis = basis_on(tables, "2027-07-07", :weekly, pay: 640_000)
+  unknown = each(Unknown.pay, Unknown.bonus(20_000))
+  var promised = 0
+  for gross in 0..30_000 {
+    take_home = unknown.paycheck(basis, gross).take_home
+    if take_home < promised { continue }
+    expect solve(basis, unknown, take_home) == least(gross)
+    promised = take_home + 1
+  }
+
+  expect promised > 20_000
+}
+
+// From $100,000 to $120,000 a year, the allowance shrinks, so the rate counts one and a half times.
+fn steep_year(rate: Str) -> Basis { basis_on(tables_with("0.37", rate), "2027-01-28", :yearly) }
+
+test "where more pay leaves less, it finds the pay before the dip, or else the one after" {
+  basis = steep_year("0.8")
+  peak = basis.paycheck(10_000_000).take_home
+  expect basis.paycheck(12_000_000).take_home < peak
+  expect solve(basis, :pay, peak).gross <= 10_000_000
+
+  beyond = solve(basis, :pay, peak + 1000)
+  expect beyond.is_least and beyond.gross > 12_000_000
+}
+
+test "where more pay leaves the same for a long way, it still keeps the promise exactly" {
+  basis = steep_year("0.666667")
+  promised = basis.paycheck(10_000_000).take_home + 500
+  solution = solve(basis, :pay, promised)
+  expect not solution.is_least
+  expect basis.paycheck(solution.gross).take_home == promised
+  expect basis.paycheck(solution.gross - 1).take_home < promised
+}
+
+test "a promise that no pay can keep is refused" {
+  expect solve(basis_on(sample_tables(), "2027-01-28"), :pay, max_cents) fails OutOfReach {}
+  expect solve(steep_year("1"), :pay, each(6_000_000, 100_000_000)) fails OutOfReach {}
+}
+
+test "the least figure is found for any take-home amount that can be reached" (
+  frequency: Frequency,
+  unknown: Unknown,
+  so_far: YearToDate,
+  gross: Cents,
+) {
+  basis = Basis(sample_tables(), Payday { date: day("2027-09-30"), frequency }, so_far)
+  promised = Cents.of(unknown.paycheck(basis, gross).take_home) else return
+  solution = solve(basis, unknown, promised)
+  expect solution.is_least and solution.gross <= gross
+  expect unknown.paycheck(basis, solution.gross).take_home >= promised
+}
