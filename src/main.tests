@@ -1,4 +1,6 @@
 // These tests run the real main on a simulated network and clock.
+import json
+import tasks
 import server/scenarios { checkpoint, send_sigterm, udp_connect_to, write_bytes }
 import ./samples { sample_json }
 
@@ -14,10 +16,12 @@ fn with_server(scenario: fn()) {
 }
 
 // Sends one datagram, and returns the reply, which is empty if none arrives within a second.
-fn send(terminal: Str, datagram: Str) -> Text {
+fn send_unpadded(terminal: Str, datagram: Str) -> Text {
   udp_connect_to(terminal, 8090)
   write_bytes(terminal, datagram, 1s).bytes().utf8_lossy()
 }
+
+fn send(terminal: Str, datagram: Str) -> Text { send_unpadded(terminal, datagram.pad_end(1200)) }
 
 fn question(id: Int, date: Str = "2027-01-29", pay: Int = 500_000) -> Text {
   """
@@ -107,6 +111,34 @@ test "what isn't a question gets no reply, and that includes the server's own re
 
     expect send("a", send("a", question(1))) == ""
     expect send("a", send("a", question(1, pay: -1))) == ""
+  })
+}
+
+test "a short question is told how far to pad, which is just enough" {
+  with_server(() => {
+    asked = question(7, date: "2027-12-28", pay: 90_000_000)
+    refusal = json.parse(send_unpadded("a", asked))
+    expect refusal.at("status").text() == "too_short"
+
+    size = refusal.at("pad_to").int()
+    expect send_unpadded("a", asked.pad_end(size - 1)).contains("too_short")
+    expect send_unpadded("a", asked.pad_end(size)) == send("a", asked)
+  })
+}
+
+test "even the shortest question is answered" {
+  with_server(() => {
+    expect send_unpadded("a", `{"id":1,"ask":0}`).starts_with(`{"status":"too_short","id":1,`)
+  })
+}
+
+test "terminals that ask at once each get the answer that they'd get alone" {
+  with_server(() => {
+    questions = [question(1), pay_question(424_000), question(3, date: "2030-01-01"), question(1)]
+    alone = questions.map(asked => send("a", asked))
+    together =
+      simulate(only: [], () => tasks.map_index(4, at => send("terminal-{at}", questions[at])))
+    expect together == alone
   })
 }
 

@@ -7,6 +7,10 @@ import ./money { Cents }
 import ./tables { NoTable, Tables }
 import ./withholding { Basis, Paycheck, YearToDate }
 
+// A sender's address can be forged, so a reply is at most this many times the size of its question.
+// That's the limit that QUIC sets, and as there, a caller pads what it sends to get more.
+const max_growth = 3
+
 type Question =
   | withholding(WithholdingQuestion)
   | gross_pay(PayQuestion)
@@ -32,11 +36,18 @@ data BonusQuestion {
   take_home: Cents,
 }
 
-type Answer = ok(Figures) | bad_request(Mistake) | no_table(NoTable) | out_of_reach
+type Answer =
+  | ok(Figures)
+  | bad_request(Mistake)
+  | no_table(NoTable)
+  | out_of_reach
+  | too_short(Padding)
+
 Answer is Json { tag = :member("status") }
 
 data Figures { paycheck: Flat<Paycheck>, is_least: Bool? = none }
 data Mistake { message: Text }
+data Padding { pad_to: Int }
 data Reply is Json { id: Int, answer: Flat<Answer> }
 
 // Only a question gets a reply. No reply has an "ask", so a forged sender can't start two servers
@@ -46,8 +57,15 @@ pub fn reply_to(tables: Tables, datagram: [u8]) -> Text? {
   id = try message.at("id").as_int()
   if not message.at("ask").has_value() { return none }
 
-  json.encode(Reply { id, answer: Flat(answer_or_refuse(tables, datagram)) })
+  full = encode(id, answer_or_refuse(tables, datagram))
+  pad_to = full.size.ceil_div(max_growth)
+  if datagram.size >= pad_to { return full }
+
+  brief = encode(id, :too_short(Padding { pad_to }))
+  if brief.size <= max_growth * datagram.size { brief } else { none }
 }
+
+fn encode(id: Int, take answer: Answer) -> Text { json.encode(Reply { id, answer: Flat(answer) }) }
 
 fn answer_or_refuse(tables: Tables, datagram: [u8]) -> Answer {
   Answer.ok(figures(tables, json.decode_strict<Question>(datagram))) catch e {

@@ -1,0 +1,27 @@
+import ./samples { sample_tables }
+
+const valid_question = `{"id":7,"ask":"gross_bonus","date":"2027-09-30","frequency":"weekly","period":40,"first_period":2,"pay":100000,"take_home":250000,"year_to_date":{"pay":3800000,"pay_tax":500000,"bonus":10000}}`
+
+test "a damaged question gets a short enough reply in JSON, or none" (
+  changes: [(u8, u8)],
+  padding: u8,
+) {
+  var datagram = copy valid_question.bytes
+  for (at, byte) in changes.first_items(3) { datagram[Int(at) % datagram.size] = byte }
+  datagram.grow_by(4 * Int(padding), ' ')
+
+  reply = reply_to(sample_tables(), datagram) else return
+  expect reply.size <= 3 * datagram.size
+  expect json.parse(reply).at("status").has_value()
+  expect reply_to(sample_tables(), reply) is none
+}
+
+test "every well-formed question is answered or refused" (question: Question, day_of_year: u8) {
+  text = json.encode(question)
+  date = json.parse(text).at("date").text()
+  in_2027 = samples.day("2027-04-01").plus_days(day_of_year) else never
+  for datagram in [text, text.replace(date, "{in_2027}")] {
+    expect reply_to(sample_tables(), datagram.pad_end(1200)) is some(reply)
+      and not reply.contains("too_short")
+  }
+}
