@@ -1,0 +1,71 @@
+#!/usr/bin/env python3
+"""Runs the built server on the largest tables and questions, with many terminals, and badly set up."""
+import datetime
+import json
+import subprocess
+import time
+
+from support.server import MAX_CENTS, MAX_DATAGRAM, ROUNDED_STEPS
+from support.server import ask, command, running, send, terminal
+
+
+def largest_tables(rate):
+    """The most tables, allowances and brackets that a year can have, with long names and numbers."""
+    starts = [datetime.date(2027, 1, 1) + datetime.timedelta(18 * at) for at in range(20)]
+    ends = [start - datetime.timedelta(1) for start in starts[1:]] + ["2027-12-31"]
+    shrinks = dict(over=0, rate=0.5, floor=MAX_CENTS // 10)
+    return [{
+        "from": str(start),
+        "through": str(end),
+        "allowances": [dict(name='"' * 32, amount=MAX_CENTS // 10, shrinks=shrinks)] * 8,
+        "brackets": [dict(over=at * MAX_CENTS // 24, rate=rate) for at in range(24)],
+        "bonus": dict(method="on_top"),
+        "rounding": {step: dict(cents=1, mode="half_even") for step in ROUNDED_STEPS},
+    } for start, end in zip(starts, ends)]
+
+
+def question(id, **rest):
+    so_far = dict(pay=MAX_CENTS, pay_tax=0, bonus=MAX_CENTS)
+    return dict(id=id, date="2027-12-31", frequency="weekly", year_to_date=so_far) | rest
+
+
+with running(largest_tables(0.123456)), terminal() as client:
+    largest = question(-2**63, ask="withholding", pay=MAX_CENTS, bonus=MAX_CENTS)
+    reply = ask(client, largest, MAX_DATAGRAM)
+    assert len(reply["pay_steps"]["terms"]) == 20
+    assert all(len(term["year"]["bands"]) == 24 for term in reply["pay_steps"]["terms"])
+    assert ask(client, largest | dict(first_period=53))["status"] == "ok"
+
+    # Neither deep nesting nor a long name upsets it.
+    client.send(b'{"id":1,"ask":' + b"[" * (MAX_DATAGRAM - 14))
+    assert ask(client, largest | {"x" * 65000: 1})["status"] == "bad_request"
+
+# The slowest question uses every round of the search, and then bisects.
+with running(largest_tables(0.999999)), terminal() as client:
+    so_far = dict(pay=MAX_CENTS, pay_tax=0, bonus=0)
+    for asked in [dict(ask="gross_pay"), dict(ask="gross_bonus", pay=0)]:
+        so_far["pay_tax"] = 0
+        due = ask(client, question(1, ask="withholding", pay=0, year_to_date=so_far))
+        so_far["pay_tax"] = due["pay_steps"]["tax_to_date"]
+        began = time.monotonic()
+        reply = ask(client, question(2, take_home=100, year_to_date=so_far, **asked), MAX_DATAGRAM)
+        print(f"the slowest {asked['ask']} took {(time.monotonic() - began) * 1000:.0f} ms")
+        assert reply["take_home"] == 100 and not reply["is_least"]
+
+with running([largest_tables(0.25)[0] | dict(through="2027-12-31", allowances=[])]):
+    clients = [terminal() for _ in range(50)]
+    so_far = dict(pay=0, pay_tax=0, bonus=0)
+    began = time.monotonic()
+    for _ in range(200):
+        for id, client in enumerate(clients):
+            send(client, question(id, ask="gross_pay", take_home=1000 * id, year_to_date=so_far))
+        for id, client in enumerate(clients):
+            reply = json.loads(client.recv(MAX_DATAGRAM))
+            assert (reply["id"], reply["take_home"]) == (id, 1000 * id)
+    print(f"10,000 questions from 50 terminals took {time.monotonic() - began:.2f} s")
+
+    second = subprocess.run(command([]), capture_output=True, timeout=30)
+    assert second.returncode == 1 and not second.stdout, "a second server took the same port"
+
+overlapping = subprocess.run(command(largest_tables(0.25)[:1] * 2), capture_output=True, timeout=30)
+assert overlapping.returncode == 2 and b"can't overlap" in overlapping.stderr
