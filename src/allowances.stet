@@ -1,6 +1,6 @@
 // Yearly income that isn't taxed, and how it shrinks as income rises.
 import json { Json }
-import ./money { Cents, Rate, Rounding, millionths }
+import ./money { Cents, Rate, Rounding, millionths, rounded, rounding_keeps_order }
 
 pub const max_allowances = 8
 
@@ -17,8 +17,27 @@ pub data Allowance is Json { name: Name, amount: Cents, shrinks: Shrinking? = no
 pub type Allowances = List<Allowance> where it.size <= max_allowances
 
 pub fn Allowance.left_at(self, income: Int, cut_rounding: Rounding) -> Cents {
+  claim result == allowance_left(self, income, cut_rounding)
+
   shrinks = @shrinks else return @amount
   excess = max(income - shrinks.over, 0)
   cut = cut_rounding.apply(excess * shrinks.rate.units, millionths)
   max(@amount - cut, shrinks.floor)
+}
+
+pub spec fn allowance_left(allowance: Allowance, income: Int, cut_rounding: Rounding) -> Int {
+  shrinks = allowance.shrinks else return allowance.amount
+  if income <= shrinks.over { return allowance.amount }
+  cut = rounded(cut_rounding, (income - shrinks.over) * shrinks.rate.units, 1_000_000)
+  if allowance.amount - cut < shrinks.floor { shrinks.floor } else { allowance.amount - cut }
+}
+
+pub proof fn allowance_never_grows(allowance: Allowance, low: Int, high: Int, rule: Rounding) {
+  require low <= high
+  claim allowance_left(allowance, high, rule) <= allowance_left(allowance, low, rule)
+
+  if allowance.shrinks is some(shrinks) and low > shrinks.over {
+    rate = shrinks.rate.units
+    rounding_keeps_order(rule, (low - shrinks.over) * rate, (high - shrinks.over) * rate, 1_000_000)
+  }
 }

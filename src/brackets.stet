@@ -22,8 +22,14 @@ fn are_rising(brackets: [Bracket]) -> Bool {
 }
 
 pub fn tax(brackets: Brackets, amount: Int) -> Taxed {
+  claim result.millionths == bracket_tax(brackets, amount)
+  claim result.millionths == result.bands.sum(band => band.amount * band.rate.units)
+
   var bands = List<Band>(), millionths = 0
   for at, bracket in brackets {
+    invariant millionths == tax_of_first(brackets, at, amount)
+    invariant millionths == bands.sum(band => band.amount * band.rate.units)
+
     top = if brackets.get(at + 1) is some(next) { min(amount, next.over) } else { amount }
     inside = top - bracket.over
     if inside > 0 {
@@ -33,4 +39,41 @@ pub fn tax(brackets: Brackets, amount: Int) -> Taxed {
   }
 
   Taxed { bands, millionths }
+}
+
+pub spec fn part_inside(brackets: [Bracket], at: Int, amount: Int) -> Int {
+  if not (0 <= at < brackets.size) { return 0 }
+  if amount <= brackets[at].over { return 0 }
+  if at + 1 < brackets.size and amount > brackets[at + 1].over {
+    return max(brackets[at + 1].over - brackets[at].over, 0)
+  }
+
+  amount - brackets[at].over
+}
+
+// What the first `count` brackets take, in millionths of a cent.
+pub spec fn tax_of_first(brackets: [Bracket], count: Int, amount: Int) -> Int {
+  claim result >= 0
+
+  if not (1 <= count <= brackets.size) { return 0 }
+  tax_of_first(brackets, count - 1, amount)
+    + part_inside(brackets, count - 1, amount) * brackets[count - 1].rate.units
+}
+
+pub spec fn bracket_tax(brackets: [Bracket], amount: Int) -> Int {
+  tax_of_first(brackets, brackets.size, amount)
+}
+
+pub proof fn bracket_tax_never_falls(brackets: [Bracket], count: Int, low: Int, high: Int) {
+  require low <= high
+  claim tax_of_first(brackets, count, low) <= tax_of_first(brackets, count, high)
+
+  if 1 <= count <= brackets.size {
+    bracket_tax_never_falls(brackets, count - 1, low, high)
+    mul_monotonic(
+      part_inside(brackets, count - 1, low),
+      part_inside(brackets, count - 1, high),
+      brackets[count - 1].rate.units,
+    )
+  }
 }

@@ -18,7 +18,49 @@ pub type RoundingUnit = Int where 1 <= it <= max_cents
 // Rounds the exact amount of `numerator / denominator` cents. Nothing else drops a fraction.
 pub fn Rounding.apply(self, numerator: Int, denominator: Int) -> Int {
   require numerator >= 0, denominator >= 1
+  claim result == rounded(self, numerator, denominator)
+
+  // Rounding gives whole units, and never moves an amount by as much as one of them.
+  claim result % @cents == 0
+  claim (result - @cents) * denominator < numerator < (result + @cents) * denominator
 
   units = numerator.mul_div(1, denominator * @cents, @mode) else never
   units * @cents
+}
+
+// `n / d` as a whole number, where neither is negative.
+pub spec fn rounded_quotient(mode: Round, n: Int, d: Int) -> Int {
+  if d < 1 { return 0 }
+  whole = n / d
+  left = n % d
+  goes_up = match mode {
+    :down | :floor => false
+    :up | :ceiling => left > 0
+    :half_up => 2 * left >= d
+    :half_down => 2 * left > d
+    :half_even => 2 * left > d or (2 * left == d and whole % 2 == 1)
+  }
+
+  if goes_up { whole + 1 } else { whole }
+}
+
+pub spec fn rounded(rule: Rounding, numerator: Int, denominator: Int) -> Int {
+  opaque
+
+  claim if numerator >= 0 and denominator >= 1 { result >= 0 }
+  claim if numerator == 0 { result == 0 }
+
+  rounded_quotient(rule.mode, numerator, denominator * rule.cents) * rule.cents
+}
+
+proof fn quotients_keep_order(mode: Round, low: Int, high: Int, d: Int) {
+  require 0 <= low <= high, d >= 1
+  claim rounded_quotient(mode, low, d) <= rounded_quotient(mode, high, d)
+}
+
+pub proof fn rounding_keeps_order(rule: Rounding, low: Int, high: Int, denominator: Int) {
+  require 0 <= low <= high, denominator >= 1
+  claim rounded(rule, low, denominator) <= rounded(rule, high, denominator)
+
+  quotients_keep_order(rule.mode, low, high, denominator * rule.cents)
 }

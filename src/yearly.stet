@@ -1,8 +1,8 @@
 // The tax on a whole year's income, under one table.
 import json { Json }
-import ./allowances { Name }
-import ./brackets { Band }
-import ./money { Cents, millionths }
+import ./allowances { Name, allowance_left, allowance_never_grows }
+import ./brackets { Band, bracket_tax, bracket_tax_never_falls }
+import ./money { Cents, millionths, rounded, rounding_keeps_order }
 import ./tables { RateTable }
 
 pub data AllowanceLeft is Json { name: Name, amount: Cents }
@@ -16,6 +16,9 @@ pub data YearlySteps is Json {
 }
 
 pub fn steps(rates: RateTable, income: Int) -> YearlySteps {
+  claim result.taxable == taxable_income(rates, income)
+  claim result.tax == yearly_tax(rates, income)
+
   allowances = rates.allowances.map(allowance => AllowanceLeft {
     name: allowance.name,
     amount: allowance.left_at(income, rates.rounding.allowance_cut),
@@ -25,4 +28,40 @@ pub fn steps(rates: RateTable, income: Int) -> YearlySteps {
   taxed = brackets.tax(rates.brackets, taxable)
   tax = rates.rounding.yearly_tax.apply(taxed.millionths, millionths)
   YearlySteps { income, allowances, taxable, bands: taxed.bands, tax }
+}
+
+pub spec fn taxable_income(rates: RateTable, income: Int) -> Int {
+  free = rates.allowances.sum(each => allowance_left(each, income, rates.rounding.allowance_cut))
+  if income > free { income - free } else { 0 }
+}
+
+pub spec fn yearly_tax(rates: RateTable, income: Int) -> Int {
+  opaque
+
+  claim result >= 0
+
+  exact = bracket_tax(rates.brackets, taxable_income(rates, income))
+  rounded(rates.rounding.yearly_tax, exact, 1_000_000)
+}
+
+pub proof fn yearly_tax_never_falls(rates: RateTable, low: Int, high: Int) {
+  require low <= high
+  claim yearly_tax(rates, low) <= yearly_tax(rates, high)
+
+  rule = rates.rounding.allowance_cut
+  prove every each in rates.allowances {
+    allowance_left(each, high, rule) <= allowance_left(each, low, rule)
+  } by {
+    allowance_never_grows(each, low, high, rule)
+  }
+
+  less = taxable_income(rates, low)
+  more = taxable_income(rates, high)
+  bracket_tax_never_falls(rates.brackets, rates.brackets.size, less, more)
+  rounding_keeps_order(
+    rates.rounding.yearly_tax,
+    bracket_tax(rates.brackets, less),
+    bracket_tax(rates.brackets, more),
+    1_000_000,
+  )
 }
