@@ -1,9 +1,9 @@
 // The tax on a bonus, which is paid once and so is never projected to a year.
 import json { Json }
-import ./brackets { Band }
-import ./money { Cents, millionths }
+import ./brackets { Band, bracket_tax, bracket_tax_never_falls }
+import ./money { Cents, millionths, rounded, rounding_keeps_order }
 import ./tables { RateTable }
-import ./yearly { YearlySteps }
+import ./yearly { YearlySteps, yearly_tax, yearly_tax_never_falls }
 
 // Each method taxes the year's bonuses without this one and with it, and this one owes the rise.
 pub type BonusSteps = separate(SeparateSteps) | on_top(OnTopSteps)
@@ -21,6 +21,8 @@ pub fn BonusSteps.owed(self) -> Int {
 
 // `earlier` is the total of this year's earlier bonuses.
 pub fn steps(rates: RateTable, yearly_pay: Int, earlier: Cents, bonus: Cents) -> BonusSteps {
+  claim result.owed() == bonus_owes(rates, yearly_pay, earlier, bonus)
+
   rounding = rates.rounding.bonus_tax
   match rates.bonus {
     :separate(own) => {
@@ -34,6 +36,54 @@ pub fn steps(rates: RateTable, yearly_pay: Int, earlier: Cents, bonus: Cents) ->
       after = yearly.steps(rates, yearly_pay + earlier + bonus)
       owed = rounding.apply(after.tax - before.tax, 1)
       :on_top(OnTopSteps { before, after, owed })
+    }
+  }
+}
+
+pub spec fn bonus_owes(rates: RateTable, yearly_pay: Int, earlier: Int, bonus: Int) -> Int {
+  match rates.bonus {
+    :separate(own) => {
+      rise = bracket_tax(own.brackets, earlier + bonus) - bracket_tax(own.brackets, earlier)
+      rounded(rates.rounding.bonus_tax, rise, 1_000_000)
+    }
+    :on_top => {
+      income = yearly_pay + earlier
+      rise = yearly_tax(rates, income + bonus) - yearly_tax(rates, income)
+      rounded(rates.rounding.bonus_tax, rise, 1)
+    }
+  }
+}
+
+pub proof fn larger_bonus_never_owes_less(
+  rates: RateTable,
+  yearly_pay: Int,
+  earlier: Int,
+  low: Int,
+  high: Int,
+) {
+  require 0 <= low <= high
+  claim 0
+    <= bonus_owes(rates, yearly_pay, earlier, low)
+    <= bonus_owes(rates, yearly_pay, earlier, high)
+
+  rule = rates.rounding.bonus_tax
+  match rates.bonus {
+    :separate(own) => {
+      bracket_tax_never_falls(own.brackets, own.brackets.size, earlier, earlier + low)
+      bracket_tax_never_falls(own.brackets, own.brackets.size, earlier + low, earlier + high)
+      before = bracket_tax(own.brackets, earlier)
+      less = bracket_tax(own.brackets, earlier + low) - before
+      more = bracket_tax(own.brackets, earlier + high) - before
+      rounding_keeps_order(rule, less, more, 1_000_000)
+    }
+    :on_top => {
+      income = yearly_pay + earlier
+      yearly_tax_never_falls(rates, income, income + low)
+      yearly_tax_never_falls(rates, income + low, income + high)
+      before = yearly_tax(rates, income)
+      less = yearly_tax(rates, income + low) - before
+      more = yearly_tax(rates, income + high) - before
+      rounding_keeps_order(rule, less, more, 1)
     }
   }
 }

@@ -54,6 +54,11 @@ fn are_few_in_each_year(tables: [RateTable]) -> Bool {
 pub fn RateTable.covers(self, date: Date) -> Bool { @from <= date <= @through }
 
 pub fn Tables.in_force(self, date: Date) -> read RateTable {
+  claim succeeds == any rates in @tables { rates.from <= date <= rates.through }
+  claim if succeeds {
+    result.from <= date <= result.through and @tables.has(result)
+  }
+
   @tables.first_where(rates => rates.covers(date)) else fail NoTable { date }
 }
 

@@ -5,11 +5,11 @@
 // After a midyear change, each period owes its share under its own table.
 import json { Json }
 import time { Date }
-import ./bonus as bonuses { BonusSteps }
+import ./bonus as bonuses { BonusSteps, bonus_owes }
 import ./calendar { Frequency, Payday, Period, Periods }
-import ./money { Cents }
+import ./money { Cents, rounded, rounding_keeps_order }
 import ./tables { RateTable, Tables }
-import ./yearly { YearlySteps }
+import ./yearly { YearlySteps, yearly_tax, yearly_tax_never_falls }
 
 // The totals before this paycheck. `pay` and `pay_tax` leave out bonuses and their tax.
 pub data YearToDate is Json { pay: Cents, pay_tax: Cents, bonus: Cents }
@@ -52,6 +52,10 @@ pub data Paycheck is Json {
 }
 
 pub fn Basis.new(tables: Tables, payday: Payday, so_far: YearToDate) -> Basis {
+  claim if succeeds {
+    tables.tables.has(result.rates) and result.rates.from <= payday.date <= result.rates.through
+  }
+
   rates = tables.in_force(payday.date)
   periods = payday.periods()
   var terms = List<Term>()
@@ -72,6 +76,9 @@ fn add_period(edit terms: List<Term>, rates: RateTable) {
 }
 
 fn Basis.pay_steps(self, pay: Cents) -> PaySteps {
+  claim result.yearly_pay == projected(self, pay)
+  claim result.owed == pay_owes(self, pay)
+
   rounding = @rates.rounding
   periods = @periods.count()
   periods_per_year = @frequency.per_year
@@ -98,6 +105,18 @@ fn Basis.pay_steps(self, pay: Cents) -> PaySteps {
 }
 
 pub fn Basis.paycheck(self, pay: Cents, bonus: Cents = 0) -> Paycheck {
+  // No cent appears or disappears.
+  claim result.pay == pay and result.bonus == bonus
+  claim result.withhold + result.take_home == pay + bonus
+  claim result.withhold == result.pay_tax + result.bonus_tax
+  claim 0 <= result.pay_tax <= pay and 0 <= result.bonus_tax <= bonus
+
+  // The tax is what the tables say.
+  claim result.pay_steps.owed == pay_owes(self, pay)
+  claim (result.bonus_steps?.owed() else 0) == bonus_beside_owes(self, pay, bonus)
+  claim result.pay_tax == collected(pay_owes(self, pay), pay)
+  claim result.bonus_tax == collected(bonus_beside_owes(self, pay, bonus), bonus)
+
   pay_steps = @pay_steps(pay)
   bonus_steps: BonusSteps? = if bonus > 0 {
     bonuses.steps(@rates, pay_steps.yearly_pay, @so_far.bonus, bonus)
@@ -111,4 +130,61 @@ pub fn Basis.paycheck(self, pay: Cents, bonus: Cents = 0) -> Paycheck {
   withhold = pay_tax + bonus_tax
   take_home = pay + bonus - withhold
   Paycheck { pay, bonus, pay_tax, bonus_tax, withhold, take_home, pay_steps, bonus_steps }
+}
+
+pub spec fn projected(basis: Basis, pay: Int) -> Int {
+  periods = basis.periods.current - basis.periods.first + 1
+  total = basis.so_far.pay + pay
+  rounded(basis.rates.rounding.yearly_pay, total * basis.frequency.per_year, periods)
+}
+
+// The sum, over the periods so far, of a year's tax under that period's table.
+pub spec fn tax_over_periods(terms: [Term], income: Int) -> Int {
+  claim result >= 0
+
+  terms.sum(term => yearly_tax(term.rates, income) * term.periods)
+}
+
+pub spec fn pay_owes(basis: Basis, pay: Int) -> Int {
+  opaque
+  total = tax_over_periods(basis.terms, projected(basis, pay))
+  rounded(basis.rates.rounding.tax_to_date, total, basis.frequency.per_year) - basis.so_far.pay_tax
+}
+
+pub spec fn bonus_beside_owes(basis: Basis, pay: Int, bonus: Int) -> Int {
+  bonus_owes(basis.rates, projected(basis, pay), basis.so_far.bonus, bonus)
+}
+
+pub spec fn collected(owed: Int, paid: Int) -> Int {
+  if owed < 0 { 0 } else if owed > paid { paid } else { owed }
+}
+
+pub proof fn more_pay_never_owes_less(basis: Basis, low: Int, high: Int) {
+  require 0 <= low <= high
+  claim pay_owes(basis, low) <= pay_owes(basis, high)
+
+  rounding = basis.rates.rounding
+  per_year = basis.frequency.per_year
+  periods = basis.periods.current - basis.periods.first + 1
+  earlier = basis.so_far.pay
+  rounding_keeps_order(
+    rounding.yearly_pay,
+    (earlier + low) * per_year,
+    (earlier + high) * per_year,
+    periods,
+  )
+  less = projected(basis, low)
+  more = projected(basis, high)
+  prove every term in basis.terms {
+    yearly_tax(term.rates, less) * term.periods <= yearly_tax(term.rates, more) * term.periods
+  } by {
+    yearly_tax_never_falls(term.rates, less, more)
+  }
+
+  rounding_keeps_order(
+    rounding.tax_to_date,
+    tax_over_periods(basis.terms, less),
+    tax_over_periods(basis.terms, more),
+    per_year,
+  )
 }
