@@ -3,8 +3,11 @@
 // A cent more of gross can leave less to take home, where tax is rounded or an allowance shrinks,
 // so bisecting can miss the least answer. But the tax never falls. So no answer is less than the
 // promise plus the tax on a figure that was too low, and the search climbs by repeating that sum.
+import ./bonus { larger_bonus_never_owes_less }
 import ./money { Cents, max_cents }
-import ./withholding { Basis, Paycheck }
+import ./withholding {
+  Basis, Paycheck, bonus_beside_owes, collected, more_pay_never_owes_less, pay_owes, projected,
+}
 
 // Each round closes the gap by the share of an extra dollar that the worker keeps. This many are
 // enough for any amount if that's a few percent or more.
@@ -19,27 +22,51 @@ pub data Solution { gross: Cents, is_least: Bool }
 pub data OutOfReach {}
 
 pub fn Unknown.paycheck(self, basis: Basis, gross: Cents) -> Paycheck {
+  claim result.take_home == take_home_from(basis, self, gross)
+  claim @markup(result) == gross_owes(basis, self, gross) - other_take_home(basis, self)
+
   match self {
     :pay => basis.paycheck(gross)
     :bonus(pay) => basis.paycheck(pay, gross)
   }
 }
 
-// The gross that would keep the promise, if it owed no more tax than the one that was tried.
-fn Unknown.needed(self, tried: Paycheck, promised: Cents) -> Int {
+// What to add to the promise to get the gross, if that owed no more tax than the one that was
+// tried.
+fn Unknown.markup(self, tried: Paycheck) -> Int {
   match self {
-    :pay => promised + max(tried.pay_steps.owed, 0)
-    :bonus(_) => promised - (tried.pay - tried.pay_tax) + (tried.bonus_steps?.owed() else 0)
+    :pay => max(tried.pay_steps.owed, 0)
+    :bonus(_) => (tried.bonus_steps?.owed() else 0) - (tried.pay - tried.pay_tax)
   }
 }
 
 pub fn solve(basis: Basis, unknown: Unknown, promised: Cents) -> Solution {
+  // The promise is kept, and to the cent, unless the pay beside a bonus already exceeds it.
+  claim if succeeds { take_home_from(basis, unknown, result.gross) >= promised }
+  claim if succeeds and result.gross > 0 {
+    take_home_from(basis, unknown, result.gross) == promised
+  }
+
+  // The employer pays no more than they have to.
+  claim if succeeds and result.gross > 0 {
+    take_home_from(basis, unknown, result.gross - 1) < promised
+  }
+
+  claim if succeeds and result.is_least { all_fall_short(basis, unknown, promised, result.gross) }
+
+  claim if fails { take_home_from(basis, unknown, max_cents) < promised }
+
   var gross: Cents = 0, too_low: Cents = 0
-  for _ in 0..max_rounds {
+  for round in 0..max_rounds {
+    invariant all_fall_short(basis, unknown, promised, gross)
+    invariant round == 0 or take_home_from(basis, unknown, too_low) < promised
+
     tried = unknown.paycheck(basis, gross)
+    proof a_cent_adds_at_most_a_cent(basis, unknown, gross)
     if tried.take_home >= promised { return Solution { gross, is_least: true } }
+    proof climbing_skips_no_answer(basis, unknown, promised, gross)
     too_low = gross
-    gross = Cents.of(unknown.needed(tried, promised)) else fail OutOfReach {}
+    gross = Cents.of(promised + unknown.markup(tried)) else fail OutOfReach {}
   }
 
   Solution { gross: bisect(basis, unknown, promised, too_low), is_least: false }
@@ -47,12 +74,81 @@ pub fn solve(basis: Basis, unknown: Unknown, promised: Cents) -> Solution {
 
 // For a stretch of pay where tax takes nearly all of each extra dollar, and climbing would crawl.
 fn bisect(basis: Basis, unknown: Unknown, promised: Cents, too_low: Cents) -> Cents {
+  proved require take_home_from(basis, unknown, too_low) < promised
+  claim if succeeds {
+    result > 0 and take_home_from(basis, unknown, result - 1) < promised
+  }
+
+  claim if succeeds { take_home_from(basis, unknown, result) == promised }
+  claim if fails { take_home_from(basis, unknown, max_cents) < promised }
+
   var low = too_low, high: Cents = max_cents
   if unknown.paycheck(basis, high).take_home < promised { fail OutOfReach {} }
   while high - low > 1 {
+    invariant low < high
+    invariant take_home_from(basis, unknown, low) < promised <= take_home_from(basis, unknown, high)
+
     middle = low + (high - low) / 2
     if unknown.paycheck(basis, middle).take_home >= promised { high = middle } else { low = middle }
   }
 
+  proof a_cent_adds_at_most_a_cent(basis, unknown, high)
   high
+}
+
+// What the rest of the paycheck leaves, apart from the unknown figure.
+pub spec fn other_take_home(basis: Basis, unknown: Unknown) -> Int {
+  if unknown is :bonus(pay) { pay - collected(pay_owes(basis, pay), pay) } else { 0 }
+}
+
+pub spec fn gross_owes(basis: Basis, unknown: Unknown, gross: Int) -> Int {
+  match unknown {
+    :pay => max(pay_owes(basis, gross), 0)
+    :bonus(pay) => bonus_beside_owes(basis, pay, gross)
+  }
+}
+
+pub spec fn take_home_from(basis: Basis, unknown: Unknown, gross: Int) -> Int {
+  other_take_home(basis, unknown) + gross - collected(gross_owes(basis, unknown, gross), gross)
+}
+
+pub spec fn all_fall_short(basis: Basis, unknown: Unknown, promised: Int, below: Int) -> Bool {
+  every gross in 0..below { take_home_from(basis, unknown, gross) < promised }
+}
+
+proof fn more_gross_never_owes_less(basis: Basis, unknown: Unknown, low: Int, high: Int) {
+  require 0 <= low <= high
+  claim 0 <= gross_owes(basis, unknown, low) <= gross_owes(basis, unknown, high)
+
+  match unknown {
+    :pay => more_pay_never_owes_less(basis, low, high)
+    :bonus(pay) => larger_bonus_never_owes_less(
+      basis.rates,
+      projected(basis, pay),
+      basis.so_far.bonus,
+      low,
+      high,
+    )
+  }
+}
+
+proof fn a_cent_adds_at_most_a_cent(basis: Basis, unknown: Unknown, gross: Int) {
+  claim if gross > 0 {
+    take_home_from(basis, unknown, gross) <= take_home_from(basis, unknown, gross - 1) + 1
+  }
+
+  if gross > 0 { more_gross_never_owes_less(basis, unknown, gross - 1, gross) }
+}
+
+proof fn climbing_skips_no_answer(basis: Basis, unknown: Unknown, promised: Int, tried: Int) {
+  require tried >= 0, take_home_from(basis, unknown, tried) < promised
+  require all_fall_short(basis, unknown, promised, tried)
+
+  spec next = promised - other_take_home(basis, unknown) + gross_owes(basis, unknown, tried)
+  claim next > tried and all_fall_short(basis, unknown, promised, next)
+
+  more_gross_never_owes_less(basis, unknown, tried, tried)
+  prove every gross in tried..next { take_home_from(basis, unknown, gross) < promised } by {
+    more_gross_never_owes_less(basis, unknown, tried, gross)
+  }
 }
