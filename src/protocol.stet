@@ -1,6 +1,7 @@
 // A question is one datagram of JSON, and so is its reply.
 import format { Flat }
 import json { Json }
+import time { Date }
 import ./calendar { BadPeriod, Payday }
 import ./gross_up { OutOfReach, Unknown }
 import ./money { Cents }
@@ -52,7 +53,9 @@ data Reply is Json { id: Int, answer: Flat<Answer> }
 
 // Only a question gets a reply. No reply has an "ask", so a forged sender can't start two servers
 // refusing each other's refusals forever.
-pub fn reply_to(tables: Tables, datagram: [u8]) -> Text? {
+pub fn reply_to(tables: Tables, datagram: [u8]) -> Text? uses nothing {
+  claim if result is some(reply) { reply.size <= 3 * datagram.size }
+
   message = json.parse(datagram) catch _ { return none }
   id = try message.at("id").as_int()
   if not message.at("ask").has_value() { return none }
@@ -79,6 +82,11 @@ fn answer_or_refuse(tables: Tables, datagram: [u8]) -> Answer {
 }
 
 fn figures(tables: Tables, question: Question) -> Figures {
+  // A date without a table is refused.
+  claim if succeeds {
+    any rates in tables.tables { rates.from <= date_of(question) <= rates.through }
+  }
+
   match question {
     :withholding(asked) => {
       basis = Basis(tables, asked.payday.value, asked.year_to_date)
@@ -98,4 +106,40 @@ fn figures(tables: Tables, question: Question) -> Figures {
 fn work_backward(basis: Basis, unknown: Unknown, promised: Cents) -> Figures {
   solution = gross_up.solve(basis, unknown, promised)
   Figures { paycheck: Flat(unknown.paycheck(basis, solution.gross)), is_least: solution.is_least }
+}
+
+spec fn date_of(question: Question) -> Date {
+  match question {
+    :withholding(asked) => asked.payday.value.date
+    :gross_pay(asked) => asked.payday.value.date
+    :gross_bonus(asked) => asked.payday.value.date
+  }
+}
+
+// A terminal that sends the figures back, to ask about withholding, is told what it promised.
+pub proof fn found_pay_keeps_the_promise(tables: Tables, asked: PayQuestion) {
+  claim if figures(tables, :gross_pay(asked)) returns found {
+    again = WithholdingQuestion {
+      id: asked.id,
+      payday: asked.payday,
+      year_to_date: asked.year_to_date,
+      pay: found.paycheck.value.pay,
+    }
+
+    figures(tables, :withholding(again)).paycheck.value.take_home == asked.take_home
+  }
+}
+
+pub proof fn found_bonus_keeps_the_promise(tables: Tables, asked: BonusQuestion) {
+  claim if figures(tables, :gross_bonus(asked)) returns found {
+    again = WithholdingQuestion {
+      id: asked.id,
+      payday: asked.payday,
+      year_to_date: asked.year_to_date,
+      pay: asked.pay,
+      bonus: found.paycheck.value.bonus,
+    }
+
+    figures(tables, :withholding(again)).paycheck.value.take_home >= asked.take_home
+  }
 }
