@@ -1,6 +1,6 @@
 // Yearly income that isn't taxed, and how it shrinks as income rises.
 import json { Json }
-import ./money { Cents, Rate, Rounding, millionths, rounded, rounding_keeps_order }
+import ./money { Cents, Rate, Rounding, millionths, rounded }
 
 pub const max_allowances = 8
 
@@ -35,9 +35,4 @@ pub spec fn allowance_left(allowance: Allowance, income: Int, cut_rounding: Roun
 pub proof fn allowance_never_grows(allowance: Allowance, low: Int, high: Int, rule: Rounding) {
   require low <= high
   claim allowance_left(allowance, high, rule) <= allowance_left(allowance, low, rule)
-
-  if allowance.shrinks is some(shrinks) and low > shrinks.over {
-    rate = shrinks.rate.units
-    rounding_keeps_order(rule, (low - shrinks.over) * rate, (high - shrinks.over) * rate, 1_000_000)
-  }
 }

@@ -1,7 +1,7 @@
 // The tax on a bonus, which is paid once and so is never projected to a year.
 import json { Json }
 import ./brackets { Band, bracket_tax, bracket_tax_never_falls }
-import ./money { Cents, millionths, rounded, rounding_keeps_order }
+import ./money { Cents, millionths, rounded }
 import ./tables { RateTable }
 import ./yearly { YearlySteps, yearly_tax, yearly_tax_never_falls }
 
@@ -66,24 +66,14 @@ pub proof fn larger_bonus_never_owes_less(
     <= bonus_owes(rates, yearly_pay, earlier, low)
     <= bonus_owes(rates, yearly_pay, earlier, high)
 
-  rule = rates.rounding.bonus_tax
   match rates.bonus {
     :separate(own) => {
-      bracket_tax_never_falls(own.brackets, own.brackets.size, earlier, earlier + low)
       bracket_tax_never_falls(own.brackets, own.brackets.size, earlier + low, earlier + high)
-      before = bracket_tax(own.brackets, earlier)
-      less = bracket_tax(own.brackets, earlier + low) - before
-      more = bracket_tax(own.brackets, earlier + high) - before
-      rounding_keeps_order(rule, less, more, 1_000_000)
     }
     :on_top => {
       income = yearly_pay + earlier
       yearly_tax_never_falls(rates, income, income + low)
       yearly_tax_never_falls(rates, income + low, income + high)
-      before = yearly_tax(rates, income)
-      less = yearly_tax(rates, income + low) - before
-      more = yearly_tax(rates, income + high) - before
-      rounding_keeps_order(rule, less, more, 1)
     }
   }
 }

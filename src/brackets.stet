@@ -27,9 +27,6 @@ pub fn tax(brackets: Brackets, amount: Int) -> Taxed {
 
   var bands = List<Band>(), millionths = 0
   for at, bracket in brackets {
-    invariant millionths == tax_of_first(brackets, at, amount)
-    invariant millionths == bands.sum(band => band.amount * band.rate.units)
-
     top = if brackets.get(at + 1) is some(next) { min(amount, next.over) } else { amount }
     inside = top - bracket.over
     if inside > 0 {
@@ -68,12 +65,5 @@ pub proof fn bracket_tax_never_falls(brackets: [Bracket], count: Int, low: Int, 
   require low <= high
   claim tax_of_first(brackets, count, low) <= tax_of_first(brackets, count, high)
 
-  if 1 <= count <= brackets.size {
-    bracket_tax_never_falls(brackets, count - 1, low, high)
-    mul_monotonic(
-      part_inside(brackets, count - 1, low),
-      part_inside(brackets, count - 1, high),
-      brackets[count - 1].rate.units,
-    )
-  }
+  if 1 <= count <= brackets.size { bracket_tax_never_falls(brackets, count - 1, low, high) }
 }

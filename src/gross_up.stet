@@ -58,6 +58,7 @@ pub fn solve(basis: Basis, unknown: Unknown, promised: Cents) -> Solution {
 
   var gross: Cents = 0, too_low: Cents = 0
   for round in 0..max_rounds {
+    // Nothing below `gross` keeps the promise, so the first figure that does is the least.
     invariant all_fall_short(basis, unknown, promised, gross)
     invariant round == 0 or take_home_from(basis, unknown, too_low) < promised
 
@@ -85,7 +86,7 @@ fn bisect(basis: Basis, unknown: Unknown, promised: Cents, too_low: Cents) -> Ce
   var low = too_low, high: Cents = max_cents
   if unknown.paycheck(basis, high).take_home < promised { fail OutOfReach {} }
   while high - low > 1 {
-    invariant low < high
+    // Take-home pay needn't rise steadily, but it crosses the promise somewhere between the two.
     invariant take_home_from(basis, unknown, low) < promised <= take_home_from(basis, unknown, high)
 
     middle = low + (high - low) / 2

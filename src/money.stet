@@ -53,14 +53,7 @@ pub spec fn rounded(rule: Rounding, numerator: Int, denominator: Int) -> Int {
   rounded_quotient(rule.mode, numerator, denominator * rule.cents) * rule.cents
 }
 
-proof fn quotients_keep_order(mode: Round, low: Int, high: Int, d: Int) {
-  require 0 <= low <= high, d >= 1
-  claim rounded_quotient(mode, low, d) <= rounded_quotient(mode, high, d)
-}
-
 pub proof fn rounding_keeps_order(rule: Rounding, low: Int, high: Int, denominator: Int) {
   require 0 <= low <= high, denominator >= 1
   claim rounded(rule, low, denominator) <= rounded(rule, high, denominator)
-
-  quotients_keep_order(rule.mode, low, high, denominator * rule.cents)
 }

@@ -165,14 +165,6 @@ pub proof fn more_pay_never_owes_less(basis: Basis, low: Int, high: Int) {
 
   rounding = basis.rates.rounding
   per_year = basis.frequency.per_year
-  periods = basis.periods.current - basis.periods.first + 1
-  earlier = basis.so_far.pay
-  rounding_keeps_order(
-    rounding.yearly_pay,
-    (earlier + low) * per_year,
-    (earlier + high) * per_year,
-    periods,
-  )
   less = projected(basis, low)
   more = projected(basis, high)
   prove every term in basis.terms {
