@@ -19,6 +19,15 @@ choices that the authority should confirm.
 2. No cent appears or disappears: what's withheld and what I take home add up to my gross pay, and
    neither is negative.
 3. My tax is what the tables say, to the cent, and is rounded only where and how they say.
-4. A date without a rate table is refused, and never taxed by some other date's table.
+4. A date without a rate table is refused, and its pay is never taxed by a guess.
 5. The same question gets the same answer, whoever asks and whatever was asked before.
-6. Nobody can use the server to flood someone else, by forging their address.
+6. Nobody gains much by forging my address to flood me: a reply is at most three times the size of
+   its question, and a reply is never answered.
+
+## Other rules
+- Every allowance in a table applies to every worker.
+- A year's 53rd week, or 27th fortnight, owes a period's share like any other, with its allowances.
+- A backdated table also covers earlier periods of its year that had no table. A payday that has no
+  table is still refused.
+- The tax on a bonus is settled when it's paid. Later paychecks don't correct it.
+- Questions and replies aren't logged.

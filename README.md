@@ -1,6 +1,116 @@
 # Withholding in One Question
 
-A stateless UDP server that calculates the tax to withhold from a paycheck.
+A stateless UDP server for payroll terminals. It calculates the tax to withhold from a paycheck, shows
+its steps, and works backward from a promised take-home amount to the gross pay or bonus.
 
     stet build
     tmp/main --listen 127.0.0.1:7400 --tables tables.json
+
+The rates in tables.json are made up. This asks about $5,000 of monthly pay, just after a midyear change:
+
+```sh
+python3 - <<'END'
+import socket
+question = b'''{"id":1,"ask":"withholding","date":"2027-07-30","frequency":"monthly","pay":500000,
+  "year_to_date":{"pay":3000000,"pay_tax":456000,"bonus":0}}'''
+terminal = socket.socket(socket.AF_INET, socket.SOCK_DGRAM)
+terminal.settimeout(2)
+terminal.sendto(question.ljust(1200), ("127.0.0.1", 7400))
+print(terminal.recv(65507).decode())
+END
+```
+
+The reply, with line breaks added, says to withhold $808:
+
+```json
+{"status":"ok","id":1,"pay":500000,"bonus":0,"pay_tax":80800,"bonus_tax":0,"withhold":80800,
+"take_home":419200,"pay_steps":{"period":7,"periods":7,"periods_per_year":12,"pay_to_date":3500000,
+"yearly_pay":6000000,"terms":[
+{"table_from":"2027-01-01","periods":6,"year":{"income":6000000,
+"allowances":[{"name":"personal","amount":1000000},{"name":"work","amount":200000}],
+"taxable":4800000,"bands":[{"over":0,"amount":1200000,"rate":0.100000},
+{"over":1200000,"amount":3600000,"rate":0.220000}],"tax":912000}},
+{"table_from":"2027-07-01","periods":1,"year":{"income":6000000,
+"allowances":[{"name":"personal","amount":1000000},{"name":"work","amount":260000}],
+"taxable":4740000,"bands":[{"over":0,"amount":1200000,"rate":0.100000},
+{"over":1200000,"amount":3540000,"rate":0.240000}],"tax":969600}}],
+"tax_to_date":536800,"owed":80800}}
+```
+
+## Questions
+A question is one datagram of JSON, and so is its reply. If no reply comes, ask again. Amounts are whole
+cents, and each one that you send is from 0 to 10,000,000,000.
+
+| `ask` | Also send | It finds |
+|-|-|-|
+| `withholding` | `pay`, and `bonus` if there is one | the tax to withhold |
+| `gross_pay` | `take_home` | the `pay` that leaves that much, with no bonus |
+| `gross_bonus` | `pay`, which may be 0, and `take_home` | the `bonus` with which the whole paycheck leaves that much |
+
+| Every question has | |
+|-|-|
+| `id` | Any 64-bit signed integer, which the reply repeats |
+| `date` | The payday |
+| `frequency` | `weekly`, `biweekly`, `semimonthly`, `monthly`, `quarterly` or `yearly` |
+| `year_to_date` | The sums of `pay`, `pay_tax` and `bonus` in the year's earlier paychecks. `pay_tax` leaves out the tax on bonuses |
+| `first_period`, optional | The first period that those totals cover, for a worker who started midyear. The default is 1 |
+| `period`, optional | This period's number. The default is the date's, counting weeks from 1 January and splitting months after the 15th. Send it if your paydays don't fall one in each period, as when they're on the 1st and the 15th. It must be within 1 of the date's |
+
+| `status` | Meaning |
+|-|-|
+| `ok` | The paycheck and its steps. Working backward adds `is_least`, which is true if no lower gross keeps the promise. Where tax takes nearly all of each extra dollar it can be false, and then it's only known that a cent less wouldn't |
+| `no_table` | No table covers `date`, which is the payday or the end of an earlier period that the totals cover |
+| `out_of_reach` | No gross was found, and the largest allowed leaves too little |
+| `bad_request` | `message` says what's wrong. An unknown field is refused |
+| `too_short` | Add spaces to make the question `pad_to` bytes, and send it again |
+
+A reply is at most three times the size of its question, which limits flooding from a forged address.
+Padding to 1,200 bytes is usually enough. A datagram gets no reply unless it's a JSON object with an
+`id`, an `ask` and no repeated name.
+
+## The calculation
+Each step that can leave a fraction of a cent is rounded by the table's rule of the name in bold.
+
+1. The pay to date, divided by the periods that it covers, is projected to a year (**yearly_pay**).
+2. Each allowance is cut by its `rate` of the income `over` its threshold (**allowance_cut**), down to
+   its `floor`. What's left of the income is taxed by the brackets (**yearly_tax**).
+3. Each period owes its share of that yearly tax, under its own table, and the shares are added up
+   (**tax_to_date**). This period's table is the payday's, and an earlier period's is that of its last
+   day. Once a `backdated` table is in force, it replaces all of that year's earlier ones.
+4. What hasn't been withheld yet is `owed`. `pay_tax` is that, but from 0 to the pay.
+5. A bonus owes the rise that it causes (**bonus_tax**), up to the whole bonus. With the method
+   `separate`, that's the rise in the tax on the year's bonuses, by brackets of their own. With
+   `on_top`, it's the rise in step 2's tax, on the yearly pay plus the year's bonuses.
+
+Steps 1, 3 and 5 are rounded by the payday's table.
+
+## Tables
+tables.json shows the format. Tables are in order of date, and may leave gaps but not overlap. A rate is
+from 0 to 1, with up to six places. A rounding rule has a unit in `cents`, and a `mode` of `down`, `up`,
+`half_up`, `half_down` or `half_even` (`floor` and `ceiling` mean `down` and `up`). A year can have 20
+tables, each with 24 brackets and 8 allowances, so that the steps fit in a datagram.
+
+The file is read at the start, so restart the server to change it. The server exits with 2 if the file
+or an option is wrong, with 1 if it can't listen, and with 0 on SIGTERM.
+
+## What's proved
+These are about the answers that are given, for any tables.
+- A gross pay that's found by working backward leaves exactly the promised amount when it's sent back
+  in a `withholding` question. A gross bonus leaves at least that.
+- If `is_least` is true, no lower gross keeps the promise. The search only gives up if the largest
+  allowed gross leaves too little.
+- The tax and the take-home amount add up to the gross, and neither is negative.
+- Given which table each period falls under, the tax equals the formulas above in exact arithmetic,
+  and more pay never owes less.
+- Figures are only given if a table covers the payday.
+- A reply is at most three times the size of its question.
+
+The compiler checks that a reply is worked out from the tables and the datagram alone.
+
+**Only tested:** numbering periods and finding earlier periods' tables, including backdating and gaps;
+the steps that a reply shows; that `is_least` is true at ordinary rates; reading and writing JSON,
+and passing its fields to and from those rules; and the socket. test/model.py compares the built server
+with a model in exact fractions, on random tables.
+
+**Checked at run time:** the ranges of a question's and a table's numbers, and overflow, which
+test/limits.py shows that the largest of them don't cause.

@@ -37,6 +37,26 @@ test "a question is answered with its id" {
   })
 }
 
+test "the README's example has every step" {
+  asked =
+    question(1, date: "2027-07-30").replace(`"pay":0,"pay_tax":0`, `"pay":3000000,"pay_tax":456000`)
+  expected = """
+    \{"status":"ok","id":1,"pay":500000,"bonus":0,"pay_tax":80800,"bonus_tax":0,"withhold":80800,
+    "take_home":419200,"pay_steps":\{"period":7,"periods":7,"periods_per_year":12,"pay_to_date":3500000,
+    "yearly_pay":6000000,"terms":[
+    \{"table_from":"2027-01-01","periods":6,"year":\{"income":6000000,
+    "allowances":[\{"name":"personal","amount":1000000},\{"name":"work","amount":200000}],
+    "taxable":4800000,"bands":[\{"over":0,"amount":1200000,"rate":0.100000},
+    \{"over":1200000,"amount":3600000,"rate":0.220000}],"tax":912000}},
+    \{"table_from":"2027-07-01","periods":1,"year":\{"income":6000000,
+    "allowances":[\{"name":"personal","amount":1000000},\{"name":"work","amount":260000}],
+    "taxable":4740000,"bands":[\{"over":0,"amount":1200000,"rate":0.100000},
+    \{"over":1200000,"amount":3540000,"rate":0.240000}],"tax":969600}}],
+    "tax_to_date":536800,"owed":80800}}
+    """
+  with_server(() => { expect send("a", asked) == expected.replace("\n", "") })
+}
+
 test "a question can have a bonus" {
   with_server(() => {
     expect send("a", question(7).replace(`"id":7`, `"id":7,"bonus":100000`))
