@@ -104,3 +104,59 @@ test "rounding up never takes more than the bonus" {
   paycheck = Basis(tables, payday, YearToDate { pay: 0, pay_tax: 0, bonus: 0 }).paycheck(0, 30)
   expect paycheck.bonus_tax == 30 and paycheck.take_home == 0
 }
+
+// A copy of the first sample table for each `(from, through, backdated)`.
+fn dated_tables(dates: [(Str, Str, Bool)]) -> Tables {
+  tables = dates.map(((from, through, backdated)) => RateTable {
+    ..sample_tables().tables[0],
+    from: day(from),
+    through: day(through),
+    backdated,
+  })
+
+  Tables { tables }
+}
+
+// Says which table, by its first day, each run of months up to this payday falls under.
+fn monthly_terms(tables: Tables, date: Str) -> Text {
+  payday = Payday { date: day(date), frequency: :monthly }
+  basis = Basis(tables, payday, YearToDate { pay: 0, pay_tax: 0, bonus: 0 })
+  basis.terms.map(term => "{term.periods} under {term.rates.from}").join(", ")
+}
+
+test "a table that runs over New Year applies to each year's own months" {
+  tables = dated_tables([
+    ("2027-01-01", "2027-10-31", false),
+    ("2027-11-01", "2028-03-31", false),
+    ("2028-04-01", "2028-12-31", false),
+  ])
+  expect monthly_terms(tables, "2027-12-31") == "10 under 2027-01-01, 2 under 2027-11-01"
+  expect monthly_terms(tables, "2028-01-01") == "1 under 2027-11-01"
+  expect monthly_terms(tables, "2028-05-31") == "3 under 2027-11-01, 2 under 2028-04-01"
+}
+
+test "a backdated table reaches back to its own January, and leaves other years alone" {
+  tables = dated_tables([
+    ("2027-01-01", "2027-06-30", false),
+    ("2027-07-01", "2028-02-29", false),
+    ("2028-03-01", "2029-01-31", true),
+    ("2029-02-01", "2029-12-31", false),
+  ])
+  expect monthly_terms(tables, "2027-12-31") == "6 under 2027-01-01, 6 under 2027-07-01"
+  expect monthly_terms(tables, "2028-02-29") == "2 under 2027-07-01"
+  expect monthly_terms(tables, "2028-03-01") == "3 under 2028-03-01"
+  expect monthly_terms(tables, "2029-03-31") == "1 under 2028-03-01, 2 under 2029-02-01"
+}
+
+test "a backdated table fills a gap in its own year, but not in another or on a payday" {
+  tables = dated_tables([
+    ("2026-03-01", "2026-12-31", false),
+    ("2027-03-01", "2027-12-31", true),
+    ("2028-03-01", "2028-12-31", false),
+  ])
+  expect monthly_terms(tables, "2027-03-31") == "3 under 2027-03-01"
+  expect monthly_terms(tables, "2027-02-28") fails NoTable { date: Date { month: 2, .. } }
+  expect monthly_terms(tables, each("2026-03-31", "2028-03-31")) fails NoTable {
+    date: Date { month: 1, day: 31, .. },
+  }
+}

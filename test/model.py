@@ -4,6 +4,7 @@ import collections
 import datetime
 import decimal
 import functools
+import itertools
 import random
 from fractions import Fraction
 
@@ -11,7 +12,6 @@ from support.server import MAX_CENTS, ROUNDED_STEPS, ask, running, terminal
 
 PER_YEAR = dict(weekly=52, biweekly=26, semimonthly=24, monthly=12, quarterly=4, yearly=1)
 MODES = ["up", "down", "ceiling", "floor", "half_up", "half_down", "half_even"]
-YEAR = [datetime.date(2028, 1, 1) + datetime.timedelta(days) for days in range(366)]
 decimal.getcontext().prec = 60
 
 
@@ -43,7 +43,13 @@ def yearly_tax(table, income):
 
 
 @functools.cache
-def periods_by_day(frequency):
+def days_of(year):
+    first, last = datetime.date(year, 1, 1).toordinal(), datetime.date(year, 12, 31).toordinal()
+    return [datetime.date.fromordinal(at) for at in range(first, last + 1)]
+
+
+@functools.cache
+def periods_by_day(frequency, year):
     begins = {
         "weekly": lambda at, day: at % 7 == 0,
         "biweekly": lambda at, day: at % 14 == 0,
@@ -53,7 +59,7 @@ def periods_by_day(frequency):
         "yearly": lambda at, day: at == 0,
     }[frequency]
     periods, period = {}, 0
-    for at, day in enumerate(YEAR):
+    for at, day in enumerate(days_of(year)):
         period += begins(at, day)
         periods[str(day)] = period
     return periods
@@ -62,10 +68,10 @@ def periods_by_day(frequency):
 def table_of_each_period(tables, question):
     """The table of each period that the totals cover, or None where there isn't one."""
     today, law = question["date"], {}
-    periods = periods_by_day(question["frequency"])
+    periods = periods_by_day(question["frequency"], int(today[:4]))
     for table in tables:
         if table["from"] <= today:
-            start = "" if table["backdated"] else table["from"]
+            start = table["from"][:4] + "-01-01" if table["backdated"] else table["from"]
             law.update({day: table for day in periods if start <= day <= table["through"]})
     last_days = {period: min(day, today) for day, period in periods.items()}
     earlier = range(question["first_period"], question.get("period", periods[today]))
@@ -76,7 +82,8 @@ def paycheck(each_period, question, pay, bonus):
     table, so_far = each_period[-1], question["year_to_date"]
     per_year = PER_YEAR[question["frequency"]]
     income = rounded(table, "yearly_pay", Fraction(so_far["pay"] + pay, len(each_period)) * per_year)
-    due = sum(Fraction(yearly_tax(each, income), per_year) for each in each_period)
+    runs = [(each, len(list(run))) for each, run in itertools.groupby(each_period)]
+    due = sum(Fraction(yearly_tax(each, income), per_year) * count for each, count in runs)
     pay_tax = min(max(rounded(table, "tax_to_date", due) - so_far["pay_tax"], 0), pay)
     if table["bonus"]["method"] == "separate":
         tax = lambda bonuses: bracket_tax(table["bonus"]["brackets"], bonuses)
@@ -109,11 +116,21 @@ def random_allowance():
     return allowance
 
 
-def random_tables():
-    starts = [0] + sorted(random.sample(range(1, 366), random.randint(0, 4)))
+def random_day(years):
+    """Often it's around New Year, or on either side of a month's end or middle."""
+    days = days_of(random.choice(years))
+    edges = [day for day in days if day.day in (1, 15, 16) or day.day >= 28]
+    return random.choice(random.choice([days, days, days, edges, days[:2] + days[-2:]]))
+
+
+def random_tables(years):
+    changes = {random_day(years) for _ in range(random.randint(0, 4 * len(years)))}
+    starts = sorted(changes | {days_of(years[0])[0]})
+    ends = [start - datetime.timedelta(1) for start in starts[1:]] + [days_of(years[-1])[-1]]
+    kept = 0.9 if len(years) == 1 else 0.8
     return [{
-        "from": str(YEAR[start]),
-        "through": str(YEAR[end - 1]),
+        "from": str(start),
+        "through": str(end),
         "backdated": random.random() < 0.25,
         "allowances": [random_allowance() for _ in range(random.randint(0, 3))],
         "brackets": random_brackets(),
@@ -121,14 +138,16 @@ def random_tables():
                                 dict(method="separate", brackets=random_brackets())]),
         "rounding": {step: dict(cents=random.choice([1, 1, 5, 100]), mode=random.choice(MODES))
                      for step in ROUNDED_STEPS},
-    } for start, end in zip(starts, starts[1:] + [366]) if random.random() < 0.9]
+    } for start, end in zip(starts, ends) if random.random() < kept]
 
 
-def random_question(id):
-    date, frequency = str(random.choice(YEAR)), random.choice(list(PER_YEAR))
+def random_question(id, years, tables):
+    date, frequency = str(random_day(years)), random.choice(list(PER_YEAR))
+    if tables and random.random() < 0.2:
+        date = random.choice(tables)[random.choice(["from", "through"])]
     question = dict(id=id, date=date, frequency=frequency,
                     year_to_date=dict(pay=amount(10), pay_tax=amount(), bonus=amount()))
-    period = periods_by_day(frequency)[date]
+    period = periods_by_day(frequency, int(date[:4]))[date]
     if random.random() < 0.3:
         period = question["period"] = max(period + random.randint(-1, 1), 1)
     return question | dict(first_period=random.choice([1, random.randint(1, period)]))
@@ -163,16 +182,40 @@ def check(client, tables, question):
     return [reply["status"] for reply in replies]
 
 
+def hard_cases(tables, question):
+    """Names what's hard about a question's tables, to show that the random ones get there."""
+    year, each_period = question["date"][:4], table_of_each_period(tables, question)
+    backdated_years = {table["from"][:4] for table in tables if table["backdated"]}
+    if None in each_period:
+        if each_period[-1] and min(backdated_years, default=year) < year:
+            yield "a gap after an earlier year's backdated table"
+        return
+    first, last = each_period[0], each_period[-1]
+    if first["from"][:4] < year and first is not last:
+        yield "last year's table, and then a change"
+    if first["from"][:4] < year and first["backdated"]:
+        yield "a backdated table that runs over New Year"
+    if first is not last and max(backdated_years, default=year) > year:
+        yield "a change before a later year's backdated table"
+    if len(each_period) > 1 and last["backdated"] and tables[0]["from"][:4] < last["from"][:4] == year:
+        yield "a backdated table after another year's"
+
+
+# 2000 and 2028 are leap years, 2100 isn't, and 9999 is the last year that a date can have.
+SPANS = [[2028]] * 100 + [range(first, first + 3) for first in [1999, 2027, 2099, 9997]] * 25
+
 random.seed(1)
-statuses = collections.Counter()
-for _ in range(100):
-    tables = random_tables()
+statuses, reached = collections.Counter(), collections.Counter()
+for years in SPANS:
+    tables = random_tables(years)
     with running(tables), terminal() as client:
         for id in range(30):
-            question = random_question(id)
+            question = random_question(id, years, tables)
             try:
                 statuses.update(check(client, tables, question))
             except AssertionError as error:
                 raise AssertionError(f"{question} with {tables}") from error
-print(dict(statuses))
-assert statuses["ok"] > 5000 and statuses["no_table"] > 100 and statuses["out_of_reach"] > 100
+            reached.update(hard_cases(tables, question))
+print(dict(statuses), dict(reached))
+assert statuses["ok"] > 10000 and statuses["no_table"] > 200 and statuses["out_of_reach"] > 200
+assert len(reached) == 5 and min(reached.values()) >= 20
