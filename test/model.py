@@ -22,24 +22,31 @@ def rounded(table, step, exact):
     return int(units.to_integral_value("ROUND_" + rule["mode"].upper())) * rule["cents"]
 
 
-def bracket_tax(brackets, amount):
-    tax = 0
+def bands_of(brackets, amount):
+    bands = []
     for bracket in reversed(brackets):
         if amount > bracket["over"]:
-            tax += (amount - bracket["over"]) * Fraction(str(bracket["rate"]))
+            bands.insert(0, bracket | dict(amount=amount - bracket["over"]))
             amount = bracket["over"]
-    return tax
+    return bands
 
 
-def yearly_tax(table, income):
-    taxable = income
+def tax_on(bands):
+    return sum(band["amount"] * Fraction(str(band["rate"])) for band in bands)
+
+
+def yearly_steps(table, income):
+    allowances = []
     for allowance in table["allowances"]:
         left, shrinks = allowance["amount"], allowance.get("shrinks")
         if shrinks and income > shrinks["over"]:
             cut = (income - shrinks["over"]) * Fraction(str(shrinks["rate"]))
             left = max(left - rounded(table, "allowance_cut", cut), shrinks["floor"])
-        taxable -= left
-    return rounded(table, "yearly_tax", bracket_tax(table["brackets"], taxable))
+        allowances.append(dict(name=allowance["name"], amount=left))
+    taxable = max(income - sum(left["amount"] for left in allowances), 0)
+    bands = bands_of(table["brackets"], taxable)
+    return dict(income=income, allowances=allowances, taxable=taxable, bands=bands,
+                tax=rounded(table, "yearly_tax", tax_on(bands)))
 
 
 @functools.cache
@@ -65,8 +72,12 @@ def periods_by_day(frequency, year):
     return periods
 
 
+def period_of(question):
+    return periods_by_day(question["frequency"], int(question["date"][:4]))[question["date"]]
+
+
 def table_of_each_period(tables, question):
-    """The table of each period that the totals cover, or None where there isn't one."""
+    """The deciding day of each period that the totals cover, and its table or None."""
     today, law = question["date"], {}
     periods = periods_by_day(question["frequency"], int(today[:4]))
     for table in tables:
@@ -74,26 +85,46 @@ def table_of_each_period(tables, question):
             start = table["from"][:4] + "-01-01" if table["backdated"] else table["from"]
             law.update({day: table for day in periods if start <= day <= table["through"]})
     last_days = {period: min(day, today) for day, period in periods.items()}
-    earlier = range(question["first_period"], question.get("period", periods[today]))
-    return [law.get(last_days[period]) for period in earlier] + [law.get(today)]
+    earlier = range(question["first_period"], question.get("period", period_of(question)))
+    days = [last_days[period] for period in earlier] + [today]
+    return days, [law.get(day) for day in days]
+
+
+def pay_steps(each_period, question, pay):
+    table, so_far = each_period[-1], question["year_to_date"]
+    per_year, to_date = PER_YEAR[question["frequency"]], so_far["pay"] + pay
+    income = rounded(table, "yearly_pay", Fraction(to_date, len(each_period)) * per_year)
+    terms = [dict(table_from=each["from"], periods=len(list(run)), year=yearly_steps(each, income))
+             for each, run in itertools.groupby(each_period)]
+    shares = sum(Fraction(term["year"]["tax"], per_year) * term["periods"] for term in terms)
+    due = rounded(table, "tax_to_date", shares)
+    return dict(period=question.get("period", period_of(question)), periods=len(each_period),
+                periods_per_year=per_year, pay_to_date=to_date, yearly_pay=income, terms=terms,
+                tax_to_date=due, owed=due - so_far["pay_tax"])
+
+
+def bonus_steps(table, income, earlier, bonus):
+    method, totals = table["bonus"]["method"], [earlier, earlier + bonus]
+    if method == "separate":
+        before, after = [bands_of(table["bonus"]["brackets"], total) for total in totals]
+        rise = tax_on(after) - tax_on(before)
+    else:
+        before, after = [yearly_steps(table, income + total) for total in totals]
+        rise = after["tax"] - before["tax"]
+    return dict(method=method, before=before, after=after, owed=rounded(table, "bonus_tax", rise))
 
 
 def paycheck(each_period, question, pay, bonus):
-    table, so_far = each_period[-1], question["year_to_date"]
-    per_year = PER_YEAR[question["frequency"]]
-    income = rounded(table, "yearly_pay", Fraction(so_far["pay"] + pay, len(each_period)) * per_year)
-    runs = [(each, len(list(run))) for each, run in itertools.groupby(each_period)]
-    due = sum(Fraction(yearly_tax(each, income), per_year) * count for each, count in runs)
-    pay_tax = min(max(rounded(table, "tax_to_date", due) - so_far["pay_tax"], 0), pay)
-    if table["bonus"]["method"] == "separate":
-        tax = lambda bonuses: bracket_tax(table["bonus"]["brackets"], bonuses)
-    else:
-        tax = lambda bonuses: yearly_tax(table, income + bonuses)
-    rise = tax(so_far["bonus"] + bonus) - tax(so_far["bonus"])
-    bonus_tax = min(rounded(table, "bonus_tax", rise), bonus)
+    """The whole reply to a question about withholding."""
+    for_pay = pay_steps(each_period, question, pay)
+    earlier = question["year_to_date"]["bonus"]
+    for_bonus = bonus_steps(each_period[-1], for_pay["yearly_pay"], earlier, bonus)
+    pay_tax, bonus_tax = min(max(for_pay["owed"], 0), pay), min(for_bonus["owed"], bonus)
     withhold = pay_tax + bonus_tax
-    return dict(pay=pay, bonus=bonus, pay_tax=pay_tax, bonus_tax=bonus_tax, withhold=withhold,
-                take_home=pay + bonus - withhold)
+    reply = dict(status="ok", id=question["id"], pay=pay, bonus=bonus, pay_tax=pay_tax,
+                 bonus_tax=bonus_tax, withhold=withhold, take_home=pay + bonus - withhold,
+                 pay_steps=for_pay)
+    return reply | dict(bonus_steps=for_bonus) if bonus else reply
 
 
 def amount(digits=8):
@@ -109,7 +140,7 @@ def random_brackets():
 
 
 def random_allowance():
-    allowance = dict(name="some", amount=amount(7))
+    allowance = dict(name=random.choice(["work", "child", "âge"]), amount=amount(7))
     if random.random() < 0.7:
         floor = random.choice([0, allowance["amount"] // 3])
         allowance["shrinks"] = dict(over=amount(), rate=rate(), floor=floor)
@@ -147,7 +178,7 @@ def random_question(id, years, tables):
         date = random.choice(tables)[random.choice(["from", "through"])]
     question = dict(id=id, date=date, frequency=frequency,
                     year_to_date=dict(pay=amount(10), pay_tax=amount(), bonus=amount()))
-    period = periods_by_day(frequency, int(date[:4]))[date]
+    period = period_of(question)
     if random.random() < 0.3:
         period = question["period"] = max(period + random.randint(-1, 1), 1)
     return question | dict(first_period=random.choice([1, random.randint(1, period)]))
@@ -158,7 +189,7 @@ def check_backward(reply, promised, unknown, forward):
         assert forward(MAX_CENTS)["take_home"] < promised
         return
     gross = reply[unknown]
-    assert forward(gross).items() <= reply.items()
+    assert reply == forward(gross) | dict(is_least=reply["is_least"])
     assert reply["take_home"] == promised or (gross == 0 and reply["take_home"] > promised)
     lower = [gross - 1] + ([gross - 2 - amount(3) for _ in range(5)] if reply["is_least"] else [])
     assert all(forward(each)["take_home"] < promised for each in lower if each >= 0)
@@ -171,12 +202,13 @@ def check(client, tables, question):
         dict(ask="gross_pay", take_home=promised),
         dict(ask="gross_bonus", pay=pay, take_home=promised),
     ]]
-    each_period = table_of_each_period(tables, question)
+    days, each_period = table_of_each_period(tables, question)
     if None in each_period:
-        assert all(reply["status"] == "no_table" for reply in replies)
+        missing = days[each_period.index(None)] if each_period[-1] else question["date"]
+        assert replies == [dict(status="no_table", id=question["id"], date=missing)] * 3
     else:
         forward = functools.partial(paycheck, each_period, question)
-        assert forward(pay, bonus).items() <= replies[0].items()
+        assert replies[0] == forward(pay, bonus)
         check_backward(replies[1], promised, "pay", lambda gross: forward(gross, 0))
         check_backward(replies[2], promised, "bonus", lambda gross: forward(pay, gross))
     return [reply["status"] for reply in replies]
@@ -184,7 +216,7 @@ def check(client, tables, question):
 
 def hard_cases(tables, question):
     """Names what's hard about a question's tables, to show that the random ones get there."""
-    year, each_period = question["date"][:4], table_of_each_period(tables, question)
+    year, (_, each_period) = question["date"][:4], table_of_each_period(tables, question)
     backdated_years = {table["from"][:4] for table in tables if table["backdated"]}
     if None in each_period:
         if each_period[-1] and min(backdated_years, default=year) < year:
@@ -197,8 +229,9 @@ def hard_cases(tables, question):
         yield "a backdated table that runs over New Year"
     if first is not last and max(backdated_years, default=year) > year:
         yield "a change before a later year's backdated table"
-    if len(each_period) > 1 and last["backdated"] and tables[0]["from"][:4] < last["from"][:4] == year:
-        yield "a backdated table after another year's"
+    if last["backdated"] and tables[0]["from"][:4] < last["from"][:4] == year:
+        if len(each_period) > 1:
+            yield "a backdated table after another year's"
 
 
 # 2000 and 2028 are leap years, 2100 isn't, and 9999 is the last year that a date can have.
