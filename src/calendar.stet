@@ -1,6 +1,6 @@
 // Pay periods, which are numbered from 1 January.
 import json { Json }
-import time { Date }
+import time { Date, date_of_epoch_day, epoch_day, month_length }
 
 pub table Frequency | per_year: Int {
   weekly            | 52
@@ -32,6 +32,9 @@ pub table BadPeriod   | message: Str {
 }
 
 pub fn Frequency.period_of(self, date: Date) -> Period {
+  claim result == period_holding(self, date)
+  claim never panics
+
   match self {
     :weekly => date.day_of_year().ceil_div(7)
     :biweekly => date.day_of_year().ceil_div(14)
@@ -44,6 +47,9 @@ pub fn Frequency.period_of(self, date: Date) -> Period {
 
 // The last day of a period that's over, or else the date of this payday.
 pub fn Payday.end_of(self, period: Period) -> Date {
+  claim result == period_end(self, period)
+  claim never panics
+
   if period >= @frequency.period_of(@date) { return @date }
 
   year = @date.year
@@ -67,6 +73,11 @@ fn month_end(year: Int, month: Int) -> Date? {
 }
 
 pub fn Payday.periods(self) -> Periods {
+  claim succeeds == has_valid_periods(self)
+  claim if succeeds {
+    result.first == @first_period and result.current == current_period(self)
+  }
+
   by_date = @frequency.period_of(@date)
   current = @period else by_date
   if (current - by_date).abs() > 1 { fail BadPeriod.far_from_date }
@@ -75,3 +86,65 @@ pub fn Payday.periods(self) -> Periods {
 }
 
 pub fn Periods.count(self) -> Period { @current - @first + 1 }
+
+spec fn new_year(date: Date) -> Date { Date { year: date.year, month: 1, day: 1 } }
+
+pub spec fn period_holding(frequency: Frequency, date: Date) -> Int {
+  claim 1 <= result <= 53
+
+  days_over = epoch_day(date) - epoch_day(new_year(date))
+  months_over = date.month - 1
+  periods_over = match frequency {
+    :weekly => days_over / 7
+    :biweekly => days_over / 14
+    :semimonthly => 2 * months_over + if date.day > 15 { 1 } else { 0 }
+    :monthly => months_over
+    :quarterly => months_over / 3
+    :yearly => 0
+  }
+
+  periods_over + 1
+}
+
+pub spec fn current_period(payday: Payday) -> Int {
+  payday.period else period_holding(payday.frequency, payday.date)
+}
+
+pub spec fn has_valid_periods(payday: Payday) -> Bool {
+  by_date = period_holding(payday.frequency, payday.date)
+  by_date - 1 <= current_period(payday) <= by_date + 1
+    and payday.first_period <= current_period(payday)
+}
+
+spec fn end_of_month(date: Date, month: Int) -> Date {
+  if not (1 <= month <= 12) { return date }
+  Date { year: date.year, month, day: month_length(date.year, month) }
+}
+
+// The day that decides a period's table: its last, or the payday if it isn't over by then.
+pub spec fn period_end(payday: Payday, period: Int) -> Date {
+  opaque
+
+  claim result.year == payday.date.year and result <= payday.date
+
+  date = payday.date
+  if not (1 <= period < period_holding(payday.frequency, date)) { return date }
+  match payday.frequency {
+    :weekly => date_of_epoch_day(epoch_day(new_year(date)) + 7 * period - 1)
+    :biweekly => date_of_epoch_day(epoch_day(new_year(date)) + 14 * period - 1)
+    :semimonthly if period % 2 == 1 => Date { year: date.year, month: (period + 1) / 2, day: 15 }
+    :semimonthly => end_of_month(date, period / 2)
+    :monthly => end_of_month(date, period)
+    :quarterly => end_of_month(date, 3 * period)
+    :yearly => date
+  }
+}
+
+// Periods follow one another with no day left out or counted twice: the days up to a period's end
+// are just those that are in it or in an earlier one.
+pub proof fn period_ends_on_its_last_day(payday: Payday, period: Int, day: Date) {
+  require 1 <= period < period_holding(payday.frequency, payday.date)
+  require day.year == payday.date.year
+  claim period_holding(payday.frequency, period_end(payday, period)) == period
+  claim (day <= period_end(payday, period)) == (period_holding(payday.frequency, day) <= period)
+}
