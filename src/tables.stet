@@ -59,10 +59,50 @@ pub fn Tables.in_force(self, date: Date) -> read RateTable {
     result.from <= date <= result.through and @tables.has(result)
   }
 
+  claim succeeds == (table_for(@tables, date, date) is not none)
+  claim if succeeds { table_for(@tables, date, date) == result }
+  claim if fails NoTable(missing) { missing.date == date }
+
+  proof tables_never_overlap(self)
   @tables.first_where(rates => rates.covers(date)) else fail NoTable { date }
 }
 
 // The table for the pay of an earlier `date` in the same year, as the law stands on `today`.
 pub fn Tables.applying_to(self, date: Date, today: Date) -> read RateTable {
+  proved require date <= today and date.year == today.year
+  claim succeeds == (table_for(@tables, date, today) is not none)
+  claim if succeeds { table_for(@tables, date, today) == result }
+  claim if fails NoTable(missing) { missing.date == date }
+
+  // Nobody is taxed by a table that had ended, by one that's still to come, or by a later one that
+  // doesn't say that it's backdated. A date that a table covers is never refused.
+  claim if succeeds {
+    @tables.has(result) and date <= result.through and result.from <= today
+  }
+
+  claim if succeeds and date < result.from { result.backdated and result.from.year == date.year }
+  claim if fails {
+    every rates in @tables { date < rates.from or rates.through < date }
+  }
+
+  proof tables_never_overlap(self)
   @tables.last_where(rates => rates.backdated and date < rates.from <= today) else @in_force(date)
+}
+
+// A table reaches over its own dates, and if it's backdated, back to 1 January of its first year.
+pub spec fn reaches(rates: RateTable, date: Date) -> Bool {
+  date <= rates.through
+    and (rates.from <= date or (rates.backdated and rates.from.year == date.year))
+}
+
+// Of the tables that have come into force by `today`, the latest that reaches `date`.
+pub spec fn table_for(tables: [RateTable], date: Date, today: Date) -> RateTable? {
+  opaque
+  tables.last_where(rates => rates.from <= today and reaches(rates, date))
+}
+
+proof fn tables_never_overlap(tables: Tables) {
+  claim every later in 0..tables.tables.size {
+    every earlier in 0..later { tables.tables[earlier].through < tables.tables[later].from }
+  }
 }
