@@ -106,3 +106,13 @@ proof fn tables_never_overlap(tables: Tables) {
     every earlier in 0..later { tables.tables[earlier].through < tables.tables[later].from }
   }
 }
+
+pub proof fn tables_begin_on_different_days(tables: Tables) {
+  claim every one in tables.tables {
+    every other in tables.tables {
+      if one.from == other.from { one == other }
+    }
+  }
+
+  tables_never_overlap(tables)
+}

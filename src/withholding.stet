@@ -6,9 +6,11 @@
 import json { Json }
 import time { Date }
 import ./bonus as bonuses { BonusSteps, bonus_owes }
-import ./calendar { Frequency, Payday, Period, Periods }
+import ./calendar {
+  BadPeriod, Frequency, Payday, Period, Periods, current_period, has_valid_periods, period_end,
+}
 import ./money { Cents, rounded, rounding_keeps_order }
-import ./tables { RateTable, Tables }
+import ./tables { NoTable, RateTable, Tables, table_for, tables_begin_on_different_days }
 import ./yearly { YearlySteps, yearly_tax, yearly_tax_never_falls }
 
 // The totals before this paycheck. `pay` and `pay_tax` leave out bonuses and their tax.
@@ -56,18 +58,37 @@ pub fn Basis.new(tables: Tables, payday: Payday, so_far: YearToDate) -> Basis {
     tables.tables.has(result.rates) and result.rates.from <= payday.date <= result.rates.through
   }
 
+  claim succeeds == (has_valid_periods(payday) and has_every_table(tables, payday))
+  claim if succeeds { is_basis_for(result, tables, payday, so_far) }
+  claim if fails BadPeriod(_) { not has_valid_periods(payday) }
+  claim if fails NoTable(missing) { lacks_table_on(tables, payday, missing.date) }
+
   rates = tables.in_force(payday.date)
   periods = payday.periods()
   var terms = List<Term>()
   for period in periods.first..periods.current {
+    invariant every term in terms { tables.tables.has(term.rates) }
+    invariant table_of_each_period(terms).size == period - periods.first
+    invariant every earlier in periods.first..period {
+      period_table(tables, payday, earlier) == table_of_each_period(terms)[earlier - periods.first]
+    }
+
+    proof tables_begin_on_different_days(tables)
     add_period(edit terms, tables.applying_to(payday.end_of(period), payday.date))
   }
 
+  proof tables_begin_on_different_days(tables)
   add_period(edit terms, rates)
   Basis { frequency: payday.frequency, periods, rates, terms, so_far }
 }
 
 fn add_period(edit terms: List<Term>, rates: RateTable) {
+  proved require every term in terms {
+    if term.rates.from == rates.from { term.rates == rates }
+  }
+
+  claim table_of_each_period(terms) == table_of_each_period(old terms) + [rates]
+
   if edit terms.last() is some(term) and term.rates.from == rates.from {
     term.periods += 1
   } else {
@@ -130,6 +151,56 @@ pub fn Basis.paycheck(self, pay: Cents, bonus: Cents = 0) -> Paycheck {
   withhold = pay_tax + bonus_tax
   take_home = pay + bonus - withhold
   Paycheck { pay, bonus, pay_tax, bonus_tax, withhold, take_home, pay_steps, bonus_steps }
+}
+
+// The period that's being paid goes by its payday, and an earlier one by its last day.
+pub spec fn deciding_day(payday: Payday, period: Int) -> Date {
+  if period == current_period(payday) { payday.date } else { period_end(payday, period) }
+}
+
+pub spec fn period_table(tables: Tables, payday: Payday, period: Int) -> RateTable? {
+  table_for(tables.tables, deciding_day(payday, period), payday.date)
+}
+
+pub spec fn has_every_table(tables: Tables, payday: Payday) -> Bool {
+  every period in payday.first_period..=current_period(payday) {
+    period_table(tables, payday, period) is not none
+  }
+}
+
+// `date` is one that this payday needs a table for, and it has none.
+pub spec fn lacks_table_on(tables: Tables, payday: Payday, date: Date) -> Bool {
+  is_needed = date == payday.date or any period in payday.first_period..current_period(payday) {
+    date == period_end(payday, period)
+  }
+
+  is_needed and table_for(tables.tables, date, payday.date) is none
+}
+
+spec fn repeated(rates: RateTable, count: Int) -> [RateTable] {
+  if count <= 0 { [] } else { repeated(rates, count - 1) + [rates] }
+}
+
+// The terms written out, with one table for each period.
+pub spec fn table_of_each_period(terms: [Term]) -> [RateTable] {
+  last = terms.last() else return []
+  table_of_each_period(terms[..terms.size - 1]) + repeated(last.rates, last.periods)
+}
+
+// Each period that the totals cover is counted once, in order, and under its own table.
+pub spec fn is_basis_for(basis: Basis, tables: Tables, payday: Payday, so_far: YearToDate) -> Bool {
+  first = payday.first_period
+  current = current_period(payday)
+  counted = table_of_each_period(basis.terms)
+  basis.frequency == payday.frequency
+    and basis.so_far == so_far
+    and basis.periods.first == first
+    and basis.periods.current == current
+    and table_for(tables.tables, payday.date, payday.date) == basis.rates
+    and counted.size == current - first + 1
+    and every period in first..=current {
+      period_table(tables, payday, period) == counted[period - first]
+    }
 }
 
 pub spec fn projected(basis: Basis, pay: Int) -> Int {
