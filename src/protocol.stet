@@ -2,11 +2,12 @@
 import format { Flat }
 import json { Json }
 import time { Date }
-import ./calendar { BadPeriod, Payday }
+import ./calendar { BadPeriod, Payday, has_valid_periods }
 import ./gross_up { OutOfReach, Unknown }
+import ./law { Case, basis_follows_the_law, is_answerable, is_lawful }
 import ./money { Cents }
 import ./tables { NoTable, Tables }
-import ./withholding { Basis, Paycheck, YearToDate }
+import ./withholding { Basis, Paycheck, YearToDate, lacks_table_on }
 
 // A sender's address can be forged, so a reply is at most this many times the size of its question.
 // That's the limit that QUIC sets, and as there, a caller pads what it sends to get more.
@@ -71,9 +72,33 @@ pub fn reply_to(tables: Tables, datagram: [u8]) -> Text? uses nothing {
 fn encode(id: Int, take answer: Answer) -> Text { json.encode(Reply { id, answer: Flat(answer) }) }
 
 fn answer_or_refuse(tables: Tables, datagram: [u8]) -> Answer {
-  Answer.ok(figures(tables, json.decode_strict<Question>(datagram))) catch e {
+  question = json.decode_strict<Question>(datagram) catch mistake {
+    return :bad_request(Mistake { message: mistake.public_message() })
+  }
+
+  answer_to(tables, question)
+}
+
+fn answer_to(tables: Tables, question: Question) -> Answer {
+  spec case = case_of(tables, question)
+
+  // Figures are for the amounts that were asked about, and their tax is what the tables say.
+  claim if result is :ok(found) {
+    is_lawful(case, found.paycheck.value) and fits_question(question, found)
+  }
+
+  // A valid question on covered dates gets figures, unless its promise is out of reach. No other
+  // does.
+  claim (result is :ok(_) | :out_of_reach) == is_answerable(case)
+  claim if result is :out_of_reach { question is not :withholding(_) }
+
+  // A refusal gives a true reason.
+  claim if result is :no_table(missing) { lacks_table_on(tables, case.payday, missing.date) }
+  claim if result is :bad_request(_) { not has_valid_periods(case.payday) }
+  claim result is not :too_short(_)
+
+  Answer.ok(figures(tables, question)) catch e {
     match e {
-      json.Error(mistake) => :bad_request(Mistake { message: mistake.public_message() })
       BadPeriod(mistake) => :bad_request(Mistake { message: mistake.message })
       NoTable(missing) => :no_table(missing)
       OutOfReach(_) => :out_of_reach
@@ -87,17 +112,23 @@ fn figures(tables: Tables, question: Question) -> Figures {
     any rates in tables.tables { rates.from <= date_of(question) <= rates.through }
   }
 
+  spec case = case_of(tables, question)
+  claim if succeeds { is_lawful(case, result.paycheck.value) }
+
   match question {
     :withholding(asked) => {
       basis = Basis(tables, asked.payday.value, asked.year_to_date)
+      proof basis_follows_the_law(basis, case)
       Figures { paycheck: Flat(basis.paycheck(asked.pay, asked.bonus)) }
     }
     :gross_pay(asked) => {
       basis = Basis(tables, asked.payday.value, asked.year_to_date)
+      proof basis_follows_the_law(basis, case)
       work_backward(basis, :pay, asked.take_home)
     }
     :gross_bonus(asked) => {
       basis = Basis(tables, asked.payday.value, asked.year_to_date)
+      proof basis_follows_the_law(basis, case)
       work_backward(basis, :bonus(asked.pay), asked.take_home)
     }
   }
@@ -106,6 +137,24 @@ fn figures(tables: Tables, question: Question) -> Figures {
 fn work_backward(basis: Basis, unknown: Unknown, promised: Cents) -> Figures {
   solution = gross_up.solve(basis, unknown, promised)
   Figures { paycheck: Flat(unknown.paycheck(basis, solution.gross)), is_least: solution.is_least }
+}
+
+spec fn case_of(tables: Tables, question: Question) -> Case {
+  match question {
+    :withholding(asked) => Case { tables, payday: asked.payday.value, so_far: asked.year_to_date }
+    :gross_pay(asked) => Case { tables, payday: asked.payday.value, so_far: asked.year_to_date }
+    :gross_bonus(asked) => Case { tables, payday: asked.payday.value, so_far: asked.year_to_date }
+  }
+}
+
+spec fn fits_question(question: Question, found: Figures) -> Bool {
+  paycheck = found.paycheck.value
+  match question {
+    :withholding(asked) =>
+      paycheck.pay == asked.pay and paycheck.bonus == asked.bonus and found.is_least is none
+    :gross_pay(_) => paycheck.bonus == 0
+    :gross_bonus(asked) => paycheck.pay == asked.pay
+  }
 }
 
 spec fn date_of(question: Question) -> Date {

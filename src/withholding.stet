@@ -177,7 +177,7 @@ pub spec fn lacks_table_on(tables: Tables, payday: Payday, date: Date) -> Bool {
   is_needed and table_for(tables.tables, date, payday.date) is none
 }
 
-spec fn repeated(rates: RateTable, count: Int) -> [RateTable] {
+pub spec fn repeated(rates: RateTable, count: Int) -> [RateTable] {
   if count <= 0 { [] } else { repeated(rates, count - 1) + [rates] }
 }
 

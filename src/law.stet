@@ -1,0 +1,126 @@
+// The README's calculation, from the tables and a question alone. It's only for claims, and goes
+// period by period, so that it doesn't depend on how the code groups periods into terms.
+import ./bonus as bonuses { bonus_owes }
+import ./calendar { Frequency, Payday, current_period, has_valid_periods }
+import ./money { rounded }
+import ./tables { RateTable, Tables, table_for }
+import ./withholding {
+  Basis, Paycheck, Term, YearToDate, bonus_beside_owes, collected, has_every_table, is_basis_for,
+  pay_owes, period_table, projected, repeated, table_of_each_period, tax_over_periods,
+}
+import ./yearly { yearly_tax }
+
+// One worker's payday, apart from the amounts that are paid on it.
+pub spec data Case { tables: Tables, payday: Payday, so_far: YearToDate }
+
+pub spec fn is_answerable(case: Case) -> Bool {
+  has_valid_periods(case.payday) and has_every_table(case.tables, case.payday)
+}
+
+spec fn periods_in_year(frequency: Frequency) -> Int {
+  match frequency {
+    :weekly => 52
+    :biweekly => 26
+    :semimonthly => 24
+    :monthly => 12
+    :quarterly => 4
+    :yearly => 1
+  }
+}
+
+spec fn covered_periods(payday: Payday) -> [Int] {
+  range_list(payday.first_period, current_period(payday) + 1)
+}
+
+spec fn payday_table(case: Case) -> RateTable? {
+  table_for(case.tables.tables, case.payday.date, case.payday.date)
+}
+
+// From here on, a missing table counts as 0. An answerable case has none missing.
+spec fn yearly_pay(case: Case, pay: Int) -> Int {
+  rates = payday_table(case) else return 0
+  total = (case.so_far.pay + pay) * periods_in_year(case.payday.frequency)
+  rounded(rates.rounding.yearly_pay, total, covered_periods(case.payday).size)
+}
+
+spec fn yearly_tax_in(case: Case, period: Int, income: Int) -> Int {
+  rates = period_table(case.tables, case.payday, period) else return 0
+  yearly_tax(rates, income)
+}
+
+pub spec fn pay_tax(case: Case, pay: Int) -> Int {
+  opaque
+  rates = payday_table(case) else return 0
+  income = yearly_pay(case, pay)
+  total = covered_periods(case.payday).sum(period => yearly_tax_in(case, period, income))
+  to_date = rounded(rates.rounding.tax_to_date, total, periods_in_year(case.payday.frequency))
+  collected(to_date - case.so_far.pay_tax, pay)
+}
+
+pub spec fn bonus_tax(case: Case, pay: Int, bonus: Int) -> Int {
+  opaque
+  rates = payday_table(case) else return 0
+  collected(bonus_owes(rates, yearly_pay(case, pay), case.so_far.bonus, bonus), bonus)
+}
+
+pub spec fn take_home(case: Case, pay: Int, bonus: Int) -> Int {
+  pay + bonus - pay_tax(case, pay) - bonus_tax(case, pay, bonus)
+}
+
+// The paycheck's totals are right for its own pay and bonus. This says nothing of its steps.
+pub spec fn is_lawful(case: Case, paycheck: Paycheck) -> Bool {
+  paycheck.pay_tax == pay_tax(case, paycheck.pay)
+    and paycheck.bonus_tax == bonus_tax(case, paycheck.pay, paycheck.bonus)
+    and paycheck.withhold == paycheck.pay_tax + paycheck.bonus_tax
+    and paycheck.take_home == take_home(case, paycheck.pay, paycheck.bonus)
+}
+
+// So what's proved of a basis and its paychecks holds of the question that it was made for.
+pub proof fn basis_follows_the_law(basis: Basis, case: Case) {
+  require is_basis_for(basis, case.tables, case.payday, case.so_far)
+  claim every pay: Int { pay_tax(case, pay) == collected(pay_owes(basis, pay), pay) } by {
+    pay_follows_the_law(basis, case, pay)
+  }
+
+  claim every pay: Int {
+    every bonus: Int {
+      bonus_tax(case, pay, bonus) == collected(bonus_beside_owes(basis, pay, bonus), bonus)
+    }
+  }
+}
+
+proof fn pay_follows_the_law(basis: Basis, case: Case, pay: Int) {
+  require is_basis_for(basis, case.tables, case.payday, case.so_far)
+  claim pay_tax(case, pay) == collected(pay_owes(basis, pay), pay)
+
+  income = projected(basis, pay)
+  prove basis.frequency.per_year == periods_in_year(case.payday.frequency)
+  prove yearly_pay(case, pay) == income
+  terms_add_up_by_period(basis.terms, income)
+  prove covered_periods(case.payday).map(period => yearly_tax_in(case, period, income))
+    == table_of_each_period(basis.terms).map(rates => yearly_tax(rates, income))
+  prove covered_periods(case.payday).sum(period => yearly_tax_in(case, period, income))
+    == tax_over_periods(basis.terms, income)
+}
+
+proof fn terms_add_up_by_period(terms: [Term], income: Int) {
+  claim tax_over_periods(terms, income)
+    == table_of_each_period(terms).sum(rates => yearly_tax(rates, income))
+
+  if terms.last() is some(last) {
+    earlier = terms[..terms.size - 1]
+    terms_add_up_by_period(earlier, income)
+    a_term_adds_up_by_period(last.rates, last.periods, income)
+    prove terms == earlier + [last]
+    prove table_of_each_period(terms)
+      == table_of_each_period(earlier) + repeated(last.rates, last.periods)
+  }
+}
+
+proof fn a_term_adds_up_by_period(rates: RateTable, periods: Int, income: Int) {
+  require periods >= 0
+  claim repeated(rates, periods).sum(each => yearly_tax(each, income))
+    == yearly_tax(rates, income) * periods
+
+  if periods > 0 { a_term_adds_up_by_period(rates, periods - 1, income) }
+}
