@@ -2,6 +2,7 @@
 // period by period, so that it doesn't depend on how the code groups periods into terms.
 import ./bonus as bonuses { bonus_owes }
 import ./calendar { Frequency, Payday, current_period, has_valid_periods }
+import ./gross_up { Unknown, take_home_from }
 import ./money { rounded }
 import ./tables { RateTable, Tables, table_for }
 import ./withholding {
@@ -67,6 +68,14 @@ pub spec fn take_home(case: Case, pay: Int, bonus: Int) -> Int {
   pay + bonus - pay_tax(case, pay) - bonus_tax(case, pay, bonus)
 }
 
+// What the worker takes home if the unknown figure is `gross`.
+pub spec fn leaves(case: Case, unknown: Unknown, gross: Int) -> Int {
+  match unknown {
+    :pay => take_home(case, gross, 0)
+    :bonus(pay) => take_home(case, pay, gross)
+  }
+}
+
 // The paycheck's totals are right for its own pay and bonus. This says nothing of its steps.
 pub spec fn is_lawful(case: Case, paycheck: Paycheck) -> Bool {
   paycheck.pay_tax == pay_tax(case, paycheck.pay)
@@ -87,6 +96,15 @@ pub proof fn basis_follows_the_law(basis: Basis, case: Case) {
       bonus_tax(case, pay, bonus) == collected(bonus_beside_owes(basis, pay, bonus), bonus)
     }
   }
+}
+
+pub proof fn search_follows_the_law(basis: Basis, case: Case, unknown: Unknown) {
+  require is_basis_for(basis, case.tables, case.payday, case.so_far)
+  claim every gross in 0..=10_000_000_000 {
+    leaves(case, unknown, gross) == take_home_from(basis, unknown, gross)
+  }
+
+  basis_follows_the_law(basis, case)
 }
 
 proof fn pay_follows_the_law(basis: Basis, case: Case, pay: Int) {

@@ -4,7 +4,9 @@ import json { Json }
 import time { Date }
 import ./calendar { BadPeriod, Payday, has_valid_periods }
 import ./gross_up { OutOfReach, Unknown }
-import ./law { Case, basis_follows_the_law, is_answerable, is_lawful }
+import ./law {
+  Case, basis_follows_the_law, is_answerable, is_lawful, leaves, search_follows_the_law,
+}
 import ./money { Cents }
 import ./tables { NoTable, Tables }
 import ./withholding { Basis, Paycheck, YearToDate, lacks_table_on }
@@ -87,10 +89,17 @@ fn answer_to(tables: Tables, question: Question) -> Answer {
     is_lawful(case, found.paycheck.value) and fits_question(question, found)
   }
 
+  // Working backward keeps the promise, and what it says of other figures is true.
+  claim if result is :ok(found) and goal_of(question) is some(goal) {
+    keeps_promise(case, goal, found)
+  }
+
   // A valid question on covered dates gets figures, unless its promise is out of reach. No other
   // does.
   claim (result is :ok(_) | :out_of_reach) == is_answerable(case)
-  claim if result is :out_of_reach { question is not :withholding(_) }
+  claim if result is :out_of_reach {
+    goal_of(question) is some(goal) and is_out_of_reach(case, goal)
+  }
 
   // A refusal gives a true reason.
   claim if result is :no_table(missing) { lacks_table_on(tables, case.payday, missing.date) }
@@ -114,6 +123,10 @@ fn figures(tables: Tables, question: Question) -> Figures {
 
   spec case = case_of(tables, question)
   claim if succeeds { is_lawful(case, result.paycheck.value) }
+  claim if succeeds and goal_of(question) is some(goal) { keeps_promise(case, goal, result) }
+  claim if fails OutOfReach(_) {
+    goal_of(question) is some(goal) and is_out_of_reach(case, goal)
+  }
 
   match question {
     :withholding(asked) => {
@@ -124,11 +137,13 @@ fn figures(tables: Tables, question: Question) -> Figures {
     :gross_pay(asked) => {
       basis = Basis(tables, asked.payday.value, asked.year_to_date)
       proof basis_follows_the_law(basis, case)
+      proof search_follows_the_law(basis, case, :pay)
       work_backward(basis, :pay, asked.take_home)
     }
     :gross_bonus(asked) => {
       basis = Basis(tables, asked.payday.value, asked.year_to_date)
       proof basis_follows_the_law(basis, case)
+      proof search_follows_the_law(basis, case, :bonus(asked.pay))
       work_backward(basis, :bonus(asked.pay), asked.take_home)
     }
   }
@@ -156,6 +171,33 @@ spec fn fits_question(question: Question, found: Figures) -> Bool {
     :gross_bonus(asked) => paycheck.pay == asked.pay
   }
 }
+
+// What a question that works backward is after.
+spec data Goal { unknown: Unknown, promised: Int }
+
+spec fn goal_of(question: Question) -> Goal? {
+  match question {
+    :withholding(_) => none
+    :gross_pay(asked) => Goal { unknown: :pay, promised: asked.take_home }
+    :gross_bonus(asked) => Goal { unknown: :bonus(asked.pay), promised: asked.take_home }
+  }
+}
+
+spec fn falls_short(case: Case, goal: Goal, gross: Int) -> Bool {
+  leaves(case, goal.unknown, gross) < goal.promised
+}
+
+spec fn keeps_promise(case: Case, goal: Goal, found: Figures) -> Bool {
+  paycheck = found.paycheck.value
+  gross = if goal.unknown is :pay { paycheck.pay } else { paycheck.bonus }
+  is_least = found.is_least else return false
+  paycheck.take_home >= goal.promised
+    and (gross == 0 or (paycheck.take_home == goal.promised and falls_short(case, goal, gross - 1)))
+    and (not is_least or every lower in 0..gross { falls_short(case, goal, lower) })
+}
+
+// The limit is the README's, and not the code's constant.
+spec fn is_out_of_reach(case: Case, goal: Goal) -> Bool { falls_short(case, goal, 10_000_000_000) }
 
 spec fn date_of(question: Question) -> Date {
   match question {

@@ -211,7 +211,8 @@ def check(client, tables, question):
         assert replies[0] == forward(pay, bonus)
         check_backward(replies[1], promised, "pay", lambda gross: forward(gross, 0))
         check_backward(replies[2], promised, "bonus", lambda gross: forward(pay, gross))
-    return [reply["status"] for reply in replies]
+    not_least = ["not least" for reply in replies if reply.get("is_least") is False]
+    return [reply["status"] for reply in replies] + not_least
 
 
 def hard_cases(tables, question):
@@ -251,4 +252,5 @@ for years in SPANS:
             reached.update(hard_cases(tables, question))
 print(dict(statuses), dict(reached))
 assert statuses["ok"] > 10000 and statuses["no_table"] > 200 and statuses["out_of_reach"] > 200
+assert statuses["not least"] < statuses["ok"] / 100
 assert len(reached) == 5 and min(reached.values()) >= 20
