@@ -1,6 +1,6 @@
 // Yearly income that isn't taxed, and how it shrinks as income rises.
 import json { Json }
-import ./money { Cents, Rate, Rounding, millionths, rounded }
+import ./money { Cents, Rate, Rounding, max_income, millionths, rounded }
 
 pub const max_allowances = 8
 
@@ -17,6 +17,8 @@ pub data Allowance is Json { name: Name, amount: Cents, shrinks: Shrinking? = no
 pub type Allowances = List<Allowance> where it.size <= max_allowances
 
 pub fn Allowance.left_at(self, income: Int, cut_rounding: Rounding) -> Cents {
+  proved require 0 <= income <= max_income
+  claim never panics
   claim result == allowance_left(self, income, cut_rounding)
 
   shrinks = @shrinks else return @amount

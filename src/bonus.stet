@@ -1,7 +1,7 @@
 // The tax on a bonus, which is paid once and so is never projected to a year.
 import json { Json }
 import ./brackets { Band, bracket_tax, bracket_tax_never_falls }
-import ./money { Cents, millionths, rounded }
+import ./money { Cents, max_cents, max_income, millionths, rounded }
 import ./tables { RateTable }
 import ./yearly { YearlySteps, yearly_tax, yearly_tax_never_falls }
 
@@ -21,6 +21,9 @@ pub fn BonusSteps.owed(self) -> Int {
 
 // `earlier` is the total of this year's earlier bonuses.
 pub fn steps(rates: RateTable, yearly_pay: Int, earlier: Cents, bonus: Cents) -> BonusSteps {
+  proved require 0 <= yearly_pay <= max_income - 2 * max_cents
+  claim never panics
+  claim 0 <= result.owed() <= 2 * max_income
   claim result.owed() == bonus_owes(rates, yearly_pay, earlier, bonus)
 
   rounding = rates.rounding.bonus_tax
@@ -28,12 +31,14 @@ pub fn steps(rates: RateTable, yearly_pay: Int, earlier: Cents, bonus: Cents) ->
     :separate(own) => {
       before = brackets.tax(own.brackets, earlier)
       after = brackets.tax(own.brackets, earlier + bonus)
+      proof bracket_tax_never_falls(own.brackets, own.brackets.size, earlier, earlier + bonus)
       owed = rounding.apply(after.millionths - before.millionths, millionths)
       :separate(SeparateSteps { before: before.bands, after: after.bands, owed })
     }
     :on_top => {
       before = yearly.steps(rates, yearly_pay + earlier)
       after = yearly.steps(rates, yearly_pay + earlier + bonus)
+      proof yearly_tax_never_falls(rates, yearly_pay + earlier, yearly_pay + earlier + bonus)
       owed = rounding.apply(after.tax - before.tax, 1)
       :on_top(OnTopSteps { before, after, owed })
     }

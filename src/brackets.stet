@@ -1,6 +1,6 @@
 // Progressive rates, where each bracket taxes the part of an amount that falls inside it.
 import json { Json }
-import ./money { Cents, Rate }
+import ./money { Cents, Rate, max_income }
 
 pub const max_brackets = 24
 
@@ -22,11 +22,19 @@ fn are_rising(brackets: [Bracket]) -> Bool {
 }
 
 pub fn tax(brackets: Brackets, amount: Int) -> Taxed {
+  proved require 0 <= amount <= max_income
+  claim never panics
   claim result.millionths == bracket_tax(brackets, amount)
   claim result.millionths == result.bands.sum(band => band.amount * band.rate.units)
 
+  // No cent is taxed twice, so the tax is never more than the amount.
+  claim 0 <= result.millionths <= amount * 1_000_000
+
   var bands = List<Band>(), millionths = 0
   for at, bracket in brackets {
+    invariant 0 <= millionths <= amount * 1_000_000
+    invariant if at < brackets.size { millionths <= brackets[at].over * 1_000_000 }
+
     top = if brackets.get(at + 1) is some(next) { min(amount, next.over) } else { amount }
     inside = top - bracket.over
     if inside > 0 {

@@ -4,7 +4,7 @@
 // so bisecting can miss the least answer. But the tax never falls. So no answer is less than the
 // promise plus the tax on a figure that was too low, and the search climbs by repeating that sum.
 import ./bonus { larger_bonus_never_owes_less }
-import ./money { Cents, max_cents }
+import ./money { Cents, max_cents, max_income }
 import ./withholding {
   Basis, Paycheck, bonus_beside_owes, collected, more_pay_never_owes_less, pay_owes, projected,
 }
@@ -34,6 +34,10 @@ pub fn Unknown.paycheck(self, basis: Basis, gross: Cents) -> Paycheck {
 // What to add to the promise to get the gross, if that owed no more tax than the one that was
 // tried.
 fn Unknown.markup(self, tried: Paycheck) -> Int {
+  proved require 0 <= (tried.bonus_steps?.owed() else 0) <= 2 * max_income
+  proved require 0 <= tried.pay_tax <= tried.pay
+  claim never panics
+
   match self {
     :pay => max(tried.pay_steps.owed, 0)
     :bonus(_) => (tried.bonus_steps?.owed() else 0) - (tried.pay - tried.pay_tax)

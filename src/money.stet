@@ -4,6 +4,10 @@ import json { Json }
 // The most that one amount in a request or a table may be, which is 100 million dollars.
 pub const max_cents = 10_000_000_000
 
+// A bound for the proofs that nothing overflows. The largest totals and pay, taken as one week's,
+// project to 104 times `max_cents`, and rounding and bonuses add less than the rest.
+pub const max_income = 110 * max_cents
+
 // A rate's `units` are millionths, so an amount times them is in millionths of a cent.
 pub const millionths = 1_000_000
 
@@ -18,6 +22,8 @@ pub type RoundingUnit = Int where 1 <= it <= max_cents
 // Rounds the exact amount of `numerator / denominator` cents. Nothing else drops a fraction.
 pub fn Rounding.apply(self, numerator: Int, denominator: Int) -> Int {
   require numerator >= 0, denominator >= 1
+  proved require numerator <= max_income * millionths, denominator <= millionths
+  claim never panics
   claim result == rounded(self, numerator, denominator)
 
   // Rounding gives whole units, and never moves an amount by as much as one of them.

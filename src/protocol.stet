@@ -106,6 +106,10 @@ fn answer_to(tables: Tables, question: Question) -> Answer {
   claim if result is :bad_request(_) { not has_valid_periods(case.payday) }
   claim result is not :too_short(_)
 
+  // No question is lost to an overflow, or to a search that never ends.
+  claim never panics
+  claim terminates
+
   Answer.ok(figures(tables, question)) catch e {
     match e {
       BadPeriod(mistake) => :bad_request(Mistake { message: mistake.message })
@@ -116,6 +120,9 @@ fn answer_to(tables: Tables, question: Question) -> Answer {
 }
 
 fn figures(tables: Tables, question: Question) -> Figures {
+  claim never panics
+  claim terminates
+
   // A date without a table is refused.
   claim if succeeds {
     any rates in tables.tables { rates.from <= date_of(question) <= rates.through }

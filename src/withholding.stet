@@ -9,7 +9,7 @@ import ./bonus as bonuses { BonusSteps, bonus_owes }
 import ./calendar {
   BadPeriod, Frequency, Payday, Period, Periods, current_period, has_valid_periods, period_end,
 }
-import ./money { Cents, rounded, rounding_keeps_order }
+import ./money { Cents, max_cents, max_income, rounded, rounding_keeps_order }
 import ./tables { NoTable, RateTable, Tables, table_for, tables_begin_on_different_days }
 import ./yearly { YearlySteps, yearly_tax, yearly_tax_never_falls }
 
@@ -21,13 +21,15 @@ pub data Term { rates: RateTable, periods: Period }
 
 // All that a paycheck's tax depends on, apart from the paycheck's own amounts. `rates` is the
 // table in force on the payday.
-pub data Basis {
-  frequency: Frequency,
-  periods: Periods,
-  rates: RateTable,
-  terms: List<Term>,
-  so_far: YearToDate,
+pub type Basis {
+  pub readonly frequency: Frequency,
+  pub readonly periods: Periods,
+  pub readonly rates: RateTable,
+  pub readonly terms: List<Term>,
+  pub readonly so_far: YearToDate,
 }
+  // The terms have as many periods as the pay to date is divided by.
+  claim @terms.sum(term => term.periods) == @periods.current - @periods.first + 1
 
 pub data TermSteps is Json { table_from: Date, periods: Period, year: YearlySteps }
 
@@ -58,6 +60,7 @@ pub fn Basis.new(tables: Tables, payday: Payday, so_far: YearToDate) -> Basis {
     tables.tables.has(result.rates) and result.rates.from <= payday.date <= result.rates.through
   }
 
+  claim never panics
   claim succeeds == (has_valid_periods(payday) and has_every_table(tables, payday))
   claim if succeeds { is_basis_for(result, tables, payday, so_far) }
   claim if fails BadPeriod(_) { not has_valid_periods(payday) }
@@ -68,6 +71,7 @@ pub fn Basis.new(tables: Tables, payday: Payday, so_far: YearToDate) -> Basis {
   var terms = List<Term>()
   for period in periods.first..periods.current {
     invariant every term in terms { tables.tables.has(term.rates) }
+    invariant terms.sum(term => term.periods) == period - periods.first
     invariant table_of_each_period(terms).size == period - periods.first
     invariant every earlier in periods.first..period {
       period_table(tables, payday, earlier) == table_of_each_period(terms)[earlier - periods.first]
@@ -87,6 +91,9 @@ fn add_period(edit terms: List<Term>, rates: RateTable) {
     if term.rates.from == rates.from { term.rates == rates }
   }
 
+  proved require terms.sum(term => term.periods) < 54
+  claim never panics
+  claim terms.sum(term => term.periods) == (old terms).sum(term => term.periods) + 1
   claim table_of_each_period(terms) == table_of_each_period(old terms) + [rates]
 
   if edit terms.last() is some(term) and term.rates.from == rates.from {
@@ -97,6 +104,9 @@ fn add_period(edit terms: List<Term>, rates: RateTable) {
 }
 
 fn Basis.pay_steps(self, pay: Cents) -> PaySteps {
+  claim never panics
+  claim 0 <= result.yearly_pay <= max_income - 2 * max_cents
+  claim result.owed <= 55 * max_income
   claim result.yearly_pay == projected(self, pay)
   claim result.owed == pay_owes(self, pay)
 
@@ -111,6 +121,12 @@ fn Basis.pay_steps(self, pay: Cents) -> PaySteps {
     year: yearly.steps(term.rates, yearly_pay),
   })
 
+  prove every term in terms {
+    0 <= term.year.tax * term.periods <= max_income * term.periods
+  }
+
+  prove terms.sum(term => term.periods) == periods
+  prove terms.sum(term => term.year.tax * term.periods) <= max_income * periods
   weighted_tax = terms.sum(term => term.year.tax * term.periods)
   tax_to_date = rounding.tax_to_date.apply(weighted_tax, periods_per_year)
   PaySteps {
@@ -126,6 +142,10 @@ fn Basis.pay_steps(self, pay: Cents) -> PaySteps {
 }
 
 pub fn Basis.paycheck(self, pay: Cents, bonus: Cents = 0) -> Paycheck {
+  claim never panics
+  claim result.pay_steps.owed <= 55 * max_income
+  claim 0 <= (result.bonus_steps?.owed() else 0) <= 2 * max_income
+
   // No cent appears or disappears.
   claim result.pay == pay and result.bonus == bonus
   claim result.withhold + result.take_home == pay + bonus

@@ -2,7 +2,7 @@
 import json { Json }
 import ./allowances { Name, allowance_left }
 import ./brackets { Band, bracket_tax }
-import ./money { Cents, millionths, rounded }
+import ./money { Cents, max_cents, max_income, millionths, rounded }
 import ./tables { RateTable }
 
 pub data AllowanceLeft is Json { name: Name, amount: Cents }
@@ -16,6 +16,9 @@ pub data YearlySteps is Json {
 }
 
 pub fn steps(rates: RateTable, income: Int) -> YearlySteps {
+  proved require 0 <= income <= max_income
+  claim never panics
+  claim 0 <= result.tax <= income + max_cents
   claim result.taxable == taxable_income(rates, income)
   claim result.tax == yearly_tax(rates, income)
 
