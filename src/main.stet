@@ -11,6 +11,10 @@ import tasks
 import ./protocol
 import ./tables { Tables }
 
+// Nothing is sent except in reply to a datagram.
+claim never uses Udp.reply except [handle_datagram]
+claim never uses Udp.send
+
 const max_datagram_size = 65_507  // This is the most that UDP carries over IPv4.
 
 data Options is cli.Cli {
@@ -30,6 +34,19 @@ fn next_datagram(socket: net.Socket) -> tasks.Next<Datagram> {
 }
 
 fn handle_datagram(socket: net.Socket, tables: Tables, datagram: Datagram) {
+  // Its sender gets one reply at most, which comes from the tables and the datagram alone.
+  claim Udp.reply.calls.size <= 1
+  claim before Udp.reply(_, to, sent) {
+    to == datagram.sender and sent.size <= 3 * datagram.bytes.size
+  }
+
+  claim before Udp.reply(_, _, sent) {
+    last protocol.reply_to(used, asked) returned some(text)
+      and used == tables
+      and asked == datagram.bytes
+      and sent == text.bytes
+  }
+
   reply = protocol.reply_to(tables, datagram.bytes) else return
   _ = Udp.reply(socket, datagram.sender, reply)  // If it's lost, the terminal asks again.
 }

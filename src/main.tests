@@ -1,7 +1,7 @@
 // These tests run the real main on a simulated network and clock.
 import json
 import tasks
-import server/scenarios { checkpoint, send_sigterm, udp_connect_to, write_bytes }
+import server/scenarios { checkpoint, send_sigterm, udp_connect_to, write_bytes, write_bytes_until }
 import ./samples { sample_json }
 
 with scenarios
@@ -131,6 +131,14 @@ test "what isn't a question gets no reply, and that includes the server's own re
 
     expect send("a", send("a", question(1))) == ""
     expect send("a", send("a", question(1, pay: -1))) == ""
+  })
+}
+
+test "a question gets just one reply, however long its terminal listens" {
+  with_server(() => {
+    udp_connect_to("a", 8090)
+    heard = write_bytes_until("a", question(7).pad_end(1200), 30s, _ => false)
+    expect heard.bytes().utf8_lossy().count(`"status"`) == 1
   })
 }
 

@@ -59,6 +59,17 @@ data Reply is Json { id: Int, answer: Flat<Answer> }
 pub fn reply_to(tables: Tables, datagram: [u8]) -> Text? uses nothing {
   claim if result is some(reply) { reply.size <= 3 * datagram.size }
 
+  // A question that's read, and is padded enough, is sent its own answer.
+  claim if json.parse(datagram) returns parsed
+      and json.decode_strict<Question>(datagram) returns question {
+    if parsed.at("id").as_int() is some(asker) and parsed.at("ask").has_value() {
+      if encode(asker, answer_to(tables, question)) returns whole
+          and whole.size <= 3 * datagram.size {
+        result == whole
+      }
+    }
+  }
+
   message = json.parse(datagram) catch _ { return none }
   id = try message.at("id").as_int()
   if not message.at("ask").has_value() { return none }

@@ -25,3 +25,15 @@ test "every well-formed question is answered or refused" (question: Question, da
       and not reply.contains("too_short")
   }
 }
+
+test "no kind of reply is answered, even if it's padded" (id: Int, message: Text) {
+  found = figures(sample_tables(), json.decode_strict<Question>(valid_question))
+  answer = each(
+    Answer.ok(found),
+    Answer.bad_request(Mistake { message: message + `","ask":"` }),
+    Answer.no_table(NoTable { date: samples.day("2028-01-01") }),
+    Answer.out_of_reach,
+    Answer.too_short(Padding { pad_to: 1200 }),
+  )
+  expect reply_to(sample_tables(), encode(id, answer).pad_end(1200)) is none
+}
