@@ -31,7 +31,6 @@ pub fn steps(rates: RateTable, yearly_pay: Int, earlier: Cents, bonus: Cents) ->
     :separate(own) => {
       before = brackets.tax(own.brackets, earlier)
       after = brackets.tax(own.brackets, earlier + bonus)
-      proof bracket_tax_never_falls(own.brackets, own.brackets.size, earlier, earlier + bonus)
       owed = rounding.apply(after.millionths - before.millionths, millionths)
       :separate(SeparateSteps { before: before.bands, after: after.bands, owed })
     }

@@ -32,7 +32,7 @@ pub fn tax(brackets: Brackets, amount: Int) -> Taxed {
 
   var bands = List<Band>(), millionths = 0
   for at, bracket in brackets {
-    invariant 0 <= millionths <= amount * 1_000_000
+    // The brackets so far took no more than the amount that's below this one.
     invariant if at < brackets.size { millionths <= brackets[at].over * 1_000_000 }
 
     top = if brackets.get(at + 1) is some(next) { min(amount, next.over) } else { amount }

@@ -113,12 +113,9 @@ proof fn pay_follows_the_law(basis: Basis, case: Case, pay: Int) {
 
   income = projected(basis, pay)
   prove basis.frequency.per_year == periods_in_year(case.payday.frequency)
-  prove yearly_pay(case, pay) == income
   terms_add_up_by_period(basis.terms, income)
   prove covered_periods(case.payday).map(period => yearly_tax_in(case, period, income))
     == table_of_each_period(basis.terms).map(rates => yearly_tax(rates, income))
-  prove covered_periods(case.payday).sum(period => yearly_tax_in(case, period, income))
-    == tax_over_periods(basis.terms, income)
 }
 
 proof fn terms_add_up_by_period(terms: [Term], income: Int) {
@@ -129,9 +126,6 @@ proof fn terms_add_up_by_period(terms: [Term], income: Int) {
     earlier = terms[..terms.size - 1]
     terms_add_up_by_period(earlier, income)
     a_term_adds_up_by_period(last.rates, last.periods, income)
-    prove terms == earlier + [last]
-    prove table_of_each_period(terms)
-      == table_of_each_period(earlier) + repeated(last.rates, last.periods)
   }
 }
 

@@ -70,6 +70,7 @@ pub fn Basis.new(tables: Tables, payday: Payday, so_far: YearToDate) -> Basis {
   periods = payday.periods()
   var terms = List<Term>()
   for period in periods.first..periods.current {
+    // The terms so far hold each period before this one, once, under its own table.
     invariant every term in terms { tables.tables.has(term.rates) }
     invariant terms.sum(term => term.periods) == period - periods.first
     invariant table_of_each_period(terms).size == period - periods.first
