@@ -29,5 +29,7 @@ choices that the authority should confirm.
 - A year's 53rd week, or 27th fortnight, owes a period's share like any other, with its allowances.
 - A backdated table also covers earlier periods of its year that had no table. A payday that has no
   table is still refused.
+- A table may run over New Year. If it's backdated, it reaches back only to 1 January of the year that
+  it begins in.
 - The tax on a bonus is settled when it's paid. Later paychecks don't correct it.
 - Questions and replies aren't logged.

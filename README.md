@@ -94,23 +94,41 @@ The file is read at the start, so restart the server to change it. The server ex
 or an option is wrong, with 1 if it can't listen, and with 0 on SIGTERM.
 
 ## What's proved
-These are about the answers that are given, for any tables.
+These hold for any tables that the server accepts, and for any question once it has been read from its
+JSON. The claims are on `answer_to` in src/protocol.stet, and src/law.stet gives them the calculation.
+- A question whose period numbers are valid, and whose periods all have a table, gets figures. The one
+  exception is `out_of_reach`, which is only said if the largest allowed gross leaves too little.
+- Any other question gets no figures. `no_table` names a date that the question needs and that has no
+  table, and `bad_request` means that a period number is wrong.
+- Each period that the totals cover is counted once, under the table that step 3 gives it. That covers
+  numbering the periods, finding their last days, backdating, gaps and New Year.
+- The tax on the pay and the bonus that were asked about equals the formulas above in exact arithmetic,
+  and more pay never owes less.
+- The tax and the take-home amount add up to the gross, and neither is negative.
 - A gross pay that's found by working backward leaves exactly the promised amount when it's sent back
   in a `withholding` question. A gross bonus leaves at least that.
-- If `is_least` is true, no lower gross keeps the promise. The search only gives up if the largest
-  allowed gross leaves too little.
-- The tax and the take-home amount add up to the gross, and neither is negative.
-- Given which table each period falls under, the tax equals the formulas above in exact arithmetic,
-  and more pay never owes less.
-- Figures are only given if a table covers the payday.
-- A reply is at most three times the size of its question.
+- A cent less than that gross breaks the promise, and if `is_least` is true, so does every lower one.
+- Working out an answer always ends, and never overflows or panics.
 
-The compiler checks that a reply is worked out from the tables and the datagram alone.
+These hold for any datagram.
+- A reply is at most three times the size of its question. If a question can be read, and its answer
+  is no larger than that, the reply is that answer.
+- Handling a datagram sends one reply at most, to its sender, and that reply is worked out from the
+  tables and the datagram alone. The server sends no other replies.
 
-**Only tested:** numbering periods and finding earlier periods' tables, including backdating and gaps;
-the steps that a reply shows; that `is_least` is true at ordinary rates; reading and writing JSON,
-and passing its fields to and from those rules; and the socket. test/model.py compares the built server
-with a model in exact fractions, on random tables.
+**Where the proofs stop.** They take the formulas above as right, and NOTES.md lists the choices in
+those. `out_of_reach` doesn't say that every lower gross leaves too little as well, since more pay can
+leave less. Nothing is proved about time or memory.
 
-**Checked at run time:** the ranges of a question's and a table's numbers, and overflow, which
-test/limits.py shows that the largest of them don't cause.
+**Only tested:**
+- The steps that a reply shows, its messages, and the size that `too_short` asks for.
+- That `is_least` is true at ordinary rates.
+- Reading and writing JSON, including the tables' file and a reply's `id`, and that a reply is never
+  answered.
+- That the largest reply fits in a datagram, and that each datagram that arrives is handled once.
+
+test/model.py compares whole replies of the built server with a model in exact fractions, on random
+tables that span one year or three. test/limits.py tries the largest tables and questions.
+
+**Checked at run time:** the ranges of a question's and a table's numbers, and that the tables and their
+brackets are in order. The proofs rely on those checks, which are made as the JSON is read.
