@@ -68,6 +68,22 @@ test "where more pay leaves the same for a long way, it still keeps the promise 
   expect basis.paycheck(solution.gross - 1).take_home < promised
 }
 
+// Take-home pay is flat from $62,000 to $64,000 a year, and rises up to $65,000. Then it's flat
+// again, and falls from $100,000 as the allowance shrinks. `top_rate` begins at about $122,000.
+fn year_with_hump(top_rate: Str) -> Basis {
+  brackets = `{"over": 5000000, "rate": 1}, {"over": 5200000, "rate": 0.3},`
+    + `{"over": 5300000, "rate": 1}, {"over": 12000000, "rate": TOP}`.replace("TOP", top_rate)
+  basis_on(tables_with(`{"over": 5000000, "rate": 0.37}`, brackets), "2027-01-28", :yearly)
+}
+
+test "a promise that's kept just past a flat stretch isn't refused" {
+  expect solve(year_with_hump("1"), :pay, 5_244_100).gross == 6_400_130
+}
+
+test "a promise that's kept just past a flat stretch doesn't cost the pay beyond a later dip" {
+  expect solve(year_with_hump("0.37"), :pay, 5_244_100).gross == 6_400_130
+}
+
 test "a promise that no pay can keep is refused" {
   expect solve(basis_on(sample_tables(), "2027-01-28"), :pay, max_cents) fails OutOfReach {}
   expect solve(steep_year("1"), :pay, each(6_000_000, 100_000_000)) fails OutOfReach {}
