@@ -205,6 +205,13 @@ spec fn falls_short(case: Case, goal: Goal, gross: Int) -> Bool {
   leaves(case, goal.unknown, gross) < goal.promised
 }
 
+// No gross under `below` keeps the promise with a thousandth of itself to spare.
+spec fn none_keeps_it_easily(case: Case, goal: Goal, below: Int) -> Bool {
+  every gross in 0..below {
+    1000 * (leaves(case, goal.unknown, gross) - goal.promised) < gross
+  }
+}
+
 spec fn keeps_promise(case: Case, goal: Goal, found: Figures) -> Bool {
   paycheck = found.paycheck.value
   gross = if goal.unknown is :pay { paycheck.pay } else { paycheck.bonus }
@@ -212,10 +219,13 @@ spec fn keeps_promise(case: Case, goal: Goal, found: Figures) -> Bool {
   paycheck.take_home >= goal.promised
     and (gross == 0 or (paycheck.take_home == goal.promised and falls_short(case, goal, gross - 1)))
     and (not is_least or every lower in 0..gross { falls_short(case, goal, lower) })
+    and none_keeps_it_easily(case, goal, gross)
 }
 
 // The limit is the README's, and not the code's constant.
-spec fn is_out_of_reach(case: Case, goal: Goal) -> Bool { falls_short(case, goal, 10_000_000_000) }
+spec fn is_out_of_reach(case: Case, goal: Goal) -> Bool {
+  falls_short(case, goal, 10_000_000_000) and none_keeps_it_easily(case, goal, 10_000_000_000)
+}
 
 spec fn date_of(question: Question) -> Date {
   match question {
