@@ -58,7 +58,7 @@ cents, and each one that you send is from 0 to 10,000,000,000.
 
 | `status` | Meaning |
 |-|-|
-| `ok` | The paycheck and its steps. Working backward adds `is_least`, which is true if no lower gross keeps the promise. Where tax takes nearly all of each extra dollar it can be false, and then it's only known that a cent less wouldn't |
+| `ok` | The paycheck and its steps. Working backward adds `is_least`, which is true if no lower gross keeps the promise. Where tax takes nearly all of each extra dollar it can be false, and then a cent less wouldn't, but a lower gross might narrowly |
 | `no_table` | No table covers `date`, which is the payday or the end of an earlier period that the totals cover |
 | `out_of_reach` | No gross was found, and the largest allowed leaves too little |
 | `bad_request` | `message` says what's wrong. An unknown field is refused |
@@ -108,6 +108,8 @@ JSON. The claims are on `answer_to` in src/protocol.stet, and src/law.stet gives
 - A gross pay that's found by working backward leaves exactly the promised amount when it's sent back
   in a `withholding` question. A gross bonus leaves at least that.
 - A cent less than that gross breaks the promise, and if `is_least` is true, so does every lower one.
+- If any allowed gross keeps the promise with a thousandth of itself to spare, then that gross or a
+  lower one is found.
 - Working out an answer always ends, and never overflows or panics.
 
 These hold for any datagram.
@@ -117,8 +119,8 @@ These hold for any datagram.
   tables and the datagram alone. The server sends no other replies.
 
 **Where the proofs stop.** They take the formulas above as right, and NOTES.md lists the choices in
-those. `out_of_reach` doesn't say that every lower gross leaves too little as well, since more pay can
-leave less. Nothing is proved about time or memory.
+those. A gross that keeps the promise with less than that thousandth to spare can be missed, and then
+the reply is `out_of_reach`, or has `is_least` false. Nothing is proved about time or memory.
 
 **Only tested:**
 - The steps that a reply shows, its messages, and the size that `too_short` asks for.

@@ -13,10 +13,15 @@ import ./withholding {
 // enough for any amount if that's a few percent or more.
 const max_rounds = 1000
 
+// After those rounds, a step is at least the gross divided by this. That reaches the largest gross
+// in under 17,000 steps.
+const stride_divisor = 1000
+
 // The figure to find: the pay of a paycheck with no bonus, or a bonus to go with some pay.
 pub type Unknown = pay | bonus(beside: Cents)
 
-// If `is_least` is false, a cent less would break the promise, but some lower figure might keep it.
+// If `is_least` is false, a cent less would break the promise, but some lower figure might keep it
+// narrowly.
 pub data Solution { gross: Cents, is_least: Bool }
 
 pub data OutOfReach {}
@@ -57,14 +62,19 @@ pub fn solve(basis: Basis, unknown: Unknown, promised: Cents) -> Solution {
   }
 
   claim if succeeds and result.is_least { all_fall_short(basis, unknown, promised, result.gross) }
+  claim if succeeds {
+    none_has_much_to_spare(basis, unknown, promised, result.gross)
+  }
 
   claim if fails { take_home_from(basis, unknown, max_cents) < promised }
+  claim if fails { none_has_much_to_spare(basis, unknown, promised, max_cents) }
 
   var gross: Cents = 0, too_low: Cents = 0
   for round in 0..max_rounds {
     // Nothing below `gross` keeps the promise, so the first figure that does is the least.
     invariant all_fall_short(basis, unknown, promised, gross)
     invariant round == 0 or take_home_from(basis, unknown, too_low) < promised
+    invariant too_low <= gross
 
     tried = unknown.paycheck(basis, gross)
     proof a_cent_adds_at_most_a_cent(basis, unknown, gross)
@@ -74,21 +84,50 @@ pub fn solve(basis: Basis, unknown: Unknown, promised: Cents) -> Solution {
     gross = Cents.of(promised + unknown.markup(tried)) else fail OutOfReach {}
   }
 
-  Solution { gross: bisect(basis, unknown, promised, too_low), is_least: false }
+  Solution { gross: stride(basis, unknown, promised, too_low), is_least: false }
 }
 
 // For a stretch of pay where tax takes nearly all of each extra dollar, and climbing would crawl.
-fn bisect(basis: Basis, unknown: Unknown, promised: Cents, too_low: Cents) -> Cents {
+// A cent of gross adds at most a cent to take home, so a short stride can't pass over much.
+fn stride(basis: Basis, unknown: Unknown, promised: Cents, too_low: Cents) -> Cents {
   proved require take_home_from(basis, unknown, too_low) < promised
+  proved require all_fall_short(basis, unknown, promised, too_low)
   claim if succeeds {
     result > 0 and take_home_from(basis, unknown, result - 1) < promised
   }
 
   claim if succeeds { take_home_from(basis, unknown, result) == promised }
+  claim if succeeds { none_has_much_to_spare(basis, unknown, promised, result) }
   claim if fails { take_home_from(basis, unknown, max_cents) < promised }
+  claim if fails { none_has_much_to_spare(basis, unknown, promised, max_cents) }
 
-  var low = too_low, high: Cents = max_cents
-  if unknown.paycheck(basis, high).take_home < promised { fail OutOfReach {} }
+  var low = too_low
+  while low < max_cents {
+    invariant take_home_from(basis, unknown, low) < promised
+    invariant none_has_much_to_spare(basis, unknown, promised, low)
+    decreases max_cents - low
+
+    high: Cents = min(low + low / stride_divisor + 1, max_cents)
+    proof a_stride_skips_little(basis, unknown, promised, low, high)
+    if unknown.paycheck(basis, high).take_home >= promised {
+      return bisect(basis, unknown, promised, low, high)
+    }
+
+    low = high
+  }
+
+  fail OutOfReach {}
+}
+
+fn bisect(basis: Basis, unknown: Unknown, promised: Cents, too_low: Cents, enough: Cents) -> Cents {
+  proved require too_low < enough
+  proved require take_home_from(basis, unknown, too_low) < promised
+  proved require take_home_from(basis, unknown, enough) >= promised
+  claim too_low < result <= enough
+  claim take_home_from(basis, unknown, result - 1) < promised
+  claim take_home_from(basis, unknown, result) == promised
+
+  var low = too_low, high = enough
   while high - low > 1 {
     // Take-home pay needn't rise steadily, but it crosses the promise somewhere between the two.
     invariant take_home_from(basis, unknown, low) < promised <= take_home_from(basis, unknown, high)
@@ -119,6 +158,17 @@ pub spec fn take_home_from(basis: Basis, unknown: Unknown, gross: Int) -> Int {
 
 pub spec fn all_fall_short(basis: Basis, unknown: Unknown, promised: Int, below: Int) -> Bool {
   every gross in 0..below { take_home_from(basis, unknown, gross) < promised }
+}
+
+pub spec fn none_has_much_to_spare(
+  basis: Basis,
+  unknown: Unknown,
+  promised: Int,
+  below: Int,
+) -> Bool {
+  every gross in 0..below {
+    stride_divisor * (take_home_from(basis, unknown, gross) - promised) < gross
+  }
 }
 
 proof fn more_gross_never_owes_less(basis: Basis, unknown: Unknown, low: Int, high: Int) {
@@ -155,5 +205,18 @@ proof fn climbing_skips_no_answer(basis: Basis, unknown: Unknown, promised: Int,
   more_gross_never_owes_less(basis, unknown, tried, tried)
   prove every gross in tried..next { take_home_from(basis, unknown, gross) < promised } by {
     more_gross_never_owes_less(basis, unknown, tried, gross)
+  }
+}
+
+proof fn a_stride_skips_little(basis: Basis, unknown: Unknown, promised: Int, low: Int, high: Int) {
+  require 0 <= low < high <= low + low / stride_divisor + 1
+  require take_home_from(basis, unknown, low) < promised
+  require none_has_much_to_spare(basis, unknown, promised, low)
+  claim none_has_much_to_spare(basis, unknown, promised, high)
+
+  prove every gross in low..high {
+    take_home_from(basis, unknown, gross) < promised + gross - low
+  } by {
+    more_gross_never_owes_less(basis, unknown, low, gross)
   }
 }

@@ -40,7 +40,7 @@ with running(largest_tables(0.123456)), terminal() as client:
     client.send(b'{"id":1,"ask":' + b"[" * (MAX_DATAGRAM - 14))
     assert ask(client, largest | {"x" * 65000: 1})["status"] == "bad_request"
 
-# The slowest question uses every round of the search, and then bisects.
+# These use every round of the climb, and then stride and bisect.
 with running(largest_tables(0.999999)), terminal() as client:
     so_far = dict(pay=MAX_CENTS, pay_tax=0, bonus=0)
     for asked in [dict(ask="gross_pay"), dict(ask="gross_bonus", pay=0)]:
@@ -49,8 +49,15 @@ with running(largest_tables(0.999999)), terminal() as client:
         so_far["pay_tax"] = due["pay_steps"]["tax_to_date"]
         began = time.monotonic()
         reply = ask(client, question(2, take_home=100, year_to_date=so_far, **asked), MAX_DATAGRAM)
-        print(f"the slowest {asked['ask']} took {(time.monotonic() - began) * 1000:.0f} ms")
+        print(f"a slow {asked['ask']} took {(time.monotonic() - began) * 1000:.0f} ms")
         assert reply["take_home"] == 100 and not reply["is_least"]
+
+# The slowest question strides over every allowed gross, because none of them leaves a cent.
+with running(largest_tables(1)), terminal() as client:
+    began = time.monotonic()
+    reply = ask(client, question(3, ask="gross_bonus", pay=0, take_home=1))
+    print(f"the slowest question took {(time.monotonic() - began) * 1000:.0f} ms")
+    assert reply["status"] == "out_of_reach"
 
 with running([largest_tables(0.25)[0] | dict(through="2027-12-31", allowances=[])]):
     clients = [terminal() for _ in range(50)]
