@@ -2,6 +2,7 @@
 """Runs the built server on the largest tables and questions, with many terminals, and badly set up."""
 import datetime
 import json
+import os
 import subprocess
 import time
 
@@ -76,3 +77,9 @@ with running([largest_tables(0.25)[0] | dict(through="2027-12-31", allowances=[]
 
 overlapping = subprocess.run(command(largest_tables(0.25)[:1] * 2), capture_output=True, timeout=30)
 assert overlapping.returncode == 2 and b"can't overlap" in overlapping.stderr
+
+# A misspelled rule is never skipped, even where other programs are told to skip unknown settings.
+misspelled = subprocess.run(command([largest_tables(0.25)[0] | dict(backdate=True)]),
+                            env=os.environ | dict(STET_UNKNOWN_KEYS="warn"),
+                            capture_output=True, timeout=30)
+assert misspelled.returncode == 2 and b"backdate" in misspelled.stderr
