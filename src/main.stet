@@ -4,9 +4,9 @@
 
 import cli
 import io
+import json
 import net
 import serving
-import settings
 import tasks
 import ./protocol
 import ./tables { Tables }
@@ -64,7 +64,9 @@ fn serve(socket: net.Socket, tables: Tables) -> Bool {
 // The exit code is 2 for a bad option or bad tables, and 1 for any other failure.
 fn main() -> u8 {
   options = cli.read<Options>("withholding")
-  tables = settings.json_file<Tables>(options.tables.path())
+  tables = json.decode_strict<Tables>(io.read(options.tables.path())) catch e {
+    return io.report(2, "withholding: can't use the tables: {e}")
+  }
 
   _serving = serving.begin()
   socket = net.listen_udp(options.listen.host, options.listen.port)
