@@ -66,7 +66,7 @@ cents, and each one that you send is from 0 to 10,000,000,000.
 
 A reply is at most three times the size of its question, which limits flooding from a forged address.
 Padding to 1,200 bytes is usually enough. A datagram gets no reply unless it's a JSON object with an
-`id`, an `ask` and no repeated name.
+integer `id`, an `ask` that isn't null, and no repeated name.
 
 ## The calculation
 Each step that can leave a fraction of a cent is rounded by the table's rule of the name in bold.
@@ -102,8 +102,8 @@ JSON. The claims are on `answer_to` in src/protocol.stet, and src/law.stet gives
   table, and `bad_request` means that a period number is wrong.
 - Each period that the totals cover is counted once, under the table that step 3 gives it. That covers
   numbering the periods, finding their last days, backdating, gaps and New Year.
-- The tax on the pay and the bonus that were asked about equals the formulas above in exact arithmetic,
-  and more pay never owes less.
+- The tax on the pay and the bonus that were asked about equals the formulas above in exact arithmetic.
+- More pay never lowers `pay_tax`. It can lower the tax on an `on_top` bonus beside it, and so the total.
 - The tax and the take-home amount add up to the gross, and neither is negative.
 - A gross pay that's found by working backward leaves exactly the promised amount when it's sent back
   in a `withholding` question. A gross bonus leaves at least that.
@@ -127,7 +127,8 @@ the reply is `out_of_reach`, or has `is_least` false. Nothing is proved about ti
 - That `is_least` is true at ordinary rates.
 - Reading and writing JSON, including the tables' file and a reply's `id`, and that a reply is never
   answered.
-- That the largest reply fits in a datagram, and that each datagram that arrives is handled once.
+- That the largest reply fits in a datagram, that each datagram that arrives is handled once, and that
+  its reply is really sent.
 
 test/model.py compares whole replies of the built server with a model in exact fractions, on random
 tables that span one year or three. test/limits.py tries the largest tables and questions.
