@@ -5,8 +5,23 @@ SPEC.md names what the rules cover, but gives no formula, table or message forma
 choices that the authority should confirm.
 
 - **How do the year's totals count?** Withholding is cumulative. The pay so far is projected to a
-  year, and this paycheck withholds the tax to date, less what has been withheld already.
-- **Does a midyear change reach back?** Only if its table says that it's backdated.
+  year, and this paycheck withholds the tax to date, less what has been withheld already. The totals
+  are taken on trust, and go back to January unless `first_period` says otherwise. Without it, a worker
+  who starts in December on $5,000 has nothing withheld, and with it $808. It could be made required.
+- **Does a midyear change reach back?** Over the whole year if its table says that it's backdated, and
+  otherwise only over the period that it falls in, since a question doesn't give earlier paydays. With
+  tables.json, weekly pay of $1,150 on Friday 25 June is in the week that ends on 1 July. So 2 July
+  withholds $196.54 and not $185.54. The alternative is for terminals to send their earlier paydays.
+- **Should a gap that holds no payday be refused?** It is, if a period ends in it. With no table for
+  30 June, a worker who's paid on each 25th is refused from July to December. Sending earlier paydays
+  would settle this too.
+- **How is an `on_top` bonus taxed if it comes before its period's pay?** As if the period had no pay,
+  and later paychecks never correct a bonus's tax. For a worker who starts in July on $5,000 a month,
+  a $10,000 bonus withholds nothing before the first pay, and $3,362 with it or after it. The
+  alternative is for terminals to send the usual pay, or the bonus tax so far.
+- **Must working backward find a gross that only just keeps the promise?** Where tax takes nearly all
+  of each extra dollar, it can miss one that has under a thousandth of itself to spare. It then gives a
+  higher gross, or says `out_of_reach`. The alternative is to refuse tables that are so steep.
 - **May payroll refund tax?** No. If too much was withheld, nothing is withheld until that's used up.
 - **May catching up take a whole paycheck?** Yes, but never more. The spec gives no protected share.
 - **When does the tax year begin?** On 1 January.
@@ -31,5 +46,4 @@ choices that the authority should confirm.
   table is still refused.
 - A table may run over New Year. If it's backdated, it reaches back only to 1 January of the year that
   it begins in.
-- The tax on a bonus is settled when it's paid. Later paychecks don't correct it.
 - Questions and replies aren't logged.
