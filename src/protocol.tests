@@ -37,3 +37,86 @@ test "no kind of reply is answered, even if it's padded" (id: Int, message: Text
   )
   expect reply_to(sample_tables(), encode(id, answer).pad_end(1200)) is none
 }
+
+// The reply to a question with these fields, and the year's `pay`, `pay_tax` and `bonus` so far.
+fn reply_for(
+  fields: Str,
+  so_far: (Int, Int, Int),
+  ask: Str = "withholding",
+  date: Str = "2027-07-20",
+  frequency: Str = "monthly",
+) -> Text {
+  (pay, pay_tax, bonus) = so_far
+  datagram = """
+    \{"id":7,"ask":"{ask}","date":"{date}","frequency":"{frequency}",{fields},
+    "year_to_date":\{"pay":{pay},"pay_tax":{pay_tax},"bonus":{bonus}}}
+    """
+  reply_to(sample_tables(), datagram.pad_end(1200)) else panic("a question gets a reply")
+}
+
+fn is_refused_for(field: Str, reply: Str) -> Bool {
+  reply.starts_with(`{"status":"bad_request","id":7,"message":"\"` + field + `\": `)
+}
+
+test "a starter's bonus sits on the pay that's still to come, forward and backward" {
+  paid = `"first_period":7,"pay":0,"pay_to_come":500000`
+  forward = reply_for(paid + `,"bonus":1000000`, (0, 0, 0))
+  expect forward.contains(`"pay_tax":0,"bonus_tax":336200,"withhold":336200,"take_home":663800,`)
+  expect forward.contains(`"yearly_pay":0,`) and forward.contains(`"before":{"income":6000000,`)
+
+  backward = reply_for(paid + `,"take_home":663800`, (0, 0, 0), ask: "gross_bonus")
+  expect backward.contains(`"is_least":true`)
+    and backward.replace(`,"is_least":true`, "") == forward
+}
+
+test "a bonus withholds the same before its period's pay, with it and after it" {
+  (paid, so_far) = each(
+    (`"pay":0,"pay_to_come":500000`, (3_000_000, 456_000, 0)),
+    (`"pay":500000`, (3_000_000, 456_000, 0)),
+    (`"pay":0,"pay_to_come":0`, (3_500_000, 536_800, 0)),
+  )
+  expect reply_for(paid + `,"bonus":1000000`, so_far).contains(`"bonus_tax":336200,`)
+}
+
+test "pay to come changes the tax on a bonus, and not on the pay beside it" {
+  paid = `"pay":200000,"bonus":1000000`
+  expect reply_for(paid + `,"pay_to_come":300000`, (3_000_000, 456_000, 0))
+    .contains(`"pay_tax":13941,"bonus_tax":336200,"withhold":350141,"take_home":849859,`)
+  expect reply_for(paid, (3_000_000, 456_000, 0)).contains(`"pay_tax":13941,"bonus_tax":269341,`)
+}
+
+test "pay to come doesn't change a separate bonus" {
+  paid = `"pay":0,"bonus":1000000,"pay_to_come":500000`
+  expect reply_for(paid, (1_000_000, 152_000, 0), date: "2027-03-10")
+    .contains(`"bonus_tax":220000,`)
+}
+
+test "a bonus on its own check has to give the pay to come, under either method" {
+  date = each("2027-03-10", "2027-07-20")
+  so_far = (1_000_000, 152_000, 0)
+  expect is_refused_for("pay_to_come", reply_for(`"pay":0,"bonus":1000000`, so_far, date: date))
+  expect is_refused_for(
+    "pay_to_come",
+    reply_for(`"pay":0,"take_home":` + each("0", "780000"), so_far, "gross_bonus", date),
+  )
+  expect reply_for(`"pay":0`, so_far, date: date).contains(`"withhold":0,`)
+}
+
+test "the largest pay to come is taxed, and any other value is refused" {
+  paid = `"first_period":26,"pay":10000000000,"bonus":10000000000,"pay_to_come":`
+  so_far = (10_000_000_000, 0, 10_000_000_000)
+  largest = reply_for(paid + "10000000000", so_far, date: "2027-07-01", frequency: "weekly")
+  expect largest.contains(`"pay_tax":7399982419,"bonus_tax":3700000000,`)
+  expect largest.contains(`"before":{"income":1570000000000,`)
+
+  wrong = paid + each("10000000001", "-1", "null")
+  expect is_refused_for(
+    "pay_to_come",
+    reply_for(wrong, so_far, date: "2027-07-01", frequency: "weekly"),
+  )
+}
+
+test "a question about gross pay can't have pay to come" {
+  fields = `"take_home":419200,"pay_to_come":0`
+  expect is_refused_for("pay_to_come", reply_for(fields, (3_000_000, 456_000, 0), ask: "gross_pay"))
+}
