@@ -2,7 +2,7 @@
 import format { Flat }
 import json { Json }
 import time { Date }
-import ./calendar { BadPeriod, Payday, has_valid_periods }
+import ./calendar { BadPeriod, Payday, current_period, has_valid_periods }
 import ./gross_up { OutOfReach, Unknown }
 import ./law {
   Case, basis_follows_the_law, is_answerable, is_lawful, leaves, search_follows_the_law,
@@ -28,7 +28,10 @@ data WithholdingQuestion {
   year_to_date: YearToDate,
   pay: Cents,
   bonus: Cents = 0,
+  pay_to_come: Cents? = none,
 }
+
+WithholdingQuestion is Json { null_is_none = false }
 
 data PayQuestion { id: Int, payday: Flat<Payday>, year_to_date: YearToDate, take_home: Cents }
 
@@ -38,7 +41,10 @@ data BonusQuestion {
   year_to_date: YearToDate,
   pay: Cents,
   take_home: Cents,
+  pay_to_come: Cents? = none,
 }
+
+BonusQuestion is Json { null_is_none = false }
 
 type Answer =
   | ok(Figures)
@@ -103,6 +109,11 @@ fn answer_to(tables: Tables, question: Question) -> Answer {
   // Working backward keeps the promise, and what it says of other figures is true.
   claim if result is :ok(found) and goal_of(question) is some(goal) {
     keeps_promise(case, goal, found)
+  }
+
+  // A bonus on its own check is never taxed by a guess at its period's pay.
+  claim if result is :ok(found) and found.paycheck.value.pay == 0 {
+    found.paycheck.value.bonus == 0 or stated_pay_to_come(question) is not none
   }
 
   // A valid question on covered dates gets figures, unless its promise is out of reach. No other
@@ -177,6 +188,14 @@ spec fn case_of(tables: Tables, question: Question) -> Case {
     :withholding(asked) => Case { tables, payday: asked.payday.value, so_far: asked.year_to_date }
     :gross_pay(asked) => Case { tables, payday: asked.payday.value, so_far: asked.year_to_date }
     :gross_bonus(asked) => Case { tables, payday: asked.payday.value, so_far: asked.year_to_date }
+  }
+}
+
+spec fn stated_pay_to_come(question: Question) -> Cents? {
+  match question {
+    :withholding(asked) => asked.pay_to_come
+    :gross_pay(_) => none
+    :gross_bonus(asked) => asked.pay_to_come
   }
 }
 
@@ -257,8 +276,39 @@ pub proof fn found_bonus_keeps_the_promise(tables: Tables, asked: BonusQuestion)
       year_to_date: asked.year_to_date,
       pay: asked.pay,
       bonus: found.paycheck.value.bonus,
+      pay_to_come: asked.pay_to_come,
     }
 
     figures(tables, :withholding(again)).paycheck.value.take_home >= asked.take_home
+  }
+}
+
+// The year's pay by the end of this period, whichever checks it's on.
+spec fn pay_by_period_end(asked: WithholdingQuestion) -> Int {
+  asked.year_to_date.pay + asked.pay + (asked.pay_to_come else 0)
+}
+
+spec fn are_same_period(one: Payday, other: Payday) -> Bool {
+  one.frequency == other.frequency
+    and one.first_period == other.first_period
+    and current_period(one) == current_period(other)
+}
+
+// Under one table, a bonus withholds the same before its period's pay, with it and after it.
+pub proof fn bonus_tax_ignores_the_order_of_checks(
+  tables: Tables,
+  one: WithholdingQuestion,
+  other: WithholdingQuestion,
+) {
+  require any rates in tables.tables {
+    rates.covers(one.payday.value.date) and rates.covers(other.payday.value.date)
+  }
+
+  require are_same_period(one.payday.value, other.payday.value)
+  require pay_by_period_end(one) == pay_by_period_end(other)
+  require one.bonus == other.bonus and one.year_to_date.bonus == other.year_to_date.bonus
+  claim if answer_to(tables, :withholding(one)) is :ok(first)
+      and answer_to(tables, :withholding(other)) is :ok(second) {
+    first.paycheck.value.bonus_tax == second.paycheck.value.bonus_tax
   }
 }
