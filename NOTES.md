@@ -15,10 +15,6 @@ choices that the authority should confirm.
 - **Should a gap that holds no payday be refused?** It is, if a period ends in it. With no table for
   30 June, a worker who's paid on each 25th is refused from July to December. Sending earlier paydays
   would settle this too.
-- **How is an `on_top` bonus taxed if it comes before its period's pay?** As if the period had no pay,
-  and later paychecks never correct a bonus's tax. For a worker who starts in July on $5,000 a month,
-  a $10,000 bonus withholds nothing before the first pay, and $3,362 with it or after it. The
-  alternative is for terminals to send the usual pay, or the bonus tax so far.
 - **Must working backward find a gross that only just keeps the promise?** Where tax takes nearly all
   of each extra dollar, it can miss one that has under a thousandth of itself to spare. It then gives a
   higher gross, or says `out_of_reach`. The alternative is to refuse tables that are so steep.
@@ -30,7 +26,7 @@ choices that the authority should confirm.
 
 ## Rules that must always hold
 1. A gross figure that was found by working backward leaves me at least what I was promised, when
-   it's run forward.
+   it's run forward with the same `pay_to_come`.
 2. No cent appears or disappears: what's withheld and what I take home add up to my gross pay, and
    neither is negative.
 3. My tax is what the tables say, to the cent, and is rounded only where and how they say.
@@ -38,8 +34,11 @@ choices that the authority should confirm.
 5. The same question gets the same answer, whoever asks and whatever was asked before.
 6. Nobody gains much by forging my address to flood me: a reply is at most three times the size of
    its question, and a reply is never answered.
+7. Under one table, my bonus withholds the same whether it's paid before, with or after its period's
+   pay, so long as the terminal reports that pay truly.
 
 ## Other rules
+- A later paycheck doesn't correct a bonus's tax.
 - Every allowance in a table applies to every worker.
 - A year's 53rd week, or 27th fortnight, owes a period's share like any other, with its allowances.
 - A backdated table also covers earlier periods of its year that had no table. A payday that has no

@@ -47,6 +47,11 @@ cents, and each one that you send is from 0 to 10,000,000,000.
 | `gross_pay` | `take_home` | the `pay` that leaves that much, with no bonus |
 | `gross_bonus` | `pay`, which may be 0, and `take_home` | the `bonus` with which the whole paycheck leaves that much |
 
+`withholding` and `gross_bonus` also take `pay_to_come`, which is this period's ordinary pay that will be
+paid on a later check. It only affects the tax on an `on_top` bonus. It's required, though it may be 0,
+if `pay` is 0 and the question is a `gross_bonus` or has a `bonus` above 0, whatever the tables' bonus
+method. Elsewhere the default is 0.
+
 | Every question has | |
 |-|-|
 | `id` | Any 64-bit signed integer, which the reply repeats |
@@ -80,7 +85,8 @@ Each step that can leave a fraction of a cent is rounded by the table's rule of 
 4. What hasn't been withheld yet is `owed`. `pay_tax` is that, but from 0 to the pay.
 5. A bonus owes the rise that it causes (**bonus_tax**), up to the whole bonus. With the method
    `separate`, that's the rise in the tax on the year's bonuses, by brackets of their own. With
-   `on_top`, it's the rise in step 2's tax, on the yearly pay plus the year's bonuses.
+   `on_top`, it's the rise in step 2's tax, on the yearly pay plus the year's bonuses. For that yearly
+   pay, step 1 adds `pay_to_come` to the pay to date.
 
 Steps 1, 3 and 5 are rounded by the payday's table.
 
@@ -96,17 +102,20 @@ or an option is wrong, with 1 if it can't listen, and with 0 on SIGTERM.
 ## What's proved
 These hold for any tables that the server accepts, and for any question once it has been read from its
 JSON. The claims are on `answer_to` in src/protocol.stet, and src/law.stet gives them the calculation.
-- A question whose period numbers are valid, and whose periods all have a table, gets figures. The one
-  exception is `out_of_reach`, which is only said if the largest allowed gross leaves too little.
+- A question gets figures if its period numbers are valid, it has `pay_to_come` where that's required,
+  and its periods all have a table. The one exception is `out_of_reach`, which is only said if the
+  largest allowed gross leaves too little.
 - Any other question gets no figures. `no_table` names a date that the question needs and that has no
-  table, and `bad_request` means that a period number is wrong.
+  table, and `bad_request` means that a period number is wrong or a required field is missing.
 - Each period that the totals cover is counted once, under the table that step 3 gives it. That covers
   numbering the periods, finding their last days, backdating, gaps and New Year.
 - The tax on the pay and the bonus that were asked about equals the formulas above in exact arithmetic.
+- Under one table, a bonus withholds the same before its period's pay, with it and after it, if the
+  terminal reports that pay truly.
 - More pay never lowers `pay_tax`. It can lower the tax on an `on_top` bonus beside it, and so the total.
 - The tax and the take-home amount add up to the gross, and neither is negative.
 - A gross pay that's found by working backward leaves exactly the promised amount when it's sent back
-  in a `withholding` question. A gross bonus leaves at least that.
+  in a `withholding` question. A gross bonus leaves at least that, with the same `pay_to_come`.
 - A cent less than that gross breaks the promise, and if `is_least` is true, so does every lower one.
 - If any allowed gross keeps the promise with a thousandth of itself to spare, then that gross or a
   lower one is found.

@@ -12,7 +12,7 @@ import ./withholding {
 import ./yearly { yearly_tax }
 
 // One worker's payday, apart from the amounts that are paid on it.
-pub spec data Case { tables: Tables, payday: Payday, so_far: YearToDate }
+pub spec data Case { tables: Tables, payday: Payday, so_far: YearToDate, pay_to_come: Int }
 
 pub spec fn is_answerable(case: Case) -> Bool {
   has_valid_periods(case.payday) and has_every_table(case.tables, case.payday)
@@ -61,7 +61,8 @@ pub spec fn pay_tax(case: Case, pay: Int) -> Int {
 pub spec fn bonus_tax(case: Case, pay: Int, bonus: Int) -> Int {
   opaque
   rates = payday_table(case) else return 0
-  collected(bonus_owes(rates, yearly_pay(case, pay), case.so_far.bonus, bonus), bonus)
+  income = yearly_pay(case, pay + case.pay_to_come)
+  collected(bonus_owes(rates, income, case.so_far.bonus, bonus), bonus)
 }
 
 pub spec fn take_home(case: Case, pay: Int, bonus: Int) -> Int {
@@ -87,6 +88,7 @@ pub spec fn is_lawful(case: Case, paycheck: Paycheck) -> Bool {
 // So what's proved of a basis and its paychecks holds of the question that it was made for.
 pub proof fn basis_follows_the_law(basis: Basis, case: Case) {
   require is_basis_for(basis, case.tables, case.payday, case.so_far)
+  require basis.pay_to_come == case.pay_to_come
   claim every pay: Int { pay_tax(case, pay) == collected(pay_owes(basis, pay), pay) } by {
     pay_follows_the_law(basis, case, pay)
   }
@@ -100,6 +102,7 @@ pub proof fn basis_follows_the_law(basis: Basis, case: Case) {
 
 pub proof fn search_follows_the_law(basis: Basis, case: Case, unknown: Unknown) {
   require is_basis_for(basis, case.tables, case.payday, case.so_far)
+  require basis.pay_to_come == case.pay_to_come
   claim every gross in 0..=10_000_000_000 {
     leaves(case, unknown, gross) == take_home_from(basis, unknown, gross)
   }

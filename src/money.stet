@@ -4,9 +4,9 @@ import json { Json }
 // The most that one amount in a request or a table may be, which is 100 million dollars.
 pub const max_cents = 10_000_000_000
 
-// A bound for the proofs that nothing overflows. The largest totals and pay, taken as one week's,
-// project to 104 times `max_cents`, and rounding and bonuses add less than the rest.
-pub const max_income = 110 * max_cents
+// A bound for the proofs that nothing overflows. The largest totals, pay and pay to come, taken as
+// one week's, project to 156 times `max_cents`, and rounding and bonuses add less than the rest.
+pub const max_income = 160 * max_cents
 
 // A rate's `units` are millionths, so an amount times them is in millionths of a cent.
 pub const millionths = 1_000_000

@@ -8,8 +8,8 @@ import ./law {
   Case, basis_follows_the_law, is_answerable, is_lawful, leaves, search_follows_the_law,
 }
 import ./money { Cents }
-import ./tables { NoTable, Tables }
-import ./withholding { Basis, Paycheck, YearToDate, lacks_table_on }
+import ./tables { NoTable, Tables, days_under_one_table_share_it }
+import ./withholding { Basis, Paycheck, Unstated, YearToDate, lacks_table_on }
 
 // A sender's address can be forged, so a reply is at most this many times the size of its question.
 // That's the limit that QUIC sets, and as there, a caller pads what it sends to get more.
@@ -118,14 +118,18 @@ fn answer_to(tables: Tables, question: Question) -> Answer {
 
   // A valid question on covered dates gets figures, unless its promise is out of reach. No other
   // does.
-  claim (result is :ok(_) | :out_of_reach) == is_answerable(case)
+  claim (result is :ok(_) | :out_of_reach)
+    == (is_answerable(case) and not omits_pay_to_come(question))
   claim if result is :out_of_reach {
     goal_of(question) is some(goal) and is_out_of_reach(case, goal)
   }
 
   // A refusal gives a true reason.
   claim if result is :no_table(missing) { lacks_table_on(tables, case.payday, missing.date) }
-  claim if result is :bad_request(_) { not has_valid_periods(case.payday) }
+  claim if result is :bad_request(_) {
+    not has_valid_periods(case.payday) or omits_pay_to_come(question)
+  }
+
   claim result is not :too_short(_)
 
   // No question is lost to an overflow, or to a search that never ends.
@@ -135,6 +139,7 @@ fn answer_to(tables: Tables, question: Question) -> Answer {
   Answer.ok(figures(tables, question)) catch e {
     match e {
       BadPeriod(mistake) => :bad_request(Mistake { message: mistake.message })
+      Unstated(field) => :bad_request(Mistake { message: field.message })
       NoTable(missing) => :no_table(missing)
       OutOfReach(_) => :out_of_reach
     }
@@ -159,7 +164,8 @@ fn figures(tables: Tables, question: Question) -> Figures {
 
   match question {
     :withholding(asked) => {
-      basis = Basis(tables, asked.payday.value, asked.year_to_date)
+      to_come = pay_to_come(asked.pay_to_come, is_needed: asked.pay == 0 and asked.bonus > 0)
+      basis = Basis(tables, asked.payday.value, asked.year_to_date, to_come)
       proof basis_follows_the_law(basis, case)
       Figures { paycheck: Flat(basis.paycheck(asked.pay, asked.bonus)) }
     }
@@ -170,12 +176,19 @@ fn figures(tables: Tables, question: Question) -> Figures {
       work_backward(basis, :pay, asked.take_home)
     }
     :gross_bonus(asked) => {
-      basis = Basis(tables, asked.payday.value, asked.year_to_date)
+      to_come = pay_to_come(asked.pay_to_come, is_needed: asked.pay == 0)
+      basis = Basis(tables, asked.payday.value, asked.year_to_date, to_come)
       proof basis_follows_the_law(basis, case)
       proof search_follows_the_law(basis, case, :bonus(asked.pay))
       work_backward(basis, :bonus(asked.pay), asked.take_home)
     }
   }
+}
+
+// A bonus on its own check doesn't show whether its period's pay is still to come, so there it has
+// no default.
+fn pay_to_come(sent: Cents?, is_needed: Bool) -> Cents? {
+  if sent is none and not is_needed { 0 } else { sent }
 }
 
 fn work_backward(basis: Basis, unknown: Unknown, promised: Cents) -> Figures {
@@ -184,11 +197,13 @@ fn work_backward(basis: Basis, unknown: Unknown, promised: Cents) -> Figures {
 }
 
 spec fn case_of(tables: Tables, question: Question) -> Case {
-  match question {
-    :withholding(asked) => Case { tables, payday: asked.payday.value, so_far: asked.year_to_date }
-    :gross_pay(asked) => Case { tables, payday: asked.payday.value, so_far: asked.year_to_date }
-    :gross_bonus(asked) => Case { tables, payday: asked.payday.value, so_far: asked.year_to_date }
+  (payday, so_far) = match question {
+    :withholding(asked) => (asked.payday.value, asked.year_to_date)
+    :gross_pay(asked) => (asked.payday.value, asked.year_to_date)
+    :gross_bonus(asked) => (asked.payday.value, asked.year_to_date)
   }
+
+  Case { tables, payday, so_far, pay_to_come: stated_pay_to_come(question) else 0 }
 }
 
 spec fn stated_pay_to_come(question: Question) -> Cents? {
@@ -196,6 +211,14 @@ spec fn stated_pay_to_come(question: Question) -> Cents? {
     :withholding(asked) => asked.pay_to_come
     :gross_pay(_) => none
     :gross_bonus(asked) => asked.pay_to_come
+  }
+}
+
+spec fn omits_pay_to_come(question: Question) -> Bool {
+  stated_pay_to_come(question) is none and match question {
+    :withholding(asked) => asked.pay == 0 and asked.bonus > 0
+    :gross_pay(_) => false
+    :gross_bonus(asked) => asked.pay == 0
   }
 }
 
@@ -311,4 +334,6 @@ pub proof fn bonus_tax_ignores_the_order_of_checks(
       and answer_to(tables, :withholding(other)) is :ok(second) {
     first.paycheck.value.bonus_tax == second.paycheck.value.bonus_tax
   }
+
+  days_under_one_table_share_it(tables, one.payday.value.date, other.payday.value.date)
 }

@@ -107,6 +107,13 @@ proof fn tables_never_overlap(tables: Tables) {
   }
 }
 
+pub proof fn days_under_one_table_share_it(tables: Tables, one: Date, other: Date) {
+  require any rates in tables.tables { rates.covers(one) and rates.covers(other) }
+  claim table_for(tables.tables, one, one) == table_for(tables.tables, other, other)
+
+  tables_never_overlap(tables)
+}
+
 pub proof fn tables_begin_on_different_days(tables: Tables) {
   claim every one in tables.tables {
     every other in tables.tables {

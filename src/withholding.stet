@@ -16,17 +16,23 @@ import ./yearly { YearlySteps, yearly_tax, yearly_tax_never_falls }
 // The totals before this paycheck. `pay` and `pay_tax` leave out bonuses and their tax.
 pub data YearToDate is Json { pay: Cents, pay_tax: Cents, bonus: Cents }
 
+// What a terminal left out, where a guess could withhold too little.
+pub table Unstated | message: Str {
+  pay_to_come      | `"pay_to_come": is needed for a bonus with no pay. Send this period's pay that's on a later check, or 0`
+}
+
 // A run of periods that one table applies to.
 pub data Term { rates: RateTable, periods: Period }
 
 // All that a paycheck's tax depends on, apart from the paycheck's own amounts. `rates` is the
-// table in force on the payday.
+// table in force on the payday, and `pay_to_come` is this period's pay that's on a later check.
 pub type Basis {
   pub readonly frequency: Frequency,
   pub readonly periods: Periods,
   pub readonly rates: RateTable,
   pub readonly terms: List<Term>,
   pub readonly so_far: YearToDate,
+  pub readonly pay_to_come: Cents,
 }
   // The terms have as many periods as the pay to date is divided by.
   claim @terms.sum(term => term.periods) == @periods.current - @periods.first + 1
@@ -55,19 +61,27 @@ pub data Paycheck is Json {
   bonus_steps: BonusSteps?,
 }
 
-pub fn Basis.new(tables: Tables, payday: Payday, so_far: YearToDate) -> Basis {
+// `to_come` is none if the pay to come is needed and wasn't given. That's refused here because it
+// ranks with a wrong period: after a payday with no table, and before an earlier period with none.
+pub fn Basis.new(tables: Tables, payday: Payday, so_far: YearToDate, to_come: Cents? = 0) -> Basis {
   claim if succeeds {
     tables.tables.has(result.rates) and result.rates.from <= payday.date <= result.rates.through
   }
 
   claim never panics
-  claim succeeds == (has_valid_periods(payday) and has_every_table(tables, payday))
-  claim if succeeds { is_basis_for(result, tables, payday, so_far) }
+  claim succeeds
+    == (has_valid_periods(payday) and to_come is not none and has_every_table(tables, payday))
+  claim if succeeds {
+    is_basis_for(result, tables, payday, so_far) and to_come == result.pay_to_come
+  }
+
   claim if fails BadPeriod(_) { not has_valid_periods(payday) }
+  claim if fails Unstated(_) { to_come is none }
   claim if fails NoTable(missing) { lacks_table_on(tables, payday, missing.date) }
 
   rates = tables.in_force(payday.date)
   periods = payday.periods()
+  pay_to_come = to_come else fail Unstated.pay_to_come
   var terms = List<Term>()
   for period in periods.first..periods.current {
     // The terms so far hold each period before this one, once, under its own table.
@@ -84,7 +98,7 @@ pub fn Basis.new(tables: Tables, payday: Payday, so_far: YearToDate) -> Basis {
 
   proof tables_begin_on_different_days(tables)
   add_period(edit terms, rates)
-  Basis { frequency: payday.frequency, periods, rates, terms, so_far }
+  Basis { frequency: payday.frequency, periods, rates, terms, so_far, pay_to_come }
 }
 
 fn add_period(edit terms: List<Term>, rates: RateTable) {
@@ -104,18 +118,25 @@ fn add_period(edit terms: List<Term>, rates: RateTable) {
   }
 }
 
+// The year's pay so far and `pay`, projected to a year.
+fn Basis.yearly_pay(self, pay: Int) -> Int {
+  proved require 0 <= pay <= 2 * max_cents
+  claim never panics
+  claim 0 <= result <= max_income - 2 * max_cents
+  claim result == projected(self, pay)
+
+  @rates.rounding.yearly_pay.apply((@so_far.pay + pay) * @frequency.per_year, @periods.count())
+}
+
 fn Basis.pay_steps(self, pay: Cents) -> PaySteps {
   claim never panics
-  claim 0 <= result.yearly_pay <= max_income - 2 * max_cents
   claim result.owed <= 55 * max_income
   claim result.yearly_pay == projected(self, pay)
   claim result.owed == pay_owes(self, pay)
 
-  rounding = @rates.rounding
   periods = @periods.count()
   periods_per_year = @frequency.per_year
-  pay_to_date = @so_far.pay + pay
-  yearly_pay = rounding.yearly_pay.apply(pay_to_date * periods_per_year, periods)
+  yearly_pay = @yearly_pay(pay)
   terms = @terms.map(term => TermSteps {
     table_from: term.rates.from,
     periods: term.periods,
@@ -129,12 +150,12 @@ fn Basis.pay_steps(self, pay: Cents) -> PaySteps {
   prove terms.sum(term => term.periods) == periods
   prove terms.sum(term => term.year.tax * term.periods) <= max_income * periods
   weighted_tax = terms.sum(term => term.year.tax * term.periods)
-  tax_to_date = rounding.tax_to_date.apply(weighted_tax, periods_per_year)
+  tax_to_date = @rates.rounding.tax_to_date.apply(weighted_tax, periods_per_year)
   PaySteps {
     period: @periods.current,
     periods,
     periods_per_year,
-    pay_to_date,
+    pay_to_date: @so_far.pay + pay,
     yearly_pay,
     terms,
     tax_to_date,
@@ -161,7 +182,7 @@ pub fn Basis.paycheck(self, pay: Cents, bonus: Cents = 0) -> Paycheck {
 
   pay_steps = @pay_steps(pay)
   bonus_steps: BonusSteps? = if bonus > 0 {
-    bonuses.steps(@rates, pay_steps.yearly_pay, @so_far.bonus, bonus)
+    bonuses.steps(@rates, @yearly_pay(pay + @pay_to_come), @so_far.bonus, bonus)
   } else {
     none
   }
@@ -244,7 +265,7 @@ pub spec fn pay_owes(basis: Basis, pay: Int) -> Int {
 }
 
 pub spec fn bonus_beside_owes(basis: Basis, pay: Int, bonus: Int) -> Int {
-  bonus_owes(basis.rates, projected(basis, pay), basis.so_far.bonus, bonus)
+  bonus_owes(basis.rates, projected(basis, pay + basis.pay_to_come), basis.so_far.bonus, bonus)
 }
 
 pub spec fn collected(owed: Int, paid: Int) -> Int {

@@ -31,7 +31,8 @@ def question(id, **rest):
 
 
 with running(largest_tables(0.123456)), terminal() as client:
-    largest = question(-2**63, ask="withholding", pay=MAX_CENTS, bonus=MAX_CENTS)
+    largest = question(-2**63, ask="withholding", pay=MAX_CENTS, bonus=MAX_CENTS,
+                       pay_to_come=MAX_CENTS)
     reply = ask(client, largest, MAX_DATAGRAM)
     assert len(reply["pay_steps"]["terms"]) == 20
     assert all(len(term["year"]["bands"]) == 24 for term in reply["pay_steps"]["terms"])
@@ -44,7 +45,7 @@ with running(largest_tables(0.123456)), terminal() as client:
 # These use every round of the climb, and then stride and bisect.
 with running(largest_tables(0.999999)), terminal() as client:
     so_far = dict(pay=MAX_CENTS, pay_tax=0, bonus=0)
-    for asked in [dict(ask="gross_pay"), dict(ask="gross_bonus", pay=0)]:
+    for asked in [dict(ask="gross_pay"), dict(ask="gross_bonus", pay=0, pay_to_come=0)]:
         so_far["pay_tax"] = 0
         due = ask(client, question(1, ask="withholding", pay=0, year_to_date=so_far))
         so_far["pay_tax"] = due["pay_steps"]["tax_to_date"]
@@ -56,7 +57,7 @@ with running(largest_tables(0.999999)), terminal() as client:
 # The slowest question strides over every allowed gross, because none of them leaves a cent.
 with running(largest_tables(1)), terminal() as client:
     began = time.monotonic()
-    reply = ask(client, question(3, ask="gross_bonus", pay=0, take_home=1))
+    reply = ask(client, question(3, ask="gross_bonus", pay=0, pay_to_come=MAX_CENTS, take_home=1))
     print(f"the slowest question took {(time.monotonic() - began) * 1000:.0f} ms")
     assert reply["status"] == "out_of_reach"
 

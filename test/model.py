@@ -118,7 +118,8 @@ def paycheck(each_period, question, pay, bonus):
     """The whole reply to a question about withholding."""
     for_pay = pay_steps(each_period, question, pay)
     earlier = question["year_to_date"]["bonus"]
-    for_bonus = bonus_steps(each_period[-1], for_pay["yearly_pay"], earlier, bonus)
+    whole_period = pay_steps(each_period, question, pay + question.get("pay_to_come", 0))
+    for_bonus = bonus_steps(each_period[-1], whole_period["yearly_pay"], earlier, bonus)
     pay_tax, bonus_tax = min(max(for_pay["owed"], 0), pay), min(for_bonus["owed"], bonus)
     withhold = pay_tax + bonus_tax
     reply = dict(status="ok", id=question["id"], pay=pay, bonus=bonus, pay_tax=pay_tax,
@@ -195,24 +196,45 @@ def check_backward(reply, promised, unknown, forward):
     assert all(forward(each)["take_home"] < promised for each in lower if each >= 0)
 
 
+def unstated_fields(question):
+    """The fields that this question has to send, and doesn't."""
+    has_bonus = question["ask"] == "gross_bonus" or question.get("bonus", 0) > 0
+    needed = dict(pay_to_come=has_bonus and question["pay"] == 0)
+    return [field for field, is_needed in needed.items() if is_needed and field not in question]
+
+
+def check_reply(reply, days, each_period, question):
+    forward = functools.partial(paycheck, each_period, question)
+    unstated = unstated_fields(question)
+    if unstated and each_period[-1]:
+        assert reply["status"] == "bad_request" and reply["message"].split('"')[1] in unstated
+    elif None in each_period:
+        missing = days[each_period.index(None)] if each_period[-1] else question["date"]
+        assert reply == dict(status="no_table", id=question["id"], date=missing)
+    elif question["ask"] == "withholding":
+        assert reply == forward(question["pay"], question["bonus"])
+    elif question["ask"] == "gross_pay":
+        check_backward(reply, question["take_home"], "pay", lambda gross: forward(gross, 0))
+    else:
+        check_backward(reply, question["take_home"], "bonus",
+                       lambda gross: forward(question["pay"], gross))
+
+
 def check(client, tables, question):
     pay, bonus, promised = amount(), amount(), amount()
-    replies = [ask(client, question | asked) for asked in [
-        dict(ask="withholding", pay=pay, bonus=bonus),
+    to_come = random.choice([{}, dict(pay_to_come=amount(10))])
+    questions = [question | asked for asked in [
+        dict(ask="withholding", pay=pay, bonus=bonus) | to_come,
         dict(ask="gross_pay", take_home=promised),
-        dict(ask="gross_bonus", pay=pay, take_home=promised),
+        dict(ask="gross_bonus", pay=pay, take_home=promised) | to_come,
     ]]
+    replies = [ask(client, asked) for asked in questions]
     days, each_period = table_of_each_period(tables, question)
-    if None in each_period:
-        missing = days[each_period.index(None)] if each_period[-1] else question["date"]
-        assert replies == [dict(status="no_table", id=question["id"], date=missing)] * 3
-    else:
-        forward = functools.partial(paycheck, each_period, question)
-        assert replies[0] == forward(pay, bonus)
-        check_backward(replies[1], promised, "pay", lambda gross: forward(gross, 0))
-        check_backward(replies[2], promised, "bonus", lambda gross: forward(pay, gross))
+    for asked, reply in zip(questions, replies):
+        check_reply(reply, days, each_period, asked)
     not_least = ["not least" for reply in replies if reply.get("is_least") is False]
-    return [reply["status"] for reply in replies] + not_least
+    refused = [reply["message"].split('"')[1] for reply in replies if "message" in reply]
+    return [reply["status"] for reply in replies] + not_least + refused
 
 
 def hard_cases(tables, question):
@@ -252,5 +274,6 @@ for years in SPANS:
             reached.update(hard_cases(tables, question))
 print(dict(statuses), dict(reached))
 assert statuses["ok"] > 10000 and statuses["no_table"] > 200 and statuses["out_of_reach"] > 200
+assert statuses["pay_to_come"] > 200
 assert statuses["not least"] < statuses["ok"] / 100
 assert len(reached) == 5 and min(reached.values()) >= 20
