@@ -1,4 +1,4 @@
-import ./samples { sample_tables }
+import ./samples { sample_tables, tables_with }
 
 const valid_question = `{"id":7,"ask":"gross_bonus","date":"2027-09-30","frequency":"weekly","period":40,"first_period":2,"pay":100000,"take_home":250000,"year_to_date":{"pay":3800000,"pay_tax":500000,"bonus":10000}}`
 
@@ -45,13 +45,14 @@ fn reply_for(
   ask: Str = "withholding",
   date: Str = "2027-07-20",
   frequency: Str = "monthly",
+  tables: Tables = sample_tables(),
 ) -> Text {
   (pay, pay_tax, bonus) = so_far
   datagram = """
     \{"id":7,"ask":"{ask}","date":"{date}","frequency":"{frequency}",{fields},
     "year_to_date":\{"pay":{pay},"pay_tax":{pay_tax},"bonus":{bonus}}}
     """
-  reply_to(sample_tables(), datagram.pad_end(1200)) else panic("a question gets a reply")
+  reply_to(tables, datagram.pad_end(1200)) else panic("a question gets a reply")
 }
 
 fn is_refused_for(field: Str, reply: Str) -> Bool {
@@ -119,4 +120,43 @@ test "the largest pay to come is taxed, and any other value is refused" {
 test "a question about gross pay can't have pay to come" {
   fields = `"take_home":419200,"pay_to_come":0`
   expect is_refused_for("pay_to_come", reply_for(fields, (3_000_000, 456_000, 0), ask: "gross_pay"))
+}
+
+test "a first paycheck after the first period has to say when the worker started" {
+  date = "2027-12-30"
+  (ask, fields) = each(
+    ("withholding", `"pay":500000`),
+    ("gross_pay", `"take_home":419200`),
+    ("gross_bonus", `"pay":500000,"take_home":600000`),
+  )
+  expect is_refused_for("first_period", reply_for(fields, (0, 0, each(0, 100_000)), ask, date))
+}
+
+test "a first period that's sent is taken on trust" {
+  date = "2027-12-30"
+  expect reply_for(`"pay":500000,"first_period":12`, (0, 0, 0), date: date)
+    .contains(`"pay_tax":80800,`)
+  expect reply_for(`"pay":500000,"first_period":1`, (0, 0, 0), date: date).contains(`"pay_tax":0,`)
+}
+
+test "it's the payroll's own period that decides whether a first period is needed" {
+  expect reply_for(`"pay":500000,"period":1`, (0, 0, 0), date: "2027-02-01")
+    .contains(`"pay_tax":76000,`)
+  (fields, date) = each((`"pay":500000`, "2027-02-01"), (`"pay":500000,"period":2`, "2027-01-31"))
+  expect is_refused_for("first_period", reply_for(fields, (0, 0, 0), date: date))
+}
+
+test "a missing field ranks after a payday with no table, and before an earlier period with none" {
+  expect reply_for(`"pay":0,"bonus":500`, (0, 0, 0), date: "2028-03-10")
+    == `{"status":"no_table","id":7,"date":"2028-03-10"}`
+
+  tables = tables_with("2027-06-30", "2027-05-31")
+  expect is_refused_for("pay_to_come", reply_for(`"pay":0,"bonus":500`, (1, 0, 0), tables: tables))
+  expect is_refused_for("first_period", reply_for(`"pay":500`, (0, 0, 0), tables: tables))
+}
+
+test "a null period is the date's, but a null first period is refused" {
+  so_far = (3_000_000, 456_000, 0)
+  expect reply_for(`"pay":500000,"period":null`, so_far) == reply_for(`"pay":500000`, so_far)
+  expect is_refused_for("first_period", reply_for(`"pay":500000,"first_period":null`, so_far))
 }
