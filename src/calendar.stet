@@ -16,12 +16,14 @@ pub type Period = Int where 1 <= it <= 54
 
 // `period` is for a payroll whose paydays don't fall one in each of the calendar's periods, and
 // `first_period` is for a worker whose totals don't go back to January.
-pub data Payday is Json {
+pub data Payday {
   date: Date,
   frequency: Frequency,
-  period: Period? = none,
-  first_period: Period = 1,
+  period: Period?? = none,  // This alone may be null, which is the same as leaving it out.
+  first_period: Period? = none,
 }
+
+pub Payday is Json { null_is_none = false }
 
 // The periods that a worker's totals cover, including the one that's being paid.
 pub data Periods { first: Period, current: Period } where first <= current
@@ -75,14 +77,15 @@ fn month_end(year: Int, month: Int) -> Date? {
 pub fn Payday.periods(self) -> Periods {
   claim succeeds == has_valid_periods(self)
   claim if succeeds {
-    result.first == @first_period and result.current == current_period(self)
+    result.first == first_covered(self) and result.current == current_period(self)
   }
 
   by_date = @frequency.period_of(@date)
-  current = @period else by_date
+  current = (@period else none) else by_date
+  first = @first_period else 1
   if (current - by_date).abs() > 1 { fail BadPeriod.far_from_date }
-  if current < @first_period { fail BadPeriod.before_first_period }
-  Periods { first: @first_period, current }
+  if current < first { fail BadPeriod.before_first_period }
+  Periods { first, current }
 }
 
 pub fn Periods.count(self) -> Period { @current - @first + 1 }
@@ -107,13 +110,19 @@ pub spec fn period_holding(frequency: Frequency, date: Date) -> Int {
 }
 
 pub spec fn current_period(payday: Payday) -> Int {
-  payday.period else period_holding(payday.frequency, payday.date)
+  if payday.period is some(some(sent)) {
+    sent
+  } else {
+    period_holding(payday.frequency, payday.date)
+  }
 }
+
+pub spec fn first_covered(payday: Payday) -> Int { payday.first_period else 1 }
 
 pub spec fn has_valid_periods(payday: Payday) -> Bool {
   by_date = period_holding(payday.frequency, payday.date)
   by_date - 1 <= current_period(payday) <= by_date + 1
-    and payday.first_period <= current_period(payday)
+    and first_covered(payday) <= current_period(payday)
 }
 
 spec fn end_of_month(date: Date, month: Int) -> Date {

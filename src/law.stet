@@ -1,7 +1,7 @@
 // The README's calculation, from the tables and a question alone. It's only for claims, and goes
 // period by period, so that it doesn't depend on how the code groups periods into terms.
 import ./bonus as bonuses { bonus_owes }
-import ./calendar { Frequency, Payday, current_period, has_valid_periods }
+import ./calendar { Frequency, Payday, current_period, first_covered, has_valid_periods }
 import ./gross_up { Unknown, take_home_from }
 import ./money { rounded }
 import ./tables { RateTable, Tables, table_for }
@@ -30,7 +30,7 @@ spec fn periods_in_year(frequency: Frequency) -> Int {
 }
 
 spec fn covered_periods(payday: Payday) -> [Int] {
-  range_list(payday.first_period, current_period(payday) + 1)
+  range_list(first_covered(payday), current_period(payday) + 1)
 }
 
 spec fn payday_table(case: Case) -> RateTable? {

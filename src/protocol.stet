@@ -2,7 +2,7 @@
 import format { Flat }
 import json { Json }
 import time { Date }
-import ./calendar { BadPeriod, Payday, current_period, has_valid_periods }
+import ./calendar { BadPeriod, Payday, current_period, first_covered, has_valid_periods }
 import ./gross_up { OutOfReach, Unknown }
 import ./law {
   Case, basis_follows_the_law, is_answerable, is_lawful, leaves, search_follows_the_law,
@@ -114,6 +114,12 @@ fn answer_to(tables: Tables, question: Question) -> Answer {
   // A bonus on its own check is never taxed by a guess at its period's pay.
   claim if result is :ok(found) and found.paycheck.value.pay == 0 {
     found.paycheck.value.bonus == 0 or stated_pay_to_come(question) is not none
+  }
+
+  // The year's first pay is only spread over earlier periods if the terminal says that it should
+  // be.
+  claim if result is :ok(found) and case.so_far.pay == 0 and case.payday.first_period is none {
+    found.paycheck.value.pay_steps.periods == 1
   }
 
   // A valid question on covered dates gets figures, unless its promise is out of reach. No other
@@ -313,7 +319,7 @@ spec fn pay_by_period_end(asked: WithholdingQuestion) -> Int {
 
 spec fn are_same_period(one: Payday, other: Payday) -> Bool {
   one.frequency == other.frequency
-    and one.first_period == other.first_period
+    and first_covered(one) == first_covered(other)
     and current_period(one) == current_period(other)
 }
 

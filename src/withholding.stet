@@ -7,7 +7,8 @@ import json { Json }
 import time { Date }
 import ./bonus as bonuses { BonusSteps, bonus_owes }
 import ./calendar {
-  BadPeriod, Frequency, Payday, Period, Periods, current_period, has_valid_periods, period_end,
+  BadPeriod, Frequency, Payday, Period, Periods, current_period, first_covered, has_valid_periods,
+  period_end,
 }
 import ./money { Cents, max_cents, max_income, rounded, rounding_keeps_order }
 import ./tables { NoTable, RateTable, Tables, table_for, tables_begin_on_different_days }
@@ -205,14 +206,14 @@ pub spec fn period_table(tables: Tables, payday: Payday, period: Int) -> RateTab
 }
 
 pub spec fn has_every_table(tables: Tables, payday: Payday) -> Bool {
-  every period in payday.first_period..=current_period(payday) {
+  every period in first_covered(payday)..=current_period(payday) {
     period_table(tables, payday, period) is not none
   }
 }
 
 // `date` is one that this payday needs a table for, and it has none.
 pub spec fn lacks_table_on(tables: Tables, payday: Payday, date: Date) -> Bool {
-  is_needed = date == payday.date or any period in payday.first_period..current_period(payday) {
+  is_needed = date == payday.date or any period in first_covered(payday)..current_period(payday) {
     date == period_end(payday, period)
   }
 
@@ -231,7 +232,7 @@ pub spec fn table_of_each_period(terms: [Term]) -> [RateTable] {
 
 // Each period that the totals cover is counted once, in order, and under its own table.
 pub spec fn is_basis_for(basis: Basis, tables: Tables, payday: Payday, so_far: YearToDate) -> Bool {
-  first = payday.first_period
+  first = first_covered(payday)
   current = current_period(payday)
   counted = table_of_each_period(basis.terms)
   basis.frequency == payday.frequency
