@@ -6,8 +6,7 @@ choices that the authority should confirm.
 
 - **How do the year's totals count?** Withholding is cumulative. The pay so far is projected to a
   year, and this paycheck withholds the tax to date, less what has been withheld already. The totals
-  are taken on trust, and go back to January unless `first_period` says otherwise. Without it, a worker
-  who starts in December on $5,000 has nothing withheld, and with it $808. It could be made required.
+  are taken on trust.
 - **Does a midyear change reach back?** Over the whole year if its table says that it's backdated, and
   otherwise only over the period that it falls in, since a question doesn't give earlier paydays. With
   tables.json, weekly pay of $1,150 on Friday 25 June is in the week that ends on 1 July. So 2 July
@@ -36,6 +35,8 @@ choices that the authority should confirm.
    its question, and a reply is never answered.
 7. Under one table, my bonus withholds the same whether it's paid before, with or after its period's
    pay, so long as the terminal reports that pay truly.
+8. If I've had no pay this year, I'm not taken to have been unpaid since January unless the terminal
+   says so.
 
 ## Other rules
 - A later paycheck doesn't correct a bonus's tax.

@@ -58,8 +58,11 @@ method. Elsewhere the default is 0.
 | `date` | The payday |
 | `frequency` | `weekly`, `biweekly`, `semimonthly`, `monthly`, `quarterly` or `yearly` |
 | `year_to_date` | The sums of `pay`, `pay_tax` and `bonus` in the year's earlier paychecks. `pay_tax` leaves out the tax on bonuses |
-| `first_period`, optional | The first period that those totals cover, for a worker who started midyear. The default is 1 |
+| `first_period`, sometimes required | The first period that those totals cover, for a worker who started midyear. It's required if this period's number is above 1 and `year_to_date.pay` is 0, and a 1 that's sent is taken on trust. Elsewhere the default is 1 |
 | `period`, optional | This period's number. The default is the date's, counting weeks from 1 January and splitting months after the 15th. Send it if your paydays don't fall one in each period, as when they're on the 1st and the 15th. It must be within 1 of the date's |
+
+**Send the same `first_period` all year.** Once a worker has been paid, the server can't notice that it's
+missing. It then spreads their pay back to January, which can withhold too little.
 
 | `status` | Meaning |
 |-|-|
@@ -68,6 +71,9 @@ method. Elsewhere the default is 0.
 | `out_of_reach` | No gross was found, and the largest allowed leaves too little |
 | `bad_request` | `message` says what's wrong. An unknown field is refused |
 | `too_short` | Add spaces to make the question `pad_to` bytes, and send it again |
+
+A payday without a table gets `no_table` even if a period number is wrong, or `pay_to_come` or
+`first_period` is missing. Those mistakes come before an earlier period without a table.
 
 A reply is at most three times the size of its question, which limits flooding from a forged address.
 Padding to 1,200 bytes is usually enough. A datagram gets no reply unless it's a JSON object with an
@@ -102,9 +108,9 @@ or an option is wrong, with 1 if it can't listen, and with 0 on SIGTERM.
 ## What's proved
 These hold for any tables that the server accepts, and for any question once it has been read from its
 JSON. The claims are on `answer_to` in src/protocol.stet, and src/law.stet gives them the calculation.
-- A question gets figures if its period numbers are valid, it has `pay_to_come` where that's required,
-  and its periods all have a table. The one exception is `out_of_reach`, which is only said if the
-  largest allowed gross leaves too little.
+- A question gets figures if its period numbers are valid, it has `pay_to_come` and `first_period` where
+  they're required, and its periods all have a table. The one exception is `out_of_reach`, which is only
+  said if the largest allowed gross leaves too little.
 - Any other question gets no figures. `no_table` names a date that the question needs and that has no
   table, and `bad_request` means that a period number is wrong or a required field is missing.
 - Each period that the totals cover is counted once, under the table that step 3 gives it. That covers
@@ -133,6 +139,7 @@ the reply is `out_of_reach`, or has `is_least` false. Nothing is proved about ti
 
 **Only tested:**
 - The steps that a reply shows, its messages, and the size that `too_short` asks for.
+- Which refusal is given when several apply.
 - That `is_least` is true at ordinary rates.
 - Reading and writing JSON, including the tables' file and a reply's `id`, and that a reply is never
   answered.

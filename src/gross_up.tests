@@ -4,7 +4,11 @@ import ./tables { Tables }
 import ./withholding { YearToDate }
 
 fn basis_on(tables: Tables, date: Str, frequency: Frequency = :monthly, pay: Cents = 0) -> Basis {
-  Basis(tables, Payday { date: day(date), frequency }, YearToDate { pay, pay_tax: 0, bonus: 0 })
+  Basis(
+    tables,
+    Payday { date: day(date), frequency, first_period: 1 },
+    YearToDate { pay, pay_tax: 0, bonus: 0 },
+  )
 }
 
 fn least(gross: Cents) -> Solution { Solution { gross, is_least: true } }
@@ -95,7 +99,8 @@ test "the least figure is found for any take-home amount that can be reached" (
   so_far: YearToDate,
   gross: Cents,
 ) {
-  basis = Basis(sample_tables(), Payday { date: day("2027-09-30"), frequency }, so_far)
+  basis =
+    Basis(sample_tables(), Payday { date: day("2027-09-30"), frequency, first_period: 1 }, so_far)
   promised = Cents.of(unknown.paycheck(basis, gross).take_home) else return
   solution = solve(basis, unknown, promised)
   expect solution.is_least and solution.gross <= gross

@@ -144,7 +144,8 @@ test "a question gets just one reply, however long its terminal listens" {
 
 test "a short question is told how far to pad, which is just enough" {
   with_server(() => {
-    asked = question(7, date: "2027-12-28", pay: 90_000_000)
+    asked =
+      question(7, date: "2027-12-28", pay: 90_000_000).replace(`"id":7`, `"id":7,"first_period":1`)
     refusal = json.parse(send_unpadded("a", asked))
     expect refusal.at("status").text() == "too_short"
 

@@ -9,7 +9,7 @@ import ./law {
 }
 import ./money { Cents }
 import ./tables { NoTable, Tables, days_under_one_table_share_it }
-import ./withholding { Basis, Paycheck, Unstated, YearToDate, lacks_table_on }
+import ./withholding { Basis, Paycheck, Unstated, YearToDate, lacks_table_on, omits_first_period }
 
 // A sender's address can be forged, so a reply is at most this many times the size of its question.
 // That's the limit that QUIC sets, and as there, a caller pads what it sends to get more.
@@ -116,26 +116,23 @@ fn answer_to(tables: Tables, question: Question) -> Answer {
     found.paycheck.value.bonus == 0 or stated_pay_to_come(question) is not none
   }
 
-  // The year's first pay is only spread over earlier periods if the terminal says that it should
-  // be.
+  // The year's first pay is only spread over earlier periods if the terminal says so.
   claim if result is :ok(found) and case.so_far.pay == 0 and case.payday.first_period is none {
     found.paycheck.value.pay_steps.periods == 1
   }
 
   // A valid question on covered dates gets figures, unless its promise is out of reach. No other
   // does.
-  claim (result is :ok(_) | :out_of_reach)
-    == (is_answerable(case) and not omits_pay_to_come(question))
+  spec is_complete =
+    not omits_pay_to_come(question) and not omits_first_period(case.payday, case.so_far)
+  claim (result is :ok(_) | :out_of_reach) == (is_answerable(case) and is_complete)
   claim if result is :out_of_reach {
     goal_of(question) is some(goal) and is_out_of_reach(case, goal)
   }
 
   // A refusal gives a true reason.
   claim if result is :no_table(missing) { lacks_table_on(tables, case.payday, missing.date) }
-  claim if result is :bad_request(_) {
-    not has_valid_periods(case.payday) or omits_pay_to_come(question)
-  }
-
+  claim if result is :bad_request(_) { not (has_valid_periods(case.payday) and is_complete) }
   claim result is not :too_short(_)
 
   // No question is lost to an overflow, or to a search that never ends.

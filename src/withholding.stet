@@ -20,6 +20,7 @@ pub data YearToDate is Json { pay: Cents, pay_tax: Cents, bonus: Cents }
 // What a terminal left out, where a guess could withhold too little.
 pub table Unstated | message: Str {
   pay_to_come      | `"pay_to_come": is needed for a bonus with no pay. Send this period's pay that's on a later check, or 0`
+  first_period     | `"first_period": is needed with no pay so far. Send the period that the worker started in, or 1 if it was before this year`
 }
 
 // A run of periods that one table applies to.
@@ -62,27 +63,32 @@ pub data Paycheck is Json {
   bonus_steps: BonusSteps?,
 }
 
-// `to_come` is none if the pay to come is needed and wasn't given. That's refused here because it
-// ranks with a wrong period: after a payday with no table, and before an earlier period with none.
+// `to_come` is none if the pay to come is needed and wasn't given. What's unstated ranks with a
+// wrong period: after a payday with no table, and before an earlier period with none.
 pub fn Basis.new(tables: Tables, payday: Payday, so_far: YearToDate, to_come: Cents? = 0) -> Basis {
   claim if succeeds {
     tables.tables.has(result.rates) and result.rates.from <= payday.date <= result.rates.through
   }
 
   claim never panics
-  claim succeeds
-    == (has_valid_periods(payday) and to_come is not none and has_every_table(tables, payday))
+
+  spec is_complete = to_come is not none and not omits_first_period(payday, so_far)
+  claim succeeds == (has_valid_periods(payday) and is_complete and has_every_table(tables, payday))
   claim if succeeds {
     is_basis_for(result, tables, payday, so_far) and to_come == result.pay_to_come
   }
 
   claim if fails BadPeriod(_) { not has_valid_periods(payday) }
-  claim if fails Unstated(_) { to_come is none }
+  claim if fails Unstated(_) { not is_complete }
   claim if fails NoTable(missing) { lacks_table_on(tables, payday, missing.date) }
 
   rates = tables.in_force(payday.date)
   periods = payday.periods()
   pay_to_come = to_come else fail Unstated.pay_to_come
+  if payday.first_period is none and periods.current > 1 and so_far.pay == 0 {
+    fail Unstated.first_period
+  }
+
   var terms = List<Term>()
   for period in periods.first..periods.current {
     // The terms so far hold each period before this one, once, under its own table.
@@ -194,6 +200,11 @@ pub fn Basis.paycheck(self, pay: Cents, bonus: Cents = 0) -> Paycheck {
   withhold = pay_tax + bonus_tax
   take_home = pay + bonus - withhold
   Paycheck { pay, bonus, pay_tax, bonus_tax, withhold, take_home, pay_steps, bonus_steps }
+}
+
+// A worker with no pay so far may have just started, or may have gone unpaid since January.
+pub spec fn omits_first_period(payday: Payday, so_far: YearToDate) -> Bool {
+  payday.first_period is none and current_period(payday) > 1 and so_far.pay == 0
 }
 
 // The period that's being paid goes by its payday, and an earlier one by its last day.

@@ -71,7 +71,7 @@ test "a backdated change catches up in the first paycheck after it, and not befo
 }
 
 test "a payday is taxed by its own date's table, even if that changes later in its period" {
-  payday = Payday { date: day("2027-06-30"), frequency: :weekly }
+  payday = Payday { date: day("2027-06-30"), frequency: :weekly, first_period: 1 }
   nothing = YearToDate { pay: 0, pay_tax: 0, bonus: 0 }
   expect Basis(sample_tables(), payday, nothing).terms.map(term => Int(term.periods)) == [26]
 
@@ -81,7 +81,7 @@ test "a payday is taxed by its own date's table, even if that changes later in i
 
 test "an earlier period without a table is refused, unless the totals leave it out" {
   tables = tables_with("2027-06-30", "2027-05-31")
-  payday = Payday { date: day("2027-07-28"), frequency: :monthly }
+  payday = Payday { date: day("2027-07-28"), frequency: :monthly, first_period: 1 }
   nothing = YearToDate { pay: 0, pay_tax: 0, bonus: 0 }
   expect Basis(tables, payday, nothing) fails NoTable { date: Date { month: 6, day: 30, .. } }
   expect Basis(tables, Payday { ..payday, first_period: 7 }, nothing).terms.size == 1
@@ -119,7 +119,7 @@ fn dated_tables(dates: [(Str, Str, Bool)]) -> Tables {
 
 // Says which table, by its first day, each run of months up to this payday falls under.
 fn monthly_terms(tables: Tables, date: Str) -> Text {
-  payday = Payday { date: day(date), frequency: :monthly }
+  payday = Payday { date: day(date), frequency: :monthly, first_period: 1 }
   basis = Basis(tables, payday, YearToDate { pay: 0, pay_tax: 0, bonus: 0 })
   basis.terms.map(term => "{term.periods} under {term.rates.from}").join(", ")
 }

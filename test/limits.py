@@ -67,7 +67,8 @@ with running([largest_tables(0.25)[0] | dict(through="2027-12-31", allowances=[]
     began = time.monotonic()
     for _ in range(200):
         for id, client in enumerate(clients):
-            send(client, question(id, ask="gross_pay", take_home=1000 * id, year_to_date=so_far))
+            send(client, question(id, ask="gross_pay", take_home=1000 * id, year_to_date=so_far,
+                                  first_period=1))
         for id, client in enumerate(clients):
             reply = json.loads(client.recv(MAX_DATAGRAM))
             assert (reply["id"], reply["take_home"]) == (id, 1000 * id)

@@ -85,7 +85,7 @@ def table_of_each_period(tables, question):
             start = table["from"][:4] + "-01-01" if table["backdated"] else table["from"]
             law.update({day: table for day in periods if start <= day <= table["through"]})
     last_days = {period: min(day, today) for day, period in periods.items()}
-    earlier = range(question["first_period"], question.get("period", period_of(question)))
+    earlier = range(question.get("first_period", 1), question.get("period", period_of(question)))
     days = [last_days[period] for period in earlier] + [today]
     return days, [law.get(day) for day in days]
 
@@ -182,7 +182,8 @@ def random_question(id, years, tables):
     period = period_of(question)
     if random.random() < 0.3:
         period = question["period"] = max(period + random.randint(-1, 1), 1)
-    return question | dict(first_period=random.choice([1, random.randint(1, period)]))
+    first = random.choice([1, random.randint(1, period), None])
+    return question | dict(first_period=first) if first else question
 
 
 def check_backward(reply, promised, unknown, forward):
@@ -199,7 +200,9 @@ def check_backward(reply, promised, unknown, forward):
 def unstated_fields(question):
     """The fields that this question has to send, and doesn't."""
     has_bonus = question["ask"] == "gross_bonus" or question.get("bonus", 0) > 0
-    needed = dict(pay_to_come=has_bonus and question["pay"] == 0)
+    period = question.get("period", period_of(question))
+    needed = dict(pay_to_come=has_bonus and question["pay"] == 0,
+                  first_period=period > 1 and question["year_to_date"]["pay"] == 0)
     return [field for field, is_needed in needed.items() if is_needed and field not in question]
 
 
@@ -274,6 +277,6 @@ for years in SPANS:
             reached.update(hard_cases(tables, question))
 print(dict(statuses), dict(reached))
 assert statuses["ok"] > 10000 and statuses["no_table"] > 200 and statuses["out_of_reach"] > 200
-assert statuses["pay_to_come"] > 200
+assert statuses["pay_to_come"] > 200 and statuses["first_period"] > 200
 assert statuses["not least"] < statuses["ok"] / 100
 assert len(reached) == 5 and min(reached.values()) >= 20
