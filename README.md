@@ -96,6 +96,14 @@ Each step that can leave a fraction of a cent is rounded by the table's rule of 
 
 Steps 1, 3 and 5 are rounded by the payday's table.
 
+A question doesn't give earlier paydays, so an earlier period goes by its last day. Two things follow.
+- **A change that isn't backdated can re-tax an earlier payday** of the period that it falls in. With
+  tables.json, weekly pay of $1,150 on Friday 25 June is in the week that ends on 1 July. So 2 July
+  withholds $196.54 and not $185.54.
+- **A gap on a period's last day refuses the later questions that cover that period,** even if nobody
+  was paid that day. With no table for 30 June, a worker who has been paid on each 25th since January
+  gets `no_table` from July to December, or until a backdated table fills the gap.
+
 ## Tables
 tables.json shows the format. Tables are in order of date, and may leave gaps but not overlap. A rate is
 from 0 to 1, with up to six places. A rounding rule has a unit in `cents`, and a `mode` of `down`, `up`,
@@ -117,7 +125,7 @@ JSON. The claims are on `answer_to` in src/protocol.stet, and src/law.stet gives
   numbering the periods, finding their last days, backdating, gaps and New Year.
 - The tax on the pay and the bonus that were asked about equals the formulas above in exact arithmetic.
 - Under one table, a bonus withholds the same before its period's pay, with it and after it, if the
-  terminal reports that pay truly.
+  terminal reports that pay truly, with the same period numbers and earlier bonuses.
 - More pay never lowers `pay_tax`. It can lower the tax on an `on_top` bonus beside it, and so the total.
 - The tax and the take-home amount add up to the gross, and neither is negative.
 - A gross pay that's found by working backward leaves exactly the promised amount when it's sent back
@@ -133,9 +141,10 @@ These hold for any datagram.
 - Handling a datagram sends one reply at most, to its sender, and that reply is worked out from the
   tables and the datagram alone. The server sends no other replies.
 
-**Where the proofs stop.** They take the formulas above as right, and NOTES.md lists the choices in
-those. A gross that keeps the promise with less than that thousandth to spare can be missed, and then
-the reply is `out_of_reach`, or has `is_least` false. Nothing is proved about time or memory.
+**Where the proofs stop.** They take the formulas above as right, and what the terminal reports as true.
+Very steep tables are accepted. Where tax takes nearly all of each extra dollar, a gross that keeps the
+promise with less than that thousandth to spare can be missed, and then the reply is `out_of_reach`, or
+has `is_least` false. Nothing is proved about time or memory.
 
 **Only tested:**
 - The steps that a reply shows, its messages, and the size that `too_short` asks for.
