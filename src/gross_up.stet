@@ -103,8 +103,10 @@ fn stride(basis: Basis, unknown: Unknown, promised: Cents, too_low: Cents) -> Ce
 
   var low = too_low
   while low < max_cents {
-    // `low` falls short, and nothing that was passed on the way to it had much to spare.
+    // `low` falls short.
     invariant take_home_from(basis, unknown, low) < promised
+
+    // Nothing that was passed on the way to it had much to spare.
     invariant none_has_much_to_spare(basis, unknown, promised, low)
     decreases max_cents - low
 
