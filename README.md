@@ -108,7 +108,8 @@ A question doesn't give earlier paydays, so an earlier period goes by its last d
 tables.json shows the format. Tables are in order of date, and may leave gaps but not overlap. A rate is
 from 0 to 1, with up to six places. A rounding rule has a unit in `cents`, and a `mode` of `down`, `up`,
 `half_up`, `half_down` or `half_even` (`floor` and `ceiling` mean `down` and `up`). A year can have 20
-tables, each with 24 brackets and 8 allowances, so that the steps fit in a datagram.
+tables, each with 24 brackets and 8 allowances, so that the steps fit in a datagram. A table can't name
+an allowance twice.
 
 The file is read at the start, so restart the server to change it. The server exits with 2 if the file
 or an option is wrong, with 1 if it can't listen, and with 0 on SIGTERM.

@@ -14,7 +14,14 @@ pub type Name = Text
 pub data Allowance is Json { name: Name, amount: Cents, shrinks: Shrinking? = none }
   where (shrinks?.floor else 0) <= amount, "can't have a floor above its amount"
 
-pub type Allowances = List<Allowance> where it.size <= max_allowances
+pub type Allowances = List<Allowance>
+  where it.size <= max_allowances, have_different_names(it), "can't name an allowance twice"
+
+fn have_different_names(allowances: [Allowance]) -> Bool {
+  every later in 0..allowances.size {
+    every earlier in 0..later { allowances[earlier].name != allowances[later].name }
+  }
+}
 
 pub fn Allowance.left_at(self, income: Int, cut_rounding: Rounding) -> Cents {
   proved require 0 <= income <= max_income

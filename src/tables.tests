@@ -26,6 +26,11 @@ test "tables that make no sense are refused" {
   expect refusal(`"tax_to_date"`, `"tax_todate"`).contains("rounding")
 }
 
+test "a table can't name an allowance twice" {
+  expect refusal(`"personal"`, `"work"`).contains("can't name an allowance twice")
+  expect refusal(`"personal"`, `"Work"`) == "accepted"
+}
+
 // One table for each day from 1 January, of which those on the listed days are backdated.
 fn daily_tables(count: Int, backdated: [Int] = []) -> List<RateTable> {
   List.filled_by(count, at => RateTable {

@@ -15,10 +15,11 @@ def largest_tables(rate):
     starts = [datetime.date(2027, 1, 1) + datetime.timedelta(18 * at) for at in range(20)]
     ends = [start - datetime.timedelta(1) for start in starts[1:]] + ["2027-12-31"]
     shrinks = dict(over=0, rate=0.5, floor=MAX_CENTS // 10)
+    names = [f"{at:032b}".replace("0", '"').replace("1", "\\") for at in range(8)]
     return [{
         "from": str(start),
         "through": str(end),
-        "allowances": [dict(name='"' * 32, amount=MAX_CENTS // 10, shrinks=shrinks)] * 8,
+        "allowances": [dict(name=name, amount=MAX_CENTS // 10, shrinks=shrinks) for name in names],
         "brackets": [dict(over=at * MAX_CENTS // 24, rate=rate) for at in range(24)],
         "bonus": dict(method="on_top"),
         "rounding": {step: dict(cents=1, mode="half_even") for step in ROUNDED_STEPS},
@@ -79,6 +80,10 @@ with running([largest_tables(0.25)[0] | dict(through="2027-12-31", allowances=[]
 
 overlapping = subprocess.run(command(largest_tables(0.25)[:1] * 2), capture_output=True, timeout=30)
 assert overlapping.returncode == 2 and b"can't overlap" in overlapping.stderr
+
+repeated = largest_tables(0.25)[0] | dict(allowances=[dict(name="work", amount=1)] * 2)
+twice = subprocess.run(command([repeated]), capture_output=True, timeout=30)
+assert twice.returncode == 2 and b"can't name an allowance twice" in twice.stderr
 
 # A misspelled rule is never skipped, even where other programs are told to skip unknown settings.
 misspelled = subprocess.run(command([largest_tables(0.25)[0] | dict(backdate=True)]),

@@ -12,6 +12,7 @@ from support.server import MAX_CENTS, ROUNDED_STEPS, ask, running, terminal
 
 PER_YEAR = dict(weekly=52, biweekly=26, semimonthly=24, monthly=12, quarterly=4, yearly=1)
 MODES = ["up", "down", "ceiling", "floor", "half_up", "half_down", "half_even"]
+NAMES = ["work", "child", "âge"]
 decimal.getcontext().prec = 60
 
 
@@ -140,8 +141,8 @@ def random_brackets():
     return [dict(over=over, rate=rate()) for over in sorted({0, amount(), amount(), amount()})]
 
 
-def random_allowance():
-    allowance = dict(name=random.choice(["work", "child", "âge"]), amount=amount(7))
+def random_allowance(name):
+    allowance = dict(name=name, amount=amount(7))
     if random.random() < 0.7:
         floor = random.choice([0, allowance["amount"] // 3])
         allowance["shrinks"] = dict(over=amount(), rate=rate(), floor=floor)
@@ -164,7 +165,7 @@ def random_tables(years):
         "from": str(start),
         "through": str(end),
         "backdated": random.random() < 0.25,
-        "allowances": [random_allowance() for _ in range(random.randint(0, 3))],
+        "allowances": [random_allowance(name) for name in random.sample(NAMES, random.randint(0, 3))],
         "brackets": random_brackets(),
         "bonus": random.choice([dict(method="on_top"),
                                 dict(method="separate", brackets=random_brackets())]),
