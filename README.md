@@ -60,6 +60,7 @@ method. Elsewhere the default is 0.
 | `year_to_date` | The sums of `pay`, `pay_tax` and `bonus` in the year's earlier paychecks. `pay_tax` leaves out the tax on bonuses |
 | `first_period`, sometimes required | The first period that those totals cover, for a worker who started midyear. It's required if this period's number is above 1 and `year_to_date.pay` is 0, and a 1 that's sent is taken on trust. Elsewhere the default is 1 |
 | `period`, optional | This period's number. The default is the date's, counting weeks from 1 January and splitting months after the 15th. Send it if your paydays don't fall one in each period, as when they're on the 1st and the 15th. It must be within 1 of the date's |
+| `allowances`, optional | The allowances that this worker claims or waives, as in `{"carer":true,"personal":false}`. Other names keep each table's default. The choice covers every period in the totals, and an `on_top` bonus. Each name must be in one of the server's tables, and claiming it gives nothing under the others |
 
 **Send the same `first_period` all year.** Once a worker has been paid, the server can't notice that it's
 missing. It then spreads their pay back to January, which can withhold too little.
@@ -72,8 +73,8 @@ missing. It then spreads their pay back to January, which can withhold too littl
 | `bad_request` | `message` says what's wrong. An unknown field is refused |
 | `too_short` | Add spaces to make the question `pad_to` bytes, and send it again |
 
-A payday without a table gets `no_table` even if a period number is wrong, or `pay_to_come` or
-`first_period` is missing. Those mistakes come before an earlier period without a table.
+A payday without a table gets `no_table` even if a period number is wrong, an allowance is unknown, or
+`pay_to_come` or `first_period` is missing. Those mistakes come before an earlier period without a table.
 
 A reply is at most three times the size of its question, which limits flooding from a forged address.
 Padding to 1,200 bytes is usually enough. A datagram gets no reply unless it's a JSON object with an
@@ -83,8 +84,9 @@ integer `id`, an `ask` that isn't null, and no repeated name.
 Each step that can leave a fraction of a cent is rounded by the table's rule of the name in bold.
 
 1. The pay to date, divided by the periods that it covers, is projected to a year (**yearly_pay**).
-2. Each allowance is cut by its `rate` of the income `over` its threshold (**allowance_cut**), down to
-   its `floor`. What's left of the income is taxed by the brackets (**yearly_tax**).
+2. Each allowance that the worker gets is cut by its `rate` of the income `over` its threshold
+   (**allowance_cut**), down to its `floor`. The steps list only those allowances. What's left of the
+   income is taxed by the brackets (**yearly_tax**).
 3. Each period owes its share of that yearly tax, under its own table, and the shares are added up
    (**tax_to_date**). This period's table is the payday's, and an earlier period's is that of its last
    day. Once a `backdated` table is in force, it replaces all of that year's earlier ones.
@@ -109,7 +111,7 @@ tables.json shows the format. Tables are in order of date, and may leave gaps bu
 from 0 to 1, with up to six places. A rounding rule has a unit in `cents`, and a `mode` of `down`, `up`,
 `half_up`, `half_down` or `half_even` (`floor` and `ceiling` mean `down` and `up`). A year can have 20
 tables, each with 24 brackets and 8 allowances, so that the steps fit in a datagram. A table can't name
-an allowance twice.
+an allowance twice. One with `"optional": true` is only for the workers who claim it.
 
 The file is read at the start, so restart the server to change it. The server exits with 2 if the file
 or an option is wrong, with 1 if it can't listen, and with 0 on SIGTERM.

@@ -29,7 +29,8 @@
       "through": "2027-12-31",
       "allowances": [
         {"name": "personal", "amount": 1000000, "shrinks": {"over": 10000000, "rate": 0.5}},
-        {"name": "work", "amount": 260000}
+        {"name": "work", "amount": 260000},
+        {"name": "carer", "amount": 300000, "optional": true}
       ],
       "brackets": [
         {"over": 0, "rate": 0.10},

@@ -21,3 +21,11 @@ test "it shrinks in steps if the table rounds its cut" {
 test "one that doesn't shrink is the same at any income" (income: Cents) {
   expect Allowance { name: "work", amount: 1000 }.left_at(income, to_cents) == 1000
 }
+
+test "a worker's choice of an allowance outranks its table's default" {
+  optional = each(false, true)
+  offered = Allowance { ..allowance(), optional }
+  expect offered.applies(Map.of_pairs([("personal", true)]))
+  expect not offered.applies(Map.of_pairs([("personal", false)]))
+  expect offered.applies(Map.of_pairs([("work", each(false, true))])) == not optional
+}

@@ -1,5 +1,6 @@
 // The tax on a bonus, which is paid once and so is never projected to a year.
 import json { Json }
+import ./allowances { Choices }
 import ./brackets { Band, bracket_tax, bracket_tax_never_falls }
 import ./money { Cents, max_cents, max_income, millionths, rounded }
 import ./tables { RateTable }
@@ -20,11 +21,17 @@ pub fn BonusSteps.owed(self) -> Int {
 }
 
 // `earlier` is the total of this year's earlier bonuses.
-pub fn steps(rates: RateTable, yearly_pay: Int, earlier: Cents, bonus: Cents) -> BonusSteps {
+pub fn steps(
+  rates: RateTable,
+  choices: Choices,
+  yearly_pay: Int,
+  earlier: Cents,
+  bonus: Cents,
+) -> BonusSteps {
   proved require 0 <= yearly_pay <= max_income - 2 * max_cents
   claim never panics
   claim 0 <= result.owed() <= 2 * max_income
-  claim result.owed() == bonus_owes(rates, yearly_pay, earlier, bonus)
+  claim result.owed() == bonus_owes(rates, choices, yearly_pay, earlier, bonus)
 
   rounding = rates.rounding.bonus_tax
   match rates.bonus {
@@ -35,16 +42,27 @@ pub fn steps(rates: RateTable, yearly_pay: Int, earlier: Cents, bonus: Cents) ->
       :separate(SeparateSteps { before: before.bands, after: after.bands, owed })
     }
     :on_top => {
-      before = yearly.steps(rates, yearly_pay + earlier)
-      after = yearly.steps(rates, yearly_pay + earlier + bonus)
-      proof yearly_tax_never_falls(rates, yearly_pay + earlier, yearly_pay + earlier + bonus)
+      before = yearly.steps(rates, choices, yearly_pay + earlier)
+      after = yearly.steps(rates, choices, yearly_pay + earlier + bonus)
+      proof yearly_tax_never_falls(
+        rates,
+        choices,
+        yearly_pay + earlier,
+        yearly_pay + earlier + bonus,
+      )
       owed = rounding.apply(after.tax - before.tax, 1)
       :on_top(OnTopSteps { before, after, owed })
     }
   }
 }
 
-pub spec fn bonus_owes(rates: RateTable, yearly_pay: Int, earlier: Int, bonus: Int) -> Int {
+pub spec fn bonus_owes(
+  rates: RateTable,
+  choices: Choices,
+  yearly_pay: Int,
+  earlier: Int,
+  bonus: Int,
+) -> Int {
   match rates.bonus {
     :separate(own) => {
       rise = bracket_tax(own.brackets, earlier + bonus) - bracket_tax(own.brackets, earlier)
@@ -52,7 +70,7 @@ pub spec fn bonus_owes(rates: RateTable, yearly_pay: Int, earlier: Int, bonus: I
     }
     :on_top => {
       income = yearly_pay + earlier
-      rise = yearly_tax(rates, income + bonus) - yearly_tax(rates, income)
+      rise = yearly_tax(rates, choices, income + bonus) - yearly_tax(rates, choices, income)
       rounded(rates.rounding.bonus_tax, rise, 1)
     }
   }
@@ -60,6 +78,7 @@ pub spec fn bonus_owes(rates: RateTable, yearly_pay: Int, earlier: Int, bonus: I
 
 pub proof fn larger_bonus_never_owes_less(
   rates: RateTable,
+  choices: Choices,
   yearly_pay: Int,
   earlier: Int,
   low: Int,
@@ -67,8 +86,8 @@ pub proof fn larger_bonus_never_owes_less(
 ) {
   require 0 <= low <= high
   claim 0
-    <= bonus_owes(rates, yearly_pay, earlier, low)
-    <= bonus_owes(rates, yearly_pay, earlier, high)
+    <= bonus_owes(rates, choices, yearly_pay, earlier, low)
+    <= bonus_owes(rates, choices, yearly_pay, earlier, high)
 
   match rates.bonus {
     :separate(own) => {
@@ -76,8 +95,8 @@ pub proof fn larger_bonus_never_owes_less(
     }
     :on_top => {
       income = yearly_pay + earlier
-      yearly_tax_never_falls(rates, income, income + low)
-      yearly_tax_never_falls(rates, income + low, income + high)
+      yearly_tax_never_falls(rates, choices, income, income + low)
+      yearly_tax_never_falls(rates, choices, income + low, income + high)
     }
   }
 }

@@ -182,6 +182,7 @@ proof fn more_gross_never_owes_less(basis: Basis, unknown: Unknown, low: Int, hi
     :pay => more_pay_never_owes_less(basis, low, high)
     :bonus(pay) => larger_bonus_never_owes_less(
       basis.rates,
+      basis.worker.allowances,
       projected(basis, pay + basis.pay_to_come),
       basis.so_far.bonus,
       low,

@@ -1,18 +1,25 @@
 // The README's calculation, from the tables and a question alone. It's only for claims, and goes
 // period by period, so that it doesn't depend on how the code groups periods into terms.
+import ./allowances { Choices }
 import ./bonus as bonuses { bonus_owes }
 import ./calendar { Frequency, Payday, current_period, first_covered, has_valid_periods }
 import ./gross_up { Unknown, take_home_from }
 import ./money { rounded }
 import ./tables { RateTable, Tables, table_for }
 import ./withholding {
-  Basis, Paycheck, Term, YearToDate, bonus_beside_owes, collected, has_every_table, is_basis_for,
-  pay_owes, period_table, projected, repeated, table_of_each_period, tax_over_periods,
+  Basis, Paycheck, Term, Worker, YearToDate, bonus_beside_owes, collected, has_every_table,
+  is_basis_for, pay_owes, period_table, projected, repeated, table_of_each_period, tax_over_periods,
 }
 import ./yearly { yearly_tax }
 
 // One worker's payday, apart from the amounts that are paid on it.
-pub spec data Case { tables: Tables, payday: Payday, so_far: YearToDate, pay_to_come: Int }
+pub spec data Case {
+  tables: Tables,
+  payday: Payday,
+  so_far: YearToDate,
+  pay_to_come: Int,
+  worker: Worker,
+}
 
 pub spec fn is_answerable(case: Case) -> Bool {
   has_valid_periods(case.payday) and has_every_table(case.tables, case.payday)
@@ -46,7 +53,7 @@ spec fn yearly_pay(case: Case, pay: Int) -> Int {
 
 spec fn yearly_tax_in(case: Case, period: Int, income: Int) -> Int {
   rates = period_table(case.tables, case.payday, period) else return 0
-  yearly_tax(rates, income)
+  yearly_tax(rates, case.worker.allowances, income)
 }
 
 pub spec fn pay_tax(case: Case, pay: Int) -> Int {
@@ -62,7 +69,7 @@ pub spec fn bonus_tax(case: Case, pay: Int, bonus: Int) -> Int {
   opaque
   rates = payday_table(case) else return 0
   income = yearly_pay(case, pay + case.pay_to_come)
-  collected(bonus_owes(rates, income, case.so_far.bonus, bonus), bonus)
+  collected(bonus_owes(rates, case.worker.allowances, income, case.so_far.bonus, bonus), bonus)
 }
 
 pub spec fn take_home(case: Case, pay: Int, bonus: Int) -> Int {
@@ -85,10 +92,15 @@ pub spec fn is_lawful(case: Case, paycheck: Paycheck) -> Bool {
     and paycheck.take_home == take_home(case, paycheck.pay, paycheck.bonus)
 }
 
+pub spec fn is_made_for(basis: Basis, case: Case) -> Bool {
+  is_basis_for(basis, case.tables, case.payday, case.so_far)
+    and basis.pay_to_come == case.pay_to_come
+    and identical(basis.worker, case.worker)
+}
+
 // So what's proved of a basis and its paychecks holds of the question that it was made for.
 pub proof fn basis_follows_the_law(basis: Basis, case: Case) {
-  require is_basis_for(basis, case.tables, case.payday, case.so_far)
-  require basis.pay_to_come == case.pay_to_come
+  require is_made_for(basis, case)
   claim every pay: Int { pay_tax(case, pay) == collected(pay_owes(basis, pay), pay) } by {
     pay_follows_the_law(basis, case, pay)
   }
@@ -101,8 +113,7 @@ pub proof fn basis_follows_the_law(basis: Basis, case: Case) {
 }
 
 pub proof fn search_follows_the_law(basis: Basis, case: Case, unknown: Unknown) {
-  require is_basis_for(basis, case.tables, case.payday, case.so_far)
-  require basis.pay_to_come == case.pay_to_come
+  require is_made_for(basis, case)
   claim every gross in 0..=10_000_000_000 {
     leaves(case, unknown, gross) == take_home_from(basis, unknown, gross)
   }
@@ -111,31 +122,34 @@ pub proof fn search_follows_the_law(basis: Basis, case: Case, unknown: Unknown) 
 }
 
 proof fn pay_follows_the_law(basis: Basis, case: Case, pay: Int) {
-  require is_basis_for(basis, case.tables, case.payday, case.so_far)
+  require is_made_for(basis, case)
   claim pay_tax(case, pay) == collected(pay_owes(basis, pay), pay)
 
+  choices = basis.worker.allowances
   income = projected(basis, pay)
   prove basis.frequency.per_year == periods_in_year(case.payday.frequency)
-  terms_add_up_by_period(basis.terms, income)
+  terms_add_up_by_period(basis.terms, choices, income)
   prove covered_periods(case.payday).map(period => yearly_tax_in(case, period, income))
-    == table_of_each_period(basis.terms).map(rates => yearly_tax(rates, income))
+    == table_of_each_period(basis.terms).map(rates => yearly_tax(rates, choices, income))
 }
 
-proof fn terms_add_up_by_period(terms: [Term], income: Int) {
-  claim tax_over_periods(terms, income)
-    == table_of_each_period(terms).sum(rates => yearly_tax(rates, income))
+proof fn terms_add_up_by_period(terms: [Term], choices: Choices, income: Int) {
+  claim tax_over_periods(terms, choices, income)
+    == table_of_each_period(terms).sum(rates => yearly_tax(rates, choices, income))
 
   if terms.last() is some(last) {
     earlier = terms[..terms.size - 1]
-    terms_add_up_by_period(earlier, income)
-    a_term_adds_up_by_period(last.rates, last.periods, income)
+    terms_add_up_by_period(earlier, choices, income)
+    a_term_adds_up_by_period(last.rates, last.periods, choices, income)
   }
 }
 
-proof fn a_term_adds_up_by_period(rates: RateTable, periods: Int, income: Int) {
+proof fn a_term_adds_up_by_period(rates: RateTable, periods: Int, choices: Choices, income: Int) {
   require periods >= 0
-  claim repeated(rates, periods).sum(each => yearly_tax(each, income))
-    == yearly_tax(rates, income) * periods
+  claim repeated(rates, periods).sum(each => yearly_tax(each, choices, income))
+    == yearly_tax(rates, choices, income) * periods
 
-  if periods > 0 { a_term_adds_up_by_period(rates, periods - 1, income) }
+  if periods > 0 {
+    a_term_adds_up_by_period(rates, periods - 1, choices, income)
+  }
 }

@@ -9,7 +9,10 @@ import ./law {
 }
 import ./money { Cents }
 import ./tables { NoTable, Tables, days_under_one_table_share_it }
-import ./withholding { Basis, Paycheck, Unstated, YearToDate, lacks_table_on, omits_first_period }
+import ./withholding {
+  Basis, NotOffered, Paycheck, Unstated, Worker, YearToDate, is_offered, lacks_table_on,
+  omits_first_period,
+}
 
 // A sender's address can be forged, so a reply is at most this many times the size of its question.
 // That's the limit that QUIC sets, and as there, a caller pads what it sends to get more.
@@ -29,11 +32,18 @@ data WithholdingQuestion {
   pay: Cents,
   bonus: Cents = 0,
   pay_to_come: Cents? = none,
+  worker: Flat<Worker>,
 }
 
 WithholdingQuestion is Json { null_is_none = false }
 
-data PayQuestion { id: Int, payday: Flat<Payday>, year_to_date: YearToDate, take_home: Cents }
+data PayQuestion {
+  id: Int,
+  payday: Flat<Payday>,
+  year_to_date: YearToDate,
+  take_home: Cents,
+  worker: Flat<Worker>,
+}
 
 data BonusQuestion {
   id: Int,
@@ -42,6 +52,7 @@ data BonusQuestion {
   pay: Cents,
   take_home: Cents,
   pay_to_come: Cents? = none,
+  worker: Flat<Worker>,
 }
 
 BonusQuestion is Json { null_is_none = false }
@@ -125,14 +136,15 @@ fn answer_to(tables: Tables, question: Question) -> Answer {
   // does.
   spec is_complete =
     not omits_pay_to_come(question) and not omits_first_period(case.payday, case.so_far)
-  claim (result is :ok(_) | :out_of_reach) == (is_answerable(case) and is_complete)
+  spec is_valid = has_valid_periods(case.payday) and is_complete and is_offered(tables, case.worker)
+  claim (result is :ok(_) | :out_of_reach) == (is_answerable(case) and is_valid)
   claim if result is :out_of_reach {
     goal_of(question) is some(goal) and is_out_of_reach(case, goal)
   }
 
   // A refusal gives a true reason.
   claim if result is :no_table(missing) { lacks_table_on(tables, case.payday, missing.date) }
-  claim if result is :bad_request(_) { not (has_valid_periods(case.payday) and is_complete) }
+  claim if result is :bad_request(_) { not is_valid }
   claim result is not :too_short(_)
 
   // No question is lost to an overflow, or to a search that never ends.
@@ -142,6 +154,7 @@ fn answer_to(tables: Tables, question: Question) -> Answer {
   Answer.ok(figures(tables, question)) catch e {
     match e {
       BadPeriod(mistake) => :bad_request(Mistake { message: mistake.message })
+      NotOffered(wanted) => :bad_request(Mistake { message: wanted.message() })
       Unstated(field) => :bad_request(Mistake { message: field.message })
       NoTable(missing) => :no_table(missing)
       OutOfReach(_) => :out_of_reach
@@ -168,19 +181,19 @@ fn figures(tables: Tables, question: Question) -> Figures {
   match question {
     :withholding(asked) => {
       to_come = pay_to_come(asked.pay_to_come, is_needed: asked.pay == 0 and asked.bonus > 0)
-      basis = Basis(tables, asked.payday.value, asked.year_to_date, to_come)
+      basis = Basis(tables, asked.payday.value, asked.year_to_date, to_come, asked.worker.value)
       proof basis_follows_the_law(basis, case)
       Figures { paycheck: Flat(basis.paycheck(asked.pay, asked.bonus)) }
     }
     :gross_pay(asked) => {
-      basis = Basis(tables, asked.payday.value, asked.year_to_date)
+      basis = Basis(tables, asked.payday.value, asked.year_to_date, worker: asked.worker.value)
       proof basis_follows_the_law(basis, case)
       proof search_follows_the_law(basis, case, :pay)
       work_backward(basis, :pay, asked.take_home)
     }
     :gross_bonus(asked) => {
       to_come = pay_to_come(asked.pay_to_come, is_needed: asked.pay == 0)
-      basis = Basis(tables, asked.payday.value, asked.year_to_date, to_come)
+      basis = Basis(tables, asked.payday.value, asked.year_to_date, to_come, asked.worker.value)
       proof basis_follows_the_law(basis, case)
       proof search_follows_the_law(basis, case, :bonus(asked.pay))
       work_backward(basis, :bonus(asked.pay), asked.take_home)
@@ -200,13 +213,13 @@ fn work_backward(basis: Basis, unknown: Unknown, promised: Cents) -> Figures {
 }
 
 spec fn case_of(tables: Tables, question: Question) -> Case {
-  (payday, so_far) = match question {
-    :withholding(asked) => (asked.payday.value, asked.year_to_date)
-    :gross_pay(asked) => (asked.payday.value, asked.year_to_date)
-    :gross_bonus(asked) => (asked.payday.value, asked.year_to_date)
+  (payday, so_far, worker) = match question {
+    :withholding(asked) => (asked.payday.value, asked.year_to_date, asked.worker.value)
+    :gross_pay(asked) => (asked.payday.value, asked.year_to_date, asked.worker.value)
+    :gross_bonus(asked) => (asked.payday.value, asked.year_to_date, asked.worker.value)
   }
 
-  Case { tables, payday, so_far, pay_to_come: stated_pay_to_come(question) else 0 }
+  Case { tables, payday, so_far, pay_to_come: stated_pay_to_come(question) else 0, worker }
 }
 
 spec fn stated_pay_to_come(question: Question) -> Cents? {
@@ -288,6 +301,7 @@ pub proof fn found_pay_keeps_the_promise(tables: Tables, asked: PayQuestion) {
       payday: asked.payday,
       year_to_date: asked.year_to_date,
       pay: found.paycheck.value.pay,
+      worker: asked.worker,
     }
 
     figures(tables, :withholding(again)).paycheck.value.take_home == asked.take_home
@@ -303,6 +317,7 @@ pub proof fn found_bonus_keeps_the_promise(tables: Tables, asked: BonusQuestion)
       pay: asked.pay,
       bonus: found.paycheck.value.bonus,
       pay_to_come: asked.pay_to_come,
+      worker: asked.worker,
     }
 
     figures(tables, :withholding(again)).paycheck.value.take_home >= asked.take_home
@@ -332,6 +347,7 @@ pub proof fn bonus_tax_ignores_the_order_of_checks(
 
   require are_same_period(one.payday.value, other.payday.value)
   require pay_by_period_end(one) == pay_by_period_end(other)
+  require identical(one.worker.value.allowances, other.worker.value.allowances)
   require one.bonus == other.bonus and one.year_to_date.bonus == other.year_to_date.bonus
   claim if answer_to(tables, :withholding(one)) is :ok(first)
       and answer_to(tables, :withholding(other)) is :ok(second) {

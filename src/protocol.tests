@@ -160,3 +160,62 @@ test "a null period is the date's, but a null first period is refused" {
   expect reply_for(`"pay":500000,"period":null`, so_far) == reply_for(`"pay":500000`, so_far)
   expect is_refused_for("first_period", reply_for(`"pay":500000,"first_period":null`, so_far))
 }
+
+test "a second job can waive its allowances" {
+  fields = `"pay":100000,"allowances":{"personal":false,"work":false}`
+  reply = reply_for(fields, (0, 0, 0), date: "2027-01-25")
+  expect reply.contains(`"pay_tax":10000,`) and reply.contains(`"allowances":[],`)
+}
+
+test "an optional allowance is only for those who claim it, under the tables that have it" {
+  so_far = (3_000_000, 456_000, 0)
+  unclaimed = reply_for(`"pay":500000`, so_far)
+  expect unclaimed.contains(`"pay_tax":80800,`) and not unclaimed.contains("carer")
+  same = each(`{}`, `{"carer":false}`, `{"work":true}`)
+  expect reply_for(`"pay":500000,"allowances":` + same, so_far) == unclaimed
+
+  fields = `"pay":500000,"allowances":{"carer":true}`
+  claimed = reply_for(fields, so_far)
+  expect claimed.contains(`"pay_tax":74800,`)
+  expect claimed.split_text("table_from").map(part => part.count("carer")) == [0, 0, 1]
+  expect reply_for(fields, (0, 0, 0), date: "2027-01-25").contains(`"pay_tax":76000,`)
+}
+
+test "a waiver covers every period of the totals" {
+  expect reply_for(`"pay":500000,"allowances":{"personal":false}`, (3_000_000, 456_000, 0))
+    .contains(`"pay_tax":278817,`)
+}
+
+test "a choice of allowances covers a bonus on top, and working backward" {
+  claimed = `"allowances":{"carer":true},`
+  so_far = (3_000_000, 456_000, 0)
+  expect reply_for(claimed + `"pay":500000,"bonus":1000000`, so_far).contains(`"bonus_tax":297200,`)
+  expect reply_for(claimed + `"pay":500000,"take_home":1128000`, so_far, "gross_bonus")
+    .contains(`"bonus":1000000,`)
+  expect reply_for(claimed + `"take_home":425200`, so_far, "gross_pay").contains(`"pay":499987,`)
+}
+
+test "an allowance that's in no table is refused by name, and ranks as a wrong period does" {
+  fields = `"pay":500000,"allowances":{"work":true,"child":` + each("true", "false") + "}"
+  tables = each(sample_tables(), tables_with("2027-06-30", "2027-05-31"))
+  expect is_refused_for("allowances.child", reply_for(fields, (1, 0, 0), tables: tables))
+  expect reply_for(fields, (1, 0, 0), date: "2028-03-10").contains("no_table")
+}
+
+test "a name that no table could have is refused like any other, and a long one is cut short" {
+  (name, shown) = each<(Text, Text)>(("", ""), ("é".repeat(500), "é".repeat(16) + "..."))
+  fields = `"pay":500000,"allowances":{"NAME":true}`.replace("NAME", name)
+  expect is_refused_for("allowances.{shown}", reply_for(fields, (1, 0, 0)))
+  expect reply_for(fields, (1, 0, 0), date: "2028-03-10").contains("no_table")
+}
+
+test "a choice of allowances that's malformed is refused" {
+  (field, choices) = each(
+    ("allowances", "null"),
+    ("allowances", `["carer"]`),
+    ("allowances.carer", `{"carer":null}`),
+    ("allowances.carer", `{"carer":1}`),
+  )
+  (ask, paid) = each(("withholding", `"pay":1`), ("gross_pay", `"take_home":1`))
+  expect is_refused_for(field, reply_for(paid + `,"allowances":` + choices, (1, 0, 0), ask))
+}

@@ -53,6 +53,10 @@ fn are_few_in_each_year(tables: [RateTable]) -> Bool {
 
 pub fn RateTable.covers(self, date: Date) -> Bool { @from <= date <= @through }
 
+pub fn Tables.has_allowance(self, name: Str) -> Bool {
+  @tables.any(rates => rates.allowances.any(allowance => allowance.name == name))
+}
+
 pub fn Tables.in_force(self, date: Date) -> read RateTable {
   claim succeeds == any rates in @tables { rates.from <= date <= rates.through }
   claim if succeeds {

@@ -5,6 +5,7 @@
 // After a midyear change, each period owes its share under its own table.
 import json { Json }
 import time { Date }
+import ./allowances { Choices, max_name_size }
 import ./bonus as bonuses { BonusSteps, bonus_owes }
 import ./calendar {
   BadPeriod, Frequency, Payday, Period, Periods, current_period, first_covered, has_valid_periods,
@@ -16,6 +17,25 @@ import ./yearly { YearlySteps, yearly_tax, yearly_tax_never_falls }
 
 // The totals before this paycheck. `pay` and `pay_tax` leave out bonuses and their tax.
 pub data YearToDate is Json { pay: Cents, pay_tax: Cents, bonus: Cents }
+
+// How one worker differs from the others.
+pub data Worker { allowances: Choices = Map() }
+
+pub Worker is Json { null_is_none = false }
+
+// What a worker asked for, and the tables don't have.
+pub type NotOffered = allowance(Text)
+
+pub fn NotOffered.message(self) -> Text {
+  match self {
+    :allowance(name) => {
+      // A name that's too long for any table could make a reply too long for a datagram.
+      shown = name.first_bytes(max_name_size)
+      ending = if shown.size < name.size { "..." } else { "" }
+      "\"allowances.{shown}{ending}\": isn't in any table"
+    }
+  }
+}
 
 // What a terminal left out, where a guess could withhold too little.
 pub table Unstated | message: Str {
@@ -35,6 +55,7 @@ pub type Basis {
   pub readonly terms: List<Term>,
   pub readonly so_far: YearToDate,
   pub readonly pay_to_come: Cents,
+  pub readonly worker: Worker,
 }
   // The terms have as many periods as the pay to date is divided by.
   claim @terms.sum(term => term.periods) == @periods.current - @periods.first + 1
@@ -63,9 +84,15 @@ pub data Paycheck is Json {
   bonus_steps: BonusSteps?,
 }
 
-// `to_come` is none if the pay to come is needed and wasn't given. What's unstated ranks with a
-// wrong period: after a payday with no table, and before an earlier period with none.
-pub fn Basis.new(tables: Tables, payday: Payday, so_far: YearToDate, to_come: Cents? = 0) -> Basis {
+// `to_come` is none if the pay to come is needed and wasn't given. What's unstated or isn't offered
+// ranks with a wrong period: after a payday with no table, and before an earlier period with none.
+pub fn Basis.new(
+  tables: Tables,
+  payday: Payday,
+  so_far: YearToDate,
+  to_come: Cents? = 0,
+  worker: Worker = Worker {},
+) -> Basis {
   claim if succeeds {
     tables.tables.has(result.rates) and result.rates.from <= payday.date <= result.rates.through
   }
@@ -73,17 +100,25 @@ pub fn Basis.new(tables: Tables, payday: Payday, so_far: YearToDate, to_come: Ce
   claim never panics
 
   spec is_complete = to_come is not none and not omits_first_period(payday, so_far)
-  claim succeeds == (has_valid_periods(payday) and is_complete and has_every_table(tables, payday))
+  spec is_valid = has_valid_periods(payday) and is_complete and is_offered(tables, worker)
+  claim succeeds == (is_valid and has_every_table(tables, payday))
   claim if succeeds {
     is_basis_for(result, tables, payday, so_far) and to_come == result.pay_to_come
   }
 
+  claim if succeeds { identical(result.worker, worker) }
+
   claim if fails BadPeriod(_) { not has_valid_periods(payday) }
+  claim if fails NotOffered(_) { not is_offered(tables, worker) }
   claim if fails Unstated(_) { not is_complete }
   claim if fails NoTable(missing) { lacks_table_on(tables, payday, missing.date) }
 
   rates = tables.in_force(payday.date)
   periods = payday.periods()
+  for name, _ in worker.allowances {
+    if not tables.has_allowance(name) { fail NotOffered.allowance(name) }
+  }
+
   pay_to_come = to_come else fail Unstated.pay_to_come
   if payday.first_period is none and periods.current > 1 and so_far.pay == 0 {
     fail Unstated.first_period
@@ -105,7 +140,7 @@ pub fn Basis.new(tables: Tables, payday: Payday, so_far: YearToDate, to_come: Ce
 
   proof tables_begin_on_different_days(tables)
   add_period(edit terms, rates)
-  Basis { frequency: payday.frequency, periods, rates, terms, so_far, pay_to_come }
+  Basis { frequency: payday.frequency, periods, rates, terms, so_far, pay_to_come, worker }
 }
 
 fn add_period(edit terms: List<Term>, rates: RateTable) {
@@ -147,7 +182,7 @@ fn Basis.pay_steps(self, pay: Cents) -> PaySteps {
   terms = @terms.map(term => TermSteps {
     table_from: term.rates.from,
     periods: term.periods,
-    year: yearly.steps(term.rates, yearly_pay),
+    year: yearly.steps(term.rates, @worker.allowances, yearly_pay),
   })
 
   prove every term in terms {
@@ -189,7 +224,8 @@ pub fn Basis.paycheck(self, pay: Cents, bonus: Cents = 0) -> Paycheck {
 
   pay_steps = @pay_steps(pay)
   bonus_steps: BonusSteps? = if bonus > 0 {
-    bonuses.steps(@rates, @yearly_pay(pay + @pay_to_come), @so_far.bonus, bonus)
+    yearly_pay = @yearly_pay(pay + @pay_to_come)
+    bonuses.steps(@rates, @worker.allowances, yearly_pay, @so_far.bonus, bonus)
   } else {
     none
   }
@@ -205,6 +241,14 @@ pub fn Basis.paycheck(self, pay: Cents, bonus: Cents = 0) -> Paycheck {
 // A worker with no pay so far may have just started, or may have gone unpaid since January.
 pub spec fn omits_first_period(payday: Payday, so_far: YearToDate) -> Bool {
   payday.first_period is none and current_period(payday) > 1 and so_far.pay == 0
+}
+
+pub spec fn is_offered(tables: Tables, worker: Worker) -> Bool {
+  every name, _ in worker.allowances {
+    any rates in tables.tables {
+      any allowance in rates.allowances { allowance.name == name }
+    }
+  }
 }
 
 // The period that's being paid goes by its payday, and an earlier one by its last day.
@@ -264,20 +308,21 @@ pub spec fn projected(basis: Basis, pay: Int) -> Int {
 }
 
 // The sum, over the periods so far, of a year's tax under that period's table.
-pub spec fn tax_over_periods(terms: [Term], income: Int) -> Int {
+pub spec fn tax_over_periods(terms: [Term], choices: Choices, income: Int) -> Int {
   claim result >= 0
 
-  terms.sum(term => yearly_tax(term.rates, income) * term.periods)
+  terms.sum(term => yearly_tax(term.rates, choices, income) * term.periods)
 }
 
 pub spec fn pay_owes(basis: Basis, pay: Int) -> Int {
   opaque
-  total = tax_over_periods(basis.terms, projected(basis, pay))
+  total = tax_over_periods(basis.terms, basis.worker.allowances, projected(basis, pay))
   rounded(basis.rates.rounding.tax_to_date, total, basis.frequency.per_year) - basis.so_far.pay_tax
 }
 
 pub spec fn bonus_beside_owes(basis: Basis, pay: Int, bonus: Int) -> Int {
-  bonus_owes(basis.rates, projected(basis, pay + basis.pay_to_come), basis.so_far.bonus, bonus)
+  income = projected(basis, pay + basis.pay_to_come)
+  bonus_owes(basis.rates, basis.worker.allowances, income, basis.so_far.bonus, bonus)
 }
 
 pub spec fn collected(owed: Int, paid: Int) -> Int {
@@ -290,18 +335,20 @@ pub proof fn more_pay_never_owes_less(basis: Basis, low: Int, high: Int) {
 
   rounding = basis.rates.rounding
   per_year = basis.frequency.per_year
+  choices = basis.worker.allowances
   less = projected(basis, low)
   more = projected(basis, high)
   prove every term in basis.terms {
-    yearly_tax(term.rates, less) * term.periods <= yearly_tax(term.rates, more) * term.periods
+    yearly_tax(term.rates, choices, less) * term.periods
+      <= yearly_tax(term.rates, choices, more) * term.periods
   } by {
-    yearly_tax_never_falls(term.rates, less, more)
+    yearly_tax_never_falls(term.rates, choices, less, more)
   }
 
   rounding_keeps_order(
     rounding.tax_to_date,
-    tax_over_periods(basis.terms, less),
-    tax_over_periods(basis.terms, more),
+    tax_over_periods(basis.terms, choices, less),
+    tax_over_periods(basis.terms, choices, more),
     per_year,
   )
 }

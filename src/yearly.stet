@@ -1,6 +1,6 @@
 // The tax on a whole year's income, under one table.
 import json { Json }
-import ./allowances { Name, allowance_left }
+import ./allowances { Choices, Name, allowance_left, is_granted }
 import ./brackets { Band, bracket_tax }
 import ./money { Cents, max_cents, max_income, millionths, rounded }
 import ./tables { RateTable }
@@ -15,16 +15,17 @@ pub data YearlySteps is Json {
   tax: Int,
 }
 
-pub fn steps(rates: RateTable, income: Int) -> YearlySteps {
+pub fn steps(rates: RateTable, choices: Choices, income: Int) -> YearlySteps {
   proved require 0 <= income <= max_income
   claim never panics
   claim 0 <= result.tax <= income + max_cents
-  claim result.taxable == taxable_income(rates, income)
-  claim result.tax == yearly_tax(rates, income)
+  claim result.taxable == taxable_income(rates, choices, income)
+  claim result.tax == yearly_tax(rates, choices, income)
 
-  allowances = rates.allowances.map(allowance => AllowanceLeft {
-    name: allowance.name,
-    amount: allowance.left_at(income, rates.rounding.allowance_cut),
+  allowances = rates.allowances.filter_map(allowance => {
+    if not allowance.applies(choices) { return none }
+    amount = allowance.left_at(income, rates.rounding.allowance_cut)
+    AllowanceLeft { name: allowance.name, amount }
   })
 
   taxable = max(income - allowances.sum(left => left.amount), 0)
@@ -33,23 +34,27 @@ pub fn steps(rates: RateTable, income: Int) -> YearlySteps {
   YearlySteps { income, allowances, taxable, bands: taxed.bands, tax }
 }
 
-pub spec fn taxable_income(rates: RateTable, income: Int) -> Int {
-  free = rates.allowances.sum(each => allowance_left(each, income, rates.rounding.allowance_cut))
+pub spec fn taxable_income(rates: RateTable, choices: Choices, income: Int) -> Int {
+  rule = rates.rounding.allowance_cut
+  free = rates.allowances.sum(each => {
+    if is_granted(each, choices) { allowance_left(each, income, rule) } else { 0 }
+  })
+
   if income > free { income - free } else { 0 }
 }
 
-pub spec fn yearly_tax(rates: RateTable, income: Int) -> Int {
+pub spec fn yearly_tax(rates: RateTable, choices: Choices, income: Int) -> Int {
   opaque
 
   claim result >= 0
 
-  exact = bracket_tax(rates.brackets, taxable_income(rates, income))
+  exact = bracket_tax(rates.brackets, taxable_income(rates, choices, income))
   rounded(rates.rounding.yearly_tax, exact, 1_000_000)
 }
 
-pub proof fn yearly_tax_never_falls(rates: RateTable, low: Int, high: Int) {
+pub proof fn yearly_tax_never_falls(rates: RateTable, choices: Choices, low: Int, high: Int) {
   require low <= high
-  claim yearly_tax(rates, low) <= yearly_tax(rates, high)
+  claim yearly_tax(rates, choices, low) <= yearly_tax(rates, choices, high)
 
   rule = rates.rounding.allowance_cut
   prove every each in rates.allowances {

@@ -1,6 +1,6 @@
 import ./samples { sample_tables }
 
-fn sample_steps(income: Int) -> YearlySteps { steps(sample_tables().tables[0], income) }
+fn sample_steps(income: Int) -> YearlySteps { steps(sample_tables().tables[0], Map(), income) }
 
 test "income inside the allowances isn't taxed" {
   year = sample_steps(each(0, 1_199_999, 1_200_000))

@@ -36,9 +36,11 @@ def tax_on(bands):
     return sum(band["amount"] * Fraction(str(band["rate"])) for band in bands)
 
 
-def yearly_steps(table, income):
+def yearly_steps(table, question, income):
     allowances = []
     for allowance in table["allowances"]:
+        if not question.get("allowances", {}).get(allowance["name"], not allowance.get("optional")):
+            continue
         left, shrinks = allowance["amount"], allowance.get("shrinks")
         if shrinks and income > shrinks["over"]:
             cut = (income - shrinks["over"]) * Fraction(str(shrinks["rate"]))
@@ -95,7 +97,8 @@ def pay_steps(each_period, question, pay):
     table, so_far = each_period[-1], question["year_to_date"]
     per_year, to_date = PER_YEAR[question["frequency"]], so_far["pay"] + pay
     income = rounded(table, "yearly_pay", Fraction(to_date, len(each_period)) * per_year)
-    terms = [dict(table_from=each["from"], periods=len(list(run)), year=yearly_steps(each, income))
+    terms = [dict(table_from=each["from"], periods=len(list(run)),
+                  year=yearly_steps(each, question, income))
              for each, run in itertools.groupby(each_period)]
     shares = sum(Fraction(term["year"]["tax"], per_year) * term["periods"] for term in terms)
     due = rounded(table, "tax_to_date", shares)
@@ -104,13 +107,13 @@ def pay_steps(each_period, question, pay):
                 tax_to_date=due, owed=due - so_far["pay_tax"])
 
 
-def bonus_steps(table, income, earlier, bonus):
+def bonus_steps(table, question, income, earlier, bonus):
     method, totals = table["bonus"]["method"], [earlier, earlier + bonus]
     if method == "separate":
         before, after = [bands_of(table["bonus"]["brackets"], total) for total in totals]
         rise = tax_on(after) - tax_on(before)
     else:
-        before, after = [yearly_steps(table, income + total) for total in totals]
+        before, after = [yearly_steps(table, question, income + total) for total in totals]
         rise = after["tax"] - before["tax"]
     return dict(method=method, before=before, after=after, owed=rounded(table, "bonus_tax", rise))
 
@@ -120,7 +123,7 @@ def paycheck(each_period, question, pay, bonus):
     for_pay = pay_steps(each_period, question, pay)
     earlier = question["year_to_date"]["bonus"]
     whole_period = pay_steps(each_period, question, pay + question.get("pay_to_come", 0))
-    for_bonus = bonus_steps(each_period[-1], whole_period["yearly_pay"], earlier, bonus)
+    for_bonus = bonus_steps(each_period[-1], question, whole_period["yearly_pay"], earlier, bonus)
     pay_tax, bonus_tax = min(max(for_pay["owed"], 0), pay), min(for_bonus["owed"], bonus)
     withhold = pay_tax + bonus_tax
     reply = dict(status="ok", id=question["id"], pay=pay, bonus=bonus, pay_tax=pay_tax,
@@ -146,7 +149,7 @@ def random_allowance(name):
     if random.random() < 0.7:
         floor = random.choice([0, allowance["amount"] // 3])
         allowance["shrinks"] = dict(over=amount(), rate=rate(), floor=floor)
-    return allowance
+    return allowance | random.choice([{}, {}, dict(optional=False), dict(optional=True)])
 
 
 def random_day(years):
@@ -183,6 +186,9 @@ def random_question(id, years, tables):
     period = period_of(question)
     if random.random() < 0.3:
         period = question["period"] = max(period + random.randint(-1, 1), 1)
+    if random.random() < 0.5:
+        chosen = random.sample(NAMES, random.randint(0, 2))
+        question["allowances"] = {name: random.random() < 0.5 for name in chosen}
     first = random.choice([1, random.randint(1, period), None])
     return question | dict(first_period=first) if first else question
 
@@ -207,11 +213,17 @@ def unstated_fields(question):
     return [field for field, is_needed in needed.items() if is_needed and field not in question]
 
 
-def check_reply(reply, days, each_period, question):
+def not_offered(tables, question):
+    """What this question asks for, and the tables don't have."""
+    names = {allowance["name"] for table in tables for allowance in table["allowances"]}
+    return [f"allowances.{name}" for name in question.get("allowances", {}) if name not in names]
+
+
+def check_reply(reply, tables, days, each_period, question):
     forward = functools.partial(paycheck, each_period, question)
-    unstated = unstated_fields(question)
-    if unstated and each_period[-1]:
-        assert reply["status"] == "bad_request" and reply["message"].split('"')[1] in unstated
+    mistakes = not_offered(tables, question) + unstated_fields(question)
+    if mistakes and each_period[-1]:
+        assert reply["status"] == "bad_request" and reply["message"].split('"')[1] == mistakes[0]
     elif None in each_period:
         missing = days[each_period.index(None)] if each_period[-1] else question["date"]
         assert reply == dict(status="no_table", id=question["id"], date=missing)
@@ -235,7 +247,7 @@ def check(client, tables, question):
     replies = [ask(client, asked) for asked in questions]
     days, each_period = table_of_each_period(tables, question)
     for asked, reply in zip(questions, replies):
-        check_reply(reply, days, each_period, asked)
+        check_reply(reply, tables, days, each_period, asked)
     not_least = ["not least" for reply in replies if reply.get("is_least") is False]
     refused = [reply["message"].split('"')[1] for reply in replies if "message" in reply]
     return [reply["status"] for reply in replies] + not_least + refused
@@ -279,5 +291,6 @@ for years in SPANS:
 print(dict(statuses), dict(reached))
 assert statuses["ok"] > 10000 and statuses["no_table"] > 200 and statuses["out_of_reach"] > 200
 assert statuses["pay_to_come"] > 200 and statuses["first_period"] > 200
+assert all(statuses[f"allowances.{name}"] > 50 for name in NAMES)
 assert statuses["not least"] < statuses["ok"] / 100
 assert len(reached) == 5 and min(reached.values()) >= 20
