@@ -57,7 +57,7 @@ method. Elsewhere the default is 0.
 | `id` | Any 64-bit signed integer, which the reply repeats |
 | `date` | The payday |
 | `frequency` | `weekly`, `biweekly`, `semimonthly`, `monthly`, `quarterly` or `yearly` |
-| `year_to_date` | The sums of `pay`, `pay_tax` and `bonus` in the year's earlier paychecks. `pay_tax` leaves out the tax on bonuses |
+| `year_to_date` | The sums of `pay`, `pay_tax` and `bonus` in the year's earlier paychecks. `pay` is gross, and `pay_tax` leaves out the tax on bonuses. It also has the `pension` and `before_tax` that were really taken, which default to 0, and together can't exceed `pay` |
 | `first_period`, sometimes required | The first period that those totals cover, for a worker who started midyear. It's required if this period's number is above 1 and `year_to_date.pay` is 0, and a 1 that's sent is taken on trust. Elsewhere the default is 1 |
 | `period`, optional | This period's number. The default is the date's, counting weeks from 1 January and splitting months after the 15th. Send it if your paydays don't fall one in each period, as when they're on the 1st and the 15th. It must be within 1 of the date's |
 | `allowances`, optional | The allowances that this worker claims or waives, as in `{"carer":true,"personal":false}`. Other names keep each table's default. The choice covers every period in the totals, and an `on_top` bonus. Each name must be in one of the server's tables, and claiming it gives nothing under the others |
@@ -83,7 +83,8 @@ integer `id`, an `ask` that isn't null, and no repeated name.
 ## The calculation
 Each step that can leave a fraction of a cent is rounded by the table's rule of the name in bold.
 
-1. The pay to date, divided by the periods that it covers, is projected to a year (**yearly_pay**).
+1. The taxable pay to date, which leaves out `pension` and `before_tax`, is divided by the periods that
+   it covers and projected to a year (**yearly_pay**).
 2. Each allowance that the worker gets is cut by its `rate` of the income `over` its threshold
    (**allowance_cut**), down to its `floor`. The steps list only those allowances. What's left of the
    income is taxed by the brackets (**yearly_tax**).

@@ -9,6 +9,7 @@ import ./tables { RateTable, Tables, table_for }
 import ./withholding {
   Basis, Paycheck, Term, Worker, YearToDate, bonus_beside_owes, collected, has_every_table,
   is_basis_for, pay_owes, period_table, projected, repeated, table_of_each_period, tax_over_periods,
+  taxable_so_far,
 }
 import ./yearly { yearly_tax }
 
@@ -47,7 +48,7 @@ spec fn payday_table(case: Case) -> RateTable? {
 // From here on, a missing table counts as 0. An answerable case has none missing.
 spec fn yearly_pay(case: Case, pay: Int) -> Int {
   rates = payday_table(case) else return 0
-  total = (case.so_far.pay + pay) * periods_in_year(case.payday.frequency)
+  total = (taxable_so_far(case.so_far) + pay) * periods_in_year(case.payday.frequency)
   rounded(rates.rounding.yearly_pay, total, covered_periods(case.payday).size)
 }
 

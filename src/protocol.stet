@@ -11,7 +11,7 @@ import ./money { Cents }
 import ./tables { NoTable, Tables, days_under_one_table_share_it }
 import ./withholding {
   Basis, NotOffered, Paycheck, Unstated, Worker, YearToDate, is_offered, lacks_table_on,
-  omits_first_period,
+  omits_first_period, taxable_so_far,
 }
 
 // A sender's address can be forged, so a reply is at most this many times the size of its question.
@@ -324,9 +324,9 @@ pub proof fn found_bonus_keeps_the_promise(tables: Tables, asked: BonusQuestion)
   }
 }
 
-// The year's pay by the end of this period, whichever checks it's on.
+// The year's taxable pay by the end of this period, whichever checks it's on.
 spec fn pay_by_period_end(asked: WithholdingQuestion) -> Int {
-  asked.year_to_date.pay + asked.pay + (asked.pay_to_come else 0)
+  taxable_so_far(asked.year_to_date) + asked.pay + (asked.pay_to_come else 0)
 }
 
 spec fn are_same_period(one: Payday, other: Payday) -> Bool {

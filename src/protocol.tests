@@ -38,19 +38,25 @@ test "no kind of reply is answered, even if it's padded" (id: Int, message: Text
   expect reply_to(sample_tables(), encode(id, answer).pad_end(1200)) is none
 }
 
-// The reply to a question with these fields, and the year's `pay`, `pay_tax` and `bonus` so far.
+const total_names: List<Text> = ["pay", "pay_tax", "bonus", "pension", "before_tax"]
+
+// The JSON for the year's totals, which are in the order of `total_names` and may stop short.
+fn totals(amounts: [Int]) -> Text {
+  json.encode(Map.of_pairs(List.filled_by(amounts.size, at => (total_names[at], amounts[at]))))
+}
+
+// The reply to a question with these fields, and the year's totals so far.
 fn reply_for(
   fields: Str,
-  so_far: (Int, Int, Int),
+  so_far: [Int],
   ask: Str = "withholding",
   date: Str = "2027-07-20",
   frequency: Str = "monthly",
   tables: Tables = sample_tables(),
 ) -> Text {
-  (pay, pay_tax, bonus) = so_far
   datagram = """
     \{"id":7,"ask":"{ask}","date":"{date}","frequency":"{frequency}",{fields},
-    "year_to_date":\{"pay":{pay},"pay_tax":{pay_tax},"bonus":{bonus}}}
+    "year_to_date":{totals(so_far)}}
     """
   reply_to(tables, datagram.pad_end(1200)) else panic("a question gets a reply")
 }
@@ -61,40 +67,40 @@ fn is_refused_for(field: Str, reply: Str) -> Bool {
 
 test "a starter's bonus sits on the pay that's still to come, forward and backward" {
   paid = `"first_period":7,"pay":0,"pay_to_come":500000`
-  forward = reply_for(paid + `,"bonus":1000000`, (0, 0, 0))
+  forward = reply_for(paid + `,"bonus":1000000`, [0, 0, 0])
   expect forward.contains(`"pay_tax":0,"bonus_tax":336200,"withhold":336200,"take_home":663800,`)
   expect forward.contains(`"yearly_pay":0,`) and forward.contains(`"before":{"income":6000000,`)
 
-  backward = reply_for(paid + `,"take_home":663800`, (0, 0, 0), ask: "gross_bonus")
+  backward = reply_for(paid + `,"take_home":663800`, [0, 0, 0], ask: "gross_bonus")
   expect backward.contains(`"is_least":true`)
     and backward.replace(`,"is_least":true`, "") == forward
 }
 
 test "a bonus withholds the same before its period's pay, with it and after it" {
   (paid, so_far) = each(
-    (`"pay":0,"pay_to_come":500000`, (3_000_000, 456_000, 0)),
-    (`"pay":500000`, (3_000_000, 456_000, 0)),
-    (`"pay":0,"pay_to_come":0`, (3_500_000, 536_800, 0)),
+    (`"pay":0,"pay_to_come":500000`, [3_000_000, 456_000, 0]),
+    (`"pay":500000`, [3_000_000, 456_000, 0]),
+    (`"pay":0,"pay_to_come":0`, [3_500_000, 536_800, 0]),
   )
   expect reply_for(paid + `,"bonus":1000000`, so_far).contains(`"bonus_tax":336200,`)
 }
 
 test "pay to come changes the tax on a bonus, and not on the pay beside it" {
   paid = `"pay":200000,"bonus":1000000`
-  expect reply_for(paid + `,"pay_to_come":300000`, (3_000_000, 456_000, 0))
+  expect reply_for(paid + `,"pay_to_come":300000`, [3_000_000, 456_000, 0])
     .contains(`"pay_tax":13941,"bonus_tax":336200,"withhold":350141,"take_home":849859,`)
-  expect reply_for(paid, (3_000_000, 456_000, 0)).contains(`"pay_tax":13941,"bonus_tax":269341,`)
+  expect reply_for(paid, [3_000_000, 456_000, 0]).contains(`"pay_tax":13941,"bonus_tax":269341,`)
 }
 
 test "pay to come doesn't change a separate bonus" {
   paid = `"pay":0,"bonus":1000000,"pay_to_come":500000`
-  expect reply_for(paid, (1_000_000, 152_000, 0), date: "2027-03-10")
+  expect reply_for(paid, [1_000_000, 152_000, 0], date: "2027-03-10")
     .contains(`"bonus_tax":220000,`)
 }
 
 test "a bonus on its own check has to give the pay to come, under either method" {
   date = each("2027-03-10", "2027-07-20")
-  so_far = (1_000_000, 152_000, 0)
+  so_far = [1_000_000, 152_000, 0]
   expect is_refused_for("pay_to_come", reply_for(`"pay":0,"bonus":1000000`, so_far, date: date))
   expect is_refused_for(
     "pay_to_come",
@@ -105,7 +111,7 @@ test "a bonus on its own check has to give the pay to come, under either method"
 
 test "the largest pay to come is taxed, and any other value is refused" {
   paid = `"first_period":26,"pay":10000000000,"bonus":10000000000,"pay_to_come":`
-  so_far = (10_000_000_000, 0, 10_000_000_000)
+  so_far = [10_000_000_000, 0, 10_000_000_000]
   largest = reply_for(paid + "10000000000", so_far, date: "2027-07-01", frequency: "weekly")
   expect largest.contains(`"pay_tax":7399982419,"bonus_tax":3700000000,`)
   expect largest.contains(`"before":{"income":1570000000000,`)
@@ -119,7 +125,7 @@ test "the largest pay to come is taxed, and any other value is refused" {
 
 test "a question about gross pay can't have pay to come" {
   fields = `"take_home":419200,"pay_to_come":0`
-  expect is_refused_for("pay_to_come", reply_for(fields, (3_000_000, 456_000, 0), ask: "gross_pay"))
+  expect is_refused_for("pay_to_come", reply_for(fields, [3_000_000, 456_000, 0], ask: "gross_pay"))
 }
 
 test "a first paycheck after the first period has to say when the worker started" {
@@ -129,46 +135,46 @@ test "a first paycheck after the first period has to say when the worker started
     ("gross_pay", `"take_home":419200`),
     ("gross_bonus", `"pay":500000,"take_home":600000`),
   )
-  expect is_refused_for("first_period", reply_for(fields, (0, 0, each(0, 100_000)), ask, date))
+  expect is_refused_for("first_period", reply_for(fields, [0, 0, each(0, 100_000)], ask, date))
 }
 
 test "a first period that's sent is taken on trust" {
   date = "2027-12-30"
-  expect reply_for(`"pay":500000,"first_period":12`, (0, 0, 0), date: date)
+  expect reply_for(`"pay":500000,"first_period":12`, [0, 0, 0], date: date)
     .contains(`"pay_tax":80800,`)
-  expect reply_for(`"pay":500000,"first_period":1`, (0, 0, 0), date: date).contains(`"pay_tax":0,`)
+  expect reply_for(`"pay":500000,"first_period":1`, [0, 0, 0], date: date).contains(`"pay_tax":0,`)
 }
 
 test "it's the payroll's own period that decides whether a first period is needed" {
-  expect reply_for(`"pay":500000,"period":1`, (0, 0, 0), date: "2027-02-01")
+  expect reply_for(`"pay":500000,"period":1`, [0, 0, 0], date: "2027-02-01")
     .contains(`"pay_tax":76000,`)
   (fields, date) = each((`"pay":500000`, "2027-02-01"), (`"pay":500000,"period":2`, "2027-01-31"))
-  expect is_refused_for("first_period", reply_for(fields, (0, 0, 0), date: date))
+  expect is_refused_for("first_period", reply_for(fields, [0, 0, 0], date: date))
 }
 
 test "a missing field ranks after a payday with no table, and before an earlier period with none" {
-  expect reply_for(`"pay":0,"bonus":500`, (0, 0, 0), date: "2028-03-10")
+  expect reply_for(`"pay":0,"bonus":500`, [0, 0, 0], date: "2028-03-10")
     == `{"status":"no_table","id":7,"date":"2028-03-10"}`
 
   tables = tables_with("2027-06-30", "2027-05-31")
-  expect is_refused_for("pay_to_come", reply_for(`"pay":0,"bonus":500`, (1, 0, 0), tables: tables))
-  expect is_refused_for("first_period", reply_for(`"pay":500`, (0, 0, 0), tables: tables))
+  expect is_refused_for("pay_to_come", reply_for(`"pay":0,"bonus":500`, [1, 0, 0], tables: tables))
+  expect is_refused_for("first_period", reply_for(`"pay":500`, [0, 0, 0], tables: tables))
 }
 
 test "a null period is the date's, but a null first period is refused" {
-  so_far = (3_000_000, 456_000, 0)
+  so_far = [3_000_000, 456_000, 0]
   expect reply_for(`"pay":500000,"period":null`, so_far) == reply_for(`"pay":500000`, so_far)
   expect is_refused_for("first_period", reply_for(`"pay":500000,"first_period":null`, so_far))
 }
 
 test "a second job can waive its allowances" {
   fields = `"pay":100000,"allowances":{"personal":false,"work":false}`
-  reply = reply_for(fields, (0, 0, 0), date: "2027-01-25")
+  reply = reply_for(fields, [0, 0, 0], date: "2027-01-25")
   expect reply.contains(`"pay_tax":10000,`) and reply.contains(`"allowances":[],`)
 }
 
 test "an optional allowance is only for those who claim it, under the tables that have it" {
-  so_far = (3_000_000, 456_000, 0)
+  so_far = [3_000_000, 456_000, 0]
   unclaimed = reply_for(`"pay":500000`, so_far)
   expect unclaimed.contains(`"pay_tax":80800,`) and not unclaimed.contains("carer")
   same = each(`{}`, `{"carer":false}`, `{"work":true}`)
@@ -178,17 +184,17 @@ test "an optional allowance is only for those who claim it, under the tables tha
   claimed = reply_for(fields, so_far)
   expect claimed.contains(`"pay_tax":74800,`)
   expect claimed.split_text("table_from").map(part => part.count("carer")) == [0, 0, 1]
-  expect reply_for(fields, (0, 0, 0), date: "2027-01-25").contains(`"pay_tax":76000,`)
+  expect reply_for(fields, [0, 0, 0], date: "2027-01-25").contains(`"pay_tax":76000,`)
 }
 
 test "a waiver covers every period of the totals" {
-  expect reply_for(`"pay":500000,"allowances":{"personal":false}`, (3_000_000, 456_000, 0))
+  expect reply_for(`"pay":500000,"allowances":{"personal":false}`, [3_000_000, 456_000, 0])
     .contains(`"pay_tax":278817,`)
 }
 
 test "a choice of allowances covers a bonus on top, and working backward" {
   claimed = `"allowances":{"carer":true},`
-  so_far = (3_000_000, 456_000, 0)
+  so_far = [3_000_000, 456_000, 0]
   expect reply_for(claimed + `"pay":500000,"bonus":1000000`, so_far).contains(`"bonus_tax":297200,`)
   expect reply_for(claimed + `"pay":500000,"take_home":1128000`, so_far, "gross_bonus")
     .contains(`"bonus":1000000,`)
@@ -198,15 +204,15 @@ test "a choice of allowances covers a bonus on top, and working backward" {
 test "an allowance that's in no table is refused by name, and ranks as a wrong period does" {
   fields = `"pay":500000,"allowances":{"work":true,"child":` + each("true", "false") + "}"
   tables = each(sample_tables(), tables_with("2027-06-30", "2027-05-31"))
-  expect is_refused_for("allowances.child", reply_for(fields, (1, 0, 0), tables: tables))
-  expect reply_for(fields, (1, 0, 0), date: "2028-03-10").contains("no_table")
+  expect is_refused_for("allowances.child", reply_for(fields, [1, 0, 0], tables: tables))
+  expect reply_for(fields, [1, 0, 0], date: "2028-03-10").contains("no_table")
 }
 
 test "a name that no table could have is refused like any other, and a long one is cut short" {
   (name, shown) = each<(Text, Text)>(("", ""), ("é".repeat(500), "é".repeat(16) + "..."))
   fields = `"pay":500000,"allowances":{"NAME":true}`.replace("NAME", name)
-  expect is_refused_for("allowances.{shown}", reply_for(fields, (1, 0, 0)))
-  expect reply_for(fields, (1, 0, 0), date: "2028-03-10").contains("no_table")
+  expect is_refused_for("allowances.{shown}", reply_for(fields, [1, 0, 0]))
+  expect reply_for(fields, [1, 0, 0], date: "2028-03-10").contains("no_table")
 }
 
 test "a choice of allowances that's malformed is refused" {
@@ -217,5 +223,27 @@ test "a choice of allowances that's malformed is refused" {
     ("allowances.carer", `{"carer":1}`),
   )
   (ask, paid) = each(("withholding", `"pay":1`), ("gross_pay", `"take_home":1`))
-  expect is_refused_for(field, reply_for(paid + `,"allowances":` + choices, (1, 0, 0), ask))
+  expect is_refused_for(field, reply_for(paid + `,"allowances":` + choices, [1, 0, 0], ask))
+}
+
+const june_totals = [3_000_000, 403_200, 0, 150_000, 90_000]
+
+test "the year's pension and deductions before tax aren't taxed" {
+  reply = reply_for(`"pay":500000`, june_totals)
+  expect reply.contains(`"pay_to_date":3260000,`)
+  expect reply.contains(`"pay_tax":80105,"bonus_tax":0,"withhold":80105,"take_home":419895,`)
+}
+
+test "the totals can't have had more deducted than was paid, even on a payday with no table" {
+  date = each("2027-07-20", "2028-03-10")
+  expect is_refused_for("year_to_date", reply_for(`"pay":500`, [100, 0, 0, 60, 41], date: date))
+  expect is_refused_for("year_to_date", reply_for(`"pay":500`, [100, 0, 0, 101], date: date))
+  expect reply_for(`"pay":500`, [100, 0, 0, 60, 40]).contains(`"pay_to_date":500,`)
+}
+
+test "a new total that's null or out of range is refused" {
+  total = each("pension", "before_tax")
+  wrong = "\"{total}\":" + each("null", "-1", "10000000001")
+  datagram = valid_question.replace(`"bonus":10000`, `"bonus":10000,` + wrong)
+  expect is_refused_for("year_to_date.{total}", reply_to(sample_tables(), datagram) else never)
 }

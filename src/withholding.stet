@@ -15,8 +15,21 @@ import ./money { Cents, max_cents, max_income, rounded, rounding_keeps_order }
 import ./tables { NoTable, RateTable, Tables, table_for, tables_begin_on_different_days }
 import ./yearly { YearlySteps, yearly_tax, yearly_tax_never_falls }
 
-// The totals before this paycheck. `pay` and `pay_tax` leave out bonuses and their tax.
-pub data YearToDate is Json { pay: Cents, pay_tax: Cents, bonus: Cents }
+// The totals before this paycheck. `pay` and `pay_tax` leave out bonuses and their tax. `pay` is
+// gross, and `pension` and `before_tax` are what was deducted from it untaxed.
+pub data YearToDate {
+  pay: Cents,
+  pay_tax: Cents,
+  bonus: Cents,
+  pension: Cents? = none,
+  before_tax: Cents? = none,
+}
+  where (pension else 0) + (before_tax else 0) <= pay,
+    "can't have more pension and before_tax, together, than pay"
+
+pub YearToDate is Json { null_is_none = false }
+
+fn YearToDate.taxable_pay(self) -> Cents { @pay - (@pension else 0) - (@before_tax else 0) }
 
 // How one worker differs from the others.
 pub data Worker { allowances: Choices = Map() }
@@ -160,14 +173,15 @@ fn add_period(edit terms: List<Term>, rates: RateTable) {
   }
 }
 
-// The year's pay so far and `pay`, projected to a year.
+// The year's taxable pay so far and `pay`, projected to a year.
 fn Basis.yearly_pay(self, pay: Int) -> Int {
   proved require 0 <= pay <= 2 * max_cents
   claim never panics
   claim 0 <= result <= max_income - 2 * max_cents
   claim result == projected(self, pay)
 
-  @rates.rounding.yearly_pay.apply((@so_far.pay + pay) * @frequency.per_year, @periods.count())
+  to_date = @so_far.taxable_pay() + pay
+  @rates.rounding.yearly_pay.apply(to_date * @frequency.per_year, @periods.count())
 }
 
 fn Basis.pay_steps(self, pay: Cents) -> PaySteps {
@@ -197,7 +211,7 @@ fn Basis.pay_steps(self, pay: Cents) -> PaySteps {
     period: @periods.current,
     periods,
     periods_per_year,
-    pay_to_date: @so_far.pay + pay,
+    pay_to_date: @so_far.taxable_pay() + pay,
     yearly_pay,
     terms,
     tax_to_date,
@@ -301,9 +315,13 @@ pub spec fn is_basis_for(basis: Basis, tables: Tables, payday: Payday, so_far: Y
     }
 }
 
+pub spec fn taxable_so_far(so_far: YearToDate) -> Int {
+  so_far.pay - ((so_far.pension else 0) + (so_far.before_tax else 0))
+}
+
 pub spec fn projected(basis: Basis, pay: Int) -> Int {
   periods = basis.periods.current - basis.periods.first + 1
-  total = basis.so_far.pay + pay
+  total = taxable_so_far(basis.so_far) + pay
   rounded(basis.rates.rounding.yearly_pay, total * basis.frequency.per_year, periods)
 }
 

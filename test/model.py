@@ -95,7 +95,8 @@ def table_of_each_period(tables, question):
 
 def pay_steps(each_period, question, pay):
     table, so_far = each_period[-1], question["year_to_date"]
-    per_year, to_date = PER_YEAR[question["frequency"]], so_far["pay"] + pay
+    per_year = PER_YEAR[question["frequency"]]
+    to_date = so_far["pay"] - so_far.get("pension", 0) - so_far.get("before_tax", 0) + pay
     income = rounded(table, "yearly_pay", Fraction(to_date, len(each_period)) * per_year)
     terms = [dict(table_from=each["from"], periods=len(list(run)),
                   year=yearly_steps(each, question, income))
@@ -177,12 +178,18 @@ def random_tables(years):
     } for start, end in zip(starts, ends) if random.random() < kept]
 
 
+def random_totals():
+    totals = dict(pay=amount(10), pay_tax=amount(), bonus=amount())
+    pension = min(amount(), totals["pay"])
+    untaxed = dict(pension=pension, before_tax=min(amount(), totals["pay"] - pension))
+    return totals | {name: total for name, total in untaxed.items() if random.random() < 0.7}
+
+
 def random_question(id, years, tables):
     date, frequency = str(random_day(years)), random.choice(list(PER_YEAR))
     if tables and random.random() < 0.2:
         date = random.choice(tables)[random.choice(["from", "through"])]
-    question = dict(id=id, date=date, frequency=frequency,
-                    year_to_date=dict(pay=amount(10), pay_tax=amount(), bonus=amount()))
+    question = dict(id=id, date=date, frequency=frequency, year_to_date=random_totals())
     period = period_of(question)
     if random.random() < 0.3:
         period = question["period"] = max(period + random.randint(-1, 1), 1)
