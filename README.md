@@ -47,8 +47,8 @@ cents, and each one that you send is from 0 to 10,000,000,000.
 | `gross_pay` | `take_home` | the `pay` that leaves that much, with no bonus |
 | `gross_bonus` | `pay`, which may be 0, and `take_home` | the `bonus` with which the whole paycheck leaves that much |
 
-`withholding` and `gross_bonus` also take `pay_to_come`, which is this period's ordinary pay that will be
-paid on a later check. It only affects the tax on an `on_top` bonus. It's required, though it may be 0,
+`withholding` and `gross_bonus` also take `pay_to_come`, which is this period's gross ordinary pay that will
+be paid on a later check. It only affects the tax on an `on_top` bonus. It's required, though it may be 0,
 if `pay` is 0 and the question is a `gross_bonus` or has a `bonus` above 0, whatever the tables' bonus
 method. Elsewhere the default is 0.
 
@@ -57,13 +57,19 @@ method. Elsewhere the default is 0.
 | `id` | Any 64-bit signed integer, which the reply repeats |
 | `date` | The payday |
 | `frequency` | `weekly`, `biweekly`, `semimonthly`, `monthly`, `quarterly` or `yearly` |
-| `year_to_date` | The sums of `pay`, `pay_tax` and `bonus` in the year's earlier paychecks. `pay` is gross, and `pay_tax` leaves out the tax on bonuses. It also has the `pension` and `before_tax` that were really taken, which default to 0, and together can't exceed `pay` |
+| `year_to_date` | The sums of `pay`, `pay_tax` and `bonus` in the year's earlier paychecks. `pay` is gross, and `pay_tax` leaves out the tax on bonuses. It also has the `pension` and `before_tax` that were really taken, which together can't exceed `pay`. Both are required with `deductions`, and otherwise default to 0 |
 | `first_period`, sometimes required | The first period that those totals cover, for a worker who started midyear. It's required if this period's number is above 1 and `year_to_date.pay` is 0, and a 1 that's sent is taken on trust. Elsewhere the default is 1 |
 | `period`, optional | This period's number. The default is the date's, counting weeks from 1 January and splitting months after the 15th. Send it if your paydays don't fall one in each period, as when they're on the 1st and the 15th. It must be within 1 of the date's |
 | `allowances`, optional | The allowances that this worker claims or waives, as in `{"carer":true,"personal":false}`. Other names keep each table's default. The choice covers every period in the totals, and an `on_top` bonus. Each name must be in one of the server's tables, and claiming it gives nothing under the others |
+| `deductions`, optional | The amounts `before_tax` and `after_tax` to take from this check's pay. Each defaults to 0 |
 
 **Send the same `first_period` all year.** Once a worker has been paid, the server can't notice that it's
 missing. It then spreads their pay back to January, which can withhold too little.
+
+`withhold` is only tax, and `take_home` is after deductions, in a question as in a reply. If `deductions`
+was sent, even empty, an `ok` reply also has `deducted`, which is what was really taken, and
+`year_to_date`, which is all five totals with this check, to send in the next question. A total that has
+passed 10,000,000,000 is still given exactly, but can't be sent back.
 
 | `status` | Meaning |
 |-|-|
@@ -81,7 +87,12 @@ Padding to 1,200 bytes is usually enough. A datagram gets no reply unless it's a
 integer `id`, an `ask` that isn't null, and no repeated name.
 
 ## The calculation
-Each step that can leave a fraction of a cent is rounded by the table's rule of the name in bold.
+A check's `pay`, and never its bonus, is used up in this order. What can't be taken isn't carried forward.
+- `before_tax` is taken, as far as the pay lasts. The rest is taxable pay.
+- `pay_tax` is taken, as below.
+- `after_tax` is taken, as far as the pay lasts.
+
+Each step of the tax that can leave a fraction of a cent is rounded by the table's rule of the name in bold.
 
 1. The taxable pay to date, which leaves out `pension` and `before_tax`, is divided by the periods that
    it covers and projected to a year (**yearly_pay**).
@@ -91,11 +102,11 @@ Each step that can leave a fraction of a cent is rounded by the table's rule of 
 3. Each period owes its share of that yearly tax, under its own table, and the shares are added up
    (**tax_to_date**). This period's table is the payday's, and an earlier period's is that of its last
    day. Once a `backdated` table is in force, it replaces all of that year's earlier ones.
-4. What hasn't been withheld yet is `owed`. `pay_tax` is that, but from 0 to the pay.
+4. What hasn't been withheld yet is `owed`. `pay_tax` is that, but from 0 to the taxable pay.
 5. A bonus owes the rise that it causes (**bonus_tax**), up to the whole bonus. With the method
    `separate`, that's the rise in the tax on the year's bonuses, by brackets of their own. With
    `on_top`, it's the rise in step 2's tax, on the yearly pay plus the year's bonuses. For that yearly
-   pay, step 1 adds `pay_to_come` to the pay to date.
+   pay, step 1 takes `pay` and `pay_to_come` as one check, with this question's deductions.
 
 Steps 1, 3 and 5 are rounded by the payday's table.
 

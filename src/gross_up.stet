@@ -1,12 +1,14 @@
 // Works backward, from a promised take-home amount to the gross figure.
 //
 // A cent more of gross can leave less to take home, where tax is rounded or an allowance shrinks,
-// so bisecting can miss the least answer. But the tax never falls. So no answer is less than the
-// promise plus the tax on a figure that was too low, and the search climbs by repeating that sum.
+// so bisecting can miss the least answer. But the tax and the deductions never fall. So no answer
+// is less than the promise plus those on a figure that was too low, and the search climbs by
+// repeating that sum.
 import ./bonus { larger_bonus_never_owes_less }
 import ./money { Cents, max_cents, max_income }
 import ./withholding {
-  Basis, Paycheck, bonus_beside_owes, collected, more_pay_never_owes_less, pay_owes, projected,
+  Basis, Paycheck, bonus_beside_owes, collected, more_pay_never_owes_less, pay_charges, projected,
+  taxable_part,
 }
 
 // Each round closes the gap by the share of an extra dollar that the worker keeps. This many are
@@ -28,7 +30,7 @@ pub data OutOfReach {}
 
 pub fn Unknown.paycheck(self, basis: Basis, gross: Cents) -> Paycheck {
   claim result.take_home == take_home_from(basis, self, gross)
-  claim @markup(result) == gross_owes(basis, self, gross) - other_take_home(basis, self)
+  claim @markup(basis, result) == gross_owes(basis, self, gross) - other_take_home(basis, self)
 
   match self {
     :pay => basis.paycheck(gross)
@@ -36,16 +38,22 @@ pub fn Unknown.paycheck(self, basis: Basis, gross: Cents) -> Paycheck {
   }
 }
 
-// What to add to the promise to get the gross, if that owed no more tax than the one that was
-// tried.
-fn Unknown.markup(self, tried: Paycheck) -> Int {
+// What to add to the promise to get the gross, if that owed no more than the one that was tried.
+// A deduction counts in full even if that pay ran out, or a small promise would climb by cents.
+fn Unknown.markup(self, basis: Basis, tried: Paycheck) -> Int {
   proved require 0 <= (tried.bonus_steps?.owed() else 0) <= 2 * max_income
   proved require 0 <= tried.pay_tax <= tried.pay
   claim never panics
 
   match self {
-    :pay => max(tried.pay_steps.owed, 0)
-    :bonus(_) => (tried.bonus_steps?.owed() else 0) - (tried.pay - tried.pay_tax)
+    :pay => {
+      asked = basis.worker.to_deduct()
+      asked.before_tax + max(tried.pay_steps.owed, 0) + asked.after_tax
+    }
+    :bonus(_) => {
+      left_of_pay = tried.take_home - (tried.bonus - tried.bonus_tax)
+      (tried.bonus_steps?.owed() else 0) - left_of_pay
+    }
   }
 }
 
@@ -81,7 +89,7 @@ pub fn solve(basis: Basis, unknown: Unknown, promised: Cents) -> Solution {
     if tried.take_home >= promised { return Solution { gross, is_least: true } }
     proof climbing_skips_no_answer(basis, unknown, promised, gross)
     too_low = gross
-    gross = Cents.of(promised + unknown.markup(tried)) else fail OutOfReach {}
+    gross = Cents.of(promised + unknown.markup(basis, tried)) else fail OutOfReach {}
   }
 
   Solution { gross: stride(basis, unknown, promised, too_low), is_least: false }
@@ -145,12 +153,12 @@ fn bisect(basis: Basis, unknown: Unknown, promised: Cents, too_low: Cents, enoug
 
 // What the rest of the paycheck leaves, apart from the unknown figure.
 pub spec fn other_take_home(basis: Basis, unknown: Unknown) -> Int {
-  if unknown is :bonus(pay) { pay - collected(pay_owes(basis, pay), pay) } else { 0 }
+  if unknown is :bonus(pay) { pay - collected(pay_charges(basis, pay), pay) } else { 0 }
 }
 
 pub spec fn gross_owes(basis: Basis, unknown: Unknown, gross: Int) -> Int {
   match unknown {
-    :pay => max(pay_owes(basis, gross), 0)
+    :pay => pay_charges(basis, gross)
     :bonus(pay) => bonus_beside_owes(basis, pay, gross)
   }
 }
@@ -179,11 +187,11 @@ proof fn more_gross_never_owes_less(basis: Basis, unknown: Unknown, low: Int, hi
   claim 0 <= gross_owes(basis, unknown, low) <= gross_owes(basis, unknown, high)
 
   match unknown {
-    :pay => more_pay_never_owes_less(basis, low, high)
+    :pay => more_pay_never_owes_less(basis, taxable_part(basis, low), taxable_part(basis, high))
     :bonus(pay) => larger_bonus_never_owes_less(
       basis.rates,
       basis.worker.allowances,
-      projected(basis, pay + basis.pay_to_come),
+      projected(basis, taxable_part(basis, pay + basis.pay_to_come)),
       basis.so_far.bonus,
       low,
       high,

@@ -11,7 +11,7 @@ import ./money { Cents }
 import ./tables { NoTable, Tables, days_under_one_table_share_it }
 import ./withholding {
   Basis, NotOffered, Paycheck, Unstated, Worker, YearToDate, is_offered, lacks_table_on,
-  omits_first_period, taxable_so_far,
+  omits_first_period, omits_totals, taxable_so_far,
 }
 
 // A sender's address can be forged, so a reply is at most this many times the size of its question.
@@ -134,8 +134,9 @@ fn answer_to(tables: Tables, question: Question) -> Answer {
 
   // A valid question on covered dates gets figures, unless its promise is out of reach. No other
   // does.
-  spec is_complete =
-    not omits_pay_to_come(question) and not omits_first_period(case.payday, case.so_far)
+  spec is_complete = not omits_pay_to_come(question)
+    and not omits_first_period(case.payday, case.so_far)
+    and not omits_totals(case.worker, case.so_far)
   spec is_valid = has_valid_periods(case.payday) and is_complete and is_offered(tables, case.worker)
   claim (result is :ok(_) | :out_of_reach) == (is_answerable(case) and is_valid)
   claim if result is :out_of_reach {

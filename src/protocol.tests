@@ -247,3 +247,52 @@ test "a new total that's null or out of range is refused" {
   datagram = valid_question.replace(`"bonus":10000`, `"bonus":10000,` + wrong)
   expect is_refused_for("year_to_date.{total}", reply_to(sample_tables(), datagram) else never)
 }
+
+test "a reply only has deductions and totals if its question had deductions, even empty ones" {
+  without = reply_for(`"pay":500000,"allowances":` + each(`{}`, `{"carer":true}`), june_totals)
+  expect not without.contains("deducted") and not without.contains("year_to_date")
+
+  added = `"deducted":{"before_tax":0,"after_tax":0},"year_to_date":`
+    + totals([3_500_000, 483_305, 0, 150_000, 90_000])
+  expect reply_for(`"pay":500000,"deductions":{}`, june_totals)
+    == reply_for(`"pay":500000`, june_totals).replace(`"pay_steps"`, added + `,"pay_steps"`)
+}
+
+const fixed_deductions = `"deductions":{"before_tax":15000,"after_tax":2000},`
+
+test "one deduction comes off before tax, and the other after it" {
+  reply = reply_for(fixed_deductions + `"pay":515000`, [0; 5], date: "2027-01-25")
+  expect reply.contains(`"pay_tax":76000,"bonus_tax":0,"withhold":76000,"take_home":422000,`)
+  expect reply.contains(`"before_tax":15000,"after_tax":2000}`)
+  expect reply.contains(totals([515_000, 76_000, 0, 0, 15_000]))
+}
+
+test "the least pay that leaves a cent covers both deductions" {
+  reply = reply_for(fixed_deductions + `"take_home":1`, [0; 5], "gross_pay", "2027-01-25")
+  expect reply.contains(`"pay":17001,`) and reply.contains(`"is_least":true`)
+}
+
+test "deductions need both of their totals, even on a payday with no table" {
+  date = each("2027-07-20", "2028-03-10")
+  (ask, paid) = each(
+    ("withholding", `"pay":1`),
+    ("gross_pay", `"take_home":1`),
+    ("gross_bonus", `"pay":1,"take_home":1`),
+  )
+  fields = paid + `,"deductions":{}`
+  expect is_refused_for("year_to_date.pension", reply_for(fields, [1, 0, 0], ask, date))
+  expect is_refused_for("year_to_date.before_tax", reply_for(fields, [1, 0, 0, 0], ask, date))
+}
+
+test "deductions that are malformed are refused" {
+  (field, asked) = each(
+    ("deductions", "null"),
+    ("deductions.before_tax", `{"before_tax":null}`),
+    ("deductions.before_tax", `{"before_tax":-1}`),
+    ("deductions.after_tax", `{"after_tax":null}`),
+    ("deductions.after_tax", `{"after_tax":10000000001}`),
+    ("deductions.dues", `{"dues":1}`),
+  )
+  (ask, paid) = each(("withholding", `"pay":1`), ("gross_pay", `"take_home":1`))
+  expect is_refused_for(field, reply_for(paid + `,"deductions":` + asked, june_totals, ask))
+}

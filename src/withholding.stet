@@ -11,6 +11,7 @@ import ./calendar {
   BadPeriod, Frequency, Payday, Period, Periods, current_period, first_covered, has_valid_periods,
   period_end,
 }
+import ./deductions { Deducted, Deductions }
 import ./money { Cents, max_cents, max_income, rounded, rounding_keeps_order }
 import ./tables { NoTable, RateTable, Tables, table_for, tables_begin_on_different_days }
 import ./yearly { YearlySteps, yearly_tax, yearly_tax_never_falls }
@@ -31,10 +32,15 @@ pub YearToDate is Json { null_is_none = false }
 
 fn YearToDate.taxable_pay(self) -> Cents { @pay - (@pension else 0) - (@before_tax else 0) }
 
+// The totals with this paycheck, which can be more than a question may send.
+pub data NewTotals is Json { pay: Int, pay_tax: Int, bonus: Int, pension: Int, before_tax: Int }
+
 // How one worker differs from the others.
-pub data Worker { allowances: Choices = Map() }
+pub data Worker { allowances: Choices = Map(), deductions: Deductions? = none }
 
 pub Worker is Json { null_is_none = false }
+
+pub fn Worker.to_deduct(self) -> Deductions { @deductions else Deductions {} }
 
 // What a worker asked for, and the tables don't have.
 pub type NotOffered = allowance(Text)
@@ -50,10 +56,12 @@ pub fn NotOffered.message(self) -> Text {
   }
 }
 
-// What a terminal left out, where a guess could withhold too little.
+// What a terminal left out, where a guess could take the wrong amount.
 pub table Unstated | message: Str {
   pay_to_come      | `"pay_to_come": is needed for a bonus with no pay. Send this period's pay that's on a later check, or 0`
   first_period     | `"first_period": is needed with no pay so far. Send the period that the worker started in, or 1 if it was before this year`
+  pension_total    | `"year_to_date.pension": is needed with deductions. Send the sum that was taken so far, or 0`
+  before_tax_total | `"year_to_date.before_tax": is needed with deductions. Send the sum that was taken so far, or 0`
 }
 
 // A run of periods that one table applies to.
@@ -86,6 +94,7 @@ pub data PaySteps is Json {
   owed: Int,  // It's negative if too much has been withheld.
 }
 
+// It only has `deducted` and `year_to_date` if the question had deductions.
 pub data Paycheck is Json {
   pay: Cents,
   bonus: Cents,
@@ -93,12 +102,15 @@ pub data Paycheck is Json {
   bonus_tax: Int,
   withhold: Int,
   take_home: Int,
+  deducted: Deducted?,
+  year_to_date: NewTotals?,
   pay_steps: PaySteps,
   bonus_steps: BonusSteps?,
 }
 
-// `to_come` is none if the pay to come is needed and wasn't given. What's unstated or isn't offered
-// ranks with a wrong period: after a payday with no table, and before an earlier period with none.
+// `to_come` is none if the pay to come is needed and wasn't given. A missing total is refused
+// first, like a malformed field. Anything else that's unstated or isn't offered ranks with a wrong
+// period: after a payday with no table, and before an earlier period with none.
 pub fn Basis.new(
   tables: Tables,
   payday: Payday,
@@ -112,7 +124,9 @@ pub fn Basis.new(
 
   claim never panics
 
-  spec is_complete = to_come is not none and not omits_first_period(payday, so_far)
+  spec is_complete = to_come is not none
+    and not omits_first_period(payday, so_far)
+    and not omits_totals(worker, so_far)
   spec is_valid = has_valid_periods(payday) and is_complete and is_offered(tables, worker)
   claim succeeds == (is_valid and has_every_table(tables, payday))
   claim if succeeds {
@@ -125,6 +139,11 @@ pub fn Basis.new(
   claim if fails NotOffered(_) { not is_offered(tables, worker) }
   claim if fails Unstated(_) { not is_complete }
   claim if fails NoTable(missing) { lacks_table_on(tables, payday, missing.date) }
+
+  if worker.deductions is not none {
+    if so_far.pension is none { fail Unstated.pension_total }
+    if so_far.before_tax is none { fail Unstated.before_tax_total }
+  }
 
   rates = tables.in_force(payday.date)
   periods = payday.periods()
@@ -173,26 +192,34 @@ fn add_period(edit terms: List<Term>, rates: RateTable) {
   }
 }
 
-// The year's taxable pay so far and `pay`, projected to a year.
-fn Basis.yearly_pay(self, pay: Int) -> Int {
-  proved require 0 <= pay <= 2 * max_cents
+// How one check's pay is divided before it's taxed.
+data Split { before_tax: Int, taxable: Int }
+
+fn Basis.split(self, pay: Int) -> Split {
+  before_tax = min(@worker.to_deduct().before_tax, pay)
+  Split { before_tax, taxable: pay - before_tax }
+}
+
+// The year's taxable pay so far and `taxable`, projected to a year.
+fn Basis.yearly_pay(self, taxable: Int) -> Int {
+  proved require 0 <= taxable <= 2 * max_cents
   claim never panics
   claim 0 <= result <= max_income - 2 * max_cents
-  claim result == projected(self, pay)
+  claim result == projected(self, taxable)
 
-  to_date = @so_far.taxable_pay() + pay
+  to_date = @so_far.taxable_pay() + taxable
   @rates.rounding.yearly_pay.apply(to_date * @frequency.per_year, @periods.count())
 }
 
-fn Basis.pay_steps(self, pay: Cents) -> PaySteps {
+fn Basis.pay_steps(self, taxable: Cents) -> PaySteps {
   claim never panics
   claim result.owed <= 55 * max_income
-  claim result.yearly_pay == projected(self, pay)
-  claim result.owed == pay_owes(self, pay)
+  claim result.yearly_pay == projected(self, taxable)
+  claim result.owed == pay_owes(self, taxable)
 
   periods = @periods.count()
   periods_per_year = @frequency.per_year
-  yearly_pay = @yearly_pay(pay)
+  yearly_pay = @yearly_pay(taxable)
   terms = @terms.map(term => TermSteps {
     table_from: term.rates.from,
     periods: term.periods,
@@ -211,7 +238,7 @@ fn Basis.pay_steps(self, pay: Cents) -> PaySteps {
     period: @periods.current,
     periods,
     periods_per_year,
-    pay_to_date: @so_far.taxable_pay() + pay,
+    pay_to_date: @so_far.taxable_pay() + taxable,
     yearly_pay,
     terms,
     tax_to_date,
@@ -226,35 +253,62 @@ pub fn Basis.paycheck(self, pay: Cents, bonus: Cents = 0) -> Paycheck {
 
   // No cent appears or disappears.
   claim result.pay == pay and result.bonus == bonus
-  claim result.withhold + result.take_home == pay + bonus
+  claim result.withhold + (result.deducted?.total() else 0) + result.take_home == pay + bonus
   claim result.withhold == result.pay_tax + result.bonus_tax
   claim 0 <= result.pay_tax <= pay and 0 <= result.bonus_tax <= bonus
 
   // The tax is what the tables say.
-  claim result.pay_steps.owed == pay_owes(self, pay)
+  spec taxable = taxable_part(self, pay)
+  claim result.pay_steps.owed == pay_owes(self, taxable)
   claim (result.bonus_steps?.owed() else 0) == bonus_beside_owes(self, pay, bonus)
-  claim result.pay_tax == collected(pay_owes(self, pay), pay)
+  claim result.pay_tax == collected(pay_owes(self, taxable), taxable)
   claim result.bonus_tax == collected(bonus_beside_owes(self, pay, bonus), bonus)
 
-  pay_steps = @pay_steps(pay)
+  split = @split(pay)
+  pay_steps = @pay_steps(split.taxable)
   bonus_steps: BonusSteps? = if bonus > 0 {
-    yearly_pay = @yearly_pay(pay + @pay_to_come)
+    yearly_pay = @yearly_pay(@split(pay + @pay_to_come).taxable)
     bonuses.steps(@rates, @worker.allowances, yearly_pay, @so_far.bonus, bonus)
   } else {
     none
   }
 
   // Payroll gives no refunds, and takes no more than it pays.
-  pay_tax = pay_steps.owed.clamp(0, pay)
+  pay_tax = pay_steps.owed.clamp(0, split.taxable)
   bonus_tax = min(bonus_steps?.owed() else 0, bonus)
   withhold = pay_tax + bonus_tax
-  take_home = pay + bonus - withhold
-  Paycheck { pay, bonus, pay_tax, bonus_tax, withhold, take_home, pay_steps, bonus_steps }
+  after_tax = min(@worker.to_deduct().after_tax, split.taxable - pay_tax)
+  deducted = Deducted { before_tax: split.before_tax, after_tax }
+  totals = NewTotals {
+    pay: @so_far.pay + pay,
+    pay_tax: @so_far.pay_tax + pay_tax,
+    bonus: @so_far.bonus + bonus,
+    pension: @so_far.pension else 0,
+    before_tax: (@so_far.before_tax else 0) + deducted.before_tax,
+  }
+
+  has_deductions = @worker.deductions is not none
+  Paycheck {
+    pay,
+    bonus,
+    pay_tax,
+    bonus_tax,
+    withhold,
+    take_home: pay + bonus - withhold - deducted.total(),
+    deducted: if has_deductions { deducted } else { none },
+    year_to_date: if has_deductions { totals } else { none },
+    pay_steps,
+    bonus_steps,
+  }
 }
 
 // A worker with no pay so far may have just started, or may have gone unpaid since January.
 pub spec fn omits_first_period(payday: Payday, so_far: YearToDate) -> Bool {
   payday.first_period is none and current_period(payday) > 1 and so_far.pay == 0
+}
+
+pub spec fn omits_totals(worker: Worker, so_far: YearToDate) -> Bool {
+  worker.deductions is not none and (so_far.pension is none or so_far.before_tax is none)
 }
 
 pub spec fn is_offered(tables: Tables, worker: Worker) -> Bool {
@@ -319,9 +373,13 @@ pub spec fn taxable_so_far(so_far: YearToDate) -> Int {
   so_far.pay - ((so_far.pension else 0) + (so_far.before_tax else 0))
 }
 
-pub spec fn projected(basis: Basis, pay: Int) -> Int {
+pub spec fn taxable_part(basis: Basis, pay: Int) -> Int {
+  max(pay - basis.worker.to_deduct().before_tax, 0)
+}
+
+pub spec fn projected(basis: Basis, taxable: Int) -> Int {
   periods = basis.periods.current - basis.periods.first + 1
-  total = taxable_so_far(basis.so_far) + pay
+  total = taxable_so_far(basis.so_far) + taxable
   rounded(basis.rates.rounding.yearly_pay, total * basis.frequency.per_year, periods)
 }
 
@@ -332,14 +390,21 @@ pub spec fn tax_over_periods(terms: [Term], choices: Choices, income: Int) -> In
   terms.sum(term => yearly_tax(term.rates, choices, income) * term.periods)
 }
 
-pub spec fn pay_owes(basis: Basis, pay: Int) -> Int {
+pub spec fn pay_owes(basis: Basis, taxable: Int) -> Int {
   opaque
-  total = tax_over_periods(basis.terms, basis.worker.allowances, projected(basis, pay))
+  total = tax_over_periods(basis.terms, basis.worker.allowances, projected(basis, taxable))
   rounded(basis.rates.rounding.tax_to_date, total, basis.frequency.per_year) - basis.so_far.pay_tax
 }
 
+// All that would come out of this pay, if it didn't run out.
+pub spec fn pay_charges(basis: Basis, pay: Int) -> Int {
+  asked = basis.worker.to_deduct()
+  tax = max(pay_owes(basis, taxable_part(basis, pay)), 0)
+  asked.before_tax + tax + asked.after_tax
+}
+
 pub spec fn bonus_beside_owes(basis: Basis, pay: Int, bonus: Int) -> Int {
-  income = projected(basis, pay + basis.pay_to_come)
+  income = projected(basis, taxable_part(basis, pay + basis.pay_to_come))
   bonus_owes(basis.rates, basis.worker.allowances, income, basis.so_far.bonus, bonus)
 }
 

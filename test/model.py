@@ -119,17 +119,35 @@ def bonus_steps(table, question, income, earlier, bonus):
     return dict(method=method, before=before, after=after, owed=rounded(table, "bonus_tax", rise))
 
 
+def use_up(each_period, question, pay):
+    """What's taken from one check's pay, each in its turn, and the steps of its tax."""
+    asked, taken = question.get("deductions", {}), {}
+
+    def take(name, wanted):
+        taken[name] = min(max(wanted, 0), pay - sum(taken.values()))
+
+    take("before_tax", asked.get("before_tax", 0))
+    steps = pay_steps(each_period, question, pay - sum(taken.values()))
+    take("pay_tax", steps["owed"])
+    take("after_tax", asked.get("after_tax", 0))
+    return taken, steps
+
+
 def paycheck(each_period, question, pay, bonus):
     """The whole reply to a question about withholding."""
-    for_pay = pay_steps(each_period, question, pay)
+    taken, for_pay = use_up(each_period, question, pay)
     earlier = question["year_to_date"]["bonus"]
-    whole_period = pay_steps(each_period, question, pay + question.get("pay_to_come", 0))
+    _, whole_period = use_up(each_period, question, pay + question.get("pay_to_come", 0))
     for_bonus = bonus_steps(each_period[-1], question, whole_period["yearly_pay"], earlier, bonus)
-    pay_tax, bonus_tax = min(max(for_pay["owed"], 0), pay), min(for_bonus["owed"], bonus)
+    pay_tax, bonus_tax = taken.pop("pay_tax"), min(for_bonus["owed"], bonus)
     withhold = pay_tax + bonus_tax
     reply = dict(status="ok", id=question["id"], pay=pay, bonus=bonus, pay_tax=pay_tax,
-                 bonus_tax=bonus_tax, withhold=withhold, take_home=pay + bonus - withhold,
-                 pay_steps=for_pay)
+                 bonus_tax=bonus_tax, withhold=withhold, pay_steps=for_pay,
+                 take_home=pay + bonus - withhold - sum(taken.values()))
+    if "deductions" in question:
+        added = reply | taken
+        totals = {name: total + added.get(name, 0) for name, total in question["year_to_date"].items()}
+        reply |= dict(deducted=taken, year_to_date=totals)
     return reply | dict(bonus_steps=for_bonus) if bonus else reply
 
 
@@ -182,7 +200,12 @@ def random_totals():
     totals = dict(pay=amount(10), pay_tax=amount(), bonus=amount())
     pension = min(amount(), totals["pay"])
     untaxed = dict(pension=pension, before_tax=min(amount(), totals["pay"] - pension))
-    return totals | {name: total for name, total in untaxed.items() if random.random() < 0.7}
+    return totals | {name: total for name, total in untaxed.items() if random.random() < 0.9}
+
+
+def random_deductions():
+    asked = dict(before_tax=amount(7), after_tax=amount(7))
+    return {name: value for name, value in asked.items() if random.random() < 0.7}
 
 
 def random_question(id, years, tables):
@@ -196,6 +219,8 @@ def random_question(id, years, tables):
     if random.random() < 0.5:
         chosen = random.sample(NAMES, random.randint(0, 2))
         question["allowances"] = {name: random.random() < 0.5 for name in chosen}
+    if random.random() < 0.5:
+        question["deductions"] = random_deductions()
     first = random.choice([1, random.randint(1, period), None])
     return question | dict(first_period=first) if first else question
 
@@ -229,7 +254,11 @@ def not_offered(tables, question):
 def check_reply(reply, tables, days, each_period, question):
     forward = functools.partial(paycheck, each_period, question)
     mistakes = not_offered(tables, question) + unstated_fields(question)
-    if mistakes and each_period[-1]:
+    lacking = [name for name in ["pension", "before_tax"] if name not in question["year_to_date"]]
+    if lacking and "deductions" in question:
+        assert reply["status"] == "bad_request"
+        assert reply["message"].split('"')[1] == f"year_to_date.{lacking[0]}"
+    elif mistakes and each_period[-1]:
         assert reply["status"] == "bad_request" and reply["message"].split('"')[1] == mistakes[0]
     elif None in each_period:
         missing = days[each_period.index(None)] if each_period[-1] else question["date"]
@@ -288,7 +317,7 @@ statuses, reached = collections.Counter(), collections.Counter()
 for years in SPANS:
     tables = random_tables(years)
     with running(tables), terminal() as client:
-        for id in range(30):
+        for id in range(40):
             question = random_question(id, years, tables)
             try:
                 statuses.update(check(client, tables, question))
@@ -299,5 +328,6 @@ print(dict(statuses), dict(reached))
 assert statuses["ok"] > 10000 and statuses["no_table"] > 200 and statuses["out_of_reach"] > 200
 assert statuses["pay_to_come"] > 200 and statuses["first_period"] > 200
 assert all(statuses[f"allowances.{name}"] > 50 for name in NAMES)
+assert statuses["year_to_date.pension"] > 200 and statuses["year_to_date.before_tax"] > 200
 assert statuses["not least"] < statuses["ok"] / 100
 assert len(reached) == 5 and min(reached.values()) >= 20
