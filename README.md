@@ -61,26 +61,27 @@ method. Elsewhere the default is 0.
 | `first_period`, sometimes required | The first period that those totals cover, for a worker who started midyear. It's required if this period's number is above 1 and `year_to_date.pay` is 0, and a 1 that's sent is taken on trust. Elsewhere the default is 1 |
 | `period`, optional | This period's number. The default is the date's, counting weeks from 1 January and splitting months after the 15th. Send it if your paydays don't fall one in each period, as when they're on the 1st and the 15th. It must be within 1 of the date's |
 | `allowances`, optional | The allowances that this worker claims or waives, as in `{"carer":true,"personal":false}`. Other names keep each table's default. The choice covers every period in the totals, and an `on_top` bonus. Each name must be in one of the server's tables, and claiming it gives nothing under the others |
-| `deductions`, optional | The amounts `before_tax` and `after_tax` to take from this check's pay. Each defaults to 0 |
+| `deductions`, optional | What to take from this check's pay: `pension_rate`, which is a rate like a table's, and the amounts `before_tax` and `after_tax`. Each defaults to 0. A rate above 0 needs a `pension` in the payday's table |
 
 **Send the same `first_period` all year.** Once a worker has been paid, the server can't notice that it's
 missing. It then spreads their pay back to January, which can withhold too little.
 
 `withhold` is only tax, and `take_home` is after deductions, in a question as in a reply. If `deductions`
-was sent, even empty, an `ok` reply also has `deducted`, which is what was really taken, and
-`year_to_date`, which is all five totals with this check, to send in the next question. A total that has
-passed 10,000,000,000 is still given exactly, but can't be sent back.
+was sent, even empty, an `ok` reply also has `deducted`, which is the `pension`, `before_tax` and
+`after_tax` that were taken, and `year_to_date`, which is all five totals with this check, to send in the
+next question. A total that has passed 10,000,000,000 is still given exactly, but can't be sent back.
 
 | `status` | Meaning |
 |-|-|
-| `ok` | The paycheck and its steps. Working backward adds `is_least`, which is true if no lower gross keeps the promise. Where tax takes nearly all of each extra dollar it can be false, and then a cent less wouldn't, but a lower gross might narrowly |
+| `ok` | The paycheck and its steps. Working backward adds `is_least`, which is true if no lower gross keeps the promise. Where tax and pension together take nearly all of each extra dollar it can be false, and then a cent less wouldn't, but a lower gross might narrowly |
 | `no_table` | No table covers `date`, which is the payday or the end of an earlier period that the totals cover |
 | `out_of_reach` | No gross was found, and the largest allowed leaves too little |
 | `bad_request` | `message` says what's wrong. An unknown field is refused |
 | `too_short` | Add spaces to make the question `pad_to` bytes, and send it again |
 
-A payday without a table gets `no_table` even if a period number is wrong, an allowance is unknown, or
-`pay_to_come` or `first_period` is missing. Those mistakes come before an earlier period without a table.
+A payday without a table gets `no_table` even if a period number is wrong, an allowance is unknown, a
+pension isn't offered, or `pay_to_come` or `first_period` is missing. Those mistakes come before an earlier
+period without a table. Any other mistake, such as a missing total, comes before them all.
 
 A reply is at most three times the size of its question, which limits flooding from a forged address.
 Padding to 1,200 bytes is usually enough. A datagram gets no reply unless it's a JSON object with an
@@ -88,6 +89,8 @@ integer `id`, an `ask` that isn't null, and no repeated name.
 
 ## The calculation
 A check's `pay`, and never its bonus, is used up in this order. What can't be taken isn't carried forward.
+- The pension is `pension_rate` of the pay, rounded to the cent by the `mode` of the payday table's
+  `pension`. It's at most what the year's earlier contributions leave of that table's `limit`.
 - `before_tax` is taken, as far as the pay lasts. The rest is taxable pay.
 - `pay_tax` is taken, as below.
 - `after_tax` is taken, as far as the pay lasts.
@@ -123,7 +126,8 @@ tables.json shows the format. Tables are in order of date, and may leave gaps bu
 from 0 to 1, with up to six places. A rounding rule has a unit in `cents`, and a `mode` of `down`, `up`,
 `half_up`, `half_down` or `half_even` (`floor` and `ceiling` mean `down` and `up`). A year can have 20
 tables, each with 24 brackets and 8 allowances, so that the steps fit in a datagram. A table can't name
-an allowance twice. One with `"optional": true` is only for the workers who claim it.
+an allowance twice. One with `"optional": true` is only for the workers who claim it. A table's
+`pension` is optional, and has the year's `limit` and a rounding `mode`.
 
 The file is read at the start, so restart the server to change it. The server exits with 2 if the file
 or an option is wrong, with 1 if it can't listen, and with 0 on SIGTERM.
@@ -157,9 +161,9 @@ These hold for any datagram.
   tables and the datagram alone. The server sends no other replies.
 
 **Where the proofs stop.** They take the formulas above as right, and what the terminal reports as true.
-Very steep tables are accepted. Where tax takes nearly all of each extra dollar, a gross that keeps the
-promise with less than that thousandth to spare can be missed, and then the reply is `out_of_reach`, or
-has `is_least` false. Nothing is proved about time or memory.
+Very steep tables are accepted. Where tax and pension together take nearly all of each extra dollar, a
+gross that keeps the promise with less than that thousandth to spare can be missed, and then the reply is
+`out_of_reach`, or has `is_least` false. Nothing is proved about time or memory.
 
 **Only tested:**
 - The steps that a reply shows, its messages, and the size that `too_short` asks for.

@@ -16,6 +16,7 @@
         "method": "separate",
         "brackets": [{"over": 0, "rate": 0.22}, {"over": 100000000, "rate": 0.37}]
       },
+      "pension": {"limit": 600000, "mode": "half_up"},
       "rounding": {
         "yearly_pay": {"cents": 100, "mode": "down"},
         "allowance_cut": {"cents": 100, "mode": "down"},
@@ -38,6 +39,7 @@
         {"over": 5000000, "rate": 0.37}
       ],
       "bonus": {"method": "on_top"},
+      "pension": {"limit": 600000, "mode": "half_up"},
       "rounding": {
         "yearly_pay": {"cents": 100, "mode": "down"},
         "allowance_cut": {"cents": 100, "mode": "down"},

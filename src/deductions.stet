@@ -1,11 +1,30 @@
 // What comes out of a worker's pay apart from tax. Nothing is deducted from a bonus.
 import json { Json }
-import ./money { Cents }
+import ./money { Cents, Rate, Rounding, max_cents, millionths, rounded_quotient }
+
+// A table's limit on a year's contributions, and how each one is rounded to the cent.
+pub data PensionRule is Json { limit: Cents, mode: Round }
 
 // What a question asks to have taken from its pay.
-pub data Deductions is Json { before_tax: Cents = 0, after_tax: Cents = 0 }
+pub data Deductions is Json { pension_rate: Rate = 0, before_tax: Cents = 0, after_tax: Cents = 0 }
 
-// What was really taken, which is less if the pay ran out.
-pub data Deducted is Json { before_tax: Int, after_tax: Int }
+// What was really taken, which is less if the pay ran out or the pension reached its limit.
+pub data Deducted is Json { pension: Int, before_tax: Int, after_tax: Int }
 
-pub fn Deducted.total(self) -> Int { @before_tax + @after_tax }
+pub fn Deducted.total(self) -> Int { @pension + @before_tax + @after_tax }
+
+// `earlier` is the total of this year's earlier contributions, which can be over a lowered limit.
+pub fn PensionRule.contribution(self, rate: Rate, pay: Int, earlier: Cents) -> Cents {
+  proved require 0 <= pay <= 2 * max_cents
+  claim never panics
+  claim result == pension_due(self, rate, pay, earlier)
+
+  share = Rounding { cents: 1, mode: @mode }.apply(pay * rate.units, millionths)
+  min(share, max(@limit - earlier, 0))
+}
+
+pub spec fn pension_due(rule: PensionRule, rate: Rate, pay: Int, earlier: Int) -> Int {
+  if earlier >= rule.limit { return 0 }
+  share = rounded_quotient(rule.mode, pay * rate.units, 1_000_000)
+  if earlier + share > rule.limit { rule.limit - earlier } else { share }
+}

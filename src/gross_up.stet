@@ -39,7 +39,8 @@ pub fn Unknown.paycheck(self, basis: Basis, gross: Cents) -> Paycheck {
 }
 
 // What to add to the promise to get the gross, if that owed no more than the one that was tried.
-// A deduction counts in full even if that pay ran out, or a small promise would climb by cents.
+// A fixed deduction counts in full even if that pay ran out, or a small promise would climb by
+// cents.
 fn Unknown.markup(self, basis: Basis, tried: Paycheck) -> Int {
   proved require 0 <= (tried.bonus_steps?.owed() else 0) <= 2 * max_income
   proved require 0 <= tried.pay_tax <= tried.pay
@@ -48,7 +49,8 @@ fn Unknown.markup(self, basis: Basis, tried: Paycheck) -> Int {
   match self {
     :pay => {
       asked = basis.worker.to_deduct()
-      asked.before_tax + max(tried.pay_steps.owed, 0) + asked.after_tax
+      pension = tried.deducted?.pension else 0
+      pension + asked.before_tax + max(tried.pay_steps.owed, 0) + asked.after_tax
     }
     :bonus(_) => {
       left_of_pay = tried.take_home - (tried.bonus - tried.bonus_tax)
@@ -95,8 +97,9 @@ pub fn solve(basis: Basis, unknown: Unknown, promised: Cents) -> Solution {
   Solution { gross: stride(basis, unknown, promised, too_low), is_least: false }
 }
 
-// For a stretch of pay where tax takes nearly all of each extra dollar, and climbing would crawl.
-// A cent of gross adds at most a cent to take home, so a short stride can't pass over much.
+// For a stretch of pay where tax and pension take nearly all of each extra dollar, and climbing
+// would crawl. A cent of gross adds at most a cent to take home, so a short stride can't pass over
+// much.
 fn stride(basis: Basis, unknown: Unknown, promised: Cents, too_low: Cents) -> Cents {
   proved require take_home_from(basis, unknown, too_low) < promised
   proved require all_fall_short(basis, unknown, promised, too_low)

@@ -137,7 +137,8 @@ fn answer_to(tables: Tables, question: Question) -> Answer {
   spec is_complete = not omits_pay_to_come(question)
     and not omits_first_period(case.payday, case.so_far)
     and not omits_totals(case.worker, case.so_far)
-  spec is_valid = has_valid_periods(case.payday) and is_complete and is_offered(tables, case.worker)
+  spec is_valid =
+    has_valid_periods(case.payday) and is_complete and is_offered(tables, case.payday, case.worker)
   claim (result is :ok(_) | :out_of_reach) == (is_answerable(case) and is_valid)
   claim if result is :out_of_reach {
     goal_of(question) is some(goal) and is_out_of_reach(case, goal)

@@ -252,7 +252,7 @@ test "a reply only has deductions and totals if its question had deductions, eve
   without = reply_for(`"pay":500000,"allowances":` + each(`{}`, `{"carer":true}`), june_totals)
   expect not without.contains("deducted") and not without.contains("year_to_date")
 
-  added = `"deducted":{"before_tax":0,"after_tax":0},"year_to_date":`
+  added = `"deducted":{"pension":0,"before_tax":0,"after_tax":0},"year_to_date":`
     + totals([3_500_000, 483_305, 0, 150_000, 90_000])
   expect reply_for(`"pay":500000,"deductions":{}`, june_totals)
     == reply_for(`"pay":500000`, june_totals).replace(`"pay_steps"`, added + `,"pay_steps"`)
@@ -287,6 +287,10 @@ test "deductions need both of their totals, even on a payday with no table" {
 test "deductions that are malformed are refused" {
   (field, asked) = each(
     ("deductions", "null"),
+    ("deductions.pension_rate", `{"pension_rate":null}`),
+    ("deductions.pension_rate", `{"pension_rate":-0.05}`),
+    ("deductions.pension_rate", `{"pension_rate":1.000001}`),
+    ("deductions.pension_rate", `{"pension_rate":0.0500001}`),
     ("deductions.before_tax", `{"before_tax":null}`),
     ("deductions.before_tax", `{"before_tax":-1}`),
     ("deductions.after_tax", `{"after_tax":null}`),
@@ -295,4 +299,124 @@ test "deductions that are malformed are refused" {
   )
   (ask, paid) = each(("withholding", `"pay":1`), ("gross_pay", `"take_home":1`))
   expect is_refused_for(field, reply_for(paid + `,"deductions":` + asked, june_totals, ask))
+}
+
+const usual_deductions = `"deductions":{"pension_rate":0.05,"before_tax":15000,"after_tax":2000},`
+const large_pension = `"deductions":{"pension_rate":0.25},`
+const april_totals = [2_000_000, 194_000, 0, 500_000, 0]
+const july_totals = [3_500_000, 474_400, 0, 175_000, 105_000]
+
+// A reply's `pension`, `before_tax`, `pay_tax`, `after_tax` and `take_home`, as the pay is used up.
+fn shares(reply: Str) -> [Int; 5] {
+  paycheck = json.decode<Paycheck>(reply)
+  taken = paycheck.deducted else panic("the question had deductions")
+  [taken.pension, taken.before_tax, paycheck.pay_tax, taken.after_tax, paycheck.take_home]
+}
+
+fn new_totals(reply: Str) -> List<Int> {
+  parsed = json.parse(reply)
+  total_names.map(name => parsed.at("year_to_date").at(name).int())
+}
+
+test "each reply's totals are ready for the next question" {
+  fields = usual_deductions + `"pay":500000`
+  var so_far = List.filled(5, 0)
+  for month in 1..=6 {
+    reply = reply_for(fields, so_far, date: "2027-0{month}-25")
+    expect shares(reply) == [25_000, 15_000, 67_200, 2000, 390_800]
+    so_far = new_totals(reply)
+  }
+
+  expect so_far == june_totals
+  july = reply_for(fields, so_far, date: "2027-07-25")
+  expect shares(july) == [25_000, 15_000, 71_200, 2000, 386_800]
+  expect july.contains(`"pay_to_date":3220000,`) and new_totals(july) == july_totals
+}
+
+test "a pension is rounded to the cent" {
+  (pay, pension) = each((500_009, 25_000), (500_010, 25_001))
+  reply = reply_for(usual_deductions + `"pay":` + "{pay}", [0; 5], date: "2027-01-25")
+  expect shares(reply)[0] == pension
+}
+
+test "a pension stops at the year's limit" {
+  fields = large_pension + `"pay":500000`
+  may = reply_for(fields, april_totals, date: "2027-05-25")
+  expect shares(may) == [100_000, 0, 54_000, 0, 346_000]
+  expect shares(reply_for(fields, new_totals(may), date: "2027-06-25"))
+    == [0, 0, 76_000, 0, 424_000]
+  expect shares(reply_for(fields, [2_000_000, 194_000, 0, 700_000, 0], date: "2027-05-25"))
+    == [0, 0, 32_000, 0, 468_000]
+}
+
+test "when the pay runs out, the bonus beside it isn't touched" {
+  reply = reply_for(usual_deductions + `"pay":10000,"bonus":100000`, june_totals)
+  expect shares(reply) == [500, 9500, 0, 0, 76_000] and reply.contains(`"bonus_tax":24000,`)
+  expect new_totals(reply) == [3_010_000, 403_200, 100_000, 150_500, 99_500]
+}
+
+test "tax that's catching up comes after the deductions before it, and before the other" {
+  fields = usual_deductions + `"pay":500000`
+  expect shares(reply_for(fields, [3_000_000, 15_400, 0, 150_000, 90_000]))
+    == [25_000, 15_000, 459_000, 1000, 0]
+
+  behind = reply_for(fields, [3_000_000, 0, 0, 150_000, 90_000])
+  expect shares(behind) == [25_000, 15_000, 460_000, 0, 0] and behind.contains(`"owed":474400}`)
+}
+
+test "a gross pay leaves its promise after the deductions" {
+  (promised, pay, taken) = each(
+    (400_000, 517_863, [25_893, 15_000, 74_970, 2000]),
+    (1, 17_896, [895, 15_000, 0, 2000]),
+    (0, 0, [0; 4]),
+  )
+  reply = reply_for(usual_deductions + `"take_home":` + "{promised}", june_totals, "gross_pay")
+  expect reply.contains(`"id":7,"pay":` + "{pay},") and reply.contains(`"is_least":true`)
+  expect shares(reply)[..4] == taken and shares(reply)[4] == promised
+}
+
+test "a gross pay's pension stops growing at the limit" {
+  reply = reply_for(large_pension + `"take_home":350000`, april_totals, "gross_pay", "2027-05-25")
+  expect reply.contains(`"pay":505118,`) and reply.contains(`"is_least":true`)
+  expect shares(reply)[0] == 100_000
+}
+
+test "a pension that takes all of each dollar is like steep tax, and the promise is still kept" {
+  fields = `"deductions":{"pension_rate":1},"take_home":1`
+  reply = reply_for(fields, [0; 5], "gross_pay", "2027-01-25")
+  expect shares(reply) == [600_000, 0, 0, 0, 1] and reply.contains(`"is_least":false`)
+}
+
+test "with deductions, a bonus withholds the same before its period's pay, with it and after it" {
+  (paid, so_far, taken) = each(
+    (`"pay":0,"pay_to_come":500000`, june_totals, [0, 0, 0, 0, 1_356_200]),
+    (`"pay":500000`, june_totals, [25_000, 15_000, 71_200, 2000, 1_743_000]),
+    (`"pay":0,"pay_to_come":0`, july_totals, [0, 0, 0, 0, 1_356_200]),
+  )
+  reply = reply_for(usual_deductions + paid + `,"bonus":2000000`, so_far)
+  expect reply.contains(`"bonus_tax":643800,`) and reply.contains(`"before":{"income":5520000,`)
+  expect shares(reply) == taken
+
+  fields = usual_deductions + paid + `,"take_home":` + "{taken[4]}"
+  expect reply_for(fields, so_far, "gross_bonus").replace(`,"is_least":true`, "") == reply
+}
+
+test "allowances and deductions can be used together" {
+  fields = usual_deductions + `"allowances":{"carer":true},"pay":500000,"bonus":2000000`
+  expect reply_for(fields, june_totals).contains(`"pay_tax":65200,"bonus_tax":604800,`)
+}
+
+test "a table with no pension refuses a rate above 0, which ranks as a wrong period does" {
+  tables = tables_with(`"pension": {"limit": 600000, "mode": "half_up"},`, "")
+  fields = usual_deductions + `"pay":500000`
+  expect is_refused_for("deductions.pension_rate", reply_for(fields, june_totals, tables: tables))
+  expect reply_for(fields, june_totals, date: "2028-03-10", tables: tables).contains("no_table")
+
+  july = Tables { tables: [tables.tables[1]] }
+  expect is_refused_for("deductions.pension_rate", reply_for(fields, june_totals, tables: july))
+
+  no_pension = fields.replace("0.05", "0")
+  expect reply_for(no_pension, june_totals, tables: tables) == reply_for(no_pension, june_totals)
+  expect reply_for(no_pension, june_totals, tables: tables)
+    .contains(`{"pension":0,"before_tax":15000,"after_tax":2000}`)
 }

@@ -3,6 +3,7 @@ import json { Json }
 import time { Date }
 import ./allowances { Allowances }
 import ./brackets { Brackets }
+import ./deductions { PensionRule }
 import ./money { Rounding }
 
 const max_tables_per_year = 20
@@ -31,6 +32,7 @@ pub data RateTable is Json {
   allowances: Allowances,
   brackets: Brackets,
   bonus: BonusRule,
+  pension: PensionRule? = none,
   rounding: Roundings,
 } where from <= through, "can't end before it begins"
 

@@ -23,6 +23,8 @@ test "tables that make no sense are refused" {
   expect refusal("0.37", "37").contains("rate")
   expect refusal("0.37", "0.3700001").contains("rate")
   expect refusal(`"cents": 1,`, `"cents": 0,`).contains("cents")
+  expect refusal(`"limit": 600000`, `"limit": -1`).contains("pension.limit")
+  expect refusal(`600000, "mode": "half_up"`, "600000").contains("pension.mode")
   expect refusal(`"tax_to_date"`, `"tax_todate"`).contains("rounding")
 }
 

@@ -11,7 +11,7 @@ import ./calendar {
   BadPeriod, Frequency, Payday, Period, Periods, current_period, first_covered, has_valid_periods,
   period_end,
 }
-import ./deductions { Deducted, Deductions }
+import ./deductions { Deducted, Deductions, pension_due }
 import ./money { Cents, max_cents, max_income, rounded, rounding_keeps_order }
 import ./tables { NoTable, RateTable, Tables, table_for, tables_begin_on_different_days }
 import ./yearly { YearlySteps, yearly_tax, yearly_tax_never_falls }
@@ -43,7 +43,7 @@ pub Worker is Json { null_is_none = false }
 pub fn Worker.to_deduct(self) -> Deductions { @deductions else Deductions {} }
 
 // What a worker asked for, and the tables don't have.
-pub type NotOffered = allowance(Text)
+pub type NotOffered = allowance(Text) | pension
 
 pub fn NotOffered.message(self) -> Text {
   match self {
@@ -53,6 +53,7 @@ pub fn NotOffered.message(self) -> Text {
       ending = if shown.size < name.size { "..." } else { "" }
       "\"allowances.{shown}{ending}\": isn't in any table"
     }
+    :pension => `"deductions.pension_rate": must be 0, since the payday's table has no pension`
   }
 }
 
@@ -127,7 +128,7 @@ pub fn Basis.new(
   spec is_complete = to_come is not none
     and not omits_first_period(payday, so_far)
     and not omits_totals(worker, so_far)
-  spec is_valid = has_valid_periods(payday) and is_complete and is_offered(tables, worker)
+  spec is_valid = has_valid_periods(payday) and is_complete and is_offered(tables, payday, worker)
   claim succeeds == (is_valid and has_every_table(tables, payday))
   claim if succeeds {
     is_basis_for(result, tables, payday, so_far) and to_come == result.pay_to_come
@@ -136,7 +137,7 @@ pub fn Basis.new(
   claim if succeeds { identical(result.worker, worker) }
 
   claim if fails BadPeriod(_) { not has_valid_periods(payday) }
-  claim if fails NotOffered(_) { not is_offered(tables, worker) }
+  claim if fails NotOffered(_) { not is_offered(tables, payday, worker) }
   claim if fails Unstated(_) { not is_complete }
   claim if fails NoTable(missing) { lacks_table_on(tables, payday, missing.date) }
 
@@ -151,6 +152,7 @@ pub fn Basis.new(
     if not tables.has_allowance(name) { fail NotOffered.allowance(name) }
   }
 
+  if worker.to_deduct().pension_rate > 0 and rates.pension is none { fail NotOffered.pension }
   pay_to_come = to_come else fail Unstated.pay_to_come
   if payday.first_period is none and periods.current > 1 and so_far.pay == 0 {
     fail Unstated.first_period
@@ -193,11 +195,15 @@ fn add_period(edit terms: List<Term>, rates: RateTable) {
 }
 
 // How one check's pay is divided before it's taxed.
-data Split { before_tax: Int, taxable: Int }
+data Split { pension: Int, before_tax: Int, taxable: Int }
 
 fn Basis.split(self, pay: Int) -> Split {
-  before_tax = min(@worker.to_deduct().before_tax, pay)
-  Split { before_tax, taxable: pay - before_tax }
+  proved require 0 <= pay <= 2 * max_cents
+
+  asked = @worker.to_deduct()
+  pension = @rates.pension?.contribution(asked.pension_rate, pay, @so_far.pension else 0) else 0
+  before_tax = min(asked.before_tax, pay - pension)
+  Split { pension, before_tax, taxable: pay - pension - before_tax }
 }
 
 // The year's taxable pay so far and `taxable`, projected to a year.
@@ -278,12 +284,12 @@ pub fn Basis.paycheck(self, pay: Cents, bonus: Cents = 0) -> Paycheck {
   bonus_tax = min(bonus_steps?.owed() else 0, bonus)
   withhold = pay_tax + bonus_tax
   after_tax = min(@worker.to_deduct().after_tax, split.taxable - pay_tax)
-  deducted = Deducted { before_tax: split.before_tax, after_tax }
+  deducted = Deducted { pension: split.pension, before_tax: split.before_tax, after_tax }
   totals = NewTotals {
     pay: @so_far.pay + pay,
     pay_tax: @so_far.pay_tax + pay_tax,
     bonus: @so_far.bonus + bonus,
-    pension: @so_far.pension else 0,
+    pension: (@so_far.pension else 0) + deducted.pension,
     before_tax: (@so_far.before_tax else 0) + deducted.before_tax,
   }
 
@@ -311,8 +317,10 @@ pub spec fn omits_totals(worker: Worker, so_far: YearToDate) -> Bool {
   worker.deductions is not none and (so_far.pension is none or so_far.before_tax is none)
 }
 
-pub spec fn is_offered(tables: Tables, worker: Worker) -> Bool {
-  every name, _ in worker.allowances {
+pub spec fn is_offered(tables: Tables, payday: Payday, worker: Worker) -> Bool {
+  has_pension = table_for(tables.tables, payday.date, payday.date) is some(in_force)
+    and in_force.pension is not none
+  (has_pension or worker.to_deduct().pension_rate == 0) and every name, _ in worker.allowances {
     any rates in tables.tables {
       any allowance in rates.allowances { allowance.name == name }
     }
@@ -373,8 +381,13 @@ pub spec fn taxable_so_far(so_far: YearToDate) -> Int {
   so_far.pay - ((so_far.pension else 0) + (so_far.before_tax else 0))
 }
 
+pub spec fn pension_part(basis: Basis, pay: Int) -> Int {
+  rule = basis.rates.pension else return 0
+  pension_due(rule, basis.worker.to_deduct().pension_rate, pay, basis.so_far.pension else 0)
+}
+
 pub spec fn taxable_part(basis: Basis, pay: Int) -> Int {
-  max(pay - basis.worker.to_deduct().before_tax, 0)
+  max(pay - pension_part(basis, pay) - basis.worker.to_deduct().before_tax, 0)
 }
 
 pub spec fn projected(basis: Basis, taxable: Int) -> Int {
@@ -400,7 +413,7 @@ pub spec fn pay_owes(basis: Basis, taxable: Int) -> Int {
 pub spec fn pay_charges(basis: Basis, pay: Int) -> Int {
   asked = basis.worker.to_deduct()
   tax = max(pay_owes(basis, taxable_part(basis, pay)), 0)
-  asked.before_tax + tax + asked.after_tax
+  pension_part(basis, pay) + asked.before_tax + tax + asked.after_tax
 }
 
 pub spec fn bonus_beside_owes(basis: Basis, pay: Int, bonus: Int) -> Int {

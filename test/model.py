@@ -17,7 +17,10 @@ decimal.getcontext().prec = 60
 
 
 def rounded(table, step, exact):
-    rule = table["rounding"][step]
+    return rounded_by(table["rounding"][step], exact)
+
+
+def rounded_by(rule, exact):
     units = Fraction(exact) / rule["cents"]
     units = decimal.Decimal(units.numerator) / units.denominator
     return int(units.to_integral_value("ROUND_" + rule["mode"].upper())) * rule["cents"]
@@ -126,6 +129,9 @@ def use_up(each_period, question, pay):
     def take(name, wanted):
         taken[name] = min(max(wanted, 0), pay - sum(taken.values()))
 
+    rule = each_period[-1].get("pension", dict(limit=0, mode="down"))
+    share = rounded_by(rule | dict(cents=1), pay * Fraction(str(asked.get("pension_rate", 0))))
+    take("pension", min(share, rule["limit"] - question["year_to_date"].get("pension", 0)))
     take("before_tax", asked.get("before_tax", 0))
     steps = pay_steps(each_period, question, pay - sum(taken.values()))
     take("pay_tax", steps["owed"])
@@ -146,7 +152,7 @@ def paycheck(each_period, question, pay, bonus):
                  take_home=pay + bonus - withhold - sum(taken.values()))
     if "deductions" in question:
         added = reply | taken
-        totals = {name: total + added.get(name, 0) for name, total in question["year_to_date"].items()}
+        totals = {name: total + added[name] for name, total in question["year_to_date"].items()}
         reply |= dict(deducted=taken, year_to_date=totals)
     return reply | dict(bonus_steps=for_bonus) if bonus else reply
 
@@ -171,6 +177,11 @@ def random_allowance(name):
     return allowance | random.choice([{}, {}, dict(optional=False), dict(optional=True)])
 
 
+def random_pension():
+    rule = dict(limit=amount(), mode=random.choice(MODES))
+    return dict(pension=rule) if random.random() < 0.8 else {}
+
+
 def random_day(years):
     """Often it's around New Year, or on either side of a month's end or middle."""
     days = days_of(random.choice(years))
@@ -193,7 +204,7 @@ def random_tables(years):
                                 dict(method="separate", brackets=random_brackets())]),
         "rounding": {step: dict(cents=random.choice([1, 1, 5, 100]), mode=random.choice(MODES))
                      for step in ROUNDED_STEPS},
-    } for start, end in zip(starts, ends) if random.random() < kept]
+    } | random_pension() for start, end in zip(starts, ends) if random.random() < kept]
 
 
 def random_totals():
@@ -204,7 +215,7 @@ def random_totals():
 
 
 def random_deductions():
-    asked = dict(before_tax=amount(7), after_tax=amount(7))
+    asked = dict(pension_rate=rate(), before_tax=amount(7), after_tax=amount(7))
     return {name: value for name, value in asked.items() if random.random() < 0.7}
 
 
@@ -245,15 +256,18 @@ def unstated_fields(question):
     return [field for field, is_needed in needed.items() if is_needed and field not in question]
 
 
-def not_offered(tables, question):
+def not_offered(tables, payday_table, question):
     """What this question asks for, and the tables don't have."""
     names = {allowance["name"] for table in tables for allowance in table["allowances"]}
-    return [f"allowances.{name}" for name in question.get("allowances", {}) if name not in names]
+    unknown = [f"allowances.{name}" for name in question.get("allowances", {}) if name not in names]
+    if question.get("deductions", {}).get("pension_rate", 0) > 0 and "pension" not in payday_table:
+        return unknown + ["deductions.pension_rate"]
+    return unknown
 
 
 def check_reply(reply, tables, days, each_period, question):
     forward = functools.partial(paycheck, each_period, question)
-    mistakes = not_offered(tables, question) + unstated_fields(question)
+    mistakes = not_offered(tables, each_period[-1] or {}, question) + unstated_fields(question)
     lacking = [name for name in ["pension", "before_tax"] if name not in question["year_to_date"]]
     if lacking and "deductions" in question:
         assert reply["status"] == "bad_request"
@@ -286,7 +300,9 @@ def check(client, tables, question):
         check_reply(reply, tables, days, each_period, asked)
     not_least = ["not least" for reply in replies if reply.get("is_least") is False]
     refused = [reply["message"].split('"')[1] for reply in replies if "message" in reply]
-    return [reply["status"] for reply in replies] + not_least + refused
+    at_limit = ["reached the limit" for reply in replies if reply.get("deducted", {}).get("pension")
+                and reply["year_to_date"]["pension"] == each_period[-1]["pension"]["limit"]]
+    return [reply["status"] for reply in replies] + not_least + refused + at_limit
 
 
 def hard_cases(tables, question):
@@ -329,5 +345,6 @@ assert statuses["ok"] > 10000 and statuses["no_table"] > 200 and statuses["out_o
 assert statuses["pay_to_come"] > 200 and statuses["first_period"] > 200
 assert all(statuses[f"allowances.{name}"] > 50 for name in NAMES)
 assert statuses["year_to_date.pension"] > 200 and statuses["year_to_date.before_tax"] > 200
+assert statuses["deductions.pension_rate"] > 200 and statuses["reached the limit"] > 100
 assert statuses["not least"] < statuses["ok"] / 100
 assert len(reached) == 5 and min(reached.values()) >= 20
