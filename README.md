@@ -135,20 +135,28 @@ or an option is wrong, with 1 if it can't listen, and with 0 on SIGTERM.
 ## What's proved
 These hold for any tables that the server accepts, and for any question once it has been read from its
 JSON. The claims are on `answer_to` in src/protocol.stet, and src/law.stet gives them the calculation.
-- A question gets figures if its period numbers are valid, it has `pay_to_come` and `first_period` where
-  they're required, and its periods all have a table. The one exception is `out_of_reach`, which is only
-  said if the largest allowed gross leaves too little.
+- A question gets figures if its period numbers are valid, it has `pay_to_come`, `first_period` and the
+  totals where they're required, the tables offer the allowances and the pension that it asks about, and
+  its periods all have a table. The one exception is `out_of_reach`, which is only said if the largest
+  allowed gross leaves too little.
 - Any other question gets no figures. `no_table` names a date that the question needs and that has no
-  table, and `bad_request` means that a period number is wrong or a required field is missing.
+  table, and `bad_request` means that a period number is wrong, a required field is missing, or an
+  allowance or a pension isn't offered.
 - Each period that the totals cover is counted once, under the table that step 3 gives it. That covers
   numbering the periods, finding their last days, backdating, gaps and New Year.
-- The tax on the pay and the bonus that were asked about equals the formulas above in exact arithmetic.
+- The tax on the pay and the bonus that were asked about equals the formulas above in exact arithmetic,
+  with the allowances that the worker gets. So do the deductions and the new totals, which a reply has
+  just when its question had `deductions`.
+- No paycheck takes the year's pension above the limit of its payday's table, or adds to it once it's there.
 - Under one table, a bonus withholds the same before its period's pay, with it and after it, if the
-  terminal reports that pay truly, with the same period numbers and earlier bonuses.
+  terminal reports that pay truly, with the same period numbers, allowances and earlier bonuses. With
+  `deductions`, they have to be the same each time, and the period's pay has to be on one check.
 - More pay never lowers `pay_tax`. It can lower the tax on an `on_top` bonus beside it, and so the total.
-- The tax and the take-home amount add up to the gross, and neither is negative.
+- The tax, the deductions and the take-home amount add up to the gross, and none is negative. Nothing is
+  deducted from a bonus.
 - A gross pay that's found by working backward leaves exactly the promised amount when it's sent back
-  in a `withholding` question. A gross bonus leaves at least that, with the same `pay_to_come`.
+  in a `withholding` question, with the same allowances and deductions. A gross bonus leaves at least
+  that, with the same `pay_to_come` too.
 - A cent less than that gross breaks the promise, and if `is_least` is true, so does every lower one.
 - If any allowed gross keeps the promise with a thousandth of itself to spare, then that gross or a
   lower one is found.
@@ -169,6 +177,8 @@ gross that keeps the promise with less than that thousandth to spare can be miss
 - The steps that a reply shows, its messages, and the size that `too_short` asks for.
 - Which refusal is given when several apply.
 - That `is_least` is true at ordinary rates.
+- That a question with no allowances, deductions or totals of them gets the reply that it got before those
+  existed, if the tables have no optional allowance.
 - Reading and writing JSON, including the tables' file and a reply's `id`, and that a reply is never
   answered.
 - That the largest reply fits in a datagram, that each datagram that arrives is handled once, and that
@@ -177,5 +187,6 @@ gross that keeps the promise with less than that thousandth to spare can be miss
 test/model.py compares whole replies of the built server with a model in exact fractions, on random
 tables that span one year or three. test/limits.py tries the largest tables and questions.
 
-**Checked at run time:** the ranges of a question's and a table's numbers, and that the tables and their
-brackets are in order. The proofs rely on those checks, which are made as the JSON is read.
+**Checked at run time:** the ranges of a question's and a table's numbers, that the totals' `pension` and
+`before_tax` fit in their `pay`, that the tables and their brackets are in order, and that no table names
+an allowance twice. The proofs rely on those checks, which are made as the JSON is read.

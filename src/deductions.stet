@@ -24,7 +24,27 @@ pub fn PensionRule.contribution(self, rate: Rate, pay: Int, earlier: Cents) -> C
 }
 
 pub spec fn pension_due(rule: PensionRule, rate: Rate, pay: Int, earlier: Int) -> Int {
+  opaque
+
+  claim if pay >= 0 { 0 <= result <= pay }
+  claim result == 0 or pay < 0 or earlier + result <= rule.limit
+  claim if rate == 0 { result == 0 }
+
   if earlier >= rule.limit { return 0 }
   share = rounded_quotient(rule.mode, pay * rate.units, 1_000_000)
   if earlier + share > rule.limit { rule.limit - earlier } else { share }
+}
+
+// So neither the pension nor what it leaves of the pay ever falls as the pay rises.
+pub proof fn pension_rises_no_faster_than_pay(
+  rule: PensionRule,
+  rate: Rate,
+  earlier: Int,
+  low: Int,
+  high: Int,
+) {
+  require 0 <= low <= high
+  claim 0
+    <= pension_due(rule, rate, high, earlier) - pension_due(rule, rate, low, earlier)
+    <= high - low
 }

@@ -3,13 +3,14 @@
 import ./allowances { Choices }
 import ./bonus as bonuses { bonus_owes }
 import ./calendar { Frequency, Payday, current_period, first_covered, has_valid_periods }
+import ./deductions { pension_due }
 import ./gross_up { Unknown, take_home_from }
 import ./money { rounded }
 import ./tables { RateTable, Tables, table_for }
 import ./withholding {
   Basis, Paycheck, Term, Worker, YearToDate, bonus_beside_owes, collected, has_every_table,
   is_basis_for, pay_owes, period_table, projected, repeated, table_of_each_period, tax_over_periods,
-  taxable_so_far,
+  taxable_so_far, taxable_part, pension_part, pay_charges,
 }
 import ./yearly { yearly_tax }
 
@@ -46,9 +47,26 @@ spec fn payday_table(case: Case) -> RateTable? {
 }
 
 // From here on, a missing table counts as 0. An answerable case has none missing.
+spec fn pension(case: Case, pay: Int) -> Int {
+  rates = payday_table(case) else return 0
+  rule = rates.pension else return 0
+  asked = case.worker.deductions else return 0
+  pension_due(rule, asked.pension_rate, pay, case.so_far.pension else 0)
+}
+
+spec fn before_tax(case: Case, pay: Int) -> Int {
+  asked = case.worker.deductions else return 0
+  collected(asked.before_tax, pay - pension(case, pay))
+}
+
+pub spec fn taxable_pay(case: Case, pay: Int) -> Int {
+  pay - pension(case, pay) - before_tax(case, pay)
+}
+
 spec fn yearly_pay(case: Case, pay: Int) -> Int {
   rates = payday_table(case) else return 0
-  total = (taxable_so_far(case.so_far) + pay) * periods_in_year(case.payday.frequency)
+  total =
+    (taxable_so_far(case.so_far) + taxable_pay(case, pay)) * periods_in_year(case.payday.frequency)
   rounded(rates.rounding.yearly_pay, total, covered_periods(case.payday).size)
 }
 
@@ -63,7 +81,12 @@ pub spec fn pay_tax(case: Case, pay: Int) -> Int {
   income = yearly_pay(case, pay)
   total = covered_periods(case.payday).sum(period => yearly_tax_in(case, period, income))
   to_date = rounded(rates.rounding.tax_to_date, total, periods_in_year(case.payday.frequency))
-  collected(to_date - case.so_far.pay_tax, pay)
+  collected(to_date - case.so_far.pay_tax, taxable_pay(case, pay))
+}
+
+spec fn after_tax(case: Case, pay: Int) -> Int {
+  asked = case.worker.deductions else return 0
+  collected(asked.after_tax, taxable_pay(case, pay) - pay_tax(case, pay))
 }
 
 pub spec fn bonus_tax(case: Case, pay: Int, bonus: Int) -> Int {
@@ -74,7 +97,8 @@ pub spec fn bonus_tax(case: Case, pay: Int, bonus: Int) -> Int {
 }
 
 pub spec fn take_home(case: Case, pay: Int, bonus: Int) -> Int {
-  pay + bonus - pay_tax(case, pay) - bonus_tax(case, pay, bonus)
+  left_of_pay = taxable_pay(case, pay) - pay_tax(case, pay) - after_tax(case, pay)
+  left_of_pay + bonus - bonus_tax(case, pay, bonus)
 }
 
 // What the worker takes home if the unknown figure is `gross`.
@@ -91,6 +115,24 @@ pub spec fn is_lawful(case: Case, paycheck: Paycheck) -> Bool {
     and paycheck.bonus_tax == bonus_tax(case, paycheck.pay, paycheck.bonus)
     and paycheck.withhold == paycheck.pay_tax + paycheck.bonus_tax
     and paycheck.take_home == take_home(case, paycheck.pay, paycheck.bonus)
+    and reports_deductions(case, paycheck)
+}
+
+spec fn reports_deductions(case: Case, paycheck: Paycheck) -> Bool {
+  if case.worker.deductions is none {
+    return paycheck.deducted is none and paycheck.year_to_date is none
+  }
+
+  taken = paycheck.deducted else return false
+  totals = paycheck.year_to_date else return false
+  taken.pension == pension(case, paycheck.pay)
+    and taken.before_tax == before_tax(case, paycheck.pay)
+    and taken.after_tax == after_tax(case, paycheck.pay)
+    and totals.pay == case.so_far.pay + paycheck.pay
+    and totals.pay_tax == case.so_far.pay_tax + paycheck.pay_tax
+    and totals.bonus == case.so_far.bonus + paycheck.bonus
+    and totals.pension == (case.so_far.pension else 0) + taken.pension
+    and totals.before_tax == (case.so_far.before_tax else 0) + taken.before_tax
 }
 
 pub spec fn is_made_for(basis: Basis, case: Case) -> Bool {
@@ -102,11 +144,14 @@ pub spec fn is_made_for(basis: Basis, case: Case) -> Bool {
 // So what's proved of a basis and its paychecks holds of the question that it was made for.
 pub proof fn basis_follows_the_law(basis: Basis, case: Case) {
   require is_made_for(basis, case)
-  claim every pay: Int { pay_tax(case, pay) == collected(pay_owes(basis, pay), pay) } by {
+  claim every pay in 0..=10_000_000_000 {
+    pay_tax(case, pay)
+      == collected(pay_owes(basis, taxable_part(basis, pay)), taxable_part(basis, pay))
+  } by {
     pay_follows_the_law(basis, case, pay)
   }
 
-  claim every pay: Int {
+  claim every pay in 0..=10_000_000_000 {
     every bonus: Int {
       bonus_tax(case, pay, bonus) == collected(bonus_beside_owes(basis, pay, bonus), bonus)
     }
@@ -124,10 +169,13 @@ pub proof fn search_follows_the_law(basis: Basis, case: Case, unknown: Unknown) 
 
 proof fn pay_follows_the_law(basis: Basis, case: Case, pay: Int) {
   require is_made_for(basis, case)
-  claim pay_tax(case, pay) == collected(pay_owes(basis, pay), pay)
+  require pay >= 0
+
+  spec taxable = taxable_part(basis, pay)
+  claim pay_tax(case, pay) == collected(pay_owes(basis, taxable), taxable)
 
   choices = basis.worker.allowances
-  income = projected(basis, pay)
+  income = projected(basis, taxable)
   prove basis.frequency.per_year == periods_in_year(case.payday.frequency)
   terms_add_up_by_period(basis.terms, choices, income)
   prove covered_periods(case.payday).map(period => yearly_tax_in(case, period, income))

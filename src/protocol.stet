@@ -6,9 +6,10 @@ import ./calendar { BadPeriod, Payday, current_period, first_covered, has_valid_
 import ./gross_up { OutOfReach, Unknown }
 import ./law {
   Case, basis_follows_the_law, is_answerable, is_lawful, leaves, search_follows_the_law,
+  taxable_pay,
 }
 import ./money { Cents }
-import ./tables { NoTable, Tables, days_under_one_table_share_it }
+import ./tables { NoTable, Tables, a_table_rules_its_own_days, days_under_one_table_share_it }
 import ./withholding {
   Basis, NotOffered, Paycheck, Unstated, Worker, YearToDate, is_offered, lacks_table_on,
   omits_first_period, omits_totals, taxable_so_far,
@@ -122,6 +123,10 @@ fn answer_to(tables: Tables, question: Question) -> Answer {
     keeps_promise(case, goal, found)
   }
 
+  // No cent appears or disappears, and no paycheck takes a pension past its limit.
+  claim if result is :ok(found) { adds_up(found.paycheck.value) }
+  claim if result is :ok(found) { respects_pension_limit(case, found.paycheck.value) }
+
   // A bonus on its own check is never taxed by a guess at its period's pay.
   claim if result is :ok(found) and found.paycheck.value.pay == 0 {
     found.paycheck.value.bonus == 0 or stated_pay_to_come(question) is not none
@@ -153,6 +158,7 @@ fn answer_to(tables: Tables, question: Question) -> Answer {
   claim never panics
   claim terminates
 
+  proof a_table_rules_its_own_days(tables, case.payday.date)
   Answer.ok(figures(tables, question)) catch e {
     match e {
       BadPeriod(mistake) => :bad_request(Mistake { message: mistake.message })
@@ -250,6 +256,29 @@ spec fn fits_question(question: Question, found: Figures) -> Bool {
   }
 }
 
+spec fn adds_up(paycheck: Paycheck) -> Bool {
+  pension = paycheck.deducted?.pension else 0
+  before_tax = paycheck.deducted?.before_tax else 0
+  after_tax = paycheck.deducted?.after_tax else 0
+  from_pay = pension + before_tax + paycheck.pay_tax + after_tax
+  min(pension, min(before_tax, after_tax)) >= 0
+    and min(paycheck.pay_tax, min(paycheck.bonus_tax, paycheck.take_home)) >= 0
+    and from_pay <= paycheck.pay
+    and from_pay + paycheck.bonus_tax + paycheck.take_home == paycheck.pay + paycheck.bonus
+}
+
+// Any contribution fits in what the stated total leaves of the limit on that day.
+spec fn respects_pension_limit(case: Case, paycheck: Paycheck) -> Bool {
+  taken = paycheck.deducted?.pension else 0
+  if taken == 0 { return true }
+  earlier = case.so_far.pension else return false
+  every rates in case.tables.tables {
+    if rates.from <= case.payday.date <= rates.through {
+      rates.pension is some(rule) and earlier + taken <= rule.limit
+    }
+  }
+}
+
 // What a question that works backward is after.
 spec data Goal { unknown: Unknown, promised: Int }
 
@@ -327,8 +356,9 @@ pub proof fn found_bonus_keeps_the_promise(tables: Tables, asked: BonusQuestion)
 }
 
 // The year's taxable pay by the end of this period, whichever checks it's on.
-spec fn pay_by_period_end(asked: WithholdingQuestion) -> Int {
-  taxable_so_far(asked.year_to_date) + asked.pay + (asked.pay_to_come else 0)
+spec fn pay_by_period_end(tables: Tables, asked: WithholdingQuestion) -> Int {
+  case = case_of(tables, :withholding(asked))
+  taxable_so_far(asked.year_to_date) + taxable_pay(case, asked.pay + (asked.pay_to_come else 0))
 }
 
 spec fn are_same_period(one: Payday, other: Payday) -> Bool {
@@ -348,7 +378,7 @@ pub proof fn bonus_tax_ignores_the_order_of_checks(
   }
 
   require are_same_period(one.payday.value, other.payday.value)
-  require pay_by_period_end(one) == pay_by_period_end(other)
+  require pay_by_period_end(tables, one) == pay_by_period_end(tables, other)
   require identical(one.worker.value.allowances, other.worker.value.allowances)
   require one.bonus == other.bonus and one.year_to_date.bonus == other.year_to_date.bonus
   claim if answer_to(tables, :withholding(one)) is :ok(first)
@@ -357,4 +387,47 @@ pub proof fn bonus_tax_ignores_the_order_of_checks(
   }
 
   days_under_one_table_share_it(tables, one.payday.value.date, other.payday.value.date)
+}
+
+// `other` is about the bonus on a check of its own, either before the check that gave `paid` or
+// after it.
+spec fn is_bonus_apart(other: WithholdingQuestion, so_far: YearToDate, paid: Paycheck) -> Bool {
+  sent = other.year_to_date
+  is_before = sent == so_far and other.pay_to_come == paid.pay
+  is_after = other.pay_to_come == 0
+    and paid.year_to_date is some(totals)
+    and sent.pay == totals.pay
+    and sent.pension == totals.pension
+    and sent.before_tax == totals.before_tax
+    and sent.bonus == so_far.bonus
+  other.pay == 0 and (is_before or is_after)
+}
+
+// With deductions, that holds if the period's pay is on one check and its reply's totals are used.
+pub proof fn deductions_ignore_the_order_of_checks(
+  tables: Tables,
+  together: WithholdingQuestion,
+  apart: WithholdingQuestion,
+) {
+  require any rates in tables.tables {
+    rates.covers(together.payday.value.date) and rates.covers(apart.payday.value.date)
+  }
+
+  require are_same_period(together.payday.value, apart.payday.value)
+  require identical(together.worker.value, apart.worker.value)
+  require together.pay_to_come is none and together.bonus == apart.bonus
+
+  spec pay_alone = WithholdingQuestion { ..together, bonus: 0 }
+  claim if answer_to(tables, :withholding(pay_alone)) is :ok(paid)
+      and is_bonus_apart(apart, together.year_to_date, paid.paycheck.value)
+      and answer_to(tables, :withholding(together)) is :ok(first)
+      and answer_to(tables, :withholding(apart)) is :ok(second) {
+    first.paycheck.value.bonus_tax == second.paycheck.value.bonus_tax
+  }
+
+  days_under_one_table_share_it(tables, together.payday.value.date, apart.payday.value.date)
+  if pay_by_period_end(tables, together) == pay_by_period_end(tables, apart)
+      and together.year_to_date.bonus == apart.year_to_date.bonus {
+    bonus_tax_ignores_the_order_of_checks(tables, together, apart)
+  }
 }

@@ -113,6 +113,14 @@ proof fn tables_never_overlap(tables: Tables) {
   }
 }
 
+pub proof fn a_table_rules_its_own_days(tables: Tables, date: Date) {
+  claim every rates in tables.tables {
+    if rates.from <= date <= rates.through { table_for(tables.tables, date, date) == rates }
+  }
+
+  tables_never_overlap(tables)
+}
+
 pub proof fn days_under_one_table_share_it(tables: Tables, one: Date, other: Date) {
   require any rates in tables.tables { rates.covers(one) and rates.covers(other) }
   claim table_for(tables.tables, one, one) == table_for(tables.tables, other, other)

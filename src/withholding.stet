@@ -11,7 +11,7 @@ import ./calendar {
   BadPeriod, Frequency, Payday, Period, Periods, current_period, first_covered, has_valid_periods,
   period_end,
 }
-import ./deductions { Deducted, Deductions, pension_due }
+import ./deductions { Deducted, Deductions, pension_due, pension_rises_no_faster_than_pay }
 import ./money { Cents, max_cents, max_income, rounded, rounding_keeps_order }
 import ./tables { NoTable, RateTable, Tables, table_for, tables_begin_on_different_days }
 import ./yearly { YearlySteps, yearly_tax, yearly_tax_never_falls }
@@ -199,6 +199,10 @@ data Split { pension: Int, before_tax: Int, taxable: Int }
 
 fn Basis.split(self, pay: Int) -> Split {
   proved require 0 <= pay <= 2 * max_cents
+  claim never panics
+  claim result.pension == pension_part(self, pay) and result.taxable == taxable_part(self, pay)
+  claim result.pension + result.before_tax + result.taxable == pay
+  claim result.pension >= 0 and result.before_tax >= 0
 
   asked = @worker.to_deduct()
   pension = @rates.pension?.contribution(asked.pension_rate, pay, @so_far.pension else 0) else 0
@@ -269,6 +273,8 @@ pub fn Basis.paycheck(self, pay: Cents, bonus: Cents = 0) -> Paycheck {
   claim (result.bonus_steps?.owed() else 0) == bonus_beside_owes(self, pay, bonus)
   claim result.pay_tax == collected(pay_owes(self, taxable), taxable)
   claim result.bonus_tax == collected(bonus_beside_owes(self, pay, bonus), bonus)
+  claim (result.deducted?.pension else 0) == pension_part(self, pay)
+  claim result.take_home == pay - collected(pay_charges(self, pay), pay) + bonus - result.bonus_tax
 
   split = @split(pay)
   pay_steps = @pay_steps(split.taxable)
@@ -320,11 +326,12 @@ pub spec fn omits_totals(worker: Worker, so_far: YearToDate) -> Bool {
 pub spec fn is_offered(tables: Tables, payday: Payday, worker: Worker) -> Bool {
   has_pension = table_for(tables.tables, payday.date, payday.date) is some(in_force)
     and in_force.pension is not none
-  (has_pension or worker.to_deduct().pension_rate == 0) and every name, _ in worker.allowances {
-    any rates in tables.tables {
-      any allowance in rates.allowances { allowance.name == name }
+  (has_pension or (worker.deductions?.pension_rate else 0) == 0)
+    and every name, _ in worker.allowances {
+      any rates in tables.tables {
+        any allowance in rates.allowances { allowance.name == name }
+      }
     }
-  }
 }
 
 // The period that's being paid goes by its payday, and an earlier one by its last day.
@@ -425,7 +432,24 @@ pub spec fn collected(owed: Int, paid: Int) -> Int {
   if owed < 0 { 0 } else if owed > paid { paid } else { owed }
 }
 
-pub proof fn more_pay_never_owes_less(basis: Basis, low: Int, high: Int) {
+pub proof fn more_pay_is_never_charged_less(basis: Basis, low: Int, high: Int) {
+  require 0 <= low <= high
+  claim 0 <= pay_charges(basis, low) <= pay_charges(basis, high)
+
+  // Nor does it withhold less tax.
+  spec less = taxable_part(basis, low)
+  spec more = taxable_part(basis, high)
+  claim collected(pay_owes(basis, less), less) <= collected(pay_owes(basis, more), more)
+
+  if basis.rates.pension is some(rule) {
+    rate = basis.worker.to_deduct().pension_rate
+    pension_rises_no_faster_than_pay(rule, rate, basis.so_far.pension else 0, low, high)
+  }
+
+  more_pay_never_owes_less(basis, less, more)
+}
+
+proof fn more_pay_never_owes_less(basis: Basis, low: Int, high: Int) {
   require 0 <= low <= high
   claim pay_owes(basis, low) <= pay_owes(basis, high)
 

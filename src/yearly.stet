@@ -1,8 +1,8 @@
 // The tax on a whole year's income, under one table.
 import json { Json }
-import ./allowances { Choices, Name, allowance_left, is_granted }
+import ./allowances { Allowance, Choices, Name, allowance_left, is_granted }
 import ./brackets { Band, bracket_tax }
-import ./money { Cents, max_cents, max_income, millionths, rounded }
+import ./money { Cents, Rounding, max_cents, max_income, millionths, rounded }
 import ./tables { RateTable }
 
 pub data AllowanceLeft is Json { name: Name, amount: Cents }
@@ -22,11 +22,16 @@ pub fn steps(rates: RateTable, choices: Choices, income: Int) -> YearlySteps {
   claim result.taxable == taxable_income(rates, choices, income)
   claim result.tax == yearly_tax(rates, choices, income)
 
-  allowances = rates.allowances.filter_map(allowance => {
-    if not allowance.applies(choices) { return none }
+  var allowances = List<AllowanceLeft>()
+  for at, allowance in rates.allowances {
+    // The list has what's left of each allowance so far that this worker gets.
+    invariant allowances.sum(left => left.amount)
+      == tax_free(rates.allowances[..at], choices, income, rates.rounding.allowance_cut)
+
+    if not allowance.applies(choices) { continue }
     amount = allowance.left_at(income, rates.rounding.allowance_cut)
-    AllowanceLeft { name: allowance.name, amount }
-  })
+    allowances.push(AllowanceLeft { name: allowance.name, amount })
+  }
 
   taxable = max(income - allowances.sum(left => left.amount), 0)
   taxed = brackets.tax(rates.brackets, taxable)
@@ -34,12 +39,16 @@ pub fn steps(rates: RateTable, choices: Choices, income: Int) -> YearlySteps {
   YearlySteps { income, allowances, taxable, bands: taxed.bands, tax }
 }
 
-pub spec fn taxable_income(rates: RateTable, choices: Choices, income: Int) -> Int {
-  rule = rates.rounding.allowance_cut
-  free = rates.allowances.sum(each => {
-    if is_granted(each, choices) { allowance_left(each, income, rule) } else { 0 }
+spec fn tax_free(allowances: [Allowance], choices: Choices, income: Int, rule: Rounding) -> Int {
+  allowances.sum(each => if is_granted(each, choices) {
+    allowance_left(each, income, rule)
+  } else {
+    0
   })
+}
 
+pub spec fn taxable_income(rates: RateTable, choices: Choices, income: Int) -> Int {
+  free = tax_free(rates.allowances, choices, income, rates.rounding.allowance_cut)
   if income > free { income - free } else { 0 }
 }
 
