@@ -172,6 +172,7 @@ pub fn Basis.new(
     add_period(edit terms, tables.applying_to(payday.end_of(period), payday.date))
   }
 
+  // A table's first day is enough to tell it from the others.
   proof tables_begin_on_different_days(tables)
   add_period(edit terms, rates)
   Basis { frequency: payday.frequency, periods, rates, terms, so_far, pay_to_come, worker }
@@ -443,6 +444,8 @@ pub proof fn more_pay_is_never_charged_less(basis: Basis, low: Int, high: Int) {
 
   if basis.rates.pension is some(rule) {
     rate = basis.worker.to_deduct().pension_rate
+
+    // The pension takes at most each extra cent, so the taxable pay doesn't fall.
     pension_rises_no_faster_than_pay(rule, rate, basis.so_far.pension else 0, low, high)
   }
 
