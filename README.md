@@ -149,8 +149,8 @@ JSON. The claims are on `answer_to` in src/protocol.stet, and src/law.stet gives
   just when its question had `deductions`.
 - No paycheck takes the year's pension above the limit of its payday's table, or adds to it once it's there.
 - Under one table, a bonus withholds the same before its period's pay, with it and after it, if the
-  terminal reports that pay truly, with the same period numbers, allowances and earlier bonuses. With
-  `deductions`, they have to be the same each time, and the period's pay has to be on one check.
+  terminal reports that pay truly, with the same period numbers, allowances and earlier bonuses. If
+  there are deductions, each question has to have the same ones, and the period's pay has to be on one check.
 - More pay never lowers `pay_tax`. It can lower the tax on an `on_top` bonus beside it, and so the total.
 - The tax, the deductions and the take-home amount add up to the gross, and none is negative. Nothing is
   deducted from a bonus.

@@ -452,7 +452,7 @@ pub proof fn more_pay_is_never_charged_less(basis: Basis, low: Int, high: Int) {
   more_pay_never_owes_less(basis, less, more)
 }
 
-proof fn more_pay_never_owes_less(basis: Basis, low: Int, high: Int) {
+pub proof fn more_pay_never_owes_less(basis: Basis, low: Int, high: Int) {
   require 0 <= low <= high
   claim pay_owes(basis, low) <= pay_owes(basis, high)
 
