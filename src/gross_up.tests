@@ -1,7 +1,8 @@
 import ./calendar { Frequency, Payday }
+import ./deductions { Deductions }
 import ./samples { day, sample_tables, tables_with }
 import ./tables { Tables }
-import ./withholding { YearToDate }
+import ./withholding { Worker, YearToDate }
 
 fn basis_on(tables: Tables, date: Str, frequency: Frequency = :monthly, pay: Cents = 0) -> Basis {
   Basis(
@@ -101,6 +102,24 @@ test "the least figure is found for any take-home amount that can be reached" (
 ) {
   basis =
     Basis(sample_tables(), Payday { date: day("2027-09-30"), frequency, first_period: 1 }, so_far)
+  promised = Cents.of(unknown.paycheck(basis, gross).take_home) else return
+  solution = solve(basis, unknown, promised)
+  expect solution.is_least and solution.gross <= gross
+  expect unknown.paycheck(basis, solution.gross).take_home >= promised
+}
+
+test "the least figure is found with any fixed deductions, and a pension of up to half" (
+  unknown: Unknown,
+  asked: Deductions,
+  earlier: u16,
+  gross: Cents,
+) {
+  pension_rate = if asked.pension_rate > 0.5 { 1 - asked.pension_rate } else { asked.pension_rate }
+  worker = Worker { deductions: Deductions { ..asked, pension_rate } }
+  pension = 10 * Int(earlier)
+  so_far = YearToDate { pay: 4_000_000, pay_tax: 500_000, bonus: 0, pension, before_tax: 0 }
+  payday = Payday { date: day("2027-09-30"), frequency: :monthly }
+  basis = Basis(sample_tables(), payday, so_far, worker: worker)
   promised = Cents.of(unknown.paycheck(basis, gross).take_home) else return
   solution = solve(basis, unknown, promised)
   expect solution.is_least and solution.gross <= gross
