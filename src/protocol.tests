@@ -22,7 +22,7 @@ test "every well-formed question is answered or refused" (question: Question, da
   in_2027 = samples.day("2027-04-01").plus_days(day_of_year) else never
   for datagram in [text, text.replace(date, "{in_2027}")] {
     expect reply_to(sample_tables(), datagram.pad_end(1200)) is some(reply)
-      and not reply.contains("too_short")
+      and json.parse(reply).at("status").text() != "too_short"
   }
 }
 
@@ -213,6 +213,11 @@ test "a name that no table could have is refused like any other, and a long one 
   fields = `"pay":500000,"allowances":{"NAME":true}`.replace("NAME", name)
   expect is_refused_for("allowances.{shown}", reply_for(fields, [1, 0, 0]))
   expect reply_for(fields, [1, 0, 0], date: "2028-03-10").contains("no_table")
+}
+
+test "an allowance that's named like a status is refused like any other" {
+  reply = reply_for(`"pay":500000,"allowances":{"too_short":false}`, [1, 0, 0])
+  expect is_refused_for("allowances.too_short", reply)
 }
 
 test "a choice of allowances that's malformed is refused" {
