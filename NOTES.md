@@ -1,11 +1,16 @@
 # Notes
 
 ## Open questions
-None.
+1. **Is a higher round figure right where rounding up would break the promise?** The ticket for
+   `round_to` rounds the gross up, but a higher gross can leave less. With tables.json, January's monthly
+   pay of $4,999.99 leaves a promised $4,240.01, and $5,000 leaves $4,240.00. Rule 1 outranks the ticket,
+   so `round_to` 100 gives $5,001, and 5000 gives $5,050. That costs the employer more than the figure
+   that a clerk would have rounded to, which would have left the worker short.
 
 ## Rules that must always hold
 1. A gross figure that was found by working backward leaves me at least what I was promised, after
    tax and deductions, when it's run forward with the same `pay_to_come`, allowances and deductions.
+   Rounding it to a round figure is no exception.
 2. No cent appears or disappears: my tax, my deductions and what I take home add up to my gross pay,
    and none is negative.
 3. My tax is what the tables say, to the cent, and is rounded only where and how they say.
@@ -22,6 +27,9 @@ None.
    they've reached it.
 10. With tables that have no `pension` and no `optional` allowance, a valid question that doesn't mention
     allowances, deductions or their totals gets the reply that it got before those existed.
+11. A gross that's found with `round_to` is a multiple of it, and its figures are those that
+    `withholding` gives for that gross.
+12. A valid question with no `round_to`, or with 1, gets the figures that it got before that existed.
 
 ## Other rules
 - Withholding is cumulative, and the year's totals are taken on trust.
