@@ -4,6 +4,8 @@
 // so bisecting can miss the least answer. But the tax and the deductions never fall. So no answer
 // is less than the promise plus those on a figure that was too low, and the search climbs by
 // repeating that sum.
+//
+// For a round figure, it only tries multiples of a step. Here "figure" means one of those.
 import ./bonus { larger_bonus_never_owes_less }
 import ./money { Cents, max_cents, max_income }
 import ./withholding {
@@ -15,14 +17,17 @@ import ./withholding {
 // enough for any amount if that's a few percent or more.
 const max_rounds = 1000
 
-// After those rounds, a step is at least the gross divided by this. That reaches the largest gross
-// in under 17,000 steps.
+// After those rounds, a stride is at least the gross divided by this. That reaches the largest
+// gross in under 17,000 strides.
 const stride_divisor = 1000
 
 // The figure to find: the pay of a paycheck with no bonus, or a bonus to go with some pay.
 pub type Unknown = pay | bonus(beside: Cents)
 
-// If `is_least` is false, a cent less would break the promise, but some lower figure might keep it
+// The gross has to be a multiple of this many cents.
+pub type Step = Int where 1 <= it <= 1_000_000
+
+// If `is_least` is false, a step less would break the promise, but some lower figure might keep it
 // narrowly.
 pub data Solution { gross: Cents, is_least: Bool }
 
@@ -61,72 +66,86 @@ fn Unknown.markup(self, basis: Basis, tried: Paycheck) -> Int {
   }
 }
 
-pub fn solve(basis: Basis, unknown: Unknown, promised: Cents) -> Solution {
-  // The promise is kept, and to the cent, unless the pay beside a bonus already exceeds it.
-  claim if succeeds { take_home_from(basis, unknown, result.gross) >= promised }
+pub fn solve(basis: Basis, unknown: Unknown, promised: Cents, step: Step = 1) -> Solution {
+  claim if succeeds { is_crossing(basis, unknown, promised, step, result.gross) }
+
+  // Less than a step is left over, unless the pay beside a bonus already exceeds the promise.
   claim if succeeds and result.gross > 0 {
-    take_home_from(basis, unknown, result.gross) == promised
+    take_home_from(basis, unknown, result.gross) < promised + step
   }
 
   // The employer pays no more than they have to.
-  claim if succeeds and result.gross > 0 {
-    take_home_from(basis, unknown, result.gross - 1) < promised
+  claim if succeeds and result.is_least {
+    all_fall_short(basis, unknown, promised, step, result.gross)
   }
 
-  claim if succeeds and result.is_least { all_fall_short(basis, unknown, promised, result.gross) }
   claim if succeeds {
-    none_has_much_to_spare(basis, unknown, promised, result.gross)
+    none_has_much_to_spare(basis, unknown, promised, step, result.gross)
   }
 
-  claim if fails { take_home_from(basis, unknown, max_cents) < promised }
-  claim if fails { none_has_much_to_spare(basis, unknown, promised, max_cents) }
+  claim if fails {
+    take_home_from(basis, unknown, largest_gross(step)) < promised
+  }
+
+  claim if fails {
+    none_has_much_to_spare(basis, unknown, promised, step, largest_gross(step))
+  }
 
   var gross: Cents = 0, too_low: Cents = 0
   for round in 0..max_rounds {
     // Nothing below `gross` keeps the promise, so the first figure that does is the least.
-    invariant all_fall_short(basis, unknown, promised, gross)
+    invariant all_fall_short(basis, unknown, promised, step, gross)
     invariant round == 0 or take_home_from(basis, unknown, too_low) < promised
-    invariant too_low <= gross
+    invariant too_low <= gross and too_low % step == 0 and gross % step == 0
 
     tried = unknown.paycheck(basis, gross)
-    proof a_cent_adds_at_most_a_cent(basis, unknown, gross)
+    proof a_step_adds_at_most_a_step(basis, unknown, step, gross)
     if tried.take_home >= promised { return Solution { gross, is_least: true } }
-    proof climbing_skips_no_answer(basis, unknown, promised, gross)
+    proof climbing_skips_no_answer(basis, unknown, promised, step, gross)
     too_low = gross
-    gross = Cents.of(promised + unknown.markup(basis, tried)) else fail OutOfReach {}
+    next = promised + unknown.markup(basis, tried)
+    gross = Cents.of(next.round_up(step)) else fail OutOfReach {}
   }
 
-  Solution { gross: stride(basis, unknown, promised, too_low), is_least: false }
+  Solution { gross: stride(basis, unknown, promised, step, too_low), is_least: false }
 }
+
+fn largest_gross(step: Step) -> Cents { max_cents - max_cents % step }
 
 // For a stretch of pay where tax and pension take nearly all of each extra dollar, and climbing
 // would crawl. A cent of gross adds at most a cent to take home, so a short stride can't pass over
 // much.
-fn stride(basis: Basis, unknown: Unknown, promised: Cents, too_low: Cents) -> Cents {
-  proved require take_home_from(basis, unknown, too_low) < promised
-  proved require all_fall_short(basis, unknown, promised, too_low)
+fn stride(basis: Basis, unknown: Unknown, promised: Cents, step: Step, too_low: Cents) -> Cents {
+  proved require too_low % step == 0 and take_home_from(basis, unknown, too_low) < promised
+  proved require all_fall_short(basis, unknown, promised, step, too_low)
+  claim if succeeds { is_crossing(basis, unknown, promised, step, result) }
+  claim if succeeds { take_home_from(basis, unknown, result) < promised + step }
   claim if succeeds {
-    result > 0 and take_home_from(basis, unknown, result - 1) < promised
+    none_has_much_to_spare(basis, unknown, promised, step, result)
   }
 
-  claim if succeeds { take_home_from(basis, unknown, result) == promised }
-  claim if succeeds { none_has_much_to_spare(basis, unknown, promised, result) }
-  claim if fails { take_home_from(basis, unknown, max_cents) < promised }
-  claim if fails { none_has_much_to_spare(basis, unknown, promised, max_cents) }
+  claim if fails {
+    take_home_from(basis, unknown, largest_gross(step)) < promised
+  }
 
+  claim if fails {
+    none_has_much_to_spare(basis, unknown, promised, step, largest_gross(step))
+  }
+
+  largest = largest_gross(step)
   var low = too_low
-  while low < max_cents {
+  while low < largest {
     // `low` falls short.
-    invariant take_home_from(basis, unknown, low) < promised
+    invariant low % step == 0 and take_home_from(basis, unknown, low) < promised
 
     // Nothing that was passed on the way to it had much to spare.
-    invariant none_has_much_to_spare(basis, unknown, promised, low)
+    invariant none_has_much_to_spare(basis, unknown, promised, step, low)
     decreases max_cents - low
 
-    high: Cents = min(low + low / stride_divisor + 1, max_cents)
-    proof a_stride_skips_little(basis, unknown, promised, low, high)
+    high: Cents = min((low + low / stride_divisor + 1).round_up(step), largest)
+    proof a_stride_skips_little(basis, unknown, promised, step, low, high)
     if unknown.paycheck(basis, high).take_home >= promised {
-      return bisect(basis, unknown, promised, low, high)
+      return bisect(basis, unknown, promised, step, low, high)
     }
 
     low = high
@@ -135,24 +154,32 @@ fn stride(basis: Basis, unknown: Unknown, promised: Cents, too_low: Cents) -> Ce
   fail OutOfReach {}
 }
 
-fn bisect(basis: Basis, unknown: Unknown, promised: Cents, too_low: Cents, enough: Cents) -> Cents {
-  proved require too_low < enough
+fn bisect(
+  basis: Basis,
+  unknown: Unknown,
+  promised: Cents,
+  step: Step,
+  too_low: Cents,
+  enough: Cents,
+) -> Cents {
+  proved require too_low < enough and too_low % step == 0 and enough % step == 0
   proved require take_home_from(basis, unknown, too_low) < promised
   proved require take_home_from(basis, unknown, enough) >= promised
   claim too_low < result <= enough
-  claim take_home_from(basis, unknown, result - 1) < promised
-  claim take_home_from(basis, unknown, result) == promised
+  claim is_crossing(basis, unknown, promised, step, result)
+  claim take_home_from(basis, unknown, result) < promised + step
 
   var low = too_low, high = enough
-  while high - low > 1 {
+  while high - low > step {
     // Take-home pay needn't rise steadily, but it crosses the promise somewhere between the two.
     invariant take_home_from(basis, unknown, low) < promised <= take_home_from(basis, unknown, high)
+    invariant low < high and low % step == 0 and high % step == 0
 
-    middle = low + (high - low) / 2
+    middle = low + (high - low) / step / 2 * step
     if unknown.paycheck(basis, middle).take_home >= promised { high = middle } else { low = middle }
   }
 
-  proof a_cent_adds_at_most_a_cent(basis, unknown, high)
+  proof a_step_adds_at_most_a_step(basis, unknown, step, high)
   high
 }
 
@@ -172,18 +199,36 @@ pub spec fn take_home_from(basis: Basis, unknown: Unknown, gross: Int) -> Int {
   other_take_home(basis, unknown) + gross - collected(gross_owes(basis, unknown, gross), gross)
 }
 
-pub spec fn all_fall_short(basis: Basis, unknown: Unknown, promised: Int, below: Int) -> Bool {
-  every gross in 0..below { take_home_from(basis, unknown, gross) < promised }
+// `gross` is a multiple of `step` that keeps the promise, and a step less doesn't.
+spec fn is_crossing(basis: Basis, unknown: Unknown, promised: Int, step: Step, gross: Int) -> Bool {
+  gross % step == 0
+    and take_home_from(basis, unknown, gross) >= promised
+    and (gross == 0 or take_home_from(basis, unknown, gross - step) < promised)
 }
 
-pub spec fn none_has_much_to_spare(
+spec fn all_fall_short(
   basis: Basis,
   unknown: Unknown,
   promised: Int,
+  step: Step,
   below: Int,
 ) -> Bool {
   every gross in 0..below {
-    stride_divisor * (take_home_from(basis, unknown, gross) - promised) < gross
+    if gross % step == 0 { take_home_from(basis, unknown, gross) < promised }
+  }
+}
+
+spec fn none_has_much_to_spare(
+  basis: Basis,
+  unknown: Unknown,
+  promised: Int,
+  step: Step,
+  below: Int,
+) -> Bool {
+  every gross in 0..below {
+    if gross % step == 0 {
+      stride_divisor * (take_home_from(basis, unknown, gross) - promised) < gross
+    }
   }
 }
 
@@ -204,20 +249,28 @@ proof fn more_gross_never_owes_less(basis: Basis, unknown: Unknown, low: Int, hi
   }
 }
 
-proof fn a_cent_adds_at_most_a_cent(basis: Basis, unknown: Unknown, gross: Int) {
-  claim if gross > 0 {
-    take_home_from(basis, unknown, gross) <= take_home_from(basis, unknown, gross - 1) + 1
+proof fn a_step_adds_at_most_a_step(basis: Basis, unknown: Unknown, step: Step, gross: Int) {
+  claim if gross >= step {
+    take_home_from(basis, unknown, gross) <= take_home_from(basis, unknown, gross - step) + step
   }
 
-  if gross > 0 { more_gross_never_owes_less(basis, unknown, gross - 1, gross) }
+  if gross >= step {
+    more_gross_never_owes_less(basis, unknown, gross - step, gross)
+  }
 }
 
-proof fn climbing_skips_no_answer(basis: Basis, unknown: Unknown, promised: Int, tried: Int) {
+proof fn climbing_skips_no_answer(
+  basis: Basis,
+  unknown: Unknown,
+  promised: Int,
+  step: Step,
+  tried: Int,
+) {
   require tried >= 0, take_home_from(basis, unknown, tried) < promised
-  require all_fall_short(basis, unknown, promised, tried)
+  require all_fall_short(basis, unknown, promised, step, tried)
 
   spec next = promised - other_take_home(basis, unknown) + gross_owes(basis, unknown, tried)
-  claim next > tried and all_fall_short(basis, unknown, promised, next)
+  claim next > tried and all_fall_short(basis, unknown, promised, step, next)
 
   more_gross_never_owes_less(basis, unknown, tried, tried)
   prove every gross in tried..next { take_home_from(basis, unknown, gross) < promised } by {
@@ -225,11 +278,18 @@ proof fn climbing_skips_no_answer(basis: Basis, unknown: Unknown, promised: Int,
   }
 }
 
-proof fn a_stride_skips_little(basis: Basis, unknown: Unknown, promised: Int, low: Int, high: Int) {
-  require 0 <= low < high <= low + low / stride_divisor + 1
+proof fn a_stride_skips_little(
+  basis: Basis,
+  unknown: Unknown,
+  promised: Int,
+  step: Step,
+  low: Int,
+  high: Int,
+) {
+  require 0 <= low < high <= low + low / stride_divisor + step and high % step == 0
   require take_home_from(basis, unknown, low) < promised
-  require none_has_much_to_spare(basis, unknown, promised, low)
-  claim none_has_much_to_spare(basis, unknown, promised, high)
+  require none_has_much_to_spare(basis, unknown, promised, step, low)
+  claim none_has_much_to_spare(basis, unknown, promised, step, high)
 
   prove every gross in low..high {
     take_home_from(basis, unknown, gross) < promised + gross - low

@@ -125,3 +125,66 @@ test "the least figure is found with any fixed deductions, and a pension of up t
   expect solution.is_least and solution.gross <= gross
   expect unknown.paycheck(basis, solution.gross).take_home >= promised
 }
+
+test "where rounding up would break the promise, it finds the next multiple that keeps it" {
+  january = basis_on(sample_tables(), "2027-01-28")
+  expect solve(january, :pay, 424_001) == least(499_999)
+  expect january.paycheck(500_000).take_home == 424_000
+  expect solve(january, :pay, 424_001, 100) == least(500_100)
+  expect solve(january, :pay, 424_001, 5000) == least(505_000)
+}
+
+test "a round figure can lie beyond a long dip" {
+  basis = steep_year("0.8")
+  peak = basis.paycheck(10_000_000).take_home
+  expect solve(basis, :pay, peak, 1_000_000) == least(10_000_000)
+  expect solve(basis, :pay, peak, 300_000) == least(14_100_000)
+}
+
+test "it finds what trying every multiple would, when tax is rounded to dollars" {
+  tables = tables_with(`"cents": 1, "mode": "half_up"`, `"cents": 100, "mode": "up"`)
+  basis = basis_on(tables, "2027-07-07", :weekly, pay: 640_000)
+  unknown = each(Unknown.pay, Unknown.bonus(20_000))
+  step = each(7, 100, 2500)
+  var gross = 0
+  for promised in 0..24_000 by 11 {
+    while unknown.paycheck(basis, gross).take_home < promised { gross += step }
+    expect solve(basis, unknown, promised, step) == least(gross)
+  }
+}
+
+test "past a flat stretch, a multiple keeps the promise and a step less doesn't" {
+  basis = steep_year("0.666667")
+  promised = basis.paycheck(10_000_000).take_home + 500
+  step = each(2, 7, 100, 1001)
+  solution = solve(basis, :pay, promised, step)
+  expect not solution.is_least and solution.gross % step == 0
+  expect basis.paycheck(solution.gross).take_home >= promised
+  expect basis.paycheck(solution.gross - step).take_home < promised
+}
+
+test "a promise that no multiple can keep is refused" {
+  expect solve(steep_year("1"), :pay, 6_000_000, each(3, 999_999)) fails OutOfReach {}
+
+  // The largest multiple of 700,000 is 9,999,500,000.
+  january = basis_on(sample_tables(), "2027-01-28")
+  most = january.paycheck(9_999_500_000).take_home
+  expect solve(january, :pay, most, 700_000) == least(9_999_500_000)
+  expect solve(january, :pay, most + 1, 700_000) fails OutOfReach {}
+}
+
+test "the least multiple is found for any take-home amount that one can reach" (
+  frequency: Frequency,
+  unknown: Unknown,
+  so_far: YearToDate,
+  amount: Cents,
+  step: Step,
+) {
+  basis =
+    Basis(sample_tables(), Payday { date: day("2027-09-30"), frequency, first_period: 1 }, so_far)
+  gross = amount - amount % step
+  promised = Cents.of(unknown.paycheck(basis, gross).take_home) else return
+  solution = solve(basis, unknown, promised, step)
+  expect solution.is_least and solution.gross <= gross and solution.gross % step == 0
+  expect unknown.paycheck(basis, solution.gross).take_home >= promised
+}
