@@ -3,7 +3,7 @@ import format { Flat }
 import json { Json }
 import time { Date }
 import ./calendar { BadPeriod, Payday, current_period, first_covered, has_valid_periods }
-import ./gross_up { OutOfReach, Unknown }
+import ./gross_up { OutOfReach, Step, Unknown }
 import ./law {
   Case, basis_follows_the_law, is_answerable, is_lawful, leaves, search_follows_the_law,
   taxable_pay,
@@ -43,6 +43,7 @@ data PayQuestion {
   payday: Flat<Payday>,
   year_to_date: YearToDate,
   take_home: Cents,
+  round_to: Step = 1,
   worker: Flat<Worker>,
 }
 
@@ -52,6 +53,7 @@ data BonusQuestion {
   year_to_date: YearToDate,
   pay: Cents,
   take_home: Cents,
+  round_to: Step = 1,
   pay_to_come: Cents? = none,
   worker: Flat<Worker>,
 }
@@ -197,14 +199,14 @@ fn figures(tables: Tables, question: Question) -> Figures {
       basis = Basis(tables, asked.payday.value, asked.year_to_date, worker: asked.worker.value)
       proof basis_follows_the_law(basis, case)
       proof search_follows_the_law(basis, case, :pay)
-      work_backward(basis, :pay, asked.take_home)
+      work_backward(basis, :pay, asked.take_home, asked.round_to)
     }
     :gross_bonus(asked) => {
       to_come = pay_to_come(asked.pay_to_come, is_needed: asked.pay == 0)
       basis = Basis(tables, asked.payday.value, asked.year_to_date, to_come, asked.worker.value)
       proof basis_follows_the_law(basis, case)
       proof search_follows_the_law(basis, case, :bonus(asked.pay))
-      work_backward(basis, :bonus(asked.pay), asked.take_home)
+      work_backward(basis, :bonus(asked.pay), asked.take_home, asked.round_to)
     }
   }
 }
@@ -215,8 +217,8 @@ fn pay_to_come(sent: Cents?, is_needed: Bool) -> Cents? {
   if sent is none and not is_needed { 0 } else { sent }
 }
 
-fn work_backward(basis: Basis, unknown: Unknown, promised: Cents) -> Figures {
-  solution = gross_up.solve(basis, unknown, promised)
+fn work_backward(basis: Basis, unknown: Unknown, promised: Cents, step: Step) -> Figures {
+  solution = gross_up.solve(basis, unknown, promised, step)
   Figures { paycheck: Flat(unknown.paycheck(basis, solution.gross)), is_least: solution.is_least }
 }
 
@@ -280,13 +282,17 @@ spec fn respects_pension_limit(case: Case, paycheck: Paycheck) -> Bool {
 }
 
 // What a question that works backward is after.
-spec data Goal { unknown: Unknown, promised: Int }
+spec data Goal { unknown: Unknown, promised: Int, step: Step }
 
 spec fn goal_of(question: Question) -> Goal? {
   match question {
     :withholding(_) => none
-    :gross_pay(asked) => Goal { unknown: :pay, promised: asked.take_home }
-    :gross_bonus(asked) => Goal { unknown: :bonus(asked.pay), promised: asked.take_home }
+    :gross_pay(asked) => Goal { unknown: :pay, promised: asked.take_home, step: asked.round_to }
+    :gross_bonus(asked) => Goal {
+      unknown: :bonus(asked.pay),
+      promised: asked.take_home,
+      step: asked.round_to,
+    }
   }
 }
 
@@ -294,10 +300,12 @@ spec fn falls_short(case: Case, goal: Goal, gross: Int) -> Bool {
   leaves(case, goal.unknown, gross) < goal.promised
 }
 
-// No gross under `below` keeps the promise with a thousandth of itself to spare.
+// No multiple under `below` keeps the promise with a thousandth of itself to spare.
 spec fn none_keeps_it_easily(case: Case, goal: Goal, below: Int) -> Bool {
   every gross in 0..below {
-    1000 * (leaves(case, goal.unknown, gross) - goal.promised) < gross
+    if gross % goal.step == 0 {
+      1000 * (leaves(case, goal.unknown, gross) - goal.promised) < gross
+    }
   }
 }
 
@@ -305,15 +313,20 @@ spec fn keeps_promise(case: Case, goal: Goal, found: Figures) -> Bool {
   paycheck = found.paycheck.value
   gross = if goal.unknown is :pay { paycheck.pay } else { paycheck.bonus }
   is_least = found.is_least else return false
-  paycheck.take_home >= goal.promised
-    and (gross == 0 or (paycheck.take_home == goal.promised and falls_short(case, goal, gross - 1)))
-    and (not is_least or every lower in 0..gross { falls_short(case, goal, lower) })
+  extra = paycheck.take_home - goal.promised
+  gross % goal.step == 0
+    and extra >= 0
+    and (gross == 0 or (extra < goal.step and falls_short(case, goal, gross - goal.step)))
+    and (not is_least or every lower in 0..gross {
+      if lower % goal.step == 0 { falls_short(case, goal, lower) }
+    })
     and none_keeps_it_easily(case, goal, gross)
 }
 
 // The limit is the README's, and not the code's constant.
 spec fn is_out_of_reach(case: Case, goal: Goal) -> Bool {
-  falls_short(case, goal, 10_000_000_000) and none_keeps_it_easily(case, goal, 10_000_000_000)
+  largest = 10_000_000_000 / goal.step * goal.step
+  falls_short(case, goal, largest) and none_keeps_it_easily(case, goal, largest)
 }
 
 spec fn date_of(question: Question) -> Date {
@@ -324,7 +337,8 @@ spec fn date_of(question: Question) -> Date {
   }
 }
 
-// A terminal that sends the figures back, to ask about withholding, is told what it promised.
+// A terminal that sends the figures back, to ask about withholding, is told what it promised. Less
+// than `round_to` is left over, so by default nothing is.
 pub proof fn found_pay_keeps_the_promise(tables: Tables, asked: PayQuestion) {
   claim if figures(tables, :gross_pay(asked)) returns found {
     again = WithholdingQuestion {
@@ -335,7 +349,8 @@ pub proof fn found_pay_keeps_the_promise(tables: Tables, asked: PayQuestion) {
       worker: asked.worker,
     }
 
-    figures(tables, :withholding(again)).paycheck.value.take_home == asked.take_home
+    forward = figures(tables, :withholding(again)).paycheck.value
+    asked.take_home <= forward.take_home < asked.take_home + asked.round_to
   }
 }
 

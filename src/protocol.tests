@@ -425,3 +425,84 @@ test "a table with no pension refuses a rate above 0, which ranks as a wrong per
   expect reply_for(no_pension, june_totals, tables: tables)
     .contains(`{"pension":0,"before_tax":15000,"after_tax":2000}`)
 }
+
+const plain_totals = [3_000_000, 456_000, 0]
+
+// The reply to working backward, without its `is_least`, which has to be true.
+fn least_reply(fields: Str, so_far: [Int], ask: Str, date: Str = "2027-07-20") -> Text {
+  reply = reply_for(fields, so_far, ask, date)
+  expect reply.contains(`,"is_least":true`)
+  reply.replace(`,"is_least":true`, "")
+}
+
+// A reply's `pay`, `bonus`, `pay_tax`, `bonus_tax` and `take_home`.
+fn amounts(reply: Str) -> [Int; 5] {
+  paycheck = json.decode<Paycheck>(reply)
+  [paycheck.pay, paycheck.bonus, paycheck.pay_tax, paycheck.bonus_tax, paycheck.take_home]
+}
+
+test "a gross pay is rounded up, and the whole reply is for the rounded pay" {
+  (round_to, pay, pay_tax, take_home) = each(
+    ("", 475_288, 75_288, 400_000),
+    (`,"round_to":1`, 475_288, 75_288, 400_000),
+    (`,"round_to":100`, 475_300, 75_288, 400_012),
+    (`,"round_to":5000`, 480_000, 76_341, 403_659),
+  )
+  reply = least_reply(`"take_home":400000` + round_to, plain_totals, "gross_pay")
+  expect amounts(reply) == [pay, 0, pay_tax, 0, take_home]
+  expect reply.contains("\"pay_to_date\":{3_000_000 + pay},")
+  expect reply == reply_for("\"pay\":{pay}", plain_totals)
+}
+
+test "a gross that's already a multiple stays as it is, and so does 0" {
+  (promised, pay) = each((50_000, 50_000), (50_001, 50_100), (0, 0))
+  fields = `"round_to":100,"take_home":` + "{promised}"
+  expect amounts(least_reply(fields, [0, 0, 0], "gross_pay", "2027-01-25")) == [pay, 0, 0, 0, pay]
+}
+
+test "a round pay's deductions and totals are its own" {
+  fields = usual_deductions + `"take_home":400000,"round_to":5000`
+  reply = least_reply(fields, june_totals, "gross_pay")
+  expect amounts(reply)[0] == 520_000 and shares(reply) == [26_000, 15_000, 75_425, 2000, 401_575]
+  expect new_totals(reply) == [3_520_000, 478_625, 0, 176_000, 105_000]
+}
+
+test "a gross bonus is rounded, and the pay beside it isn't" {
+  fields = `"pay":500037,"round_to":10000,"take_home":`
+  expect amounts(least_reply(fields + "519200", plain_totals, "gross_bonus"))
+    == [500_037, 140_000, 80_800, 33_600, 525_637]
+  expect amounts(least_reply(fields + "400000", plain_totals, "gross_bonus"))
+    == [500_037, 0, 80_800, 0, 419_237]
+}
+
+test "a bonus on its own check can be rounded" {
+  fields = `"pay":0,"pay_to_come":500000,"take_home":100000,"round_to":100`
+  expect amounts(least_reply(fields, [1_000_000, 152_000, 0], "gross_bonus", "2027-03-10"))
+    == [0, 128_300, 0, 28_226, 100_074]
+}
+
+test "a round figure never leaves less than was promised" {
+  reply = least_reply(`"take_home":424001,"round_to":100`, [0, 0, 0], "gross_pay", "2027-01-25")
+  expect amounts(reply) == [500_100, 0, 76_022, 0, 424_078]
+}
+
+test "the largest round figure is the largest multiple that's allowed" {
+  fields = `"take_home":6299900000,"round_to":`
+  expect amounts(least_reply(fields + "1000000", plain_totals, "gross_pay"))
+    == [10_000_000_000, 0, 3_700_093_817, 0, 6_299_906_183]
+  expect reply_for(fields + "700000", plain_totals, "gross_pay")
+    == `{"status":"out_of_reach","id":7}`
+}
+
+test "a wrong figure to round to is refused, even on a payday with no table" {
+  (ask, fields) = each(("gross_pay", `"take_home":1`), ("gross_bonus", `"pay":1,"take_home":1`))
+  wrong = fields + `,"round_to":` + each("0", "-100", "1000001", "2.5", "null", `"100"`)
+  date = each("2027-07-20", "2028-03-10")
+  expect is_refused_for("round_to", reply_for(wrong, plain_totals, ask, date))
+  expect reply_for(fields + `,"round_to":100`, plain_totals, ask, "2028-03-10")
+    == `{"status":"no_table","id":7,"date":"2028-03-10"}`
+}
+
+test "a question about withholding has nothing to round" {
+  expect is_refused_for("round_to", reply_for(`"pay":500000,"round_to":100`, plain_totals))
+}

@@ -236,14 +236,16 @@ def random_question(id, years, tables):
     return question | dict(first_period=first) if first else question
 
 
-def check_backward(reply, promised, unknown, forward):
+def check_backward(reply, question, unknown, forward):
+    promised, step = question["take_home"], question.get("round_to", 1)
     if reply["status"] == "out_of_reach":
-        assert forward(MAX_CENTS)["take_home"] < promised
+        assert forward(MAX_CENTS // step * step)["take_home"] < promised
         return
-    gross = reply[unknown]
-    assert reply == forward(gross) | dict(is_least=reply["is_least"])
-    assert reply["take_home"] == promised or (gross == 0 and reply["take_home"] > promised)
-    lower = [gross - 1] + ([gross - 2 - amount(3) for _ in range(5)] if reply["is_least"] else [])
+    gross, extra = reply[unknown], reply["take_home"] - promised
+    assert gross % step == 0 and reply == forward(gross) | dict(is_least=reply["is_least"])
+    assert extra >= 0 and (extra < step or gross == 0)
+    steps_down = [1] + ([2 + amount(3) for _ in range(5)] if reply["is_least"] else [])
+    lower = [gross - steps * step for steps in steps_down]
     assert all(forward(each)["take_home"] < promised for each in lower if each >= 0)
 
 
@@ -280,10 +282,9 @@ def check_reply(reply, tables, days, each_period, question):
     elif question["ask"] == "withholding":
         assert reply == forward(question["pay"], question["bonus"])
     elif question["ask"] == "gross_pay":
-        check_backward(reply, question["take_home"], "pay", lambda gross: forward(gross, 0))
+        check_backward(reply, question, "pay", lambda gross: forward(gross, 0))
     else:
-        check_backward(reply, question["take_home"], "bonus",
-                       lambda gross: forward(question["pay"], gross))
+        check_backward(reply, question, "bonus", lambda gross: forward(question["pay"], gross))
 
 
 def check(client, tables, question):
@@ -294,6 +295,8 @@ def check(client, tables, question):
         dict(ask="gross_pay", take_home=promised),
         dict(ask="gross_bonus", pay=pay, take_home=promised) | to_come,
     ]]
+    round_to = random.choice([1, 100, 5000, 10**6, 1 + amount(6)])
+    questions.append(random.choice(questions[1:]) | dict(round_to=round_to))
     replies = [ask(client, asked) for asked in questions]
     days, each_period = table_of_each_period(tables, question)
     for asked, reply in zip(questions, replies):
