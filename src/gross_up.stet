@@ -5,7 +5,8 @@
 // is less than the promise plus those on a figure that was too low, and the search climbs by
 // repeating that sum.
 //
-// For a round figure, it only tries multiples of a step. Here "figure" means one of those.
+// Rounding its answer up to a multiple of a step can break the promise too. Then it searches again,
+// and only tries multiples.
 import ./bonus { larger_bonus_never_owes_less }
 import ./money { Cents, max_cents, max_income }
 import ./withholding {
@@ -67,39 +68,56 @@ fn Unknown.markup(self, basis: Basis, tried: Paycheck) -> Int {
 }
 
 pub fn solve(basis: Basis, unknown: Unknown, promised: Cents, step: Step = 1) -> Solution {
-  claim if succeeds { is_crossing(basis, unknown, promised, step, result.gross) }
+  claim if succeeds { is_solution(basis, unknown, promised, step, result) }
+  claim if fails { has_no_easy_solution(basis, unknown, promised, step) }
 
   // Less than a step is left over, unless the pay beside a bonus already exceeds the promise.
   claim if succeeds and result.gross > 0 {
     take_home_from(basis, unknown, result.gross) < promised + step
+  } by {
+    a_step_adds_at_most_a_step(basis, unknown, step, result.gross)
   }
 
-  // The employer pays no more than they have to.
-  claim if succeeds and result.is_least {
-    all_fall_short(basis, unknown, promised, step, result.gross)
+  if step == 1 { return search(basis, unknown, promised, 1) }
+  rounded =
+    round_up(basis, unknown, promised, step) else return search(basis, unknown, promised, step)
+
+  if rounded.is_least { return rounded }
+
+  // There are fewer multiples than cents, so it may still be shown to be the least of those.
+  multiple = search(basis, unknown, promised, step) catch _ { return rounded }
+  if multiple.gross == rounded.gross { multiple } else { rounded }
+}
+
+// The gross that's found to the cent, rounded up, if that's allowed and still keeps the promise.
+fn round_up(basis: Basis, unknown: Unknown, promised: Cents, step: Step) -> Solution? {
+  claim if result is some(rounded) { is_solution(basis, unknown, promised, step, rounded) }
+
+  exact = search(basis, unknown, promised, 1) catch _ { return none }
+  gross = try Cents.of(exact.gross.round_up(step))
+  if unknown.paycheck(basis, gross).take_home < promised { return none }
+
+  // If `exact` isn't the least, the multiple below it can keep the promise too.
+  if gross > 0 and unknown.paycheck(basis, gross - step).take_home >= promised {
+    lower = bisect(basis, unknown, promised, step, 0, gross - step)
+    return Solution { gross: lower, is_least: false }
   }
 
-  claim if succeeds {
-    none_has_much_to_spare(basis, unknown, promised, step, result.gross)
-  }
+  Solution { gross, is_least: exact.is_least }
+}
 
-  claim if fails {
-    take_home_from(basis, unknown, largest_gross(step)) < promised
-  }
-
-  claim if fails {
-    none_has_much_to_spare(basis, unknown, promised, step, largest_gross(step))
-  }
+fn search(basis: Basis, unknown: Unknown, promised: Cents, step: Step) -> Solution {
+  claim if succeeds { is_solution(basis, unknown, promised, step, result) }
+  claim if fails { has_no_easy_solution(basis, unknown, promised, step) }
 
   var gross: Cents = 0, too_low: Cents = 0
   for round in 0..max_rounds {
-    // Nothing below `gross` keeps the promise, so the first figure that does is the least.
+    // No multiple below `gross` keeps the promise, so the first that does is the least.
     invariant all_fall_short(basis, unknown, promised, step, gross)
     invariant round == 0 or take_home_from(basis, unknown, too_low) < promised
     invariant too_low <= gross and too_low % step == 0 and gross % step == 0
 
     tried = unknown.paycheck(basis, gross)
-    proof a_step_adds_at_most_a_step(basis, unknown, step, gross)
     if tried.take_home >= promised { return Solution { gross, is_least: true } }
     proof climbing_skips_no_answer(basis, unknown, promised, step, gross)
     too_low = gross
@@ -119,18 +137,11 @@ fn stride(basis: Basis, unknown: Unknown, promised: Cents, step: Step, too_low: 
   proved require too_low % step == 0 and take_home_from(basis, unknown, too_low) < promised
   proved require all_fall_short(basis, unknown, promised, step, too_low)
   claim if succeeds { is_crossing(basis, unknown, promised, step, result) }
-  claim if succeeds { take_home_from(basis, unknown, result) < promised + step }
   claim if succeeds {
     none_has_much_to_spare(basis, unknown, promised, step, result)
   }
 
-  claim if fails {
-    take_home_from(basis, unknown, largest_gross(step)) < promised
-  }
-
-  claim if fails {
-    none_has_much_to_spare(basis, unknown, promised, step, largest_gross(step))
-  }
+  claim if fails { has_no_easy_solution(basis, unknown, promised, step) }
 
   largest = largest_gross(step)
   var low = too_low
@@ -167,7 +178,6 @@ fn bisect(
   proved require take_home_from(basis, unknown, enough) >= promised
   claim too_low < result <= enough
   claim is_crossing(basis, unknown, promised, step, result)
-  claim take_home_from(basis, unknown, result) < promised + step
 
   var low = too_low, high = enough
   while high - low > step {
@@ -179,7 +189,6 @@ fn bisect(
     if unknown.paycheck(basis, middle).take_home >= promised { high = middle } else { low = middle }
   }
 
-  proof a_step_adds_at_most_a_step(basis, unknown, step, high)
   high
 }
 
@@ -197,6 +206,24 @@ pub spec fn gross_owes(basis: Basis, unknown: Unknown, gross: Int) -> Int {
 
 pub spec fn take_home_from(basis: Basis, unknown: Unknown, gross: Int) -> Int {
   other_take_home(basis, unknown) + gross - collected(gross_owes(basis, unknown, gross), gross)
+}
+
+// The promise is kept, and the employer pays no more than they have to.
+spec fn is_solution(
+  basis: Basis,
+  unknown: Unknown,
+  promised: Int,
+  step: Step,
+  found: Solution,
+) -> Bool {
+  is_crossing(basis, unknown, promised, step, found.gross)
+    and (not found.is_least or all_fall_short(basis, unknown, promised, step, found.gross))
+    and none_has_much_to_spare(basis, unknown, promised, step, found.gross)
+}
+
+spec fn has_no_easy_solution(basis: Basis, unknown: Unknown, promised: Int, step: Step) -> Bool {
+  take_home_from(basis, unknown, largest_gross(step)) < promised
+    and none_has_much_to_spare(basis, unknown, promised, step, largest_gross(step))
 }
 
 // `gross` is a multiple of `step` that keeps the promise, and a step less doesn't.

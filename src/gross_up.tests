@@ -188,3 +188,35 @@ test "the least multiple is found for any take-home amount that one can reach" (
   expect solution.is_least and solution.gross <= gross and solution.gross % step == 0
   expect unknown.paycheck(basis, solution.gross).take_home >= promised
 }
+
+test "where tax is very steep, it's still the gross to the cent that's rounded up" {
+  basis = basis_on(tables_with("0.37", "0.999"), "2027-01-28")
+  var rounded_up = 0, lowered = 0
+  for promised in 400_000..1_000_000 by 10_007 {
+    exact = solve(basis, :pay, promised)
+    for step in [2, 5, 100, 5000, 5003] {
+      up = exact.gross.round_up(step)
+      found = solve(basis, :pay, promised, step).gross
+      expect found % step == 0 and basis.paycheck(found).take_home >= promised
+      expect basis.paycheck(found - step).take_home < promised
+      if basis.paycheck(up).take_home < promised { continue }
+
+      if basis.paycheck(up - step).take_home < promised {
+        expect found == up
+        if not exact.is_least { rounded_up += 1 }
+      } else {
+        expect found < up
+        lowered += 1
+      }
+    }
+  }
+
+  expect rounded_up > 0 and lowered > 0
+}
+
+test "a multiple can be known to be the least, where the gross to the cent isn't" {
+  basis = steep_year("0.666667")
+  promised = basis.paycheck(10_000_000).take_home + 500
+  expect not solve(basis, :pay, promised).is_least
+  expect solve(basis, :pay, promised, 100_000) == least(12_100_000)
+}

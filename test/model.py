@@ -249,6 +249,27 @@ def check_backward(reply, question, unknown, forward):
     assert all(forward(each)["take_home"] < promised for each in lower if each >= 0)
 
 
+def check_rounding(exact, reply, question, each_period):
+    """Compares the replies without `round_to` and with it, and names how the gross was rounded."""
+    if exact["status"] != "ok":
+        return []
+    promised, step = question["take_home"], question["round_to"]
+    unknown = question["ask"].removeprefix("gross_")
+
+    def keeps_promise(gross):
+        amounts = dict(pay=question.get("pay"), bonus=0) | {unknown: gross}
+        return paycheck(each_period, question, **amounts)["take_home"] >= promised
+
+    up = -(-exact[unknown] // step) * step
+    if up > MAX_CENTS or not keeps_promise(up):
+        return ["rounding up falls short"]
+    if up > 0 and keeps_promise(up - step):
+        assert not exact["is_least"] and reply[unknown] < up
+        return ["a step less is enough"]
+    assert reply[unknown] == up and (reply["is_least"] or not exact["is_least"])
+    return ["rounded up"]
+
+
 def unstated_fields(question):
     """The fields that this question has to send, and doesn't."""
     has_bonus = question["ask"] == "gross_bonus" or question.get("bonus", 0) > 0
@@ -296,16 +317,18 @@ def check(client, tables, question):
         dict(ask="gross_bonus", pay=pay, take_home=promised) | to_come,
     ]]
     round_to = random.choice([1, 100, 5000, 10**6, 1 + amount(6)])
-    questions.append(random.choice(questions[1:]) | dict(round_to=round_to))
+    backward = random.choice([1, 2])
+    questions.append(questions[backward] | dict(round_to=round_to))
     replies = [ask(client, asked) for asked in questions]
     days, each_period = table_of_each_period(tables, question)
     for asked, reply in zip(questions, replies):
         check_reply(reply, tables, days, each_period, asked)
+    rounding = check_rounding(replies[backward], replies[-1], questions[-1], each_period)
     not_least = ["not least" for reply in replies if reply.get("is_least") is False]
     refused = [reply["message"].split('"')[1] for reply in replies if "message" in reply]
     at_limit = ["reached the limit" for reply in replies if reply.get("deducted", {}).get("pension")
                 and reply["year_to_date"]["pension"] == each_period[-1]["pension"]["limit"]]
-    return [reply["status"] for reply in replies] + not_least + refused + at_limit
+    return [reply["status"] for reply in replies] + not_least + refused + at_limit + rounding
 
 
 def hard_cases(tables, question):
@@ -350,4 +373,5 @@ assert all(statuses[f"allowances.{name}"] > 50 for name in NAMES)
 assert statuses["year_to_date.pension"] > 200 and statuses["year_to_date.before_tax"] > 200
 assert statuses["deductions.pension_rate"] > 200 and statuses["reached the limit"] > 100
 assert statuses["not least"] < statuses["ok"] / 100
+assert statuses["rounded up"] > 2000 and statuses["rounding up falls short"] > 10
 assert len(reached) == 5 and min(reached.values()) >= 20
