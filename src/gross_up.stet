@@ -78,6 +78,15 @@ pub fn solve(basis: Basis, unknown: Unknown, promised: Cents, step: Step = 1) ->
     a_step_adds_at_most_a_step(basis, unknown, step, result.gross)
   }
 
+  // It's the gross to the cent, rounded up, wherever that keeps the promise and a step less
+  // doesn't.
+  claim if search(basis, unknown, promised, 1) returns exact {
+    up = exact.gross.round_up(step)
+    if up <= max_cents and is_crossing(basis, unknown, promised, step, up) {
+      succeeds and result.gross == up and (result.is_least or not exact.is_least)
+    }
+  }
+
   if step == 1 { return search(basis, unknown, promised, 1) }
   rounded =
     round_up(basis, unknown, promised, step) else return search(basis, unknown, promised, step)
@@ -184,6 +193,7 @@ fn bisect(
     // Take-home pay needn't rise steadily, but it crosses the promise somewhere between the two.
     invariant take_home_from(basis, unknown, low) < promised <= take_home_from(basis, unknown, high)
     invariant low < high and low % step == 0 and high % step == 0
+    decreases high - low
 
     middle = low + (high - low) / step / 2 * step
     if unknown.paycheck(basis, middle).take_home >= promised { high = middle } else { low = middle }

@@ -337,8 +337,8 @@ spec fn date_of(question: Question) -> Date {
   }
 }
 
-// A terminal that sends the figures back, to ask about withholding, is told what it promised. Less
-// than `round_to` is left over, so by default nothing is.
+// A terminal that sends the gross back, to ask about withholding, gets the same paycheck, which
+// keeps its promise. Less than `round_to` is left over, so by default nothing is.
 pub proof fn found_pay_keeps_the_promise(tables: Tables, asked: PayQuestion) {
   claim if figures(tables, :gross_pay(asked)) returns found {
     again = WithholdingQuestion {
@@ -350,7 +350,8 @@ pub proof fn found_pay_keeps_the_promise(tables: Tables, asked: PayQuestion) {
     }
 
     forward = figures(tables, :withholding(again)).paycheck.value
-    asked.take_home <= forward.take_home < asked.take_home + asked.round_to
+    identical(forward, found.paycheck.value)
+      and asked.take_home <= forward.take_home < asked.take_home + asked.round_to
   }
 }
 
@@ -366,7 +367,8 @@ pub proof fn found_bonus_keeps_the_promise(tables: Tables, asked: BonusQuestion)
       worker: asked.worker,
     }
 
-    figures(tables, :withholding(again)).paycheck.value.take_home >= asked.take_home
+    forward = figures(tables, :withholding(again)).paycheck.value
+    identical(forward, found.paycheck.value) and forward.take_home >= asked.take_home
   }
 }
 
