@@ -73,10 +73,17 @@ with running(largest_tables(0.999999)), terminal() as client:
         print(f"a slow {asked['ask']} took {(time.monotonic() - began) * 1000:.0f} ms")
         assert reply["take_home"] == 100 and not reply["is_least"]
 
+        for step in [2, 999_999]:
+            rounded = question(2, take_home=100, year_to_date=so_far, round_to=step, **asked)
+            reply = ask(client, rounded, MAX_DATAGRAM)
+            assert reply[asked["ask"].removeprefix("gross_")] % step == 0
+            assert reply["take_home"] >= 100
+
 # The slowest question strides over every allowed gross, because none of them leaves a cent.
+# With a small `round_to`, it does that twice.
 with running(largest_tables(1)), terminal() as client:
     slowest = question(3, ask="gross_bonus", pay=0, pay_to_come=MAX_CENTS, take_home=1)
-    for asked in [slowest, with_every_choice(slowest)]:
+    for asked in [slowest, with_every_choice(slowest), with_every_choice(slowest) | dict(round_to=2)]:
         began = time.monotonic()
         reply = ask(client, asked)
         print(f"the slowest question took {(time.monotonic() - began) * 1000:.0f} ms")
