@@ -38,6 +38,10 @@
   worker or employer.
 - An earlier period goes by the table of its last day, whenever its pay was paid.
 - Very steep tables are accepted, with the limit on working backward that README.md gives.
+- Under very steep tax, the gross that's found to the cent may not be the least, and the multiple of
+  `round_to` just below it may keep the promise as well as the one above. Then I'm paid that multiple or a
+  lower one that keeps it. A multiple can be found there even if the question is `out_of_reach` without
+  `round_to`.
 - There are no refunds. If too much was withheld, nothing is withheld from pay until that's used up.
 - Catching up may take all of a paycheck's taxable pay, but never more.
 - A later paycheck doesn't correct a bonus's tax.

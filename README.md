@@ -52,6 +52,17 @@ be paid on a later check. It only affects the tax on an `on_top` bonus. It's req
 if `pay` is 0 and the question is a `gross_bonus` or has a `bonus` above 0, whatever the tables' bonus
 method. Elsewhere the default is 0.
 
+`gross_pay` and `gross_bonus` also take `round_to`, for a round figure. It's a whole number of cents from 1
+to 1,000,000, so 100 means whole dollars, and the default is 1. The gross that's found is rounded up to a
+multiple of it, and the worker keeps the extra. The `pay` beside a bonus is never rounded. The whole reply
+is for the rounded gross. `is_least` and `out_of_reach` speak only of multiples, and the largest gross
+allowed is the largest multiple up to 10,000,000,000.
+
+**A round figure always keeps the promise.** A higher gross can leave less, where tax is rounded or an
+allowance shrinks. If the rounded gross would leave too little, the server looks for a multiple that leaves
+enough. With tables.json, January's monthly pay of $4,999.99 leaves $4,240.01, but $5,000 leaves $4,240.00,
+so for that promise a `round_to` of 100 finds $5,001.
+
 | Every question has | |
 |-|-|
 | `id` | Any 64-bit signed integer, which the reply repeats |
@@ -73,7 +84,7 @@ next question. A total that has passed 10,000,000,000 is still given exactly, bu
 
 | `status` | Meaning |
 |-|-|
-| `ok` | The paycheck and its steps. Working backward adds `is_least`, which is true if no lower gross keeps the promise. Where tax and pension together take nearly all of each extra dollar it can be false, and then a cent less wouldn't, but a lower gross might narrowly |
+| `ok` | The paycheck and its steps. Working backward adds `is_least`, which is true if no lower gross keeps the promise. Where tax and pension together take nearly all of each extra dollar it can be false, and then `round_to` cents less wouldn't, but a lower gross might narrowly |
 | `no_table` | No table covers `date`, which is the payday or the end of an earlier period that the totals cover |
 | `out_of_reach` | No gross was found, and the largest allowed leaves too little |
 | `bad_request` | `message` says what's wrong. An unknown field is refused |
@@ -135,6 +146,7 @@ or an option is wrong, with 1 if it can't listen, and with 0 on SIGTERM.
 ## What's proved
 These hold for any tables that the server accepts, and for any question once it has been read from its
 JSON. The claims are on `answer_to` in src/protocol.stet, and src/law.stet gives them the calculation.
+Where they speak of a lower gross or an allowed one, they mean a multiple of `round_to`.
 - A question gets figures if its period numbers are valid, it has `pay_to_come`, `first_period` and the
   totals where they're required, the tables offer the allowances and the pension that it asks about, and
   its periods all have a table. The one exception is `out_of_reach`, which is only said if the largest
@@ -154,10 +166,13 @@ JSON. The claims are on `answer_to` in src/protocol.stet, and src/law.stet gives
 - More pay never lowers `pay_tax`. It can lower the tax on an `on_top` bonus beside it, and so the total.
 - The tax, the deductions and the take-home amount add up to the gross, and none is negative. Nothing is
   deducted from a bonus.
-- A gross pay that's found by working backward leaves exactly the promised amount when it's sent back
-  in a `withholding` question, with the same allowances and deductions. A gross bonus leaves at least
-  that, with the same `pay_to_come` too.
-- A cent less than that gross breaks the promise, and if `is_least` is true, so does every lower one.
+- A gross that's found by working backward is a multiple of `round_to`. It gets the same figures and steps
+  when it's sent back in a `withholding` question, with the same allowances, deductions and `pay_to_come`.
+- It leaves at least the promised amount, and less than `round_to` extra, so by default none. Only a bonus
+  of 0 can leave more, where the pay beside it already does.
+- `round_to` cents less than that gross breaks the promise, and if `is_least` is true, so does every lower one.
+- It's the gross that's found to the cent, rounded up, wherever that's allowed, keeps the promise, and
+  wouldn't with `round_to` cents less. That claim is on `solve` in src/gross_up.stet.
 - If any allowed gross keeps the promise with a thousandth of itself to spare, then that gross or a
   lower one is found.
 - Working out an answer always ends, and never overflows or panics.
@@ -179,6 +194,8 @@ gross that keeps the promise with less than that thousandth to spare can be miss
 - That `is_least` is true at ordinary rates.
 - That a question with no allowances, deductions or totals of them gets the reply that it got before those
   existed, if the tables have no optional allowance.
+- That a question with no `round_to`, or with 1, gets the figures that it got before that existed. Where
+  `is_least` is true, the proofs leave no other answer.
 - Reading and writing JSON, including the tables' file and a reply's `id`, and that a reply is never
   answered.
 - That the largest reply fits in a datagram, that each datagram that arrives is handled once, and that
