@@ -115,7 +115,8 @@ Each step of the tax that can leave a fraction of a cent is rounded by the table
    income is taxed by the brackets (**yearly_tax**).
 3. Each period owes its share of that yearly tax, under its own table, and the shares are added up
    (**tax_to_date**). This period's table is the payday's, and an earlier period's is that of its last
-   day. Once a `backdated` table is in force, it replaces all of that year's earlier ones.
+   day, or the payday's if that day is still to come. Once a `backdated` table is in force, it replaces
+   all of that year's earlier ones.
 4. What hasn't been withheld yet is `owed`. `pay_tax` is that, but from 0 to the taxable pay.
 5. A bonus owes the rise that it causes (**bonus_tax**), up to the whole bonus. With the method
    `separate`, that's the rise in the tax on the year's bonuses, by brackets of their own. With
@@ -145,20 +146,17 @@ or an option is wrong, with 1 if it can't listen, and with 0 on SIGTERM.
 
 ## What's proved
 These hold for any tables that the server accepts, and for any question once it has been read from its
-JSON. The claims are on `answer_to` in src/protocol.stet, and src/law.stet gives them the calculation.
-Where they speak of a lower gross or an allowed one, they mean a multiple of `round_to`.
-- A question gets figures if its period numbers are valid, it has `pay_to_come`, `first_period` and the
-  totals where they're required, the tables offer the allowances and the pension that it asks about, and
-  its periods all have a table. The one exception is `out_of_reach`, which is only said if the largest
-  allowed gross leaves too little.
-- Any other question gets no figures. `no_table` names a date that the question needs and that has no
-  table, and `bad_request` means that a period number is wrong, a required field is missing, or an
+JSON. Most of the claims are in src/protocol.stet, and src/law.stet gives them the calculation.
+- A question gets figures if its period numbers are valid, it has the fields that it needs, the tables offer
+  its allowances and pension, and each of its periods has a table. The one exception is `out_of_reach`,
+  when working backward.
+- Any other question is refused, for a true reason. `no_table` names a date that the question needs and
+  that has no table. `bad_request` means that a period number is wrong, a required field is missing, or an
   allowance or a pension isn't offered.
 - Each period that the totals cover is counted once, under the table that step 3 gives it. That covers
   numbering the periods, finding their last days, backdating, gaps and New Year.
 - The tax on the pay and the bonus that were asked about equals the formulas above in exact arithmetic,
-  with the allowances that the worker gets. So do the deductions and the new totals, which a reply has
-  just when its question had `deductions`.
+  with the allowances that the worker gets. So do the deductions and the new totals.
 - No paycheck takes the year's pension above the limit of its payday's table, or adds to it once it's there.
 - Under one table, a bonus withholds the same before its period's pay, with it and after it, if the
   terminal reports that pay truly, with the same period numbers, allowances and earlier bonuses. If
@@ -166,16 +164,18 @@ Where they speak of a lower gross or an allowed one, they mean a multiple of `ro
 - More pay never lowers `pay_tax`. It can lower the tax on an `on_top` bonus beside it, and so the total.
 - The tax, the deductions and the take-home amount add up to the gross, and none is negative. Nothing is
   deducted from a bonus.
-- A gross that's found by working backward is a multiple of `round_to`. It gets the same figures and steps
-  when it's sent back in a `withholding` question, with the same allowances, deductions and `pay_to_come`.
-- It leaves at least the promised amount, and less than `round_to` extra, so by default none. Only a bonus
-  of 0 can leave more, where the pay beside it already does.
-- `round_to` cents less than that gross breaks the promise, and if `is_least` is true, so does every lower one.
-- It's the gross that's found to the cent, rounded up, wherever that's allowed, keeps the promise, and
-  wouldn't with `round_to` cents less. That claim is on `solve` in src/gross_up.stet.
-- If any allowed gross keeps the promise with a thousandth of itself to spare, then that gross or a
-  lower one is found.
 - Working out an answer always ends, and never overflows or panics.
+
+These hold for working backward. Here only a multiple of `round_to` counts as a gross.
+- The gross that's found leaves at least the promised amount, and less than `round_to` extra, so by default
+  none. Only a bonus of 0 can leave more, where the pay beside it already does.
+- It gets the same figures and steps when it's sent back in a `withholding` question that's otherwise the same.
+- The next lower gross breaks the promise. If `is_least` is true, so does every lower one.
+- `out_of_reach` is only said if the largest allowed gross leaves too little.
+- The search never passes over a gross that beats the promise by 0.1% of that gross or more, such as $5 on
+  a gross of $5,000.
+- A round figure is the gross to the cent, rounded up, wherever that's allowed, keeps the promise, and the
+  next lower gross doesn't. This is proved of the search, in src/gross_up.stet, and only tested of the reply.
 
 These hold for any datagram.
 - A reply is at most three times the size of its question. If a question can be read, and its answer
@@ -184,20 +184,24 @@ These hold for any datagram.
   tables and the datagram alone. The server sends no other replies.
 
 **Where the proofs stop.** They take the formulas above as right, and what the terminal reports as true.
-Very steep tables are accepted. Where tax and pension together take nearly all of each extra dollar, a
-gross that keeps the promise with less than that thousandth to spare can be missed, and then the reply is
-`out_of_reach`, or has `is_least` false. Nothing is proved about time or memory.
+Nothing is proved about time or memory.
+
+It isn't proved that working backward finds the least gross, or finds one whenever there is one. Where tax
+and pension together take nearly all of each extra dollar, it can miss a gross that beats the promise by
+less than that 0.1%. The reply is then `out_of_reach`, or a higher gross with `is_least` false, which can
+be much more than 0.1% higher. With a top rate of 66.66% and a shrinking allowance, one was 3% higher.
+The server accepts such tables.
 
 **Only tested:**
 - The steps that a reply shows, its messages, and the size that `too_short` asks for.
 - Which refusal is given when several apply.
-- That `is_least` is true at ordinary rates.
+- That at ordinary rates the least gross is found, and `is_least` is true.
 - That a question with no allowances, deductions or totals of them gets the reply that it got before those
   existed, if the tables have no optional allowance.
 - That a question with no `round_to`, or with 1, gets the figures that it got before that existed. Where
   `is_least` is true, the proofs leave no other answer.
-- Reading and writing JSON, including the tables' file and a reply's `id`, and that a reply is never
-  answered.
+- Reading and writing JSON, including the tables' file, the fields' defaults and a reply's `id`, and that
+  a reply is never answered.
 - That the largest reply fits in a datagram, that each datagram that arrives is handled once, and that
   its reply is really sent.
 
