@@ -54,9 +54,21 @@ fn reply_for(
   frequency: Str = "monthly",
   tables: Tables = sample_tables(),
 ) -> Text {
+  reply_for_json(fields, totals(so_far), ask, date, frequency, tables)
+}
+
+// The same, for totals that are already JSON.
+fn reply_for_json(
+  fields: Str,
+  so_far: Str,
+  ask: Str = "withholding",
+  date: Str = "2027-07-20",
+  frequency: Str = "monthly",
+  tables: Tables = sample_tables(),
+) -> Text {
   datagram = """
     \{"id":7,"ask":"{ask}","date":"{date}","frequency":"{frequency}",{fields},
-    "year_to_date":{totals(so_far)}}
+    "year_to_date":{so_far}}
     """
   reply_to(tables, datagram.pad_end(1200)) else panic("a question gets a reply")
 }
@@ -505,4 +517,29 @@ test "a wrong figure to round to is refused, even on a payday with no table" {
 
 test "a question about withholding has nothing to round" {
   expect is_refused_for("round_to", reply_for(`"pay":500000,"round_to":100`, plain_totals))
+}
+
+const empty_deductions = `"deductions":{},`
+
+// Each kind of question, with the fields that it needs.
+const each_kind: List<(Text, Text)> = [
+  ("withholding", `"pay":500000`),
+  ("gross_pay", `"take_home":419200`),
+  ("gross_bonus", `"pay":500000,"take_home":519200`),
+]
+
+fn tables_through_2028() -> Tables { tables_with("2027-12-31", "2028-12-31") }
+
+// A reply's totals, exactly as they came.
+fn totals_json(reply: Str) -> Text { json.parse(reply).at("year_to_date").json() }
+
+test "December's totals are refused in January, and the terminal is told to start again" {
+  so_far = [5_500_000, 860_000, 0, 0, 0]
+  december = reply_for(empty_deductions + `"pay":500000`, so_far, date: "2027-12-20")
+  (ask, paid) = each(each_kind)
+  fields = each<Text>("", empty_deductions) + paid
+  january =
+    reply_for_json(fields, totals_json(december), ask, "2028-01-20", tables: tables_through_2028())
+  expect is_refused_for("year_to_date.year", january)
+  expect january.contains("start again from 0 on 1 January")
 }
