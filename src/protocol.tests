@@ -1,3 +1,5 @@
+import ./calendar { Frequency }
+import ./deductions { Deductions }
 import ./samples { sample_tables, tables_with }
 
 const valid_question = `{"id":7,"ask":"gross_bonus","date":"2027-09-30","frequency":"weekly","period":40,"first_period":2,"pay":100000,"take_home":250000,"year_to_date":{"pay":3800000,"pay_tax":500000,"bonus":10000}}`
@@ -542,4 +544,29 @@ test "December's totals are refused in January, and the terminal is told to star
     reply_for_json(fields, totals_json(december), ask, "2028-01-20", tables: tables_through_2028())
   expect is_refused_for("year_to_date.year", january)
   expect january.contains("start again from 0 on 1 January")
+}
+
+type DayOfTwoYears = Int where 0 <= it <= 730
+
+test "a reply's totals are taken all through its own year, and in no other" (
+  days: [DayOfTwoYears; 2],
+  frequency: Frequency,
+  pay: Cents,
+  bonus: Cents,
+  asked: Deductions,
+) {
+  tables = tables_through_2028()
+  dates = days.map(at => samples.day("2027-01-01").plus_days(at) else never)
+  fields = `"first_period":1,"pay_to_come":0,`
+    + "\"pay\":{pay},\"bonus\":{bonus},\"deductions\":{json.encode(asked)}"
+  sent = totals_json(reply_for(fields, [0; 5], "withholding", "{dates[0]}", frequency.name, tables))
+
+  (ask, paid) = each(each_kind)
+  reply =
+    reply_for_json(`"first_period":1,` + paid, sent, ask, "{dates[1]}", frequency.name, tables)
+  if dates[0].year == dates[1].year {
+    expect reply.starts_with(`{"status":"ok",`)
+  } else {
+    expect is_refused_for("year_to_date.year", reply)
+  }
 }
