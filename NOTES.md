@@ -30,9 +30,10 @@
 11. A gross that's found with `round_to` is a multiple of it, and its figures are those that
     `withholding` gives for that gross.
 12. A valid question with no `round_to`, or with 1, gets the figures that it got before that existed.
+13. Totals that say they're another year's never decide my tax.
 
 ## Other rules
-- Withholding is cumulative, and the year's totals are taken on trust.
+- Withholding is cumulative, and totals that aren't refused are taken on trust.
 - The tax year begins on 1 January.
 - Anyone who can reach the port may ask. Datagrams are neither signed nor encrypted, and they name no
   worker or employer.
@@ -49,6 +50,7 @@
 - Allowances' names are compared exactly, so `Work` isn't `work`.
 - A name is known if any table has it, even another year's.
 - If several names are unknown, the refusal gives the first. It cuts short one that's over 32 bytes.
+- If the totals name another year and lack a total that `deductions` needs, the refusal is about the year.
 - If a period number is wrong, the refusal is about that. Next come an unknown allowance, a pension that
   the table doesn't offer, and a missing `pay_to_come` or `first_period`, in that order.
 - A year's 53rd week, or 27th fortnight, owes a period's share like any other, with its allowances.

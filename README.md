@@ -68,7 +68,7 @@ so for that promise a `round_to` of 100 finds $5,001.
 | `id` | Any 64-bit signed integer, which the reply repeats |
 | `date` | The payday |
 | `frequency` | `weekly`, `biweekly`, `semimonthly`, `monthly`, `quarterly` or `yearly` |
-| `year_to_date` | The sums of `pay`, `pay_tax` and `bonus` in the year's earlier paychecks. `pay` is gross, and `pay_tax` leaves out the tax on bonuses. It also has the `pension` and `before_tax` that were really taken, which together can't exceed `pay`. Both are required with `deductions`, and otherwise default to 0 |
+| `year_to_date` | The sums of `pay`, `pay_tax` and `bonus` in the year's earlier paychecks. `pay` is gross, and `pay_tax` leaves out the tax on bonuses. It also has the `pension` and `before_tax` that were really taken, which together can't exceed `pay`. Both are required with `deductions`, and otherwise default to 0. Its `year` is optional, and must be the year of `date` |
 | `first_period`, sometimes required | The first period that those totals cover, for a worker who started midyear. It's required if this period's number is above 1 and `year_to_date.pay` is 0, and a 1 that's sent is taken on trust. Elsewhere the default is 1 |
 | `period`, optional | This period's number. The default is the date's, counting weeks from 1 January and splitting months after the 15th. Send it if your paydays don't fall one in each period, as when they're on the 1st and the 15th. It must be within 1 of the date's |
 | `allowances`, optional | The allowances that this worker claims or waives, as in `{"carer":true,"personal":false}`. Other names keep each table's default. The choice covers every period in the totals, and an `on_top` bonus. Each name must be in one of the server's tables, and claiming it gives nothing under the others |
@@ -79,8 +79,13 @@ missing. It then spreads their pay back to January, which can withhold too littl
 
 `withhold` is only tax, and `take_home` is after deductions, in a question as in a reply. If `deductions`
 was sent, even empty, an `ok` reply also has `deducted`, which is the `pension`, `before_tax` and
-`after_tax` that were taken, and `year_to_date`, which is all five totals with this check, to send in the
-next question. A total that has passed 10,000,000,000 is still given exactly, but can't be sent back.
+`after_tax` that were taken, and `year_to_date`, which is all five totals with this check and the `year`
+of its `date`, to send in that year's next question. A total that has passed 10,000,000,000 is still given
+exactly, but can't be sent back.
+
+**Totals start again from 0 on 1 January.** Totals whose `year` isn't the date's are refused. Those with no
+`year` are taken on trust, so the server can't notice that they're last year's. It then taxes last year's
+pay as this year's, which can withhold a whole paycheck.
 
 | `status` | Meaning |
 |-|-|
@@ -92,7 +97,7 @@ next question. A total that has passed 10,000,000,000 is still given exactly, bu
 
 A payday without a table gets `no_table` even if a period number is wrong, an allowance is unknown, a
 pension isn't offered, or `pay_to_come` or `first_period` is missing. Those mistakes come before an earlier
-period without a table. Any other mistake, such as a missing total, comes before them all.
+period without a table. Any other mistake, such as a missing total or another year's totals, comes before them all.
 
 A reply is at most three times the size of its question, which limits flooding from a forged address.
 Padding to 1,200 bytes is usually enough. A datagram gets no reply unless it's a JSON object with an
@@ -147,12 +152,13 @@ or an option is wrong, with 1 if it can't listen, and with 0 on SIGTERM.
 ## What's proved
 These hold for any tables that the server accepts, and for any question once it has been read from its
 JSON. Most of the claims are in src/protocol.stet, and src/law.stet gives them the calculation.
-- A question gets figures if its period numbers are valid, it has the fields that it needs, the tables offer
-  its allowances and pension, and each of its periods has a table. The one exception is `out_of_reach`,
-  when working backward.
+- A question gets figures if its period numbers are valid, it has the fields that it needs, its totals don't
+  name another year, the tables offer its allowances and pension, and each of its periods has a table. The
+  one exception is `out_of_reach`, when working backward.
 - Any other question is refused, for a true reason. `no_table` names a date that the question needs and
-  that has no table. `bad_request` means that a period number is wrong, a required field is missing, or an
-  allowance or a pension isn't offered.
+  that has no table. `bad_request` means that a period number is wrong, a required field is missing, the
+  totals name another year, or an allowance or a pension isn't offered.
+- Totals that say they're another year's never get figures, and a reply's totals have its date's year.
 - Each period that the totals cover is counted once, under the table that step 3 gives it. That covers
   numbering the periods, finding their last days, backdating, gaps and New Year.
 - The tax on the pay and the bonus that were asked about equals the formulas above in exact arithmetic,

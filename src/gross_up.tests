@@ -12,6 +12,12 @@ fn basis_on(tables: Tables, date: Str, frequency: Frequency = :monthly, pay: Cen
   )
 }
 
+// Drawn totals can name any year, and only the payday's is accepted.
+fn september_basis(frequency: Frequency, so_far: YearToDate) -> Basis {
+  payday = Payday { date: day("2027-09-30"), frequency, first_period: 1 }
+  Basis(sample_tables(), payday, YearToDate { ..so_far, year: 2027 })
+}
+
 fn least(gross: Cents) -> Solution { Solution { gross, is_least: true } }
 
 test "the pay for a take-home amount" {
@@ -100,8 +106,7 @@ test "the least figure is found for any take-home amount that can be reached" (
   so_far: YearToDate,
   gross: Cents,
 ) {
-  basis =
-    Basis(sample_tables(), Payday { date: day("2027-09-30"), frequency, first_period: 1 }, so_far)
+  basis = september_basis(frequency, so_far)
   promised = Cents.of(unknown.paycheck(basis, gross).take_home) else return
   solution = solve(basis, unknown, promised)
   expect solution.is_least and solution.gross <= gross
@@ -180,8 +185,7 @@ test "the least multiple is found for any take-home amount that one can reach" (
   amount: Cents,
   step: Step,
 ) {
-  basis =
-    Basis(sample_tables(), Payday { date: day("2027-09-30"), frequency, first_period: 1 }, so_far)
+  basis = september_basis(frequency, so_far)
   gross = amount - amount % step
   promised = Cents.of(unknown.paycheck(basis, gross).take_home) else return
   solution = solve(basis, unknown, promised, step)

@@ -133,6 +133,7 @@ spec fn reports_deductions(case: Case, paycheck: Paycheck) -> Bool {
     and totals.bonus == case.so_far.bonus + paycheck.bonus
     and totals.pension == (case.so_far.pension else 0) + taken.pension
     and totals.before_tax == (case.so_far.before_tax else 0) + taken.before_tax
+    and totals.year == case.payday.date.year
 }
 
 pub spec fn is_made_for(basis: Basis, case: Case) -> Bool {

@@ -11,8 +11,8 @@ import ./law {
 import ./money { Cents }
 import ./tables { NoTable, Tables, a_table_rules_its_own_days, days_under_one_table_share_it }
 import ./withholding {
-  Basis, NotOffered, Paycheck, Unstated, Worker, YearToDate, is_offered, lacks_table_on,
-  omits_first_period, omits_totals, taxable_so_far,
+  Basis, NotOffered, OtherYear, Paycheck, Unstated, Worker, YearToDate, is_offered, lacks_table_on,
+  names_another_year, omits_first_period, omits_totals, taxable_so_far,
 }
 
 // A sender's address can be forged, so a reply is at most this many times the size of its question.
@@ -139,13 +139,18 @@ fn answer_to(tables: Tables, question: Question) -> Answer {
     found.paycheck.value.pay_steps.periods == 1
   }
 
+  // Totals that say they're another year's never decide the tax.
+  claim if result is :ok(_) and case.so_far.year is some(year) { year == date_of(question).year }
+
   // A valid question on covered dates gets figures, unless its promise is out of reach. No other
   // does.
   spec is_complete = not omits_pay_to_come(question)
     and not omits_first_period(case.payday, case.so_far)
     and not omits_totals(case.worker, case.so_far)
-  spec is_valid =
-    has_valid_periods(case.payday) and is_complete and is_offered(tables, case.payday, case.worker)
+  spec is_valid = has_valid_periods(case.payday)
+    and is_complete
+    and is_offered(tables, case.payday, case.worker)
+    and not names_another_year(case.so_far, case.payday)
   claim (result is :ok(_) | :out_of_reach) == (is_answerable(case) and is_valid)
   claim if result is :out_of_reach {
     goal_of(question) is some(goal) and is_out_of_reach(case, goal)
@@ -165,6 +170,7 @@ fn answer_to(tables: Tables, question: Question) -> Answer {
     match e {
       BadPeriod(mistake) => :bad_request(Mistake { message: mistake.message })
       NotOffered(wanted) => :bad_request(Mistake { message: wanted.message() })
+      OtherYear(totals) => :bad_request(Mistake { message: totals.message() })
       Unstated(field) => :bad_request(Mistake { message: field.message })
       NoTable(missing) => :no_table(missing)
       OutOfReach(_) => :out_of_reach

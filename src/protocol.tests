@@ -22,7 +22,9 @@ test "every well-formed question is answered or refused" (question: Question, da
   text = json.encode(question)
   date = json.parse(text).at("date").text()
   in_2027 = samples.day("2027-04-01").plus_days(day_of_year) else never
-  for datagram in [text, text.replace(date, "{in_2027}")] {
+  year = json.parse(text).at("year_to_date").at("year").opt_int() else 2027
+  moved = text.replace(date, "{in_2027}").replace("\"year\":{year}", `"year":2027`)
+  for datagram in [text, moved] {
     expect reply_to(sample_tables(), datagram.pad_end(1200)) is some(reply)
       and json.parse(reply).at("status").text() != "too_short"
   }
@@ -40,7 +42,7 @@ test "no kind of reply is answered, even if it's padded" (id: Int, message: Text
   expect reply_to(sample_tables(), encode(id, answer).pad_end(1200)) is none
 }
 
-const total_names: List<Text> = ["pay", "pay_tax", "bonus", "pension", "before_tax"]
+const total_names: List<Text> = ["pay", "pay_tax", "bonus", "pension", "before_tax", "year"]
 
 // The JSON for the year's totals, which are in the order of `total_names` and may stop short.
 fn totals(amounts: [Int]) -> Text {
@@ -272,7 +274,7 @@ test "a reply only has deductions and totals if its question had deductions, eve
   expect not without.contains("deducted") and not without.contains("year_to_date")
 
   added = `"deducted":{"pension":0,"before_tax":0,"after_tax":0},"year_to_date":`
-    + totals([3_500_000, 483_305, 0, 150_000, 90_000])
+    + totals([3_500_000, 483_305, 0, 150_000, 90_000, 2027])
   expect reply_for(`"pay":500000,"deductions":{}`, june_totals)
     == reply_for(`"pay":500000`, june_totals).replace(`"pay_steps"`, added + `,"pay_steps"`)
 }
@@ -283,7 +285,7 @@ test "one deduction comes off before tax, and the other after it" {
   reply = reply_for(fixed_deductions + `"pay":515000`, [0; 5], date: "2027-01-25")
   expect reply.contains(`"pay_tax":76000,"bonus_tax":0,"withhold":76000,"take_home":422000,`)
   expect reply.contains(`"before_tax":15000,"after_tax":2000}`)
-  expect reply.contains(totals([515_000, 76_000, 0, 0, 15_000]))
+  expect reply.contains(totals([515_000, 76_000, 0, 0, 15_000, 2027]))
 }
 
 test "the least pay that leaves a cent covers both deductions" {
@@ -346,10 +348,10 @@ test "each reply's totals are ready for the next question" {
     so_far = new_totals(reply)
   }
 
-  expect so_far == june_totals
+  expect so_far[..5] == june_totals
   july = reply_for(fields, so_far, date: "2027-07-25")
   expect shares(july) == [25_000, 15_000, 71_200, 2000, 386_800]
-  expect july.contains(`"pay_to_date":3220000,`) and new_totals(july) == july_totals
+  expect july.contains(`"pay_to_date":3220000,`) and new_totals(july)[..5] == july_totals
 }
 
 test "a pension is rounded to the cent" {
@@ -371,7 +373,7 @@ test "a pension stops at the year's limit" {
 test "when the pay runs out, the bonus beside it isn't touched" {
   reply = reply_for(usual_deductions + `"pay":10000,"bonus":100000`, june_totals)
   expect shares(reply) == [500, 9500, 0, 0, 76_000] and reply.contains(`"bonus_tax":24000,`)
-  expect new_totals(reply) == [3_010_000, 403_200, 100_000, 150_500, 99_500]
+  expect new_totals(reply) == [3_010_000, 403_200, 100_000, 150_500, 99_500, 2027]
 }
 
 test "tax that's catching up comes after the deductions before it, and before the other" {
@@ -478,7 +480,7 @@ test "a round pay's deductions and totals are its own" {
   fields = usual_deductions + `"take_home":400000,"round_to":5000`
   reply = least_reply(fields, june_totals, "gross_pay")
   expect amounts(reply)[0] == 520_000 and shares(reply) == [26_000, 15_000, 75_425, 2000, 401_575]
-  expect new_totals(reply) == [3_520_000, 478_625, 0, 176_000, 105_000]
+  expect new_totals(reply) == [3_520_000, 478_625, 0, 176_000, 105_000, 2027]
 }
 
 test "a gross bonus is rounded, and the pay beside it isn't" {
@@ -569,4 +571,42 @@ test "a reply's totals are taken all through its own year, and in no other" (
   } else {
     expect is_refused_for("year_to_date.year", reply)
   }
+}
+
+test "a reply's totals have its date's year, whether or not the question's did" {
+  fields = empty_deductions + `"pay":500000`
+  (date, so_far, expected) = each<(Str, List<Int>, List<Int>)>(
+    ("2027-12-20", [5_500_000, 860_000, 0, 0, 0], [6_000_000, 940_800, 0, 0, 0, 2027]),
+    ("2027-12-20", [5_500_000, 860_000, 0, 0, 0, 2027], [6_000_000, 940_800, 0, 0, 0, 2027]),
+    ("2028-01-20", [0, 0, 0, 0, 0, 2028], [500_000, 80_800, 0, 0, 0, 2028]),
+  )
+  reply = reply_for(fields, so_far, date: date, tables: tables_through_2028())
+  expect amounts(reply)[2] == 80_800 and new_totals(reply) == expected
+}
+
+test "totals with no year are taken on trust" {
+  so_far = [6_000_000, 940_800, 0, 0, 0]
+  expect reply_for(`"pay":500000`, so_far, date: "2028-01-20", tables: tables_through_2028())
+    .contains(`"pay_tax":500000,`)
+}
+
+test "a year that's anything but the date's is refused" {
+  year = each("2027", "2029", "0", "-2028", "2028.5", "null", `"2028"`, "9".repeat(30))
+  so_far = totals([0, 0, 0, 0, 0, 2028]).replace("2028", year)
+  (ask, paid) = each(each_kind)
+  reply = reply_for_json(paid, so_far, ask, "2028-01-20", tables: tables_through_2028())
+  expect is_refused_for("year_to_date.year", reply)
+}
+
+test "another year's totals are refused before a payday with no table, and a missing total" {
+  (ask, paid) = each(each_kind)
+  expect is_refused_for(
+    "year_to_date.year",
+    reply_for(paid, [0, 0, 0, 0, 0, 2028], ask, "2029-01-20"),
+  )
+  expect reply_for(paid, [0, 0, 0, 0, 0, 2029], ask, "2029-01-20")
+    == `{"status":"no_table","id":7,"date":"2029-01-20"}`
+
+  so_far = `{"pay":0,"pay_tax":0,"bonus":0,"year":2026}`
+  expect is_refused_for("year_to_date.year", reply_for_json(empty_deductions + paid, so_far, ask))
 }

@@ -17,13 +17,15 @@ import ./tables { NoTable, RateTable, Tables, table_for, tables_begin_on_differe
 import ./yearly { YearlySteps, yearly_tax, yearly_tax_never_falls }
 
 // The totals before this paycheck. `pay` and `pay_tax` leave out bonuses and their tax. `pay` is
-// gross, and `pension` and `before_tax` are what was deducted from it untaxed.
+// gross, and `pension` and `before_tax` are what was deducted from it untaxed. Totals with no
+// `year` are trusted to be this year's.
 pub data YearToDate {
   pay: Cents,
   pay_tax: Cents,
   bonus: Cents,
   pension: Cents? = none,
   before_tax: Cents? = none,
+  year: Int? = none,
 }
   where (pension else 0) + (before_tax else 0) <= pay,
     "can't have more pension and before_tax, together, than pay"
@@ -33,7 +35,21 @@ pub YearToDate is Json { null_is_none = false }
 fn YearToDate.taxable_pay(self) -> Cents { @pay - (@pension else 0) - (@before_tax else 0) }
 
 // The totals with this paycheck, which can be more than a question may send.
-pub data NewTotals is Json { pay: Int, pay_tax: Int, bonus: Int, pension: Int, before_tax: Int }
+pub data NewTotals is Json {
+  pay: Int,
+  pay_tax: Int,
+  bonus: Int,
+  pension: Int,
+  before_tax: Int,
+  year: Int,
+}
+
+// The totals say that they aren't for the payday's year.
+pub data OtherYear {}
+
+pub fn OtherYear.message(self) -> Text {
+  `"year_to_date.year": must be the date's year, since totals start again from 0 on 1 January`
+}
 
 // How one worker differs from the others.
 pub data Worker { allowances: Choices = Map(), deductions: Deductions? = none }
@@ -71,6 +87,7 @@ pub data Term { rates: RateTable, periods: Period }
 // All that a paycheck's tax depends on, apart from the paycheck's own amounts. `rates` is the
 // table in force on the payday, and `pay_to_come` is this period's pay that's on a later check.
 pub type Basis {
+  pub readonly year: Int,
   pub readonly frequency: Frequency,
   pub readonly periods: Periods,
   pub readonly rates: RateTable,
@@ -109,9 +126,10 @@ pub data Paycheck is Json {
   bonus_steps: BonusSteps?,
 }
 
-// `to_come` is none if the pay to come is needed and wasn't given. A missing total is refused
-// first, like a malformed field. Anything else that's unstated or isn't offered ranks with a wrong
-// period: after a payday with no table, and before an earlier period with none.
+// `to_come` is none if the pay to come is needed and wasn't given. Another year's totals and a
+// missing total are refused first, like a malformed field. Anything else that's unstated or isn't
+// offered ranks with a wrong period: after a payday with no table, and before an earlier period
+// with none.
 pub fn Basis.new(
   tables: Tables,
   payday: Payday,
@@ -128,7 +146,10 @@ pub fn Basis.new(
   spec is_complete = to_come is not none
     and not omits_first_period(payday, so_far)
     and not omits_totals(worker, so_far)
-  spec is_valid = has_valid_periods(payday) and is_complete and is_offered(tables, payday, worker)
+  spec is_valid = has_valid_periods(payday)
+    and is_complete
+    and is_offered(tables, payday, worker)
+    and not names_another_year(so_far, payday)
   claim succeeds == (is_valid and has_every_table(tables, payday))
   claim if succeeds {
     is_basis_for(result, tables, payday, so_far) and to_come == result.pay_to_come
@@ -138,9 +159,12 @@ pub fn Basis.new(
 
   claim if fails BadPeriod(_) { not has_valid_periods(payday) }
   claim if fails NotOffered(_) { not is_offered(tables, payday, worker) }
+  claim if fails OtherYear(_) { names_another_year(so_far, payday) }
   claim if fails Unstated(_) { not is_complete }
   claim if fails NoTable(missing) { lacks_table_on(tables, payday, missing.date) }
 
+  year = payday.date.year
+  if so_far.year is some(stated) and stated != year { fail OtherYear {} }
   if worker.deductions is not none {
     if so_far.pension is none { fail Unstated.pension_total }
     if so_far.before_tax is none { fail Unstated.before_tax_total }
@@ -175,7 +199,7 @@ pub fn Basis.new(
   // A table's first day is enough to tell it from the others.
   proof tables_begin_on_different_days(tables)
   add_period(edit terms, rates)
-  Basis { frequency: payday.frequency, periods, rates, terms, so_far, pay_to_come, worker }
+  Basis { year, frequency: payday.frequency, periods, rates, terms, so_far, pay_to_come, worker }
 }
 
 fn add_period(edit terms: List<Term>, rates: RateTable) {
@@ -298,6 +322,7 @@ pub fn Basis.paycheck(self, pay: Cents, bonus: Cents = 0) -> Paycheck {
     bonus: @so_far.bonus + bonus,
     pension: (@so_far.pension else 0) + deducted.pension,
     before_tax: (@so_far.before_tax else 0) + deducted.before_tax,
+    year: @year,
   }
 
   has_deductions = @worker.deductions is not none
@@ -322,6 +347,10 @@ pub spec fn omits_first_period(payday: Payday, so_far: YearToDate) -> Bool {
 
 pub spec fn omits_totals(worker: Worker, so_far: YearToDate) -> Bool {
   worker.deductions is not none and (so_far.pension is none or so_far.before_tax is none)
+}
+
+pub spec fn names_another_year(so_far: YearToDate, payday: Payday) -> Bool {
+  so_far.year is not none and so_far.year != payday.date.year
 }
 
 pub spec fn is_offered(tables: Tables, payday: Payday, worker: Worker) -> Bool {
@@ -374,7 +403,8 @@ pub spec fn is_basis_for(basis: Basis, tables: Tables, payday: Payday, so_far: Y
   first = first_covered(payday)
   current = current_period(payday)
   counted = table_of_each_period(basis.terms)
-  basis.frequency == payday.frequency
+  basis.year == payday.date.year
+    and basis.frequency == payday.frequency
     and basis.so_far == so_far
     and basis.periods.first == first
     and basis.periods.current == current

@@ -37,7 +37,8 @@ def question(id, **rest):
 
 def with_every_choice(asked):
     deductions = dict(pension_rate=0.123456, before_tax=MAX_CENTS // 10, after_tax=MAX_CENTS // 10)
-    so_far = asked["year_to_date"] | dict(pension=MAX_CENTS // 10, before_tax=MAX_CENTS // 10)
+    so_far = asked["year_to_date"] | dict(pension=MAX_CENTS // 10, before_tax=MAX_CENTS // 10,
+                                          year=2027)
     return asked | dict(allowances=dict.fromkeys(NAMES, True), deductions=deductions,
                         year_to_date=so_far)
 

@@ -13,6 +13,7 @@ from support.server import MAX_CENTS, ROUNDED_STEPS, ask, running, terminal
 PER_YEAR = dict(weekly=52, biweekly=26, semimonthly=24, monthly=12, quarterly=4, yearly=1)
 MODES = ["up", "down", "ceiling", "floor", "half_up", "half_down", "half_even"]
 NAMES = ["work", "child", "âge"]
+TOTALS = ["pay", "pay_tax", "bonus", "pension", "before_tax"]
 decimal.getcontext().prec = 60
 
 
@@ -78,14 +79,18 @@ def periods_by_day(frequency, year):
     return periods
 
 
+def year_of(question):
+    return int(question["date"][:4])
+
+
 def period_of(question):
-    return periods_by_day(question["frequency"], int(question["date"][:4]))[question["date"]]
+    return periods_by_day(question["frequency"], year_of(question))[question["date"]]
 
 
 def table_of_each_period(tables, question):
     """The deciding day of each period that the totals cover, and its table or None."""
     today, law = question["date"], {}
-    periods = periods_by_day(question["frequency"], int(today[:4]))
+    periods = periods_by_day(question["frequency"], year_of(question))
     for table in tables:
         if table["from"] <= today:
             start = table["from"][:4] + "-01-01" if table["backdated"] else table["from"]
@@ -152,8 +157,8 @@ def paycheck(each_period, question, pay, bonus):
                  take_home=pay + bonus - withhold - sum(taken.values()))
     if "deductions" in question:
         added = reply | taken
-        totals = {name: total + added[name] for name, total in question["year_to_date"].items()}
-        reply |= dict(deducted=taken, year_to_date=totals)
+        totals = {name: question["year_to_date"][name] + added[name] for name in TOTALS}
+        reply |= dict(deducted=taken, year_to_date=totals | dict(year=year_of(question)))
     return reply | dict(bonus_steps=for_bonus) if bonus else reply
 
 
@@ -224,6 +229,8 @@ def random_question(id, years, tables):
     if tables and random.random() < 0.2:
         date = random.choice(tables)[random.choice(["from", "through"])]
     question = dict(id=id, date=date, frequency=frequency, year_to_date=random_totals())
+    if random.random() < 0.5:
+        question["year_to_date"]["year"] = year_of(question) + random.choice([-1, 1] + [0] * 30)
     period = period_of(question)
     if random.random() < 0.3:
         period = question["period"] = max(period + random.randint(-1, 1), 1)
@@ -292,7 +299,10 @@ def check_reply(reply, tables, days, each_period, question):
     forward = functools.partial(paycheck, each_period, question)
     mistakes = not_offered(tables, each_period[-1] or {}, question) + unstated_fields(question)
     lacking = [name for name in ["pension", "before_tax"] if name not in question["year_to_date"]]
-    if lacking and "deductions" in question:
+    if question["year_to_date"].get("year", year_of(question)) != year_of(question):
+        assert reply["status"] == "bad_request"
+        assert reply["message"].split('"')[1] == "year_to_date.year"
+    elif lacking and "deductions" in question:
         assert reply["status"] == "bad_request"
         assert reply["message"].split('"')[1] == f"year_to_date.{lacking[0]}"
     elif mistakes and each_period[-1]:
@@ -371,6 +381,7 @@ assert statuses["ok"] > 10000 and statuses["no_table"] > 200 and statuses["out_o
 assert statuses["pay_to_come"] > 200 and statuses["first_period"] > 200
 assert all(statuses[f"allowances.{name}"] > 50 for name in NAMES)
 assert statuses["year_to_date.pension"] > 200 and statuses["year_to_date.before_tax"] > 200
+assert statuses["year_to_date.year"] > 200
 assert statuses["deductions.pension_rate"] > 200 and statuses["reached the limit"] > 100
 assert statuses["not least"] < statuses["ok"] / 100
 assert statuses["rounded up"] > 2000 and statuses["rounding up falls short"] > 10
