@@ -610,3 +610,19 @@ test "another year's totals are refused before a payday with no table, and a mis
   so_far = `{"pay":0,"pay_tax":0,"bonus":0,"year":2026}`
   expect is_refused_for("year_to_date.year", reply_for_json(empty_deductions + paid, so_far, ask))
 }
+
+test "a missing pay to come is refused with what to send for a worker who hasn't started" {
+  (ask, paid) = each(("withholding", `"bonus":1000000`), ("gross_bonus", `"take_home":663800`))
+  reply = reply_for(each("", `"first_period":7,`) + `"pay":0,` + paid, [0, 0, 0], ask)
+  expect is_refused_for("pay_to_come", reply)
+  expect reply.contains("hasn't started") and reply.contains("one period's expected pay")
+  expect reply.contains("the bonus's own period as first_period")
+}
+
+test "a signing bonus sits on a period's expected pay, and pay is counted from when it began" {
+  signing = `"pay":0,"bonus":1000000,"first_period":7,"pay_to_come":`
+  expect amounts(reply_for(signing + "500000", [0, 0, 0])) == [0, 1_000_000, 0, 336_200, 663_800]
+  expect amounts(reply_for(signing + "0", [0, 0, 0])) == [0, 1_000_000, 0, 0, 1_000_000]
+  expect amounts(reply_for(`"pay":500000,"first_period":8`, [0, 0, 1_000_000], date: "2027-08-20"))
+    == [500_000, 0, 80_800, 0, 419_200]
+}
