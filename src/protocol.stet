@@ -454,3 +454,30 @@ pub proof fn deductions_ignore_the_order_of_checks(
     bonus_tax_ignores_the_order_of_checks(tables, together, apart)
   }
 }
+
+// Under one table, a signing bonus that's asked about as the README says withholds what it would
+// with the worker's first pay.
+pub proof fn signing_bonus_is_taxed_as_with_the_first_pay(
+  tables: Tables,
+  signing: WithholdingQuestion,
+  with_pay: WithholdingQuestion,
+) {
+  spec early = signing.payday.value
+  spec start = with_pay.payday.value
+
+  require any rates in tables.tables { rates.covers(early.date) and rates.covers(start.date) }
+  require early.frequency == start.frequency
+  require first_covered(early) == current_period(early)
+  require first_covered(start) == current_period(start)
+  require signing.pay == 0 and signing.pay_to_come == with_pay.pay
+  require (with_pay.pay_to_come else 0) == 0
+  require signing.bonus == with_pay.bonus and signing.year_to_date == with_pay.year_to_date
+  require identical(signing.worker.value, with_pay.worker.value)
+
+  claim if answer_to(tables, :withholding(signing)) is :ok(first)
+      and answer_to(tables, :withholding(with_pay)) is :ok(second) {
+    first.paycheck.value.bonus_tax == second.paycheck.value.bonus_tax
+  }
+
+  days_under_one_table_share_it(tables, early.date, start.date)
+}
