@@ -52,6 +52,16 @@ be paid on a later check. It only affects the tax on an `on_top` bonus. It's req
 if `pay` is 0 and the question is a `gross_bonus` or has a `bonus` above 0, whatever the tables' bonus
 method. Elsewhere the default is 0.
 
+**For a bonus before the period of a worker's first pay,** such as a signing bonus, `pay_to_come` is one
+period's expected pay, and `first_period` is the bonus's own period. Questions about pay then send the period
+in which pay began. A `pay_to_come` of 0 is taken on trust, and can leave such a bonus untaxed for good.
+With tables.json, a worker who starts in August on $5,000 a month, and gets $10,000 on 20 July, has:
+
+| `date` | `pay` | `bonus` | `pay_to_come` | `first_period` | `year_to_date.bonus` | The reply's `withhold` |
+|-|-|-|-|-|-|-|
+| 2027-07-20 | 0 | 1000000 | 500000 | 7 | 0 | 336200 |
+| 2027-08-20 | 500000 | 0 | 0 | 8 | 1000000 | 80800 |
+
 `gross_pay` and `gross_bonus` also take `round_to`, for a round figure. It's a whole number of cents from 1
 to 1,000,000, so 100 means whole dollars, and the default is 1. The gross that's found is rounded up to a
 multiple of it, and the worker keeps the extra. The `pay` beside a bonus is never rounded. The whole reply
@@ -74,8 +84,8 @@ so for that promise a `round_to` of 100 finds $5,001.
 | `allowances`, optional | The allowances that this worker claims or waives, as in `{"carer":true,"personal":false}`. Other names keep each table's default. The choice covers every period in the totals, and an `on_top` bonus. Each name must be in one of the server's tables, and claiming it gives nothing under the others |
 | `deductions`, optional | What to take from this check's pay: `pension_rate`, which is a rate like a table's, and the amounts `before_tax` and `after_tax`. Each defaults to 0. A rate above 0 needs a `pension` in the payday's table |
 
-**Send the same `first_period` all year.** Once a worker has been paid, the server can't notice that it's
-missing. It then spreads their pay back to January, which can withhold too little.
+**From a worker's first pay on, send the same `first_period` all year.** Once they've been paid, the server
+can't notice that it's missing. It then spreads their pay back to January, which can withhold too little.
 
 `withhold` is only tax, and `take_home` is after deductions, in a question as in a reply. If `deductions`
 was sent, even empty, an `ok` reply also has `deducted`, which is the `pension`, `before_tax` and
@@ -167,6 +177,8 @@ JSON. Most of the claims are in src/protocol.stet, and src/law.stet gives them t
 - Under one table, a bonus withholds the same before its period's pay, with it and after it, if the
   terminal reports that pay truly, with the same period numbers, allowances and earlier bonuses. If
   there are deductions, each question has to have the same ones, and the period's pay has to be on one check.
+- Under one table, a bonus before the period of a worker's first pay withholds what it would with that pay,
+  if it's asked about as above, the pay is as expected, and the totals, allowances and deductions are the same.
 - More pay never lowers `pay_tax`. It can lower the tax on an `on_top` bonus beside it, and so the total.
 - The tax, the deductions and the take-home amount add up to the gross, and none is negative. Nothing is
   deducted from a bonus.

@@ -626,3 +626,10 @@ test "a signing bonus sits on a period's expected pay, and pay is counted from w
   expect amounts(reply_for(`"pay":500000,"first_period":8`, [0, 0, 1_000_000], date: "2027-08-20"))
     == [500_000, 0, 80_800, 0, 419_200]
 }
+
+test "even an unpadded question has room for the advice on pay to come" {
+  datagram =
+    `{"id":7,"ask":"withholding","date":"2027-07-20","frequency":"yearly","pay":0,"bonus":1,`
+      + `"year_to_date":{"pay":0,"pay_tax":0,"bonus":0}}`
+  expect is_refused_for("pay_to_come", reply_to(sample_tables(), datagram) else never)
+}

@@ -75,7 +75,7 @@ pub fn NotOffered.message(self) -> Text {
 
 // What a terminal left out, where a guess could take the wrong amount.
 pub table Unstated | message: Str {
-  pay_to_come      | `"pay_to_come": is needed for a bonus with no pay. Send this period's pay that's on a later check, or 0`
+  pay_to_come      | `"pay_to_come": is needed for a bonus with no pay. Send this period's pay that's on a later check, or 0. If the worker hasn't started by this period, send one period's expected pay, and the bonus's own period as first_period`
   first_period     | `"first_period": is needed with no pay so far. Send the period that the worker started in, or 1 if it was before this year`
   pension_total    | `"year_to_date.pension": is needed with deductions. Send the sum that was taken so far, or 0`
   before_tax_total | `"year_to_date.before_tax": is needed with deductions. Send the sum that was taken so far, or 0`
@@ -85,7 +85,8 @@ pub table Unstated | message: Str {
 pub data Term { rates: RateTable, periods: Period }
 
 // All that a paycheck's tax depends on, apart from the paycheck's own amounts. `rates` is the
-// table in force on the payday, and `pay_to_come` is this period's pay that's on a later check.
+// table in force on the payday, and `pay_to_come` is this period's pay that's on a later check, or
+// one period's expected pay if the worker hasn't started.
 pub type Basis {
   pub readonly year: Int,
   pub readonly frequency: Frequency,
