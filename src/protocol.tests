@@ -633,3 +633,32 @@ test "even an unpadded question has room for the advice on pay to come" {
       + `"year_to_date":{"pay":0,"pay_tax":0,"bonus":0}}`
   expect is_refused_for("pay_to_come", reply_to(sample_tables(), datagram) else never)
 }
+
+test "a period after the year's last is refused, and the refusal names the last" {
+  (frequency, date, period, last) = each(
+    ("monthly", "2027-12-20", 13, 12),
+    ("semimonthly", "2027-12-20", 25, 24),
+    ("quarterly", "2027-12-20", 5, 4),
+    ("yearly", "2027-12-20", 2, 1),
+    ("biweekly", "2027-12-31", 28, 27),
+    ("weekly", "2027-12-31", 54, 53),
+  )
+  (ask, paid) = each(each_kind)
+  reply = reply_for(paid + ",\"period\":{period}", [6_000_000, 940_800, 0], ask, date, frequency)
+  expect is_refused_for("period", reply) and reply.contains(" {last}")
+}
+
+test "an extra check in December shares its period" {
+  fields = `"pay":500000` + each("", `,"period":12`)
+  expect amounts(reply_for(fields, [6_000_000, 940_800, 0], date: "2027-12-20"))[2] == 153_100
+}
+
+test "a payroll that's a period ahead of the calendar can reach the year's last" {
+  (frequency, date, fields, so_far, pay_tax) = each(
+    ("weekly", "2027-12-30", `"pay":115000,"period":53`, [5_980_000, 937_300, 0], 18_554),
+    ("weekly", "2027-12-31", `"pay":115000,"period":53`, [5_980_000, 937_300, 0], 18_554),
+    ("biweekly", "2027-12-31", `"pay":230000,"period":27`, [5_980_000, 937_300, 0], 38_208),
+    ("monthly", "2027-11-30", `"pay":500000,"period":12`, [5_500_000, 860_000, 0], 80_800),
+  )
+  expect amounts(reply_for(fields, so_far, date: date, frequency: frequency))[2] == pay_tax
+}
