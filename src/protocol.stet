@@ -2,7 +2,9 @@
 import format { Flat }
 import json { Json }
 import time { Date }
-import ./calendar { BadPeriod, Payday, current_period, first_covered, has_valid_periods }
+import ./calendar {
+  BadPeriod, Payday, current_period, first_covered, has_valid_periods, period_holding,
+}
 import ./gross_up { OutOfReach, Step, Unknown }
 import ./law {
   Case, basis_follows_the_law, is_answerable, is_lawful, leaves, search_follows_the_law,
@@ -137,6 +139,12 @@ fn answer_to(tables: Tables, question: Question) -> Answer {
   // The year's first pay is only spread over earlier periods if the terminal says so.
   claim if result is :ok(found) and case.so_far.pay == 0 and case.payday.first_period is none {
     found.paycheck.value.pay_steps.periods == 1
+  }
+
+  // Nobody is given allowances for a period that even a leap year doesn't have.
+  claim if result is :ok(found) {
+    most = period_holding(case.payday.frequency, Date { year: 2028, month: 12, day: 31 })
+    current_period(case.payday) <= most and found.paycheck.value.pay_steps.periods <= most
   }
 
   // Totals that say they're another year's never decide the tax.
