@@ -31,6 +31,7 @@
     `withholding` gives for that gross.
 12. A valid question with no `round_to`, or with 1, gets the figures that it got before that existed.
 13. Totals that say they're another year's never decide my tax.
+14. I'm never given allowances for a period that no year has.
 
 ## Other rules
 - Withholding is cumulative, and totals that aren't refused are taken on trust.
@@ -51,6 +52,7 @@
 - A name is known if any table has it, even another year's.
 - If several names are unknown, the refusal gives the first. It cuts short one that's over 32 bytes.
 - If the totals name another year and lack a total that `deductions` needs, the refusal is about the year.
+- A `period` that's both after the year's last and far from the date's is refused for the first reason.
 - If a period number is wrong, the refusal is about that. Next come an unknown allowance, a pension that
   the table doesn't offer, and a missing `pay_to_come` or `first_period`, in that order.
 - A year's 53rd week, or 27th fortnight, owes a period's share like any other, with its allowances.

@@ -80,9 +80,13 @@ so for that promise a `round_to` of 100 finds $5,001.
 | `frequency` | `weekly`, `biweekly`, `semimonthly`, `monthly`, `quarterly` or `yearly` |
 | `year_to_date` | The sums of `pay`, `pay_tax` and `bonus` in the year's earlier paychecks. `pay` is gross, and `pay_tax` leaves out the tax on bonuses. It also has the `pension` and `before_tax` that were really taken, which together can't exceed `pay`. Both are required with `deductions`, and otherwise default to 0. Its `year` is optional, and must be the year of `date` |
 | `first_period`, sometimes required | The first period that those totals cover, for a worker who started midyear. It's required if this period's number is above 1 and `year_to_date.pay` is 0, and a 1 that's sent is taken on trust. Elsewhere the default is 1 |
-| `period`, optional | This period's number. The default is the date's, counting weeks from 1 January and splitting months after the 15th. Send it if your paydays don't fall one in each period, as when they're on the 1st and the 15th. It must be within 1 of the date's |
+| `period`, optional | This period's number. The default is the date's, counting weeks from 1 January and splitting months after the 15th. Send it if your paydays don't fall one in each period, as when they're on the 1st and the 15th. It must be within 1 of the date's, and can't be after the year's last |
 | `allowances`, optional | The allowances that this worker claims or waives, as in `{"carer":true,"personal":false}`. Other names keep each table's default. The choice covers every period in the totals, and an `on_top` bonus. Each name must be in one of the server's tables, and claiming it gives nothing under the others |
 | `deductions`, optional | What to take from this check's pay: `pension_rate`, which is a rate like a table's, and the amounts `before_tax` and `after_tax`. Each defaults to 0. A rate above 0 needs a `pension` in the payday's table |
+
+**An extra check at the year's end shares the last period,** as a thirteenth month's salary shares December.
+The last period is 53 for weekly pay, 27 for biweekly, 24 for semimonthly, 12 for monthly, 4 for quarterly
+and 1 for yearly.
 
 **From a worker's first pay on, send the same `first_period` all year.** Once they've been paid, the server
 can't notice that it's missing. It then spreads their pay back to January, which can withhold too little.
@@ -169,6 +173,7 @@ JSON. Most of the claims are in src/protocol.stet, and src/law.stet gives them t
   that has no table. `bad_request` means that a period number is wrong, a required field is missing, the
   totals name another year, or an allowance or a pension isn't offered.
 - Totals that say they're another year's never get figures, and a reply's totals have its date's year.
+- No figures are for a period after the year's last, or give allowances for more periods than a year has.
 - Each period that the totals cover is counted once, under the table that step 3 gives it. That covers
   numbering the periods, finding their last days, backdating, gaps and New Year.
 - The tax on the pay and the bonus that were asked about equals the formulas above in exact arithmetic,

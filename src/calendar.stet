@@ -2,17 +2,20 @@
 import json { Json }
 import time { Date, date_of_epoch_day, epoch_day, month_length }
 
-pub table Frequency | per_year: Int {
-  weekly            | 52
-  biweekly          | 26
-  semimonthly       | 24
-  monthly           | 12
-  quarterly         | 4
-  yearly            | 1
+// The day or two that 52 weeks leave of a year are in one more week, and one more fortnight.
+pub table Frequency | per_year: Int | last_period: Period {
+  weekly            | 52            | 53
+  biweekly          | 26            | 27
+  semimonthly       | 24            | 24
+  monthly           | 12            | 12
+  quarterly         | 4             | 4
+  yearly            | 1             | 1
 }
 
-// A year's last day is in week 53, and a payroll can be one period ahead of the calendar.
-pub type Period = Int where 1 <= it <= 54
+// This is checked as a question is read, apart from its frequency, so the message covers them all.
+pub type Period = Int
+  where 1 <= it <= 53,
+    "must be from 1 to the year's last period, which is 53 for weekly pay, 27 for biweekly, 24 for semimonthly, 12 for monthly, 4 for quarterly and 1 for yearly"
 
 // `period` is for a payroll whose paydays don't fall one in each of the calendar's periods, and
 // `first_period` is for a worker whose totals don't go back to January.
@@ -28,9 +31,15 @@ pub Payday is Json { null_is_none = false }
 // The periods that a worker's totals cover, including the one that's being paid.
 pub data Periods { first: Period, current: Period } where first <= current
 
-pub table BadPeriod   | message: Str {
-  far_from_date       | `"period": must be within 1 of the period that the date is in`
-  before_first_period | `"first_period": can't be after this period`
+pub type BadPeriod = after_last_period(Period) | far_from_date | before_first_period
+
+pub fn BadPeriod.message(self) -> Text {
+  match self {
+    :after_last_period(last) =>
+      "\"period\": can't be after {last}, the year's last period. An extra check shares that period"
+    :far_from_date => `"period": must be within 1 of the period that the date is in`
+    :before_first_period => `"first_period": can't be after this period`
+  }
 }
 
 pub fn Frequency.period_of(self, date: Date) -> Period {
@@ -83,6 +92,8 @@ pub fn Payday.periods(self) -> Periods {
   by_date = @frequency.period_of(@date)
   current = (@period else none) else by_date
   first = @first_period else 1
+  last = @frequency.last_period
+  if current > last { fail BadPeriod.after_last_period(last) }
   if (current - by_date).abs() > 1 { fail BadPeriod.far_from_date }
   if current < first { fail BadPeriod.before_first_period }
   Periods { first, current }
@@ -119,10 +130,21 @@ pub spec fn current_period(payday: Payday) -> Int {
 
 pub spec fn first_covered(payday: Payday) -> Int { payday.first_period else 1 }
 
+spec fn last_period_of(frequency: Frequency) -> Int {
+  match frequency {
+    :weekly => 53
+    :biweekly => 27
+    :semimonthly => 24
+    :monthly => 12
+    :quarterly => 4
+    :yearly => 1
+  }
+}
+
 pub spec fn has_valid_periods(payday: Payday) -> Bool {
   by_date = period_holding(payday.frequency, payday.date)
   by_date - 1 <= current_period(payday) <= by_date + 1
-    and first_covered(payday) <= current_period(payday)
+    and first_covered(payday) <= current_period(payday) <= last_period_of(payday.frequency)
 }
 
 spec fn end_of_month(date: Date, month: Int) -> Date {

@@ -176,7 +176,7 @@ fn answer_to(tables: Tables, question: Question) -> Answer {
   proof a_table_rules_its_own_days(tables, case.payday.date)
   Answer.ok(figures(tables, question)) catch e {
     match e {
-      BadPeriod(mistake) => :bad_request(Mistake { message: mistake.message })
+      BadPeriod(mistake) => :bad_request(Mistake { message: mistake.message() })
       NotOffered(wanted) => :bad_request(Mistake { message: wanted.message() })
       OtherYear(totals) => :bad_request(Mistake { message: totals.message() })
       Unstated(field) => :bad_request(Mistake { message: field.message })

@@ -648,6 +648,33 @@ test "a period after the year's last is refused, and the refusal names the last"
   expect is_refused_for("period", reply) and reply.contains(" {last}")
 }
 
+test "a period that's far beyond the year's last, or the date's, is told the last too" {
+  frequency = each(Frequency.all)
+  fields = `"pay":500000,"period":` + "{each(frequency.last_period + 1, 54, 1000)}"
+  reply = reply_for(fields, plain_totals, frequency: frequency.name)
+  expect is_refused_for("period", reply)
+  expect reply.contains("after {frequency.last_period},")
+    or reply.contains(" {frequency.last_period} for {frequency.name}")
+}
+
+test "a period after the year's last ranks as other wrong periods do" {
+  fields = `"pay":500000,"period":13`
+  expect reply_for(fields, plain_totals, date: "2029-12-20")
+    == `{"status":"no_table","id":7,"date":"2029-12-20"}`
+
+  tables = tables_with("2027-06-30", "2027-05-31")
+  unknown = fields + `,"allowances":{"child":true}`
+  expect is_refused_for("period", reply_for(unknown, [0, 0, 0], date: "2027-12-20", tables: tables))
+}
+
+test "a period number outside 1 to 53 is refused, even on a payday with no table" {
+  field = each("period", "first_period")
+  (ask, paid) = each(each_kind)
+  fields = paid + ",\"{field}\":"
+  expect is_refused_for(field, reply_for(fields + each("0", "54"), plain_totals, ask, "2029-12-20"))
+  expect reply_for(fields + "53", plain_totals, ask, "2029-12-20").contains("no_table")
+}
+
 test "an extra check in December shares its period" {
   fields = `"pay":500000` + each("", `,"period":12`)
   expect amounts(reply_for(fields, [6_000_000, 940_800, 0], date: "2027-12-20"))[2] == 153_100

@@ -208,7 +208,7 @@ fn add_period(edit terms: List<Term>, rates: RateTable) {
     if term.rates.from == rates.from { term.rates == rates }
   }
 
-  proved require terms.sum(term => term.periods) < 54
+  proved require terms.sum(term => term.periods) < 53
   claim never panics
   claim terms.sum(term => term.periods) == (old terms).sum(term => term.periods) + 1
   claim table_of_each_period(terms) == table_of_each_period(old terms) + [rates]

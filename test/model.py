@@ -11,6 +11,7 @@ from fractions import Fraction
 from support.server import MAX_CENTS, ROUNDED_STEPS, ask, running, terminal
 
 PER_YEAR = dict(weekly=52, biweekly=26, semimonthly=24, monthly=12, quarterly=4, yearly=1)
+LAST_PERIOD = dict(weekly=53, biweekly=27, semimonthly=24, monthly=12, quarterly=4, yearly=1)
 MODES = ["up", "down", "ceiling", "floor", "half_up", "half_down", "half_even"]
 NAMES = ["work", "child", "âge"]
 TOTALS = ["pay", "pay_tax", "bonus", "pension", "before_tax"]
@@ -297,9 +298,13 @@ def not_offered(tables, payday_table, question):
 
 def check_reply(reply, tables, days, each_period, question):
     forward = functools.partial(paycheck, each_period, question)
-    mistakes = not_offered(tables, each_period[-1] or {}, question) + unstated_fields(question)
+    too_late = ["period"] if question.get("period", 1) > LAST_PERIOD[question["frequency"]] else []
+    mistakes = (too_late + not_offered(tables, each_period[-1] or {}, question)
+                + unstated_fields(question))
     lacking = [name for name in ["pension", "before_tax"] if name not in question["year_to_date"]]
-    if question["year_to_date"].get("year", year_of(question)) != year_of(question):
+    if question.get("period", 1) > 53:
+        assert reply["status"] == "bad_request" and reply["message"].split('"')[1] == "period"
+    elif question["year_to_date"].get("year", year_of(question)) != year_of(question):
         assert reply["status"] == "bad_request"
         assert reply["message"].split('"')[1] == "year_to_date.year"
     elif lacking and "deductions" in question:
@@ -381,7 +386,7 @@ assert statuses["ok"] > 10000 and statuses["no_table"] > 200 and statuses["out_o
 assert statuses["pay_to_come"] > 200 and statuses["first_period"] > 200
 assert all(statuses[f"allowances.{name}"] > 50 for name in NAMES)
 assert statuses["year_to_date.pension"] > 200 and statuses["year_to_date.before_tax"] > 200
-assert statuses["year_to_date.year"] > 200
+assert statuses["year_to_date.year"] > 200 and statuses["period"] > 200
 assert statuses["deductions.pension_rate"] > 200 and statuses["reached the limit"] > 100
 assert statuses["not least"] < statuses["ok"] / 100
 assert statuses["rounded up"] > 2000 and statuses["rounding up falls short"] > 10
