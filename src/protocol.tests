@@ -689,3 +689,15 @@ test "a payroll that's a period ahead of the calendar can reach the year's last"
   )
   expect amounts(reply_for(fields, so_far, date: date, frequency: frequency))[2] == pay_tax
 }
+
+test "totals with more taken out than was paid are refused, even on a payday with no table" {
+  so_far = each<List<Int>>([456_000, 3_000_000, 0], [3_000_000, 2_760_001, 0, 150_000, 90_000])
+  (ask, paid) = each(each_kind)
+  date = each("2027-07-20", "2029-07-20")
+  expect is_refused_for("year_to_date", reply_for(paid, so_far, ask, date))
+}
+
+test "totals with all of the pay taken out are accepted" {
+  expect amounts(reply_for(`"pay":500000`, [3_000_000, 2_760_000, 0, 150_000, 90_000]))
+    == [500_000, 0, 0, 0, 500_000]
+}
