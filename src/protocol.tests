@@ -701,3 +701,19 @@ test "totals with all of the pay taken out are accepted" {
   expect amounts(reply_for(`"pay":500000`, [3_000_000, 2_760_000, 0, 150_000, 90_000]))
     == [500_000, 0, 0, 0, 500_000]
 }
+
+test "totals are accepted just if their pay covers all that was taken from it" (
+  pay_tax: u16,
+  bonus: Cents,
+  untaxed: [u16; 2],
+  left: i8,
+) {
+  sent = untaxed[..each(0..=2)].map(amount => Int(amount))
+  pay = Size.of(Int(pay_tax) + sent.sum() + left) else return
+  reply = reply_for(`"pay":500000`, [pay, pay_tax, bonus] + sent)
+  if left >= 0 {
+    expect reply.starts_with(`{"status":"ok",`)
+  } else {
+    expect is_refused_for("year_to_date", reply)
+  }
+}
