@@ -31,7 +31,8 @@
     `withholding` gives for that gross.
 12. A valid question with no `round_to`, or with 1, gets the figures that it got before that existed.
 13. Totals that say they're another year's never decide my tax.
-14. I'm never given allowances for a period that no year has.
+14. I'm never given allowances for a period that no year has, or taxed on totals with more taken out
+    than was paid.
 
 ## Other rules
 - Withholding is cumulative, and totals that aren't refused are taken on trust.

@@ -78,7 +78,7 @@ so for that promise a `round_to` of 100 finds $5,001.
 | `id` | Any 64-bit signed integer, which the reply repeats |
 | `date` | The payday |
 | `frequency` | `weekly`, `biweekly`, `semimonthly`, `monthly`, `quarterly` or `yearly` |
-| `year_to_date` | The sums of `pay`, `pay_tax` and `bonus` in the year's earlier paychecks. `pay` is gross, and `pay_tax` leaves out the tax on bonuses. It also has the `pension` and `before_tax` that were really taken, which together can't exceed `pay`. Both are required with `deductions`, and otherwise default to 0. Its `year` is optional, and must be the year of `date` |
+| `year_to_date` | The sums of `pay`, `pay_tax` and `bonus` in the year's earlier paychecks. `pay` is gross, and `pay_tax` leaves out the tax on bonuses. It also has the `pension` and `before_tax` that were really taken. Both are required with `deductions`, and otherwise default to 0. Together with `pay_tax`, they can't exceed `pay`. Its `year` is optional, and must be the year of `date` |
 | `first_period`, sometimes required | The first period that those totals cover, for a worker who started midyear. It's required if this period's number is above 1 and `year_to_date.pay` is 0, and a 1 that's sent is taken on trust. Elsewhere the default is 1 |
 | `period`, optional | This period's number. The default is the date's, counting weeks from 1 January and splitting months after the 15th. Send it if your paydays don't fall one in each period, as when they're on the 1st and the 15th. It must be within 1 of the date's, and can't be after the year's last |
 | `allowances`, optional | The allowances that this worker claims or waives, as in `{"carer":true,"personal":false}`. Other names keep each table's default. The choice covers every period in the totals, and an `on_top` bonus. Each name must be in one of the server's tables, and claiming it gives nothing under the others |
@@ -231,6 +231,6 @@ The server accepts such tables.
 test/model.py compares whole replies of the built server with a model in exact fractions, on random
 tables that span one year or three. test/limits.py tries the largest tables and questions.
 
-**Checked at run time:** the ranges of a question's and a table's numbers, that the totals' `pension` and
-`before_tax` fit in their `pay`, that the tables and their brackets are in order, and that no table names
-an allowance twice. The proofs rely on those checks, which are made as the JSON is read.
+**Checked at run time:** the ranges of a question's and a table's numbers, that the totals' `pay_tax`,
+`pension` and `before_tax` fit in their `pay`, that the tables and their brackets are in order, and that no
+table names an allowance twice. The proofs rely on those checks, which are made as the JSON is read.

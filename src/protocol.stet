@@ -150,8 +150,7 @@ fn answer_to(tables: Tables, question: Question) -> Answer {
   // Totals that say they're another year's never decide the tax.
   claim if result is :ok(_) and case.so_far.year is some(year) { year == date_of(question).year }
 
-  // Nobody is taxed on totals with more taken out than was paid, or is sent such totals.
-  claim if result is :ok(_) { case.so_far.pay_tax <= taxable_so_far(case.so_far) }
+  // A reply's totals never have more taken out than was paid.
   claim if result is :ok(found) and found.paycheck.value.year_to_date is some(totals) {
     totals.pay_tax + totals.pension + totals.before_tax <= totals.pay
   }

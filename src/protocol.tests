@@ -710,7 +710,7 @@ test "totals are accepted just if their pay covers all that was taken from it" (
 ) {
   sent = untaxed[..each(0..=2)].map(amount => Int(amount))
   pay = Size.of(Int(pay_tax) + sent.sum() + left) else return
-  reply = reply_for(`"pay":500000`, [pay, pay_tax, bonus] + sent)
+  reply = reply_for(`"pay":500000,"first_period":1`, [pay, pay_tax, bonus] + sent)
   if left >= 0 {
     expect reply.starts_with(`{"status":"ok",`)
   } else {

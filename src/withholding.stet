@@ -27,8 +27,8 @@ pub data YearToDate {
   before_tax: Cents? = none,
   year: Int? = none,
 }
-  where (pension else 0) + (before_tax else 0) <= pay,
-    "can't have more pension and before_tax, together, than pay"
+  where pay_tax + (pension else 0) + (before_tax else 0) <= pay,
+    "can't have more pay_tax, pension and before_tax, together, than pay"
 
 pub YearToDate is Json { null_is_none = false }
 

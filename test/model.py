@@ -214,10 +214,13 @@ def random_tables(years):
 
 
 def random_totals():
-    totals = dict(pay=amount(10), pay_tax=amount(), bonus=amount())
+    totals = dict(pay=amount(10), bonus=amount())
     pension = min(amount(), totals["pay"])
     untaxed = dict(pension=pension, before_tax=min(amount(), totals["pay"] - pension))
-    return totals | {name: total for name, total in untaxed.items() if random.random() < 0.9}
+    sent = {name: total for name, total in untaxed.items() if random.random() < 0.9}
+    left = totals["pay"] - sum(sent.values())
+    pay_tax = min(amount(), left) if random.random() < 0.97 else left + 1 + amount(3)
+    return totals | sent | dict(pay_tax=pay_tax)
 
 
 def random_deductions():
@@ -296,20 +299,27 @@ def not_offered(tables, payday_table, question):
     return unknown
 
 
+def wrong_on_any_payday(question):
+    """The fields that are refused even if the payday has no table."""
+    so_far = question["year_to_date"]
+    taken = sum(so_far.get(name, 0) for name in ["pay_tax", "pension", "before_tax"])
+    wrong = {
+        "year_to_date": taken > so_far["pay"],
+        "period": question.get("period", 1) > 53,
+        "year_to_date.year": so_far.get("year", year_of(question)) != year_of(question),
+        "year_to_date.pension": "deductions" in question and "pension" not in so_far,
+        "year_to_date.before_tax": "deductions" in question and "before_tax" not in so_far,
+    }
+    return [field for field, is_wrong in wrong.items() if is_wrong]
+
+
 def check_reply(reply, tables, days, each_period, question):
     forward = functools.partial(paycheck, each_period, question)
     too_late = ["period"] if question.get("period", 1) > LAST_PERIOD[question["frequency"]] else []
     mistakes = (too_late + not_offered(tables, each_period[-1] or {}, question)
                 + unstated_fields(question))
-    lacking = [name for name in ["pension", "before_tax"] if name not in question["year_to_date"]]
-    if question.get("period", 1) > 53:
-        assert reply["status"] == "bad_request" and reply["message"].split('"')[1] == "period"
-    elif question["year_to_date"].get("year", year_of(question)) != year_of(question):
-        assert reply["status"] == "bad_request"
-        assert reply["message"].split('"')[1] == "year_to_date.year"
-    elif lacking and "deductions" in question:
-        assert reply["status"] == "bad_request"
-        assert reply["message"].split('"')[1] == f"year_to_date.{lacking[0]}"
+    if wrong := wrong_on_any_payday(question):
+        assert reply["status"] == "bad_request" and reply["message"].split('"')[1] == wrong[0]
     elif mistakes and each_period[-1]:
         assert reply["status"] == "bad_request" and reply["message"].split('"')[1] == mistakes[0]
     elif None in each_period:
@@ -386,7 +396,7 @@ assert statuses["ok"] > 10000 and statuses["no_table"] > 200 and statuses["out_o
 assert statuses["pay_to_come"] > 200 and statuses["first_period"] > 200
 assert all(statuses[f"allowances.{name}"] > 50 for name in NAMES)
 assert statuses["year_to_date.pension"] > 200 and statuses["year_to_date.before_tax"] > 200
-assert statuses["year_to_date.year"] > 200 and statuses["period"] > 200
+assert all(statuses[field] > 200 for field in ["year_to_date", "year_to_date.year", "period"])
 assert statuses["deductions.pension_rate"] > 200 and statuses["reached the limit"] > 100
 assert statuses["not least"] < statuses["ok"] / 100
 assert statuses["rounded up"] > 2000 and statuses["rounding up falls short"] > 10
