@@ -33,6 +33,8 @@
 13. Totals that say they're another year's never decide my tax.
 14. I'm never given allowances for a period that no year has, or taxed on totals with more taken out
     than was paid.
+15. A reply's totals are never refused as impossible or as another year's when they're sent back in the
+    same year.
 
 ## Other rules
 - Withholding is cumulative, and totals that aren't refused are taken on trust.

@@ -173,6 +173,8 @@ JSON. Most of the claims are in src/protocol.stet, and src/law.stet gives them t
   that has no table. `bad_request` means that a period number is wrong, a required field is missing, the
   totals name another year, or an allowance or a pension isn't offered.
 - Totals that say they're another year's never get figures, and a reply's totals have its date's year.
+- A reply's totals are never refused as impossible, or as another year's, on a payday in the same year.
+  Sending them back through JSON is only tested.
 - No figures are for a period after the year's last, or give allowances for more periods than a year has.
 - Each period that the totals cover is counted once, under the table that step 3 gives it. That covers
   numbering the periods, finding their last days, backdating, gaps and New Year.

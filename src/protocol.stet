@@ -391,6 +391,27 @@ pub proof fn found_bonus_keeps_the_promise(tables: Tables, asked: BonusQuestion)
   }
 }
 
+// A reply's totals are ones that a question can have, on any payday of the same year, unless
+// they've passed the limit on an amount. Building `sent` has to meet the check that's made as
+// totals are read.
+pub proof fn new_totals_can_be_sent_back(tables: Tables, question: Question, next: Payday) {
+  require next.date.year == date_of(question).year
+  claim if answer_to(tables, question) is :ok(found)
+      and found.paycheck.value.year_to_date is some(totals)
+      and max(totals.pay, totals.bonus) <= 10_000_000_000 {
+    sent = YearToDate {
+      pay: totals.pay,
+      pay_tax: totals.pay_tax,
+      bonus: totals.bonus,
+      pension: totals.pension,
+      before_tax: totals.before_tax,
+      year: totals.year,
+    }
+
+    not names_another_year(sent, next)
+  }
+}
+
 // The year's taxable pay by the end of this period, whichever checks it's on.
 spec fn pay_by_period_end(tables: Tables, asked: WithholdingQuestion) -> Int {
   case = case_of(tables, :withholding(asked))

@@ -717,3 +717,17 @@ test "totals are accepted just if their pay covers all that was taken from it" (
     expect is_refused_for("year_to_date", reply)
   }
 }
+
+test "tax that a check can't cover is caught up later, from totals that are accepted" {
+  fields = empty_deductions + `"pay":500000`
+  july = reply_for(fields, [3_000_000, 0, 0, 0, 0])
+  expect amounts(july)[2] == 500_000 and new_totals(july) == [3_500_000, 500_000, 0, 0, 0, 2027]
+  expect amounts(reply_for_json(fields, totals_json(july), date: "2027-08-20"))[2] == 117_600
+}
+
+test "totals are accepted back after a check that had all of its pay taken" {
+  fields = usual_deductions + `"pay":10000`
+  july = reply_for(fields, [3_000_000, 0, 0, 0, 3_000_000])
+  expect new_totals(july) == [3_010_000, 0, 0, 500, 3_009_500, 2027]
+  expect shares(reply_for_json(fields, totals_json(july), date: "2027-08-20")) == shares(july)
+}
