@@ -109,16 +109,21 @@ pay as this year's, which can withhold a whole paycheck.
 | `bad_request` | `message` says what's wrong. An unknown field is refused |
 | `too_short` | Add spaces to make the question `pad_to` bytes, and send it again |
 
-A payday without a table gets `no_table` even if a period number is wrong, an allowance is unknown, a
-pension isn't offered, or `pay_to_come` or `first_period` is missing. Those mistakes come before an earlier
-period without a table. Any other mistake, such as a missing total or another year's totals, comes before them all.
+If several refusals apply, the first of these is given.
+1. Any mistake that isn't listed below. That includes a `period` or `first_period` outside 1 to 53, a missing
+   total, and totals that are another year's or have more taken out than was paid.
+2. `no_table`, for the payday.
+3. A period number from 1 to 53 that's wrong, an unknown allowance, a pension that isn't offered, or a missing
+   `pay_to_come` or `first_period`.
+4. `no_table`, for an earlier period.
 
 A reply is at most three times the size of its question, which limits flooding from a forged address.
 Padding to 1,200 bytes is usually enough. A datagram gets no reply unless it's a JSON object with an
 integer `id`, an `ask` that isn't null, and no repeated name.
 
 ## The calculation
-A check's `pay`, and never its bonus, is used up in this order. What can't be taken isn't carried forward.
+A check's `pay`, and never its bonus, is used up in this order. A deduction that can't be taken isn't carried
+forward, but `pay_tax` that a check can't cover is caught up by the year's later checks.
 - The pension is `pension_rate` of the pay, rounded to the cent by the `mode` of the payday table's
   `pension`. It's at most what the year's earlier contributions leave of that table's `limit`.
 - `before_tax` is taken, as far as the pay lasts. The rest is taxable pay.
@@ -135,7 +140,8 @@ Each step of the tax that can leave a fraction of a cent is rounded by the table
 3. Each period owes its share of that yearly tax, under its own table, and the shares are added up
    (**tax_to_date**). This period's table is the payday's, and an earlier period's is that of its last
    day, or the payday's if that day is still to come. Once a `backdated` table is in force, it replaces
-   all of that year's earlier ones.
+   all of that year's earlier ones in this step alone. It doesn't correct the tax on earlier bonuses, or
+   earlier pension contributions, which stay untaxed even if they're over its `limit`.
 4. What hasn't been withheld yet is `owed`. `pay_tax` is that, but from 0 to the taxable pay.
 5. A bonus owes the rise that it causes (**bonus_tax**), up to the whole bonus. With the method
    `separate`, that's the rise in the tax on the year's bonuses, by brackets of their own. With
@@ -221,9 +227,9 @@ The server accepts such tables.
 - The steps that a reply shows, its messages, and the size that `too_short` asks for.
 - Which refusal is given when several apply.
 - That at ordinary rates the least gross is found, and `is_least` is true.
-- That a question with no allowances, deductions or totals of them gets the reply that it got before those
-  existed, if the tables have no optional allowance.
-- That a question with no `round_to`, or with 1, gets the figures that it got before that existed. Where
+- That a valid question with no allowances, deductions or totals of them gets the reply that it got before
+  those existed, if the tables have no optional allowance.
+- That a valid question with no `round_to`, or with 1, gets the figures that it got before that existed. Where
   `is_least` is true, the proofs leave no other answer.
 - Reading and writing JSON, including the tables' file, the fields' defaults and a reply's `id`, and that
   a reply is never answered.

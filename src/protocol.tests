@@ -1,6 +1,7 @@
 import ./calendar { Frequency }
-import ./deductions { Deductions }
+import ./deductions { Deductions, PensionRule }
 import ./samples { sample_tables, tables_with }
+import ./tables { RateTable }
 
 const valid_question = `{"id":7,"ask":"gross_bonus","date":"2027-09-30","frequency":"weekly","period":40,"first_period":2,"pay":100000,"take_home":250000,"year_to_date":{"pay":3800000,"pay_tax":500000,"bonus":10000}}`
 
@@ -730,4 +731,22 @@ test "totals are accepted back after a check that had all of its pay taken" {
   july = reply_for(fields, [3_000_000, 0, 0, 0, 3_000_000])
   expect new_totals(july) == [3_010_000, 0, 0, 500, 3_009_500, 2027]
   expect shares(reply_for_json(fields, totals_json(july), date: "2027-08-20")) == shares(july)
+}
+
+test "a backdated table doesn't correct earlier bonuses or pension contributions" {
+  july = RateTable {
+    ..sample_tables().tables[1],
+    backdated: true,
+    pension: PensionRule { limit: 100_000, mode: :half_up },
+  }
+
+  tables = Tables { tables: [sample_tables().tables[0], july] }
+  (so_far, pay_tax) = each(
+    ([3_000_000, 456_000, 0, 0], 109_600),
+    ([3_000_000, 456_000, 1_000_000, 0], 109_600),
+    ([3_000_000, 423_000, 0, 100_000], 118_590),
+    ([3_000_000, 423_000, 0, 150_000], 106_592),
+  )
+  expect amounts(reply_for(`"pay":500000`, so_far, tables: tables))
+    == [500_000, 0, pay_tax, 0, 500_000 - pay_tax]
 }
