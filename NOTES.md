@@ -1,11 +1,7 @@
 # Notes
 
 ## Open questions
-1. **Is a higher round figure right where rounding up would break the promise?** The ticket for
-   `round_to` rounds the gross up, but a higher gross can leave less. With tables.json, January's monthly
-   pay of $4,999.99 leaves a promised $4,240.01, and $5,000 leaves $4,240.00. Rule 1 outranks the ticket,
-   so `round_to` 100 gives $5,001, and 5000 gives $5,050. That costs the employer more than the figure
-   that a clerk would have rounded to, which would have left the worker short.
+There are none.
 
 ## Rules that must always hold
 1. A gross figure that was found by working backward leaves me at least what I was promised, after
