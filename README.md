@@ -81,7 +81,7 @@ so for that promise a `round_to` of 100 finds $5,001.
 | `year_to_date` | The sums of `pay`, `pay_tax` and `bonus` in the year's earlier paychecks. `pay` is gross, and `pay_tax` leaves out the tax on bonuses. It also has the `pension` and `before_tax` that were really taken. Both are required with `deductions`, and otherwise default to 0. Together with `pay_tax`, they can't exceed `pay`. Its `year` is optional, and must be the year of `date` |
 | `first_period`, sometimes required | The first period that those totals cover, for a worker who started midyear. It's required if this period's number is above 1 and `year_to_date.pay` is 0, and a 1 that's sent is taken on trust. Elsewhere the default is 1 |
 | `period`, optional | This period's number. The default is the date's, counting weeks from 1 January and splitting months after the 15th. Send it if your paydays don't fall one in each period, as when they're on the 1st and the 15th. It must be within 1 of the date's, and can't be after the year's last |
-| `allowances`, optional | The allowances that this worker claims or waives, as in `{"carer":true,"personal":false}`. Other names keep each table's default. The choice covers every period in the totals, and an `on_top` bonus. Each name must be in one of the server's tables, and claiming it gives nothing under the others |
+| `allowances`, optional | The allowances that this worker claims or waives, as in `{"carer":true,"personal":false}`. Other names keep each table's default. The choice covers every period in the totals, and an `on_top` bonus. Each name must be in one of the server's tables, even another year's, and claiming it gives nothing under the others |
 | `deductions`, optional | What to take from this check's pay: `pension_rate`, which is a rate like a table's, and the amounts `before_tax` and `after_tax`. Each defaults to 0. A rate above 0 needs a `pension` in the payday's table |
 
 **An extra check at the year's end shares the last period,** as a thirteenth month's salary shares December.
@@ -109,13 +109,19 @@ pay as this year's, which can withhold a whole paycheck.
 | `bad_request` | `message` says what's wrong. An unknown field is refused |
 | `too_short` | Add spaces to make the question `pad_to` bytes, and send it again |
 
-If several refusals apply, the first of these is given.
-1. Any mistake that isn't listed below. That includes a `period` or `first_period` outside 1 to 53, a missing
-   total, and totals that are another year's or have more taken out than was paid.
-2. `no_table`, for the payday.
-3. A period number from 1 to 53 that's wrong, an unknown allowance, a pension that isn't offered, or a missing
-   `pay_to_come` or `first_period`.
-4. `no_table`, for an earlier period.
+If several refusals apply, the first of these is given. Those that don't say `no_table` are `bad_request`.
+1. The question can't be read, because a field is unknown, missing, malformed or out of range. That includes a
+   `period` or `first_period` outside 1 to 53, and totals with more taken out than was paid.
+2. The totals are another year's.
+3. The question has `deductions`, and its totals lack `pension`, or else `before_tax`.
+4. The payday has no table (`no_table`).
+5. The `period` is after the year's last, or else more than 1 from the date's, or else `first_period` is after
+   this period.
+6. An allowance is in no table. If several are, the first in the question is named.
+7. The `pension_rate` is above 0, and the payday's table has no pension.
+8. `pay_to_come` is needed and missing.
+9. `first_period` is needed and missing.
+10. An earlier period has no table (`no_table`). If several have none, the earliest is named.
 
 A reply is at most three times the size of its question, which limits flooding from a forged address.
 Padding to 1,200 bytes is usually enough. A datagram gets no reply unless it's a JSON object with an
@@ -140,9 +146,10 @@ Each step of the tax that can leave a fraction of a cent is rounded by the table
 3. Each period owes its share of that yearly tax, under its own table, and the shares are added up
    (**tax_to_date**). This period's table is the payday's, and an earlier period's is that of its last
    day, or the payday's if that day is still to come. Once a `backdated` table is in force, it replaces
-   all of that year's earlier ones in this step alone. It doesn't correct the tax on earlier bonuses, or
+   all of that year's earlier ones, and fills their gaps, in this step alone. It doesn't correct the tax on earlier bonuses, or
    earlier pension contributions, which stay untaxed even if they're over its `limit`.
-4. What hasn't been withheld yet is `owed`. `pay_tax` is that, but from 0 to the taxable pay.
+4. What hasn't been withheld yet is `owed`. `pay_tax` is that, but from 0 to the taxable pay. So there are
+   no refunds, and catching up can take all of a check's taxable pay.
 5. A bonus owes the rise that it causes (**bonus_tax**), up to the whole bonus. With the method
    `separate`, that's the rise in the tax on the year's bonuses, by brackets of their own. With
    `on_top`, it's the rise in step 2's tax, on the yearly pay plus the year's bonuses. For that yearly
