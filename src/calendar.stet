@@ -1,6 +1,7 @@
 // Pay periods, which are numbered from 1 January.
 import json { Json }
 import time { Date, date_of_epoch_day, epoch_day, month_length }
+import ./mistakes { Mistake }
 
 // The day or two that 52 weeks leave of a year are in one more week, and one more fortnight.
 pub table Frequency | per_year: Int | last_period: Period {
@@ -30,17 +31,6 @@ pub Payday is Json { null_is_none = false }
 
 // The periods that a worker's totals cover, including the one that's being paid.
 pub data Periods { first: Period, current: Period } where first <= current
-
-pub type BadPeriod = after_last_period(Period) | far_from_date | before_first_period
-
-pub fn BadPeriod.message(self) -> Text {
-  match self {
-    :after_last_period(last) =>
-      "\"period\": can't be after {last}, the year's last period. An extra check shares that period"
-    :far_from_date => `"period": must be within 1 of the period that the date is in`
-    :before_first_period => `"first_period": can't be after this period`
-  }
-}
 
 pub fn Frequency.period_of(self, date: Date) -> Period {
   claim result == period_holding(self, date)
@@ -93,9 +83,9 @@ pub fn Payday.periods(self) -> Periods {
   current = (@period else none) else by_date
   first = @first_period else 1
   last = @frequency.last_period
-  if current > last { fail BadPeriod.after_last_period(last) }
-  if (current - by_date).abs() > 1 { fail BadPeriod.far_from_date }
-  if current < first { fail BadPeriod.before_first_period }
+  if current > last { fail Mistake.after_last_period(last) }
+  if (current - by_date).abs() > 1 { fail Mistake.far_from_date }
+  if current < first { fail Mistake.before_first_period }
   Periods { first, current }
 }
 

@@ -2,19 +2,18 @@
 import format { Flat }
 import json { Json }
 import time { Date }
-import ./calendar {
-  BadPeriod, Payday, current_period, first_covered, has_valid_periods, period_holding,
-}
+import ./calendar { Payday, current_period, first_covered, has_valid_periods, period_holding }
 import ./gross_up { OutOfReach, Step, Unknown }
 import ./law {
   Case, basis_follows_the_law, is_answerable, is_lawful, leaves, search_follows_the_law,
   taxable_pay,
 }
+import ./mistakes { Mistake }
 import ./money { Cents }
 import ./tables { NoTable, Tables, a_table_rules_its_own_days, days_under_one_table_share_it }
 import ./withholding {
-  Basis, NotOffered, OtherYear, Paycheck, Unstated, Worker, YearToDate, is_offered, lacks_table_on,
-  names_another_year, omits_first_period, omits_totals, taxable_so_far,
+  Basis, Paycheck, Worker, YearToDate, is_offered, lacks_table_on, names_another_year,
+  omits_first_period, omits_totals, taxable_so_far,
 }
 
 // A sender's address can be forged, so a reply is at most this many times the size of its question.
@@ -64,7 +63,7 @@ BonusQuestion is Json { null_is_none = false }
 
 type Answer =
   | ok(Figures)
-  | bad_request(Mistake)
+  | bad_request(Explanation)
   | no_table(NoTable)
   | out_of_reach
   | too_short(Padding)
@@ -72,7 +71,7 @@ type Answer =
 Answer is Json { tag = :member("status") }
 
 data Figures { paycheck: Flat<Paycheck>, is_least: Bool? = none }
-data Mistake { message: Text }
+data Explanation { message: Text }
 data Padding { pad_to: Int }
 data Reply is Json { id: Int, answer: Flat<Answer> }
 
@@ -108,7 +107,7 @@ fn encode(id: Int, take answer: Answer) -> Text { json.encode(Reply { id, answer
 
 fn answer_or_refuse(tables: Tables, datagram: [u8]) -> Answer {
   question = json.decode_strict<Question>(datagram) catch mistake {
-    return :bad_request(Mistake { message: mistake.public_message() })
+    return :bad_request(Explanation { message: mistake.public_message() })
   }
 
   answer_to(tables, question)
@@ -181,10 +180,7 @@ fn answer_to(tables: Tables, question: Question) -> Answer {
   proof a_table_rules_its_own_days(tables, case.payday.date)
   Answer.ok(figures(tables, question)) catch e {
     match e {
-      BadPeriod(mistake) => :bad_request(Mistake { message: mistake.message() })
-      NotOffered(wanted) => :bad_request(Mistake { message: wanted.message() })
-      OtherYear(totals) => :bad_request(Mistake { message: totals.message() })
-      Unstated(field) => :bad_request(Mistake { message: field.message })
+      Mistake(mistake) => :bad_request(Explanation { message: mistake.message() })
       NoTable(missing) => :no_table(missing)
       OutOfReach(_) => :out_of_reach
     }

@@ -35,7 +35,7 @@ test "no kind of reply is answered, even if it's padded" (id: Int, message: Text
   found = figures(sample_tables(), json.decode_strict<Question>(valid_question))
   answer = each(
     Answer.ok(found),
-    Answer.bad_request(Mistake { message: message + `","ask":"` }),
+    Answer.bad_request(Explanation { message: message + `","ask":"` }),
     Answer.no_table(NoTable { date: samples.day("2028-01-01") }),
     Answer.out_of_reach,
     Answer.too_short(Padding { pad_to: 1200 }),

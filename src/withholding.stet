@@ -5,13 +5,13 @@
 // After a midyear change, each period owes its share under its own table.
 import json { Json }
 import time { Date }
-import ./allowances { Choices, max_name_size }
+import ./allowances { Choices }
 import ./bonus as bonuses { BonusSteps, bonus_owes }
 import ./calendar {
-  BadPeriod, Frequency, Payday, Period, Periods, current_period, first_covered, has_valid_periods,
-  period_end,
+  Frequency, Payday, Period, Periods, current_period, first_covered, has_valid_periods, period_end,
 }
 import ./deductions { Deducted, Deductions, pension_due, pension_rises_no_faster_than_pay }
+import ./mistakes { Mistake }
 import ./money { Cents, max_cents, max_income, rounded, rounding_keeps_order }
 import ./tables { NoTable, RateTable, Tables, table_for, tables_begin_on_different_days }
 import ./yearly { YearlySteps, yearly_tax, yearly_tax_never_falls }
@@ -44,42 +44,12 @@ pub data NewTotals is Json {
   year: Int,
 }
 
-// The totals say that they aren't for the payday's year.
-pub data OtherYear {}
-
-pub fn OtherYear.message(self) -> Text {
-  `"year_to_date.year": must be the date's year, since totals start again from 0 on 1 January`
-}
-
 // How one worker differs from the others.
 pub data Worker { allowances: Choices = Map(), deductions: Deductions? = none }
 
 pub Worker is Json { null_is_none = false }
 
 pub fn Worker.to_deduct(self) -> Deductions { @deductions else Deductions {} }
-
-// What a worker asked for, and the tables don't have.
-pub type NotOffered = allowance(Text) | pension
-
-pub fn NotOffered.message(self) -> Text {
-  match self {
-    :allowance(name) => {
-      // A name that's too long for any table could make a reply too long for a datagram.
-      shown = name.first_bytes(max_name_size)
-      ending = if shown.size < name.size { "..." } else { "" }
-      "\"allowances.{shown}{ending}\": isn't in any table"
-    }
-    :pension => `"deductions.pension_rate": must be 0, since the payday's table has no pension`
-  }
-}
-
-// What a terminal left out, where a guess could take the wrong amount.
-pub table Unstated | message: Str {
-  pay_to_come      | `"pay_to_come": is needed for a bonus with no pay. Send this period's pay that's on a later check, or 0. If the worker hasn't started by this period, send one period's expected pay, and the bonus's own period as first_period`
-  first_period     | `"first_period": is needed with no pay so far. Send the period that the worker started in, or 1 if it was before this year`
-  pension_total    | `"year_to_date.pension": is needed with deductions. Send the sum that was taken so far, or 0`
-  before_tax_total | `"year_to_date.before_tax": is needed with deductions. Send the sum that was taken so far, or 0`
-}
 
 // A run of periods that one table applies to.
 pub data Term { rates: RateTable, periods: Period }
@@ -158,29 +128,39 @@ pub fn Basis.new(
 
   claim if succeeds { identical(result.worker, worker) }
 
-  claim if fails BadPeriod(_) { not has_valid_periods(payday) }
-  claim if fails NotOffered(_) { not is_offered(tables, payday, worker) }
-  claim if fails OtherYear(_) { names_another_year(so_far, payday) }
-  claim if fails Unstated(_) { not is_complete }
+  claim if fails Mistake(mistake) {
+    match mistake {
+      :other_year => names_another_year(so_far, payday)
+      :missing_pension_total | :missing_before_tax_total => omits_totals(worker, so_far)
+      :after_last_period(_) | :far_from_date | :before_first_period => not has_valid_periods(payday)
+      :unknown_allowance(_) | :pension_not_offered => not is_offered(tables, payday, worker)
+      :missing_pay_to_come => to_come is none
+      :missing_first_period => omits_first_period(payday, so_far)
+    }
+  }
+
   claim if fails NoTable(missing) { lacks_table_on(tables, payday, missing.date) }
 
   year = payday.date.year
-  if so_far.year is some(stated) and stated != year { fail OtherYear {} }
+  if so_far.year is some(stated) and stated != year { fail Mistake.other_year }
   if worker.deductions is not none {
-    if so_far.pension is none { fail Unstated.pension_total }
-    if so_far.before_tax is none { fail Unstated.before_tax_total }
+    if so_far.pension is none { fail Mistake.missing_pension_total }
+    if so_far.before_tax is none { fail Mistake.missing_before_tax_total }
   }
 
   rates = tables.in_force(payday.date)
   periods = payday.periods()
   for name, _ in worker.allowances {
-    if not tables.has_allowance(name) { fail NotOffered.allowance(name) }
+    if not tables.has_allowance(name) { fail Mistake.unknown_allowance(name) }
   }
 
-  if worker.to_deduct().pension_rate > 0 and rates.pension is none { fail NotOffered.pension }
-  pay_to_come = to_come else fail Unstated.pay_to_come
+  if worker.to_deduct().pension_rate > 0 and rates.pension is none {
+    fail Mistake.pension_not_offered
+  }
+
+  pay_to_come = to_come else fail Mistake.missing_pay_to_come
   if payday.first_period is none and periods.current > 1 and so_far.pay == 0 {
-    fail Unstated.first_period
+    fail Mistake.missing_first_period
   }
 
   var terms = List<Term>()
