@@ -2,7 +2,8 @@ import ./calendar { Frequency, Payday }
 import ./deductions { Deductions }
 import ./samples { day, sample_tables, tables_with }
 import ./tables { Tables }
-import ./withholding { Worker, YearToDate }
+import ./totals { YearToDate }
+import ./worker { Worker }
 
 fn basis_on(tables: Tables, date: Str, frequency: Frequency = :monthly, pay: Cents = 0) -> Basis {
   Basis(

@@ -1,17 +1,18 @@
 // The README's calculation, from the tables and a question alone. It's only for claims, and goes
 // period by period, so that it doesn't depend on how the code groups periods into terms.
 import ./allowances { Choices }
-import ./bonus as bonuses { bonus_owes }
+import ./bonus { bonus_owes }
 import ./calendar { Frequency, Payday, current_period, first_covered, has_valid_periods }
 import ./deductions { pension_due }
 import ./gross_up { Unknown, take_home_from }
 import ./money { rounded }
 import ./tables { RateTable, Tables, table_for }
+import ./totals { YearToDate, taxable_so_far }
 import ./withholding {
-  Basis, Paycheck, Term, Worker, YearToDate, bonus_beside_owes, collected, has_every_table,
-  is_basis_for, pay_owes, period_table, projected, repeated, table_of_each_period, tax_over_periods,
-  taxable_so_far, taxable_part, pension_part, pay_charges,
+  Basis, Paycheck, Term, bonus_beside_owes, collected, has_every_table, is_basis_for, pay_owes,
+  period_table, projected, repeated, table_of_each_period, tax_over_periods, taxable_part,
 }
+import ./worker { Worker }
 import ./yearly { yearly_tax }
 
 // One worker's payday, apart from the amounts that are paid on it.

@@ -10,56 +10,16 @@ import ./law {
 }
 import ./mistakes { Mistake }
 import ./money { Cents }
+import ./question { BonusQuestion, PayQuestion, Question, WithholdingQuestion }
 import ./tables { NoTable, Tables, a_table_rules_its_own_days, days_under_one_table_share_it }
+import ./totals { YearToDate, taxable_so_far }
 import ./withholding {
-  Basis, Paycheck, Worker, YearToDate, is_offered, lacks_table_on, names_another_year,
-  omits_first_period, omits_totals, taxable_so_far,
+  Basis, Paycheck, is_offered, lacks_table_on, names_another_year, omits_first_period, omits_totals,
 }
 
 // A sender's address can be forged, so a reply is at most this many times the size of its question.
 // That's the limit that QUIC sets, and as there, a caller pads what it sends to get more.
 const max_growth = 3
-
-type Question =
-  | withholding(WithholdingQuestion)
-  | gross_pay(PayQuestion)
-  | gross_bonus(BonusQuestion)
-
-Question is Json { tag = :member("ask") }
-
-data WithholdingQuestion {
-  id: Int,
-  payday: Flat<Payday>,
-  year_to_date: YearToDate,
-  pay: Cents,
-  bonus: Cents = 0,
-  pay_to_come: Cents? = none,
-  worker: Flat<Worker>,
-}
-
-WithholdingQuestion is Json { null_is_none = false }
-
-data PayQuestion {
-  id: Int,
-  payday: Flat<Payday>,
-  year_to_date: YearToDate,
-  take_home: Cents,
-  round_to: Step = 1,
-  worker: Flat<Worker>,
-}
-
-data BonusQuestion {
-  id: Int,
-  payday: Flat<Payday>,
-  year_to_date: YearToDate,
-  pay: Cents,
-  take_home: Cents,
-  round_to: Step = 1,
-  pay_to_come: Cents? = none,
-  worker: Flat<Worker>,
-}
-
-BonusQuestion is Json { null_is_none = false }
 
 type Answer =
   | ok(Figures)

@@ -10,46 +10,13 @@ import ./bonus as bonuses { BonusSteps, bonus_owes }
 import ./calendar {
   Frequency, Payday, Period, Periods, current_period, first_covered, has_valid_periods, period_end,
 }
-import ./deductions { Deducted, Deductions, pension_due, pension_rises_no_faster_than_pay }
+import ./deductions { Deducted, pension_due, pension_rises_no_faster_than_pay }
 import ./mistakes { Mistake }
 import ./money { Cents, max_cents, max_income, rounded, rounding_keeps_order }
 import ./tables { NoTable, RateTable, Tables, table_for, tables_begin_on_different_days }
+import ./totals { NewTotals, YearToDate, taxable_so_far }
+import ./worker { Worker }
 import ./yearly { YearlySteps, yearly_tax, yearly_tax_never_falls }
-
-// The totals before this paycheck. `pay` and `pay_tax` leave out bonuses and their tax. `pay` is
-// gross, and `pension` and `before_tax` are what was deducted from it untaxed. Totals with no
-// `year` are trusted to be this year's.
-pub data YearToDate {
-  pay: Cents,
-  pay_tax: Cents,
-  bonus: Cents,
-  pension: Cents? = none,
-  before_tax: Cents? = none,
-  year: Int? = none,
-}
-  where pay_tax + (pension else 0) + (before_tax else 0) <= pay,
-    "can't have more pay_tax, pension and before_tax, together, than pay"
-
-pub YearToDate is Json { null_is_none = false }
-
-fn YearToDate.taxable_pay(self) -> Cents { @pay - (@pension else 0) - (@before_tax else 0) }
-
-// The totals with this paycheck, which can be more than a question may send.
-pub data NewTotals is Json {
-  pay: Int,
-  pay_tax: Int,
-  bonus: Int,
-  pension: Int,
-  before_tax: Int,
-  year: Int,
-}
-
-// How one worker differs from the others.
-pub data Worker { allowances: Choices = Map(), deductions: Deductions? = none }
-
-pub Worker is Json { null_is_none = false }
-
-pub fn Worker.to_deduct(self) -> Deductions { @deductions else Deductions {} }
 
 // A run of periods that one table applies to.
 pub data Term { rates: RateTable, periods: Period }
@@ -394,10 +361,6 @@ pub spec fn is_basis_for(basis: Basis, tables: Tables, payday: Payday, so_far: Y
     and every period in first..=current {
       period_table(tables, payday, period) == counted[period - first]
     }
-}
-
-pub spec fn taxable_so_far(so_far: YearToDate) -> Int {
-  so_far.pay - ((so_far.pension else 0) + (so_far.before_tax else 0))
 }
 
 pub spec fn pension_part(basis: Basis, pay: Int) -> Int {

@@ -1,5 +1,4 @@
 import ./samples { day, sample_tables, tables_with }
-import ./tables { NoTable }
 
 fn monthly(date: Str, pay: Cents = 0, pay_tax: Cents = 0, first_period: Period = 1) -> Basis {
   payday = Payday { date: day(date), frequency: :monthly, first_period }
