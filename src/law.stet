@@ -7,10 +7,11 @@ import ./deductions { pension_due }
 import ./gross_up { Unknown, take_home_from }
 import ./money { rounded }
 import ./tables { RateTable, Tables, table_for }
+import ./terms { Term, has_every_table, period_table, repeated, table_of_each_period }
 import ./totals { YearToDate, taxable_so_far }
 import ./withholding {
-  Basis, Paycheck, Term, bonus_beside_owes, collected, has_every_table, is_basis_for, pay_owes,
-  period_table, projected, repeated, table_of_each_period, tax_over_periods, taxable_part,
+  Basis, Paycheck, bonus_beside_owes, collected, is_basis_for, pay_owes, projected,
+  tax_over_periods, taxable_part,
 }
 import ./worker { Worker }
 import ./yearly { yearly_tax }

@@ -12,9 +12,10 @@ import ./mistakes { Mistake }
 import ./money { Cents }
 import ./question { BonusQuestion, PayQuestion, Question, WithholdingQuestion }
 import ./tables { NoTable, Tables, a_table_rules_its_own_days, days_under_one_table_share_it }
+import ./terms { lacks_table_on }
 import ./totals { YearToDate, taxable_so_far }
 import ./withholding {
-  Basis, Paycheck, is_offered, lacks_table_on, names_another_year, omits_first_period, omits_totals,
+  Basis, Paycheck, is_offered, names_another_year, omits_first_period, omits_totals,
 }
 
 // A sender's address can be forged, so a reply is at most this many times the size of its question.

@@ -8,18 +8,16 @@ import time { Date }
 import ./allowances { Choices }
 import ./bonus as bonuses { BonusSteps, bonus_owes }
 import ./calendar {
-  Frequency, Payday, Period, Periods, current_period, first_covered, has_valid_periods, period_end,
+  Frequency, Payday, Period, Periods, current_period, first_covered, has_valid_periods,
 }
 import ./deductions { Deducted, pension_due, pension_rises_no_faster_than_pay }
 import ./mistakes { Mistake }
 import ./money { Cents, max_cents, max_income, rounded, rounding_keeps_order }
-import ./tables { NoTable, RateTable, Tables, table_for, tables_begin_on_different_days }
+import ./tables { NoTable, RateTable, Tables, table_for }
+import ./terms { Term, are_terms_for, has_every_table, lacks_table_on, terms_for }
 import ./totals { NewTotals, YearToDate, taxable_so_far }
 import ./worker { Worker }
 import ./yearly { YearlySteps, yearly_tax, yearly_tax_never_falls }
-
-// A run of periods that one table applies to.
-pub data Term { rates: RateTable, periods: Period }
 
 // All that a paycheck's tax depends on, apart from the paycheck's own amounts. `rates` is the
 // table in force on the payday, and `pay_to_come` is this period's pay that's on a later check, or
@@ -130,41 +128,8 @@ pub fn Basis.new(
     fail Mistake.missing_first_period
   }
 
-  var terms = List<Term>()
-  for period in periods.first..periods.current {
-    // The terms so far hold each period before this one, once, under its own table.
-    invariant every term in terms { tables.tables.has(term.rates) }
-    invariant terms.sum(term => term.periods) == period - periods.first
-    invariant table_of_each_period(terms).size == period - periods.first
-    invariant every earlier in periods.first..period {
-      period_table(tables, payday, earlier) == table_of_each_period(terms)[earlier - periods.first]
-    }
-
-    proof tables_begin_on_different_days(tables)
-    add_period(edit terms, tables.applying_to(payday.end_of(period), payday.date))
-  }
-
-  // A table's first day is enough to tell it from the others.
-  proof tables_begin_on_different_days(tables)
-  add_period(edit terms, rates)
+  terms = terms_for(tables, payday, periods, rates)
   Basis { year, frequency: payday.frequency, periods, rates, terms, so_far, pay_to_come, worker }
-}
-
-fn add_period(edit terms: List<Term>, rates: RateTable) {
-  proved require every term in terms {
-    if term.rates.from == rates.from { term.rates == rates }
-  }
-
-  proved require terms.sum(term => term.periods) < 53
-  claim never panics
-  claim terms.sum(term => term.periods) == (old terms).sum(term => term.periods) + 1
-  claim table_of_each_period(terms) == table_of_each_period(old terms) + [rates]
-
-  if edit terms.last() is some(term) and term.rates.from == rates.from {
-    term.periods += 1
-  } else {
-    terms.push(Term { rates, periods: 1 })
-  }
 }
 
 // How one check's pay is divided before it's taxed.
@@ -312,55 +277,14 @@ pub spec fn is_offered(tables: Tables, payday: Payday, worker: Worker) -> Bool {
     }
 }
 
-// The period that's being paid goes by its payday, and an earlier one by its last day.
-pub spec fn deciding_day(payday: Payday, period: Int) -> Date {
-  if period == current_period(payday) { payday.date } else { period_end(payday, period) }
-}
-
-pub spec fn period_table(tables: Tables, payday: Payday, period: Int) -> RateTable? {
-  table_for(tables.tables, deciding_day(payday, period), payday.date)
-}
-
-pub spec fn has_every_table(tables: Tables, payday: Payday) -> Bool {
-  every period in first_covered(payday)..=current_period(payday) {
-    period_table(tables, payday, period) is not none
-  }
-}
-
-// `date` is one that this payday needs a table for, and it has none.
-pub spec fn lacks_table_on(tables: Tables, payday: Payday, date: Date) -> Bool {
-  is_needed = date == payday.date or any period in first_covered(payday)..current_period(payday) {
-    date == period_end(payday, period)
-  }
-
-  is_needed and table_for(tables.tables, date, payday.date) is none
-}
-
-pub spec fn repeated(rates: RateTable, count: Int) -> [RateTable] {
-  if count <= 0 { [] } else { repeated(rates, count - 1) + [rates] }
-}
-
-// The terms written out, with one table for each period.
-pub spec fn table_of_each_period(terms: [Term]) -> [RateTable] {
-  last = terms.last() else return []
-  table_of_each_period(terms[..terms.size - 1]) + repeated(last.rates, last.periods)
-}
-
-// Each period that the totals cover is counted once, in order, and under its own table.
 pub spec fn is_basis_for(basis: Basis, tables: Tables, payday: Payday, so_far: YearToDate) -> Bool {
-  first = first_covered(payday)
-  current = current_period(payday)
-  counted = table_of_each_period(basis.terms)
   basis.year == payday.date.year
     and basis.frequency == payday.frequency
     and basis.so_far == so_far
-    and basis.periods.first == first
-    and basis.periods.current == current
+    and basis.periods.first == first_covered(payday)
+    and basis.periods.current == current_period(payday)
     and table_for(tables.tables, payday.date, payday.date) == basis.rates
-    and counted.size == current - first + 1
-    and every period in first..=current {
-      period_table(tables, payday, period) == counted[period - first]
-    }
+    and are_terms_for(basis.terms, tables, payday)
 }
 
 pub spec fn pension_part(basis: Basis, pay: Int) -> Int {
