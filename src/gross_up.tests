@@ -1,12 +1,12 @@
 import ./calendar { Frequency, Payday }
 import ./deductions { Deductions }
-import ./samples { day, sample_tables, tables_with }
+import ./samples { basis_for, day, sample_tables, tables_with }
 import ./tables { Tables }
 import ./totals { YearToDate }
 import ./worker { Worker }
 
 fn basis_on(tables: Tables, date: Str, frequency: Frequency = :monthly, pay: Cents = 0) -> Basis {
-  Basis(
+  basis_for(
     tables,
     Payday { date: day(date), frequency, first_period: 1 },
     YearToDate { pay, pay_tax: 0, bonus: 0 },
@@ -16,7 +16,7 @@ fn basis_on(tables: Tables, date: Str, frequency: Frequency = :monthly, pay: Cen
 // Drawn totals can name any year, and only the payday's is accepted.
 fn september_basis(frequency: Frequency, so_far: YearToDate) -> Basis {
   payday = Payday { date: day("2027-09-30"), frequency, first_period: 1 }
-  Basis(sample_tables(), payday, YearToDate { ..so_far, year: 2027 })
+  basis_for(sample_tables(), payday, YearToDate { ..so_far, year: 2027 })
 }
 
 fn least(gross: Cents) -> Solution { Solution { gross, is_least: true } }
@@ -125,7 +125,7 @@ test "the least figure is found with any fixed deductions, and a pension of up t
   pension = 10 * Int(earlier)
   so_far = YearToDate { pay: 4_000_000, pay_tax: 500_000, bonus: 0, pension, before_tax: 0 }
   payday = Payday { date: day("2027-09-30"), frequency: :monthly }
-  basis = Basis(sample_tables(), payday, so_far, worker: worker)
+  basis = basis_for(sample_tables(), payday, so_far, worker)
   promised = Cents.of(unknown.paycheck(basis, gross).take_home) else return
   solution = solve(basis, unknown, promised)
   expect solution.is_least and solution.gross <= gross

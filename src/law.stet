@@ -2,16 +2,17 @@
 // period by period, so that it doesn't depend on how the code groups periods into terms.
 import ./allowances { Choices }
 import ./bonus { bonus_owes }
-import ./calendar { Frequency, Payday, current_period, first_covered, has_valid_periods }
+import ./calendar { Frequency, Payday, current_period, first_covered }
 import ./deductions { pension_due }
 import ./gross_up { Unknown, take_home_from }
-import ./money { rounded }
+import ./money { Cents, rounded }
+import ./question { Question }
 import ./tables { RateTable, Tables, table_for }
-import ./terms { Term, has_every_table, period_table, repeated, table_of_each_period }
+import ./terms { Term, are_terms_for, period_table, repeated, table_of_each_period }
 import ./totals { YearToDate, taxable_so_far }
 import ./withholding {
-  Basis, Paycheck, bonus_beside_owes, collected, is_basis_for, pay_owes, projected,
-  tax_over_periods, taxable_part,
+  Basis, Paycheck, bonus_beside_owes, collected, pay_owes, projected, tax_over_periods,
+  taxable_part,
 }
 import ./worker { Worker }
 import ./yearly { yearly_tax }
@@ -25,8 +26,22 @@ pub spec data Case {
   worker: Worker,
 }
 
-pub spec fn is_answerable(case: Case) -> Bool {
-  has_valid_periods(case.payday) and has_every_table(case.tables, case.payday)
+pub spec fn case_of(tables: Tables, question: Question) -> Case {
+  (payday, so_far, worker) = match question {
+    :withholding(asked) => (asked.payday.value, asked.year_to_date, asked.worker.value)
+    :gross_pay(asked) => (asked.payday.value, asked.year_to_date, asked.worker.value)
+    :gross_bonus(asked) => (asked.payday.value, asked.year_to_date, asked.worker.value)
+  }
+
+  Case { tables, payday, so_far, pay_to_come: stated_pay_to_come(question) else 0, worker }
+}
+
+pub spec fn stated_pay_to_come(question: Question) -> Cents? {
+  match question {
+    :withholding(asked) => asked.pay_to_come
+    :gross_pay(_) => none
+    :gross_bonus(asked) => asked.pay_to_come
+  }
 }
 
 spec fn periods_in_year(frequency: Frequency) -> Int {
@@ -48,7 +63,7 @@ spec fn payday_table(case: Case) -> RateTable? {
   table_for(case.tables.tables, case.payday.date, case.payday.date)
 }
 
-// From here on, a missing table counts as 0. An answerable case has none missing.
+// From here on, a missing table counts as 0. A question that gets figures has none missing.
 spec fn pension(case: Case, pay: Int) -> Int {
   rates = payday_table(case) else return 0
   rule = rates.pension else return 0
@@ -139,7 +154,13 @@ spec fn reports_deductions(case: Case, paycheck: Paycheck) -> Bool {
 }
 
 pub spec fn is_made_for(basis: Basis, case: Case) -> Bool {
-  is_basis_for(basis, case.tables, case.payday, case.so_far)
+  basis.year == case.payday.date.year
+    and basis.frequency == case.payday.frequency
+    and basis.periods.first == first_covered(case.payday)
+    and basis.periods.current == current_period(case.payday)
+    and payday_table(case) == basis.rates
+    and are_terms_for(basis.terms, case.tables, case.payday)
+    and basis.so_far == case.so_far
     and basis.pay_to_come == case.pay_to_come
     and identical(basis.worker, case.worker)
 }

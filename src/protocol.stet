@@ -2,21 +2,20 @@
 import format { Flat }
 import json { Json }
 import time { Date }
-import ./calendar { Payday, current_period, first_covered, has_valid_periods, period_holding }
+import ./calendar { Payday, current_period, first_covered, period_holding }
 import ./gross_up { OutOfReach, Step, Unknown }
 import ./law {
-  Case, basis_follows_the_law, is_answerable, is_lawful, leaves, search_follows_the_law,
-  taxable_pay,
+  Case, basis_follows_the_law, case_of, is_lawful, leaves, search_follows_the_law,
+  stated_pay_to_come, taxable_pay,
 }
 import ./mistakes { Mistake }
 import ./money { Cents }
 import ./question { BonusQuestion, PayQuestion, Question, WithholdingQuestion }
+import ./refusals { accept, is_answerable, is_valid, names_another_year }
 import ./tables { NoTable, Tables, a_table_rules_its_own_days, days_under_one_table_share_it }
 import ./terms { lacks_table_on }
 import ./totals { YearToDate, taxable_so_far }
-import ./withholding {
-  Basis, Paycheck, is_offered, names_another_year, omits_first_period, omits_totals,
-}
+import ./withholding { Basis, Paycheck }
 
 // A sender's address can be forged, so a reply is at most this many times the size of its question.
 // That's the limit that QUIC sets, and as there, a caller pads what it sends to get more.
@@ -117,21 +116,14 @@ fn answer_to(tables: Tables, question: Question) -> Answer {
 
   // A valid question on covered dates gets figures, unless its promise is out of reach. No other
   // does.
-  spec is_complete = not omits_pay_to_come(question)
-    and not omits_first_period(case.payday, case.so_far)
-    and not omits_totals(case.worker, case.so_far)
-  spec is_valid = has_valid_periods(case.payday)
-    and is_complete
-    and is_offered(tables, case.payday, case.worker)
-    and not names_another_year(case.so_far, case.payday)
-  claim (result is :ok(_) | :out_of_reach) == (is_answerable(case) and is_valid)
+  claim (result is :ok(_) | :out_of_reach) == is_answerable(tables, question)
   claim if result is :out_of_reach {
     goal_of(question) is some(goal) and is_out_of_reach(case, goal)
   }
 
   // A refusal gives a true reason.
   claim if result is :no_table(missing) { lacks_table_on(tables, case.payday, missing.date) }
-  claim if result is :bad_request(_) { not is_valid }
+  claim if result is :bad_request(_) { not is_valid(tables, question) }
   claim result is not :too_short(_)
 
   // No question is lost to an overflow, or to a search that never ends.
@@ -164,64 +156,24 @@ fn figures(tables: Tables, question: Question) -> Figures {
     goal_of(question) is some(goal) and is_out_of_reach(case, goal)
   }
 
+  basis = accept(tables, question)
+  proof basis_follows_the_law(basis, case)
   match question {
-    :withholding(asked) => {
-      to_come = pay_to_come(asked.pay_to_come, is_needed: asked.pay == 0 and asked.bonus > 0)
-      basis = Basis(tables, asked.payday.value, asked.year_to_date, to_come, asked.worker.value)
-      proof basis_follows_the_law(basis, case)
-      Figures { paycheck: Flat(basis.paycheck(asked.pay, asked.bonus)) }
-    }
+    :withholding(asked) => Figures { paycheck: Flat(basis.paycheck(asked.pay, asked.bonus)) }
     :gross_pay(asked) => {
-      basis = Basis(tables, asked.payday.value, asked.year_to_date, worker: asked.worker.value)
-      proof basis_follows_the_law(basis, case)
       proof search_follows_the_law(basis, case, :pay)
       work_backward(basis, :pay, asked.take_home, asked.round_to)
     }
     :gross_bonus(asked) => {
-      to_come = pay_to_come(asked.pay_to_come, is_needed: asked.pay == 0)
-      basis = Basis(tables, asked.payday.value, asked.year_to_date, to_come, asked.worker.value)
-      proof basis_follows_the_law(basis, case)
       proof search_follows_the_law(basis, case, :bonus(asked.pay))
       work_backward(basis, :bonus(asked.pay), asked.take_home, asked.round_to)
     }
   }
 }
 
-// A bonus on its own check doesn't show whether its period's pay is still to come, so there it has
-// no default.
-fn pay_to_come(sent: Cents?, is_needed: Bool) -> Cents? {
-  if sent is none and not is_needed { 0 } else { sent }
-}
-
 fn work_backward(basis: Basis, unknown: Unknown, promised: Cents, step: Step) -> Figures {
   solution = gross_up.solve(basis, unknown, promised, step)
   Figures { paycheck: Flat(unknown.paycheck(basis, solution.gross)), is_least: solution.is_least }
-}
-
-spec fn case_of(tables: Tables, question: Question) -> Case {
-  (payday, so_far, worker) = match question {
-    :withholding(asked) => (asked.payday.value, asked.year_to_date, asked.worker.value)
-    :gross_pay(asked) => (asked.payday.value, asked.year_to_date, asked.worker.value)
-    :gross_bonus(asked) => (asked.payday.value, asked.year_to_date, asked.worker.value)
-  }
-
-  Case { tables, payday, so_far, pay_to_come: stated_pay_to_come(question) else 0, worker }
-}
-
-spec fn stated_pay_to_come(question: Question) -> Cents? {
-  match question {
-    :withholding(asked) => asked.pay_to_come
-    :gross_pay(_) => none
-    :gross_bonus(asked) => asked.pay_to_come
-  }
-}
-
-spec fn omits_pay_to_come(question: Question) -> Bool {
-  stated_pay_to_come(question) is none and match question {
-    :withholding(asked) => asked.pay == 0 and asked.bonus > 0
-    :gross_pay(_) => false
-    :gross_bonus(asked) => asked.pay == 0
-  }
 }
 
 spec fn fits_question(question: Question, found: Figures) -> Bool {

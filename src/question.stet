@@ -47,3 +47,27 @@ pub data BonusQuestion {
 }
 
 pub BonusQuestion is Json { null_is_none = false }
+
+pub fn Question.payday(self) -> read Payday {
+  match self {
+    :withholding(asked) => asked.payday.value
+    :gross_pay(asked) => asked.payday.value
+    :gross_bonus(asked) => asked.payday.value
+  }
+}
+
+pub fn Question.so_far(self) -> read YearToDate {
+  match self {
+    :withholding(asked) => asked.year_to_date
+    :gross_pay(asked) => asked.year_to_date
+    :gross_bonus(asked) => asked.year_to_date
+  }
+}
+
+pub fn Question.worker(self) -> read Worker {
+  match self {
+    :withholding(asked) => asked.worker.value
+    :gross_pay(asked) => asked.worker.value
+    :gross_bonus(asked) => asked.worker.value
+  }
+}

@@ -1,7 +1,14 @@
 // Helpers for the tests of several modules.
+import format { Flat }
 import json
 import time { Date }
+import ./calendar { Payday }
+import ./question { WithholdingQuestion }
+import ./refusals { accept }
 import ./tables { Tables }
+import ./totals { YearToDate }
+import ./withholding { Basis }
+import ./worker { Worker }
 
 pub const sample_json: [u8] = embed "../tables.json"
 
@@ -13,4 +20,22 @@ pub fn sample_tables() -> Tables { json.decode_strict<Tables>(sample_json) }
 pub fn tables_with(before: Str, after: Str) -> Tables {
   expect sample_json.contains(before)
   json.decode_strict<Tables>(sample_json.replace(before, after))
+}
+
+// The basis of a question about this payday, which has to pass the same checks as any other.
+pub fn basis_for(
+  tables: Tables,
+  payday: Payday,
+  so_far: YearToDate,
+  worker: Worker = Worker {},
+) -> Basis {
+  asked = WithholdingQuestion {
+    id: 1,
+    payday: Flat(payday),
+    year_to_date: so_far,
+    pay: 0,
+    worker: Flat(worker),
+  }
+
+  accept(tables, :withholding(asked))
 }

@@ -7,14 +7,11 @@ import json { Json }
 import time { Date }
 import ./allowances { Choices }
 import ./bonus as bonuses { BonusSteps, bonus_owes }
-import ./calendar {
-  Frequency, Payday, Period, Periods, current_period, first_covered, has_valid_periods,
-}
+import ./calendar { Frequency, Payday, Period, Periods }
 import ./deductions { Deducted, pension_due, pension_rises_no_faster_than_pay }
-import ./mistakes { Mistake }
 import ./money { Cents, max_cents, max_income, rounded, rounding_keeps_order }
-import ./tables { NoTable, RateTable, Tables, table_for }
-import ./terms { Term, are_terms_for, has_every_table, lacks_table_on, terms_for }
+import ./tables { RateTable }
+import ./terms { Term }
 import ./totals { NewTotals, YearToDate, taxable_so_far }
 import ./worker { Worker }
 import ./yearly { YearlySteps, yearly_tax, yearly_tax_never_falls }
@@ -62,73 +59,18 @@ pub data Paycheck is Json {
   bonus_steps: BonusSteps?,
 }
 
-// `to_come` is none if the pay to come is needed and wasn't given. Another year's totals and a
-// missing total are refused first, like a malformed field. Anything else that's unstated or isn't
-// offered ranks with a wrong period: after a payday with no table, and before an earlier period
-// with none.
 pub fn Basis.new(
-  tables: Tables,
   payday: Payday,
+  periods: Periods,
+  rates: RateTable,
+  take terms: List<Term>,
   so_far: YearToDate,
-  to_come: Cents? = 0,
-  worker: Worker = Worker {},
+  pay_to_come: Cents,
+  worker: Worker,
 ) -> Basis {
-  claim if succeeds {
-    tables.tables.has(result.rates) and result.rates.from <= payday.date <= result.rates.through
-  }
-
-  claim never panics
-
-  spec is_complete = to_come is not none
-    and not omits_first_period(payday, so_far)
-    and not omits_totals(worker, so_far)
-  spec is_valid = has_valid_periods(payday)
-    and is_complete
-    and is_offered(tables, payday, worker)
-    and not names_another_year(so_far, payday)
-  claim succeeds == (is_valid and has_every_table(tables, payday))
-  claim if succeeds {
-    is_basis_for(result, tables, payday, so_far) and to_come == result.pay_to_come
-  }
-
-  claim if succeeds { identical(result.worker, worker) }
-
-  claim if fails Mistake(mistake) {
-    match mistake {
-      :other_year => names_another_year(so_far, payday)
-      :missing_pension_total | :missing_before_tax_total => omits_totals(worker, so_far)
-      :after_last_period(_) | :far_from_date | :before_first_period => not has_valid_periods(payday)
-      :unknown_allowance(_) | :pension_not_offered => not is_offered(tables, payday, worker)
-      :missing_pay_to_come => to_come is none
-      :missing_first_period => omits_first_period(payday, so_far)
-    }
-  }
-
-  claim if fails NoTable(missing) { lacks_table_on(tables, payday, missing.date) }
+  proved require terms.sum(term => term.periods) == periods.count()
 
   year = payday.date.year
-  if so_far.year is some(stated) and stated != year { fail Mistake.other_year }
-  if worker.deductions is not none {
-    if so_far.pension is none { fail Mistake.missing_pension_total }
-    if so_far.before_tax is none { fail Mistake.missing_before_tax_total }
-  }
-
-  rates = tables.in_force(payday.date)
-  periods = payday.periods()
-  for name, _ in worker.allowances {
-    if not tables.has_allowance(name) { fail Mistake.unknown_allowance(name) }
-  }
-
-  if worker.to_deduct().pension_rate > 0 and rates.pension is none {
-    fail Mistake.pension_not_offered
-  }
-
-  pay_to_come = to_come else fail Mistake.missing_pay_to_come
-  if payday.first_period is none and periods.current > 1 and so_far.pay == 0 {
-    fail Mistake.missing_first_period
-  }
-
-  terms = terms_for(tables, payday, periods, rates)
   Basis { year, frequency: payday.frequency, periods, rates, terms, so_far, pay_to_come, worker }
 }
 
@@ -251,40 +193,6 @@ pub fn Basis.paycheck(self, pay: Cents, bonus: Cents = 0) -> Paycheck {
     pay_steps,
     bonus_steps,
   }
-}
-
-// A worker with no pay so far may have just started, or may have gone unpaid since January.
-pub spec fn omits_first_period(payday: Payday, so_far: YearToDate) -> Bool {
-  payday.first_period is none and current_period(payday) > 1 and so_far.pay == 0
-}
-
-pub spec fn omits_totals(worker: Worker, so_far: YearToDate) -> Bool {
-  worker.deductions is not none and (so_far.pension is none or so_far.before_tax is none)
-}
-
-pub spec fn names_another_year(so_far: YearToDate, payday: Payday) -> Bool {
-  so_far.year is not none and so_far.year != payday.date.year
-}
-
-pub spec fn is_offered(tables: Tables, payday: Payday, worker: Worker) -> Bool {
-  has_pension = table_for(tables.tables, payday.date, payday.date) is some(in_force)
-    and in_force.pension is not none
-  (has_pension or (worker.deductions?.pension_rate else 0) == 0)
-    and every name, _ in worker.allowances {
-      any rates in tables.tables {
-        any allowance in rates.allowances { allowance.name == name }
-      }
-    }
-}
-
-pub spec fn is_basis_for(basis: Basis, tables: Tables, payday: Payday, so_far: YearToDate) -> Bool {
-  basis.year == payday.date.year
-    and basis.frequency == payday.frequency
-    and basis.so_far == so_far
-    and basis.periods.first == first_covered(payday)
-    and basis.periods.current == current_period(payday)
-    and table_for(tables.tables, payday.date, payday.date) == basis.rates
-    and are_terms_for(basis.terms, tables, payday)
 }
 
 pub spec fn pension_part(basis: Basis, pay: Int) -> Int {
