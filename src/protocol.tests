@@ -1,7 +1,10 @@
+import ./answer { figures }
 import ./calendar { Frequency }
 import ./deductions { Deductions, PensionRule }
+import ./money { Cents }
 import ./samples { sample_tables, tables_with }
-import ./tables { RateTable }
+import ./tables { NoTable, RateTable }
+import ./withholding { Paycheck }
 
 const valid_question = `{"id":7,"ask":"gross_bonus","date":"2027-09-30","frequency":"weekly","period":40,"first_period":2,"pay":100000,"take_home":250000,"year_to_date":{"pay":3800000,"pay_tax":500000,"bonus":10000}}`
 
