@@ -17,6 +17,8 @@ import ./terms { lacks_table_on }
 import ./totals { YearToDate, taxable_so_far }
 import ./withholding { Basis, Paycheck }
 
+part guarantees/bonuses, guarantees/promises, guarantees/totals
+
 pub type Answer =
   | ok(Figures)
   | bad_request(Explanation)
@@ -166,218 +168,10 @@ spec fn respects_pension_limit(case: Case, paycheck: Paycheck) -> Bool {
   }
 }
 
-// What a question that works backward is after.
-spec data Goal { unknown: Unknown, promised: Int, step: Step }
-
-spec fn goal_of(question: Question) -> Goal? {
-  match question {
-    :withholding(_) => none
-    :gross_pay(asked) => Goal { unknown: :pay, promised: asked.take_home, step: asked.round_to }
-    :gross_bonus(asked) => Goal {
-      unknown: :bonus(asked.pay),
-      promised: asked.take_home,
-      step: asked.round_to,
-    }
-  }
-}
-
-spec fn falls_short(case: Case, goal: Goal, gross: Int) -> Bool {
-  leaves(case, goal.unknown, gross) < goal.promised
-}
-
-// No multiple under `below` keeps the promise with a thousandth of itself to spare.
-spec fn none_keeps_it_easily(case: Case, goal: Goal, below: Int) -> Bool {
-  every gross in 0..below {
-    if gross % goal.step == 0 {
-      1000 * (leaves(case, goal.unknown, gross) - goal.promised) < gross
-    }
-  }
-}
-
-spec fn keeps_promise(case: Case, goal: Goal, found: Figures) -> Bool {
-  paycheck = found.paycheck.value
-  gross = if goal.unknown is :pay { paycheck.pay } else { paycheck.bonus }
-  is_least = found.is_least else return false
-  extra = paycheck.take_home - goal.promised
-  gross % goal.step == 0
-    and extra >= 0
-    and (gross == 0 or (extra < goal.step and falls_short(case, goal, gross - goal.step)))
-    and (not is_least or every lower in 0..gross {
-      if lower % goal.step == 0 { falls_short(case, goal, lower) }
-    })
-    and none_keeps_it_easily(case, goal, gross)
-}
-
-// The limit is the README's, and not the code's constant.
-spec fn is_out_of_reach(case: Case, goal: Goal) -> Bool {
-  largest = 10_000_000_000 / goal.step * goal.step
-  falls_short(case, goal, largest) and none_keeps_it_easily(case, goal, largest)
-}
-
 spec fn date_of(question: Question) -> Date {
   match question {
     :withholding(asked) => asked.payday.value.date
     :gross_pay(asked) => asked.payday.value.date
     :gross_bonus(asked) => asked.payday.value.date
   }
-}
-
-// A terminal that sends the gross back, to ask about withholding, gets the same paycheck, which
-// keeps its promise. Less than `round_to` is left over, so by default nothing is.
-pub proof fn found_pay_keeps_the_promise(tables: Tables, asked: PayQuestion) {
-  claim if figures(tables, :gross_pay(asked)) returns found {
-    again = WithholdingQuestion {
-      id: asked.id,
-      payday: asked.payday,
-      year_to_date: asked.year_to_date,
-      pay: found.paycheck.value.pay,
-      worker: asked.worker,
-    }
-
-    forward = figures(tables, :withholding(again)).paycheck.value
-    identical(forward, found.paycheck.value)
-      and asked.take_home <= forward.take_home < asked.take_home + asked.round_to
-  }
-}
-
-pub proof fn found_bonus_keeps_the_promise(tables: Tables, asked: BonusQuestion) {
-  claim if figures(tables, :gross_bonus(asked)) returns found {
-    again = WithholdingQuestion {
-      id: asked.id,
-      payday: asked.payday,
-      year_to_date: asked.year_to_date,
-      pay: asked.pay,
-      bonus: found.paycheck.value.bonus,
-      pay_to_come: asked.pay_to_come,
-      worker: asked.worker,
-    }
-
-    forward = figures(tables, :withholding(again)).paycheck.value
-    identical(forward, found.paycheck.value) and forward.take_home >= asked.take_home
-  }
-}
-
-// A reply's totals are ones that a question can have, on any payday of the same year, unless
-// they've passed the limit on an amount. Building `sent` has to meet the check that's made as
-// totals are read.
-pub proof fn new_totals_can_be_sent_back(tables: Tables, question: Question, next: Payday) {
-  require next.date.year == date_of(question).year
-  claim if answer_to(tables, question) is :ok(found)
-      and found.paycheck.value.year_to_date is some(totals)
-      and max(totals.pay, totals.bonus) <= 10_000_000_000 {
-    sent = YearToDate {
-      pay: totals.pay,
-      pay_tax: totals.pay_tax,
-      bonus: totals.bonus,
-      pension: totals.pension,
-      before_tax: totals.before_tax,
-      year: totals.year,
-    }
-
-    not names_another_year(sent, next)
-  }
-}
-
-// The year's taxable pay by the end of this period, whichever checks it's on.
-spec fn pay_by_period_end(tables: Tables, asked: WithholdingQuestion) -> Int {
-  case = case_of(tables, :withholding(asked))
-  taxable_so_far(asked.year_to_date) + taxable_pay(case, asked.pay + (asked.pay_to_come else 0))
-}
-
-spec fn are_same_period(one: Payday, other: Payday) -> Bool {
-  one.frequency == other.frequency
-    and first_covered(one) == first_covered(other)
-    and current_period(one) == current_period(other)
-}
-
-// Under one table, a bonus withholds the same before its period's pay, with it and after it.
-pub proof fn bonus_tax_ignores_the_order_of_checks(
-  tables: Tables,
-  one: WithholdingQuestion,
-  other: WithholdingQuestion,
-) {
-  require any rates in tables.tables {
-    rates.covers(one.payday.value.date) and rates.covers(other.payday.value.date)
-  }
-
-  require are_same_period(one.payday.value, other.payday.value)
-  require pay_by_period_end(tables, one) == pay_by_period_end(tables, other)
-  require identical(one.worker.value.allowances, other.worker.value.allowances)
-  require one.bonus == other.bonus and one.year_to_date.bonus == other.year_to_date.bonus
-  claim if answer_to(tables, :withholding(one)) is :ok(first)
-      and answer_to(tables, :withholding(other)) is :ok(second) {
-    first.paycheck.value.bonus_tax == second.paycheck.value.bonus_tax
-  }
-
-  days_under_one_table_share_it(tables, one.payday.value.date, other.payday.value.date)
-}
-
-// `other` is about the bonus on a check of its own, either before the check that gave `paid` or
-// after it.
-spec fn is_bonus_apart(other: WithholdingQuestion, so_far: YearToDate, paid: Paycheck) -> Bool {
-  sent = other.year_to_date
-  is_before = sent == so_far and other.pay_to_come == paid.pay
-  is_after = other.pay_to_come == 0
-    and paid.year_to_date is some(totals)
-    and sent.pay == totals.pay
-    and sent.pension == totals.pension
-    and sent.before_tax == totals.before_tax
-    and sent.bonus == so_far.bonus
-  other.pay == 0 and (is_before or is_after)
-}
-
-// With deductions, that holds if the period's pay is on one check and its reply's totals are used.
-pub proof fn deductions_ignore_the_order_of_checks(
-  tables: Tables,
-  together: WithholdingQuestion,
-  apart: WithholdingQuestion,
-) {
-  require any rates in tables.tables {
-    rates.covers(together.payday.value.date) and rates.covers(apart.payday.value.date)
-  }
-
-  require are_same_period(together.payday.value, apart.payday.value)
-  require identical(together.worker.value, apart.worker.value)
-  require together.pay_to_come is none and together.bonus == apart.bonus
-
-  spec pay_alone = WithholdingQuestion { ..together, bonus: 0 }
-  claim if answer_to(tables, :withholding(pay_alone)) is :ok(paid)
-      and is_bonus_apart(apart, together.year_to_date, paid.paycheck.value)
-      and answer_to(tables, :withholding(together)) is :ok(first)
-      and answer_to(tables, :withholding(apart)) is :ok(second) {
-    first.paycheck.value.bonus_tax == second.paycheck.value.bonus_tax
-  }
-
-  days_under_one_table_share_it(tables, together.payday.value.date, apart.payday.value.date)
-  if pay_by_period_end(tables, together) == pay_by_period_end(tables, apart)
-      and together.year_to_date.bonus == apart.year_to_date.bonus {
-    bonus_tax_ignores_the_order_of_checks(tables, together, apart)
-  }
-}
-
-// Under one table, a signing bonus that's asked about as the README says withholds what it would
-// with the worker's first pay.
-pub proof fn signing_bonus_is_taxed_as_with_the_first_pay(
-  tables: Tables,
-  signing: WithholdingQuestion,
-  with_pay: WithholdingQuestion,
-) {
-  spec early = signing.payday.value
-  spec start = with_pay.payday.value
-
-  require any rates in tables.tables { rates.covers(early.date) and rates.covers(start.date) }
-  require early.frequency == start.frequency
-  require first_covered(early) == current_period(early)
-  require first_covered(start) == current_period(start)
-  require signing.pay == 0 and signing.pay_to_come == with_pay.pay
-  require (with_pay.pay_to_come else 0) == 0
-  require signing.bonus == with_pay.bonus and signing.year_to_date == with_pay.year_to_date
-  require identical(signing.worker.value, with_pay.worker.value)
-
-  claim if answer_to(tables, :withholding(signing)) is :ok(first)
-      and answer_to(tables, :withholding(with_pay)) is :ok(second) {
-    first.paycheck.value.bonus_tax == second.paycheck.value.bonus_tax
-  }
-
-  days_under_one_table_share_it(tables, early.date, start.date)
 }
