@@ -331,11 +331,25 @@ const large_pension = `"deductions":{"pension_rate":0.25},`
 const april_totals = [2_000_000, 194_000, 0, 500_000, 0]
 const july_totals = [3_500_000, 474_400, 0, 175_000, 105_000]
 
-// A reply's `pension`, `before_tax`, `pay_tax`, `after_tax` and `take_home`, as the pay is used up.
-fn shares(reply: Str) -> [Int; 5] {
+// Where a check's gross went, in the order that its pay is used up.
+data Shares {
+  pension: Int = 0,
+  before_tax: Int = 0,
+  pay_tax: Int = 0,
+  after_tax: Int = 0,
+  take_home: Int,
+}
+
+fn shares(reply: Str) -> Shares {
   paycheck = json.decode<Paycheck>(reply)
   taken = paycheck.deducted else panic("the question had deductions")
-  [taken.pension, taken.before_tax, paycheck.pay_tax, taken.after_tax, paycheck.take_home]
+  Shares {
+    pension: taken.pension,
+    before_tax: taken.before_tax,
+    pay_tax: paycheck.pay_tax,
+    after_tax: taken.after_tax,
+    take_home: paycheck.take_home,
+  }
 }
 
 fn new_totals(reply: Str) -> List<Int> {
@@ -348,81 +362,124 @@ test "each reply's totals are ready for the next question" {
   var so_far = List.filled(5, 0)
   for month in 1..=6 {
     reply = reply_for(fields, so_far, date: "2027-0{month}-25")
-    expect shares(reply) == [25_000, 15_000, 67_200, 2000, 390_800]
+    expect shares(reply) == Shares {
+      pension: 25_000,
+      before_tax: 15_000,
+      pay_tax: 67_200,
+      after_tax: 2000,
+      take_home: 390_800,
+    }
+
     so_far = new_totals(reply)
   }
 
   expect so_far[..5] == june_totals
   july = reply_for(fields, so_far, date: "2027-07-25")
-  expect shares(july) == [25_000, 15_000, 71_200, 2000, 386_800]
+  expect shares(july) == Shares {
+    pension: 25_000,
+    before_tax: 15_000,
+    pay_tax: 71_200,
+    after_tax: 2000,
+    take_home: 386_800,
+  }
+
   expect july.contains(`"pay_to_date":3220000,`) and new_totals(july)[..5] == july_totals
 }
 
 test "a pension is rounded to the cent" {
   (pay, pension) = each((500_009, 25_000), (500_010, 25_001))
   reply = reply_for(usual_deductions + `"pay":` + "{pay}", [0; 5], date: "2027-01-25")
-  expect shares(reply)[0] == pension
+  expect shares(reply).pension == pension
 }
 
 test "a pension stops at the year's limit" {
   fields = large_pension + `"pay":500000`
   may = reply_for(fields, april_totals, date: "2027-05-25")
-  expect shares(may) == [100_000, 0, 54_000, 0, 346_000]
+  expect shares(may) == Shares { pension: 100_000, pay_tax: 54_000, take_home: 346_000 }
   expect shares(reply_for(fields, new_totals(may), date: "2027-06-25"))
-    == [0, 0, 76_000, 0, 424_000]
+    == Shares { pay_tax: 76_000, take_home: 424_000 }
   expect shares(reply_for(fields, [2_000_000, 194_000, 0, 700_000, 0], date: "2027-05-25"))
-    == [0, 0, 32_000, 0, 468_000]
+    == Shares { pay_tax: 32_000, take_home: 468_000 }
 }
 
 test "when the pay runs out, the bonus beside it isn't touched" {
   reply = reply_for(usual_deductions + `"pay":10000,"bonus":100000`, june_totals)
-  expect shares(reply) == [500, 9500, 0, 0, 76_000] and reply.contains(`"bonus_tax":24000,`)
+  expect shares(reply) == Shares { pension: 500, before_tax: 9500, take_home: 76_000 }
+  expect reply.contains(`"bonus_tax":24000,`)
   expect new_totals(reply) == [3_010_000, 403_200, 100_000, 150_500, 99_500, 2027]
 }
 
 test "tax that's catching up comes after the deductions before it, and before the other" {
   fields = usual_deductions + `"pay":500000`
-  expect shares(reply_for(fields, [3_000_000, 15_400, 0, 150_000, 90_000]))
-    == [25_000, 15_000, 459_000, 1000, 0]
+  expect shares(reply_for(fields, [3_000_000, 15_400, 0, 150_000, 90_000])) == Shares {
+    pension: 25_000,
+    before_tax: 15_000,
+    pay_tax: 459_000,
+    after_tax: 1000,
+    take_home: 0,
+  }
 
   behind = reply_for(fields, [3_000_000, 0, 0, 150_000, 90_000])
-  expect shares(behind) == [25_000, 15_000, 460_000, 0, 0] and behind.contains(`"owed":474400}`)
+  expect shares(behind)
+    == Shares { pension: 25_000, before_tax: 15_000, pay_tax: 460_000, take_home: 0 }
+  expect behind.contains(`"owed":474400}`)
 }
 
 test "a gross pay leaves its promise after the deductions" {
-  (promised, pay, taken) = each(
-    (400_000, 517_863, [25_893, 15_000, 74_970, 2000]),
-    (1, 17_896, [895, 15_000, 0, 2000]),
-    (0, 0, [0; 4]),
+  (pay, expected) = each(
+    (
+      517_863,
+      Shares {
+        pension: 25_893,
+        before_tax: 15_000,
+        pay_tax: 74_970,
+        after_tax: 2000,
+        take_home: 400_000,
+      },
+    ),
+    (17_896, Shares { pension: 895, before_tax: 15_000, after_tax: 2000, take_home: 1 }),
+    (0, Shares { take_home: 0 }),
   )
-  reply = reply_for(usual_deductions + `"take_home":` + "{promised}", june_totals, "gross_pay")
+  fields = usual_deductions + "\"take_home\":{expected.take_home}"
+  reply = reply_for(fields, june_totals, "gross_pay")
   expect reply.contains(`"id":7,"pay":` + "{pay},") and reply.contains(`"is_least":true`)
-  expect shares(reply)[..4] == taken and shares(reply)[4] == promised
+  expect shares(reply) == expected
 }
 
 test "a gross pay's pension stops growing at the limit" {
   reply = reply_for(large_pension + `"take_home":350000`, april_totals, "gross_pay", "2027-05-25")
   expect reply.contains(`"pay":505118,`) and reply.contains(`"is_least":true`)
-  expect shares(reply)[0] == 100_000
+  expect shares(reply).pension == 100_000
 }
 
 test "a pension that takes all of each dollar is like steep tax, and the promise is still kept" {
   fields = `"deductions":{"pension_rate":1},"take_home":1`
   reply = reply_for(fields, [0; 5], "gross_pay", "2027-01-25")
-  expect shares(reply) == [600_000, 0, 0, 0, 1] and reply.contains(`"is_least":false`)
+  expect shares(reply) == Shares { pension: 600_000, take_home: 1 }
+  expect reply.contains(`"is_least":false`)
 }
 
 test "with deductions, a bonus withholds the same before its period's pay, with it and after it" {
   (paid, so_far, taken) = each(
-    (`"pay":0,"pay_to_come":500000`, june_totals, [0, 0, 0, 0, 1_356_200]),
-    (`"pay":500000`, june_totals, [25_000, 15_000, 71_200, 2000, 1_743_000]),
-    (`"pay":0,"pay_to_come":0`, july_totals, [0, 0, 0, 0, 1_356_200]),
+    (`"pay":0,"pay_to_come":500000`, june_totals, Shares { take_home: 1_356_200 }),
+    (
+      `"pay":500000`,
+      june_totals,
+      Shares {
+        pension: 25_000,
+        before_tax: 15_000,
+        pay_tax: 71_200,
+        after_tax: 2000,
+        take_home: 1_743_000,
+      },
+    ),
+    (`"pay":0,"pay_to_come":0`, july_totals, Shares { take_home: 1_356_200 }),
   )
   reply = reply_for(usual_deductions + paid + `,"bonus":2000000`, so_far)
   expect reply.contains(`"bonus_tax":643800,`) and reply.contains(`"before":{"income":5520000,`)
   expect shares(reply) == taken
 
-  fields = usual_deductions + paid + `,"take_home":` + "{taken[4]}"
+  fields = usual_deductions + paid + `,"take_home":` + "{taken.take_home}"
   expect reply_for(fields, so_far, "gross_bonus").replace(`,"is_least":true`, "") == reply
 }
 
@@ -455,10 +512,11 @@ fn least_reply(fields: Str, so_far: [Int], ask: Str, date: Str = "2027-07-20") -
   reply.replace(`,"is_least":true`, "")
 }
 
-// A reply's `pay`, `bonus`, `pay_tax`, `bonus_tax` and `take_home`.
-fn amounts(reply: Str) -> [Int; 5] {
-  paycheck = json.decode<Paycheck>(reply)
-  [paycheck.pay, paycheck.bonus, paycheck.pay_tax, paycheck.bonus_tax, paycheck.take_home]
+data Amounts { pay: Int, bonus: Int = 0, pay_tax: Int, bonus_tax: Int = 0, take_home: Int }
+
+fn amounts(reply: Str) -> Amounts {
+  Paycheck { pay, bonus, pay_tax, bonus_tax, take_home, .. } = json.decode<Paycheck>(reply)
+  Amounts { pay, bonus, pay_tax, bonus_tax, take_home }
 }
 
 test "a gross pay is rounded up, and the whole reply is for the rounded pay" {
@@ -469,7 +527,7 @@ test "a gross pay is rounded up, and the whole reply is for the rounded pay" {
     (`,"round_to":5000`, 480_000, 76_341, 403_659),
   )
   reply = least_reply(`"take_home":400000` + round_to, plain_totals, "gross_pay")
-  expect amounts(reply) == [pay, 0, pay_tax, 0, take_home]
+  expect amounts(reply) == Amounts { pay, pay_tax, take_home }
   expect reply.contains("\"pay_to_date\":{3_000_000 + pay},")
   expect reply == reply_for("\"pay\":{pay}", plain_totals)
 }
@@ -477,39 +535,54 @@ test "a gross pay is rounded up, and the whole reply is for the rounded pay" {
 test "a gross that's already a multiple stays as it is, and so does 0" {
   (promised, pay) = each((50_000, 50_000), (50_001, 50_100), (0, 0))
   fields = `"round_to":100,"take_home":` + "{promised}"
-  expect amounts(least_reply(fields, [0, 0, 0], "gross_pay", "2027-01-25")) == [pay, 0, 0, 0, pay]
+  expect amounts(least_reply(fields, [0, 0, 0], "gross_pay", "2027-01-25"))
+    == Amounts { pay, pay_tax: 0, take_home: pay }
 }
 
 test "a round pay's deductions and totals are its own" {
   fields = usual_deductions + `"take_home":400000,"round_to":5000`
   reply = least_reply(fields, june_totals, "gross_pay")
-  expect amounts(reply)[0] == 520_000 and shares(reply) == [26_000, 15_000, 75_425, 2000, 401_575]
+  expect amounts(reply).pay == 520_000
+  expect shares(reply) == Shares {
+    pension: 26_000,
+    before_tax: 15_000,
+    pay_tax: 75_425,
+    after_tax: 2000,
+    take_home: 401_575,
+  }
+
   expect new_totals(reply) == [3_520_000, 478_625, 0, 176_000, 105_000, 2027]
 }
 
 test "a gross bonus is rounded, and the pay beside it isn't" {
   fields = `"pay":500037,"round_to":10000,"take_home":`
-  expect amounts(least_reply(fields + "519200", plain_totals, "gross_bonus"))
-    == [500_037, 140_000, 80_800, 33_600, 525_637]
+  expect amounts(least_reply(fields + "519200", plain_totals, "gross_bonus")) == Amounts {
+    pay: 500_037,
+    bonus: 140_000,
+    pay_tax: 80_800,
+    bonus_tax: 33_600,
+    take_home: 525_637,
+  }
+
   expect amounts(least_reply(fields + "400000", plain_totals, "gross_bonus"))
-    == [500_037, 0, 80_800, 0, 419_237]
+    == Amounts { pay: 500_037, pay_tax: 80_800, take_home: 419_237 }
 }
 
 test "a bonus on its own check can be rounded" {
   fields = `"pay":0,"pay_to_come":500000,"take_home":100000,"round_to":100`
   expect amounts(least_reply(fields, [1_000_000, 152_000, 0], "gross_bonus", "2027-03-10"))
-    == [0, 128_300, 0, 28_226, 100_074]
+    == Amounts { pay: 0, bonus: 128_300, pay_tax: 0, bonus_tax: 28_226, take_home: 100_074 }
 }
 
 test "a round figure never leaves less than was promised" {
   reply = least_reply(`"take_home":424001,"round_to":100`, [0, 0, 0], "gross_pay", "2027-01-25")
-  expect amounts(reply) == [500_100, 0, 76_022, 0, 424_078]
+  expect amounts(reply) == Amounts { pay: 500_100, pay_tax: 76_022, take_home: 424_078 }
 }
 
 test "the largest round figure is the largest multiple that's allowed" {
   fields = `"take_home":6299900000,"round_to":`
   expect amounts(least_reply(fields + "1000000", plain_totals, "gross_pay"))
-    == [10_000_000_000, 0, 3_700_093_817, 0, 6_299_906_183]
+    == Amounts { pay: 10_000_000_000, pay_tax: 3_700_093_817, take_home: 6_299_906_183 }
   expect reply_for(fields + "700000", plain_totals, "gross_pay")
     == `{"status":"out_of_reach","id":7}`
 }
@@ -585,7 +658,7 @@ test "a reply's totals have its date's year, whether or not the question's did" 
     ("2028-01-20", [0, 0, 0, 0, 0, 2028], [500_000, 80_800, 0, 0, 0, 2028]),
   )
   reply = reply_for(fields, so_far, date: date, tables: tables_through_2028())
-  expect amounts(reply)[2] == 80_800 and new_totals(reply) == expected
+  expect amounts(reply).pay_tax == 80_800 and new_totals(reply) == expected
 }
 
 test "totals with no year are taken on trust" {
@@ -625,10 +698,12 @@ test "a missing pay to come is refused with what to send for a worker who hasn't
 
 test "a signing bonus sits on a period's expected pay, and pay is counted from when it began" {
   signing = `"pay":0,"bonus":1000000,"first_period":7,"pay_to_come":`
-  expect amounts(reply_for(signing + "500000", [0, 0, 0])) == [0, 1_000_000, 0, 336_200, 663_800]
-  expect amounts(reply_for(signing + "0", [0, 0, 0])) == [0, 1_000_000, 0, 0, 1_000_000]
+  expect amounts(reply_for(signing + "500000", [0, 0, 0]))
+    == Amounts { pay: 0, bonus: 1_000_000, pay_tax: 0, bonus_tax: 336_200, take_home: 663_800 }
+  expect amounts(reply_for(signing + "0", [0, 0, 0]))
+    == Amounts { pay: 0, bonus: 1_000_000, pay_tax: 0, take_home: 1_000_000 }
   expect amounts(reply_for(`"pay":500000,"first_period":8`, [0, 0, 1_000_000], date: "2027-08-20"))
-    == [500_000, 0, 80_800, 0, 419_200]
+    == Amounts { pay: 500_000, pay_tax: 80_800, take_home: 419_200 }
 }
 
 test "even an unpadded question has room for the advice on pay to come" {
@@ -681,7 +756,7 @@ test "a period number outside 1 to 53 is refused, even on a payday with no table
 
 test "an extra check in December shares its period" {
   fields = `"pay":500000` + each("", `,"period":12`)
-  expect amounts(reply_for(fields, [6_000_000, 940_800, 0], date: "2027-12-20"))[2] == 153_100
+  expect amounts(reply_for(fields, [6_000_000, 940_800, 0], date: "2027-12-20")).pay_tax == 153_100
 }
 
 test "a payroll that's a period ahead of the calendar can reach the year's last" {
@@ -691,7 +766,7 @@ test "a payroll that's a period ahead of the calendar can reach the year's last"
     ("biweekly", "2027-12-31", `"pay":230000,"period":27`, [5_980_000, 937_300, 0], 38_208),
     ("monthly", "2027-11-30", `"pay":500000,"period":12`, [5_500_000, 860_000, 0], 80_800),
   )
-  expect amounts(reply_for(fields, so_far, date: date, frequency: frequency))[2] == pay_tax
+  expect amounts(reply_for(fields, so_far, date: date, frequency: frequency)).pay_tax == pay_tax
 }
 
 test "totals with more taken out than was paid are refused, even on a payday with no table" {
@@ -703,7 +778,7 @@ test "totals with more taken out than was paid are refused, even on a payday wit
 
 test "totals with all of the pay taken out are accepted" {
   expect amounts(reply_for(`"pay":500000`, [3_000_000, 2_760_000, 0, 150_000, 90_000]))
-    == [500_000, 0, 0, 0, 500_000]
+    == Amounts { pay: 500_000, pay_tax: 0, take_home: 500_000 }
 }
 
 test "totals are accepted just if their pay covers all that was taken from it" (
@@ -725,8 +800,9 @@ test "totals are accepted just if their pay covers all that was taken from it" (
 test "tax that a check can't cover is caught up later, from totals that are accepted" {
   fields = empty_deductions + `"pay":500000`
   july = reply_for(fields, [3_000_000, 0, 0, 0, 0])
-  expect amounts(july)[2] == 500_000 and new_totals(july) == [3_500_000, 500_000, 0, 0, 0, 2027]
-  expect amounts(reply_for_json(fields, totals_json(july), date: "2027-08-20"))[2] == 117_600
+  expect amounts(july).pay_tax == 500_000
+  expect new_totals(july) == [3_500_000, 500_000, 0, 0, 0, 2027]
+  expect amounts(reply_for_json(fields, totals_json(july), date: "2027-08-20")).pay_tax == 117_600
 }
 
 test "totals are accepted back after a check that had all of its pay taken" {
@@ -751,7 +827,7 @@ test "a backdated table doesn't correct earlier bonuses or pension contributions
     ([3_000_000, 423_000, 0, 150_000], 106_592),
   )
   expect amounts(reply_for(`"pay":500000`, so_far, tables: tables))
-    == [500_000, 0, pay_tax, 0, 500_000 - pay_tax]
+    == Amounts { pay: 500_000, pay_tax, take_home: 500_000 - pay_tax }
 }
 
 test "a question with many mistakes is refused for each in turn, as they're mended" {
