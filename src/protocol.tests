@@ -4,6 +4,7 @@ import ./deductions { Deductions, PensionRule }
 import ./money { Cents }
 import ./samples { sample_tables, tables_with }
 import ./tables { NoTable, RateTable }
+import ./totals { NewTotals }
 import ./withholding { Paycheck }
 
 const valid_question = `{"id":7,"ask":"gross_bonus","date":"2027-09-30","frequency":"weekly","period":40,"first_period":2,"pay":100000,"take_home":250000,"year_to_date":{"pay":3800000,"pay_tax":500000,"bonus":10000}}`
@@ -46,29 +47,57 @@ test "no kind of reply is answered, even if it's padded" (id: Int, message: Text
   expect reply_to(sample_tables(), encode(id, answer).pad_end(1200)) is none
 }
 
-const total_names: List<Text> = ["pay", "pay_tax", "bonus", "pension", "before_tax", "year"]
-
-// The JSON for the year's totals, which are in the order of `total_names` and may stop short.
-fn totals(amounts: [Int]) -> Text {
-  json.encode(Map.of_pairs(List.filled_by(amounts.size, at => (total_names[at], amounts[at]))))
+// The year's totals in a question or a reply. Unlike a YearToDate, these may be invalid.
+data Totals is Json {
+  pay: Int,
+  pay_tax: Int = 0,
+  bonus: Int = 0,
+  pension: Int? = none,
+  before_tax: Int? = none,
+  year: Int? = none,
 }
 
-// The reply to a question with these fields, and the year's totals so far.
-fn reply_for(
-  fields: Str,
-  so_far: [Int],
-  ask: Str = "withholding",
-  date: Str = "2027-07-20",
-  frequency: Str = "monthly",
-  tables: Tables = sample_tables(),
-) -> Text {
-  reply_for_json(fields, totals(so_far), ask, date, frequency, tables)
+const nothing_paid = Totals { pay: 0 }
+
+// A question with deductions needs these two totals as well.
+const nothing_paid_or_deducted = Totals { pay: 0, pension: 0, before_tax: 0 }
+
+// This is the least pay with which a question needs no `first_period`.
+const one_cent_paid = Totals { pay: 1 }
+
+// A worker has had $5,000 a month since January, with no deductions.
+const through_february = Totals { pay: 1_000_000, pay_tax: 152_000 }
+const through_june = Totals { pay: 3_000_000, pay_tax: 456_000 }
+const through_november = Totals { pay: 5_500_000, pay_tax: 860_000 }
+const through_december = Totals { pay: 6_000_000, pay_tax: 940_800 }
+
+// The same worker has had `usual_deductions` taken from each check.
+const through_june_deducted = Totals {
+  pay: 3_000_000,
+  pay_tax: 403_200,
+  pension: 150_000,
+  before_tax: 90_000,
 }
 
-// The same, for totals that are already JSON.
-fn reply_for_json(
+const through_july_deducted = Totals {
+  pay: 3_500_000,
+  pay_tax: 474_400,
+  pension: 175_000,
+  before_tax: 105_000,
+}
+
+// The same worker has had `large_pension` taken, and is $1,000 short of the year's limit.
+const through_april_saving = Totals {
+  pay: 2_000_000,
+  pay_tax: 194_000,
+  pension: 500_000,
+  before_tax: 0,
+}
+
+// The reply to a question with these fields. `so_far` is a Totals, or RawJson to send exact bytes.
+fn reply_for<T: Json>(
   fields: Str,
-  so_far: Str,
+  so_far: T,
   ask: Str = "withholding",
   date: Str = "2027-07-20",
   frequency: Str = "monthly",
@@ -76,7 +105,7 @@ fn reply_for_json(
 ) -> Text {
   datagram = """
     \{"id":7,"ask":"{ask}","date":"{date}","frequency":"{frequency}",{fields},
-    "year_to_date":{so_far}}
+    "year_to_date":{json.encode(so_far)}}
     """
   reply_to(tables, datagram.pad_end(1200)) else panic("a question gets a reply")
 }
@@ -87,40 +116,39 @@ fn is_refused_for(field: Str, reply: Str) -> Bool {
 
 test "a starter's bonus sits on the pay that's still to come, forward and backward" {
   paid = `"first_period":7,"pay":0,"pay_to_come":500000`
-  forward = reply_for(paid + `,"bonus":1000000`, [0, 0, 0])
+  forward = reply_for(paid + `,"bonus":1000000`, nothing_paid)
   expect forward.contains(`"pay_tax":0,"bonus_tax":336200,"withhold":336200,"take_home":663800,`)
   expect forward.contains(`"yearly_pay":0,`) and forward.contains(`"before":{"income":6000000,`)
 
-  backward = reply_for(paid + `,"take_home":663800`, [0, 0, 0], ask: "gross_bonus")
+  backward = reply_for(paid + `,"take_home":663800`, nothing_paid, ask: "gross_bonus")
   expect backward.contains(`"is_least":true`)
     and backward.replace(`,"is_least":true`, "") == forward
 }
 
 test "a bonus withholds the same before its period's pay, with it and after it" {
   (paid, so_far) = each(
-    (`"pay":0,"pay_to_come":500000`, [3_000_000, 456_000, 0]),
-    (`"pay":500000`, [3_000_000, 456_000, 0]),
-    (`"pay":0,"pay_to_come":0`, [3_500_000, 536_800, 0]),
+    (`"pay":0,"pay_to_come":500000`, through_june),
+    (`"pay":500000`, through_june),
+    (`"pay":0,"pay_to_come":0`, Totals { pay: 3_500_000, pay_tax: 536_800 }),
   )
   expect reply_for(paid + `,"bonus":1000000`, so_far).contains(`"bonus_tax":336200,`)
 }
 
 test "pay to come changes the tax on a bonus, and not on the pay beside it" {
   paid = `"pay":200000,"bonus":1000000`
-  expect reply_for(paid + `,"pay_to_come":300000`, [3_000_000, 456_000, 0])
+  expect reply_for(paid + `,"pay_to_come":300000`, through_june)
     .contains(`"pay_tax":13941,"bonus_tax":336200,"withhold":350141,"take_home":849859,`)
-  expect reply_for(paid, [3_000_000, 456_000, 0]).contains(`"pay_tax":13941,"bonus_tax":269341,`)
+  expect reply_for(paid, through_june).contains(`"pay_tax":13941,"bonus_tax":269341,`)
 }
 
 test "pay to come doesn't change a separate bonus" {
   paid = `"pay":0,"bonus":1000000,"pay_to_come":500000`
-  expect reply_for(paid, [1_000_000, 152_000, 0], date: "2027-03-10")
-    .contains(`"bonus_tax":220000,`)
+  expect reply_for(paid, through_february, date: "2027-03-10").contains(`"bonus_tax":220000,`)
 }
 
 test "a bonus on its own check has to give the pay to come, under either method" {
   date = each("2027-03-10", "2027-07-20")
-  so_far = [1_000_000, 152_000, 0]
+  so_far = through_february
   expect is_refused_for("pay_to_come", reply_for(`"pay":0,"bonus":1000000`, so_far, date: date))
   expect is_refused_for(
     "pay_to_come",
@@ -131,7 +159,7 @@ test "a bonus on its own check has to give the pay to come, under either method"
 
 test "the largest pay to come is taxed, and any other value is refused" {
   paid = `"first_period":26,"pay":10000000000,"bonus":10000000000,"pay_to_come":`
-  so_far = [10_000_000_000, 0, 10_000_000_000]
+  so_far = Totals { pay: 10_000_000_000, bonus: 10_000_000_000 }
   largest = reply_for(paid + "10000000000", so_far, date: "2027-07-01", frequency: "weekly")
   expect largest.contains(`"pay_tax":7399982419,"bonus_tax":3700000000,`)
   expect largest.contains(`"before":{"income":1570000000000,`)
@@ -145,7 +173,7 @@ test "the largest pay to come is taxed, and any other value is refused" {
 
 test "a question about gross pay can't have pay to come" {
   fields = `"take_home":419200,"pay_to_come":0`
-  expect is_refused_for("pay_to_come", reply_for(fields, [3_000_000, 456_000, 0], ask: "gross_pay"))
+  expect is_refused_for("pay_to_come", reply_for(fields, through_june, ask: "gross_pay"))
 }
 
 test "a first paycheck after the first period has to say when the worker started" {
@@ -155,46 +183,53 @@ test "a first paycheck after the first period has to say when the worker started
     ("gross_pay", `"take_home":419200`),
     ("gross_bonus", `"pay":500000,"take_home":600000`),
   )
-  expect is_refused_for("first_period", reply_for(fields, [0, 0, each(0, 100_000)], ask, date))
+  expect is_refused_for(
+    "first_period",
+    reply_for(fields, Totals { pay: 0, bonus: each(0, 100_000) }, ask, date),
+  )
 }
 
 test "a first period that's sent is taken on trust" {
   date = "2027-12-30"
-  expect reply_for(`"pay":500000,"first_period":12`, [0, 0, 0], date: date)
+  expect reply_for(`"pay":500000,"first_period":12`, nothing_paid, date: date)
     .contains(`"pay_tax":80800,`)
-  expect reply_for(`"pay":500000,"first_period":1`, [0, 0, 0], date: date).contains(`"pay_tax":0,`)
+  expect reply_for(`"pay":500000,"first_period":1`, nothing_paid, date: date)
+    .contains(`"pay_tax":0,`)
 }
 
 test "it's the payroll's own period that decides whether a first period is needed" {
-  expect reply_for(`"pay":500000,"period":1`, [0, 0, 0], date: "2027-02-01")
+  expect reply_for(`"pay":500000,"period":1`, nothing_paid, date: "2027-02-01")
     .contains(`"pay_tax":76000,`)
   (fields, date) = each((`"pay":500000`, "2027-02-01"), (`"pay":500000,"period":2`, "2027-01-31"))
-  expect is_refused_for("first_period", reply_for(fields, [0, 0, 0], date: date))
+  expect is_refused_for("first_period", reply_for(fields, nothing_paid, date: date))
 }
 
 test "a missing field ranks after a payday with no table, and before an earlier period with none" {
-  expect reply_for(`"pay":0,"bonus":500`, [0, 0, 0], date: "2028-03-10")
+  expect reply_for(`"pay":0,"bonus":500`, nothing_paid, date: "2028-03-10")
     == `{"status":"no_table","id":7,"date":"2028-03-10"}`
 
   tables = tables_with("2027-06-30", "2027-05-31")
-  expect is_refused_for("pay_to_come", reply_for(`"pay":0,"bonus":500`, [1, 0, 0], tables: tables))
-  expect is_refused_for("first_period", reply_for(`"pay":500`, [0, 0, 0], tables: tables))
+  expect is_refused_for(
+    "pay_to_come",
+    reply_for(`"pay":0,"bonus":500`, one_cent_paid, tables: tables),
+  )
+  expect is_refused_for("first_period", reply_for(`"pay":500`, nothing_paid, tables: tables))
 }
 
 test "a null period is the date's, but a null first period is refused" {
-  so_far = [3_000_000, 456_000, 0]
+  so_far = through_june
   expect reply_for(`"pay":500000,"period":null`, so_far) == reply_for(`"pay":500000`, so_far)
   expect is_refused_for("first_period", reply_for(`"pay":500000,"first_period":null`, so_far))
 }
 
 test "a second job can waive its allowances" {
   fields = `"pay":100000,"allowances":{"personal":false,"work":false}`
-  reply = reply_for(fields, [0, 0, 0], date: "2027-01-25")
+  reply = reply_for(fields, nothing_paid, date: "2027-01-25")
   expect reply.contains(`"pay_tax":10000,`) and reply.contains(`"allowances":[],`)
 }
 
 test "an optional allowance is only for those who claim it, under the tables that have it" {
-  so_far = [3_000_000, 456_000, 0]
+  so_far = through_june
   unclaimed = reply_for(`"pay":500000`, so_far)
   expect unclaimed.contains(`"pay_tax":80800,`) and not unclaimed.contains("carer")
   same = each(`{}`, `{"carer":false}`, `{"work":true}`)
@@ -204,17 +239,17 @@ test "an optional allowance is only for those who claim it, under the tables tha
   claimed = reply_for(fields, so_far)
   expect claimed.contains(`"pay_tax":74800,`)
   expect claimed.split_text("table_from").map(part => part.count("carer")) == [0, 0, 1]
-  expect reply_for(fields, [0, 0, 0], date: "2027-01-25").contains(`"pay_tax":76000,`)
+  expect reply_for(fields, nothing_paid, date: "2027-01-25").contains(`"pay_tax":76000,`)
 }
 
 test "a waiver covers every period of the totals" {
-  expect reply_for(`"pay":500000,"allowances":{"personal":false}`, [3_000_000, 456_000, 0])
+  expect reply_for(`"pay":500000,"allowances":{"personal":false}`, through_june)
     .contains(`"pay_tax":278817,`)
 }
 
 test "a choice of allowances covers a bonus on top, and working backward" {
   claimed = `"allowances":{"carer":true},`
-  so_far = [3_000_000, 456_000, 0]
+  so_far = through_june
   expect reply_for(claimed + `"pay":500000,"bonus":1000000`, so_far).contains(`"bonus_tax":297200,`)
   expect reply_for(claimed + `"pay":500000,"take_home":1128000`, so_far, "gross_bonus")
     .contains(`"bonus":1000000,`)
@@ -224,19 +259,19 @@ test "a choice of allowances covers a bonus on top, and working backward" {
 test "an allowance that's in no table is refused by name, and ranks as a wrong period does" {
   fields = `"pay":500000,"allowances":{"work":true,"child":` + each("true", "false") + "}"
   tables = each(sample_tables(), tables_with("2027-06-30", "2027-05-31"))
-  expect is_refused_for("allowances.child", reply_for(fields, [1, 0, 0], tables: tables))
-  expect reply_for(fields, [1, 0, 0], date: "2028-03-10").contains("no_table")
+  expect is_refused_for("allowances.child", reply_for(fields, one_cent_paid, tables: tables))
+  expect reply_for(fields, one_cent_paid, date: "2028-03-10").contains("no_table")
 }
 
 test "a name that no table could have is refused like any other, and a long one is cut short" {
   (name, shown) = each<(Text, Text)>(("", ""), ("é".repeat(500), "é".repeat(16) + "..."))
   fields = `"pay":500000,"allowances":{"NAME":true}`.replace("NAME", name)
-  expect is_refused_for("allowances.{shown}", reply_for(fields, [1, 0, 0]))
-  expect reply_for(fields, [1, 0, 0], date: "2028-03-10").contains("no_table")
+  expect is_refused_for("allowances.{shown}", reply_for(fields, one_cent_paid))
+  expect reply_for(fields, one_cent_paid, date: "2028-03-10").contains("no_table")
 }
 
 test "an allowance that's named like a status is refused like any other" {
-  reply = reply_for(`"pay":500000,"allowances":{"too_short":false}`, [1, 0, 0])
+  reply = reply_for(`"pay":500000,"allowances":{"too_short":false}`, one_cent_paid)
   expect is_refused_for("allowances.too_short", reply)
 }
 
@@ -248,22 +283,21 @@ test "a choice of allowances that's malformed is refused" {
     ("allowances.carer", `{"carer":1}`),
   )
   (ask, paid) = each(("withholding", `"pay":1`), ("gross_pay", `"take_home":1`))
-  expect is_refused_for(field, reply_for(paid + `,"allowances":` + choices, [1, 0, 0], ask))
+  expect is_refused_for(field, reply_for(paid + `,"allowances":` + choices, one_cent_paid, ask))
 }
 
-const june_totals = [3_000_000, 403_200, 0, 150_000, 90_000]
-
 test "the year's pension and deductions before tax aren't taxed" {
-  reply = reply_for(`"pay":500000`, june_totals)
+  reply = reply_for(`"pay":500000`, through_june_deducted)
   expect reply.contains(`"pay_to_date":3260000,`)
   expect reply.contains(`"pay_tax":80105,"bonus_tax":0,"withhold":80105,"take_home":419895,`)
 }
 
 test "the totals can't have had more deducted than was paid, even on a payday with no table" {
   date = each("2027-07-20", "2028-03-10")
-  expect is_refused_for("year_to_date", reply_for(`"pay":500`, [100, 0, 0, 60, 41], date: date))
-  expect is_refused_for("year_to_date", reply_for(`"pay":500`, [100, 0, 0, 101], date: date))
-  expect reply_for(`"pay":500`, [100, 0, 0, 60, 40]).contains(`"pay_to_date":500,`)
+  so_far = each(Totals { pay: 100, pension: 60, before_tax: 41 }, Totals { pay: 100, pension: 101 })
+  expect is_refused_for("year_to_date", reply_for(`"pay":500`, so_far, date: date))
+  expect reply_for(`"pay":500`, Totals { pay: 100, pension: 60, before_tax: 40 })
+    .contains(`"pay_to_date":500,`)
 }
 
 test "a new total that's null or out of range is refused" {
@@ -274,26 +308,36 @@ test "a new total that's null or out of range is refused" {
 }
 
 test "a reply only has deductions and totals if its question had deductions, even empty ones" {
-  without = reply_for(`"pay":500000,"allowances":` + each(`{}`, `{"carer":true}`), june_totals)
+  without =
+    reply_for(`"pay":500000,"allowances":` + each(`{}`, `{"carer":true}`), through_june_deducted)
   expect not without.contains("deducted") and not without.contains("year_to_date")
 
-  added = `"deducted":{"pension":0,"before_tax":0,"after_tax":0},"year_to_date":`
-    + totals([3_500_000, 483_305, 0, 150_000, 90_000, 2027])
-  expect reply_for(`"pay":500000,"deductions":{}`, june_totals)
-    == reply_for(`"pay":500000`, june_totals).replace(`"pay_steps"`, added + `,"pay_steps"`)
+  after = Totals { ..through_june_deducted, pay: 3_500_000, pay_tax: 483_305, year: 2027 }
+  added =
+    `"deducted":{"pension":0,"before_tax":0,"after_tax":0},"year_to_date":` + json.encode(after)
+  expect reply_for(`"pay":500000,"deductions":{}`, through_june_deducted)
+    == reply_for(`"pay":500000`, through_june_deducted)
+      .replace(`"pay_steps"`, added + `,"pay_steps"`)
 }
 
 const fixed_deductions = `"deductions":{"before_tax":15000,"after_tax":2000},`
 
 test "one deduction comes off before tax, and the other after it" {
-  reply = reply_for(fixed_deductions + `"pay":515000`, [0; 5], date: "2027-01-25")
+  reply = reply_for(fixed_deductions + `"pay":515000`, nothing_paid_or_deducted, date: "2027-01-25")
   expect reply.contains(`"pay_tax":76000,"bonus_tax":0,"withhold":76000,"take_home":422000,`)
   expect reply.contains(`"before_tax":15000,"after_tax":2000}`)
-  expect reply.contains(totals([515_000, 76_000, 0, 0, 15_000, 2027]))
+
+  after = Totals { pay: 515_000, pay_tax: 76_000, pension: 0, before_tax: 15_000, year: 2027 }
+  expect reply.contains(json.encode(after))
 }
 
 test "the least pay that leaves a cent covers both deductions" {
-  reply = reply_for(fixed_deductions + `"take_home":1`, [0; 5], "gross_pay", "2027-01-25")
+  reply = reply_for(
+    fixed_deductions + `"take_home":1`,
+    nothing_paid_or_deducted,
+    "gross_pay",
+    "2027-01-25",
+  )
   expect reply.contains(`"pay":17001,`) and reply.contains(`"is_least":true`)
 }
 
@@ -305,8 +349,11 @@ test "deductions need both of their totals, even on a payday with no table" {
     ("gross_bonus", `"pay":1,"take_home":1`),
   )
   fields = paid + `,"deductions":{}`
-  expect is_refused_for("year_to_date.pension", reply_for(fields, [1, 0, 0], ask, date))
-  expect is_refused_for("year_to_date.before_tax", reply_for(fields, [1, 0, 0, 0], ask, date))
+  expect is_refused_for("year_to_date.pension", reply_for(fields, one_cent_paid, ask, date))
+  expect is_refused_for(
+    "year_to_date.before_tax",
+    reply_for(fields, Totals { pay: 1, pension: 0 }, ask, date),
+  )
 }
 
 test "deductions that are malformed are refused" {
@@ -323,13 +370,14 @@ test "deductions that are malformed are refused" {
     ("deductions.dues", `{"dues":1}`),
   )
   (ask, paid) = each(("withholding", `"pay":1`), ("gross_pay", `"take_home":1`))
-  expect is_refused_for(field, reply_for(paid + `,"deductions":` + asked, june_totals, ask))
+  expect is_refused_for(
+    field,
+    reply_for(paid + `,"deductions":` + asked, through_june_deducted, ask),
+  )
 }
 
 const usual_deductions = `"deductions":{"pension_rate":0.05,"before_tax":15000,"after_tax":2000},`
 const large_pension = `"deductions":{"pension_rate":0.25},`
-const april_totals = [2_000_000, 194_000, 0, 500_000, 0]
-const july_totals = [3_500_000, 474_400, 0, 175_000, 105_000]
 
 // Where a check's gross went, in the order that its pay is used up.
 data Shares {
@@ -352,14 +400,16 @@ fn shares(reply: Str) -> Shares {
   }
 }
 
-fn new_totals(reply: Str) -> List<Int> {
-  parsed = json.parse(reply)
-  total_names.map(name => parsed.at("year_to_date").at(name).int())
+// It fails unless the reply has all six.
+fn new_totals(reply: Str) -> Totals {
+  NewTotals { pay, pay_tax, bonus, pension, before_tax, year } =
+    totals_json(reply).decode<NewTotals>()
+  Totals { pay, pay_tax, bonus, pension, before_tax, year }
 }
 
 test "each reply's totals are ready for the next question" {
   fields = usual_deductions + `"pay":500000`
-  var so_far = List.filled(5, 0)
+  var so_far = nothing_paid_or_deducted
   for month in 1..=6 {
     reply = reply_for(fields, so_far, date: "2027-0{month}-25")
     expect shares(reply) == Shares {
@@ -373,7 +423,7 @@ test "each reply's totals are ready for the next question" {
     so_far = new_totals(reply)
   }
 
-  expect so_far[..5] == june_totals
+  expect so_far == Totals { ..through_june_deducted, year: 2027 }
   july = reply_for(fields, so_far, date: "2027-07-25")
   expect shares(july) == Shares {
     pension: 25_000,
@@ -383,35 +433,47 @@ test "each reply's totals are ready for the next question" {
     take_home: 386_800,
   }
 
-  expect july.contains(`"pay_to_date":3220000,`) and new_totals(july)[..5] == july_totals
+  expect july.contains(`"pay_to_date":3220000,`)
+  expect new_totals(july) == Totals { ..through_july_deducted, year: 2027 }
 }
 
 test "a pension is rounded to the cent" {
   (pay, pension) = each((500_009, 25_000), (500_010, 25_001))
-  reply = reply_for(usual_deductions + `"pay":` + "{pay}", [0; 5], date: "2027-01-25")
+  reply =
+    reply_for(usual_deductions + `"pay":` + "{pay}", nothing_paid_or_deducted, date: "2027-01-25")
   expect shares(reply).pension == pension
 }
 
 test "a pension stops at the year's limit" {
   fields = large_pension + `"pay":500000`
-  may = reply_for(fields, april_totals, date: "2027-05-25")
+  may = reply_for(fields, through_april_saving, date: "2027-05-25")
   expect shares(may) == Shares { pension: 100_000, pay_tax: 54_000, take_home: 346_000 }
   expect shares(reply_for(fields, new_totals(may), date: "2027-06-25"))
     == Shares { pay_tax: 76_000, take_home: 424_000 }
-  expect shares(reply_for(fields, [2_000_000, 194_000, 0, 700_000, 0], date: "2027-05-25"))
+
+  over_limit = Totals { ..through_april_saving, pension: 700_000 }
+  expect shares(reply_for(fields, over_limit, date: "2027-05-25"))
     == Shares { pay_tax: 32_000, take_home: 468_000 }
 }
 
 test "when the pay runs out, the bonus beside it isn't touched" {
-  reply = reply_for(usual_deductions + `"pay":10000,"bonus":100000`, june_totals)
+  reply = reply_for(usual_deductions + `"pay":10000,"bonus":100000`, through_june_deducted)
   expect shares(reply) == Shares { pension: 500, before_tax: 9500, take_home: 76_000 }
   expect reply.contains(`"bonus_tax":24000,`)
-  expect new_totals(reply) == [3_010_000, 403_200, 100_000, 150_500, 99_500, 2027]
+  expect new_totals(reply) == Totals {
+    pay: 3_010_000,
+    pay_tax: 403_200,
+    bonus: 100_000,
+    pension: 150_500,
+    before_tax: 99_500,
+    year: 2027,
+  }
 }
 
 test "tax that's catching up comes after the deductions before it, and before the other" {
   fields = usual_deductions + `"pay":500000`
-  expect shares(reply_for(fields, [3_000_000, 15_400, 0, 150_000, 90_000])) == Shares {
+  nearly_all = reply_for(fields, Totals { ..through_june_deducted, pay_tax: 15_400 })
+  expect shares(nearly_all) == Shares {
     pension: 25_000,
     before_tax: 15_000,
     pay_tax: 459_000,
@@ -419,7 +481,7 @@ test "tax that's catching up comes after the deductions before it, and before th
     take_home: 0,
   }
 
-  behind = reply_for(fields, [3_000_000, 0, 0, 150_000, 90_000])
+  behind = reply_for(fields, Totals { ..through_june_deducted, pay_tax: 0 })
   expect shares(behind)
     == Shares { pension: 25_000, before_tax: 15_000, pay_tax: 460_000, take_home: 0 }
   expect behind.contains(`"owed":474400}`)
@@ -441,30 +503,31 @@ test "a gross pay leaves its promise after the deductions" {
     (0, Shares { take_home: 0 }),
   )
   fields = usual_deductions + "\"take_home\":{expected.take_home}"
-  reply = reply_for(fields, june_totals, "gross_pay")
+  reply = reply_for(fields, through_june_deducted, "gross_pay")
   expect reply.contains(`"id":7,"pay":` + "{pay},") and reply.contains(`"is_least":true`)
   expect shares(reply) == expected
 }
 
 test "a gross pay's pension stops growing at the limit" {
-  reply = reply_for(large_pension + `"take_home":350000`, april_totals, "gross_pay", "2027-05-25")
+  reply =
+    reply_for(large_pension + `"take_home":350000`, through_april_saving, "gross_pay", "2027-05-25")
   expect reply.contains(`"pay":505118,`) and reply.contains(`"is_least":true`)
   expect shares(reply).pension == 100_000
 }
 
 test "a pension that takes all of each dollar is like steep tax, and the promise is still kept" {
   fields = `"deductions":{"pension_rate":1},"take_home":1`
-  reply = reply_for(fields, [0; 5], "gross_pay", "2027-01-25")
+  reply = reply_for(fields, nothing_paid_or_deducted, "gross_pay", "2027-01-25")
   expect shares(reply) == Shares { pension: 600_000, take_home: 1 }
   expect reply.contains(`"is_least":false`)
 }
 
 test "with deductions, a bonus withholds the same before its period's pay, with it and after it" {
   (paid, so_far, taken) = each(
-    (`"pay":0,"pay_to_come":500000`, june_totals, Shares { take_home: 1_356_200 }),
+    (`"pay":0,"pay_to_come":500000`, through_june_deducted, Shares { take_home: 1_356_200 }),
     (
       `"pay":500000`,
-      june_totals,
+      through_june_deducted,
       Shares {
         pension: 25_000,
         before_tax: 15_000,
@@ -473,7 +536,7 @@ test "with deductions, a bonus withholds the same before its period's pay, with 
         take_home: 1_743_000,
       },
     ),
-    (`"pay":0,"pay_to_come":0`, july_totals, Shares { take_home: 1_356_200 }),
+    (`"pay":0,"pay_to_come":0`, through_july_deducted, Shares { take_home: 1_356_200 }),
   )
   reply = reply_for(usual_deductions + paid + `,"bonus":2000000`, so_far)
   expect reply.contains(`"bonus_tax":643800,`) and reply.contains(`"before":{"income":5520000,`)
@@ -485,28 +548,34 @@ test "with deductions, a bonus withholds the same before its period's pay, with 
 
 test "allowances and deductions can be used together" {
   fields = usual_deductions + `"allowances":{"carer":true},"pay":500000,"bonus":2000000`
-  expect reply_for(fields, june_totals).contains(`"pay_tax":65200,"bonus_tax":604800,`)
+  expect reply_for(fields, through_june_deducted).contains(`"pay_tax":65200,"bonus_tax":604800,`)
 }
 
 test "a table with no pension refuses a rate above 0, which ranks as a wrong period does" {
   tables = tables_with(`"pension": {"limit": 600000, "mode": "half_up"},`, "")
   fields = usual_deductions + `"pay":500000`
-  expect is_refused_for("deductions.pension_rate", reply_for(fields, june_totals, tables: tables))
-  expect reply_for(fields, june_totals, date: "2028-03-10", tables: tables).contains("no_table")
+  expect is_refused_for(
+    "deductions.pension_rate",
+    reply_for(fields, through_june_deducted, tables: tables),
+  )
+  expect reply_for(fields, through_june_deducted, date: "2028-03-10", tables: tables)
+    .contains("no_table")
 
   july = Tables { tables: [tables.tables[1]] }
-  expect is_refused_for("deductions.pension_rate", reply_for(fields, june_totals, tables: july))
+  expect is_refused_for(
+    "deductions.pension_rate",
+    reply_for(fields, through_june_deducted, tables: july),
+  )
 
   no_pension = fields.replace("0.05", "0")
-  expect reply_for(no_pension, june_totals, tables: tables) == reply_for(no_pension, june_totals)
-  expect reply_for(no_pension, june_totals, tables: tables)
+  expect reply_for(no_pension, through_june_deducted, tables: tables)
+    == reply_for(no_pension, through_june_deducted)
+  expect reply_for(no_pension, through_june_deducted, tables: tables)
     .contains(`{"pension":0,"before_tax":15000,"after_tax":2000}`)
 }
 
-const plain_totals = [3_000_000, 456_000, 0]
-
 // The reply to working backward, without its `is_least`, which has to be true.
-fn least_reply(fields: Str, so_far: [Int], ask: Str, date: Str = "2027-07-20") -> Text {
+fn least_reply(fields: Str, so_far: Totals, ask: Str, date: Str = "2027-07-20") -> Text {
   reply = reply_for(fields, so_far, ask, date)
   expect reply.contains(`,"is_least":true`)
   reply.replace(`,"is_least":true`, "")
@@ -526,22 +595,22 @@ test "a gross pay is rounded up, and the whole reply is for the rounded pay" {
     (`,"round_to":100`, 475_300, 75_288, 400_012),
     (`,"round_to":5000`, 480_000, 76_341, 403_659),
   )
-  reply = least_reply(`"take_home":400000` + round_to, plain_totals, "gross_pay")
+  reply = least_reply(`"take_home":400000` + round_to, through_june, "gross_pay")
   expect amounts(reply) == Amounts { pay, pay_tax, take_home }
   expect reply.contains("\"pay_to_date\":{3_000_000 + pay},")
-  expect reply == reply_for("\"pay\":{pay}", plain_totals)
+  expect reply == reply_for("\"pay\":{pay}", through_june)
 }
 
 test "a gross that's already a multiple stays as it is, and so does 0" {
   (promised, pay) = each((50_000, 50_000), (50_001, 50_100), (0, 0))
   fields = `"round_to":100,"take_home":` + "{promised}"
-  expect amounts(least_reply(fields, [0, 0, 0], "gross_pay", "2027-01-25"))
+  expect amounts(least_reply(fields, nothing_paid, "gross_pay", "2027-01-25"))
     == Amounts { pay, pay_tax: 0, take_home: pay }
 }
 
 test "a round pay's deductions and totals are its own" {
   fields = usual_deductions + `"take_home":400000,"round_to":5000`
-  reply = least_reply(fields, june_totals, "gross_pay")
+  reply = least_reply(fields, through_june_deducted, "gross_pay")
   expect amounts(reply).pay == 520_000
   expect shares(reply) == Shares {
     pension: 26_000,
@@ -551,12 +620,18 @@ test "a round pay's deductions and totals are its own" {
     take_home: 401_575,
   }
 
-  expect new_totals(reply) == [3_520_000, 478_625, 0, 176_000, 105_000, 2027]
+  expect new_totals(reply) == Totals {
+    pay: 3_520_000,
+    pay_tax: 478_625,
+    pension: 176_000,
+    before_tax: 105_000,
+    year: 2027,
+  }
 }
 
 test "a gross bonus is rounded, and the pay beside it isn't" {
   fields = `"pay":500037,"round_to":10000,"take_home":`
-  expect amounts(least_reply(fields + "519200", plain_totals, "gross_bonus")) == Amounts {
+  expect amounts(least_reply(fields + "519200", through_june, "gross_bonus")) == Amounts {
     pay: 500_037,
     bonus: 140_000,
     pay_tax: 80_800,
@@ -564,26 +639,26 @@ test "a gross bonus is rounded, and the pay beside it isn't" {
     take_home: 525_637,
   }
 
-  expect amounts(least_reply(fields + "400000", plain_totals, "gross_bonus"))
+  expect amounts(least_reply(fields + "400000", through_june, "gross_bonus"))
     == Amounts { pay: 500_037, pay_tax: 80_800, take_home: 419_237 }
 }
 
 test "a bonus on its own check can be rounded" {
   fields = `"pay":0,"pay_to_come":500000,"take_home":100000,"round_to":100`
-  expect amounts(least_reply(fields, [1_000_000, 152_000, 0], "gross_bonus", "2027-03-10"))
+  expect amounts(least_reply(fields, through_february, "gross_bonus", "2027-03-10"))
     == Amounts { pay: 0, bonus: 128_300, pay_tax: 0, bonus_tax: 28_226, take_home: 100_074 }
 }
 
 test "a round figure never leaves less than was promised" {
-  reply = least_reply(`"take_home":424001,"round_to":100`, [0, 0, 0], "gross_pay", "2027-01-25")
+  reply = least_reply(`"take_home":424001,"round_to":100`, nothing_paid, "gross_pay", "2027-01-25")
   expect amounts(reply) == Amounts { pay: 500_100, pay_tax: 76_022, take_home: 424_078 }
 }
 
 test "the largest round figure is the largest multiple that's allowed" {
   fields = `"take_home":6299900000,"round_to":`
-  expect amounts(least_reply(fields + "1000000", plain_totals, "gross_pay"))
+  expect amounts(least_reply(fields + "1000000", through_june, "gross_pay"))
     == Amounts { pay: 10_000_000_000, pay_tax: 3_700_093_817, take_home: 6_299_906_183 }
-  expect reply_for(fields + "700000", plain_totals, "gross_pay")
+  expect reply_for(fields + "700000", through_june, "gross_pay")
     == `{"status":"out_of_reach","id":7}`
 }
 
@@ -591,13 +666,13 @@ test "a wrong figure to round to is refused, even on a payday with no table" {
   (ask, fields) = each(("gross_pay", `"take_home":1`), ("gross_bonus", `"pay":1,"take_home":1`))
   wrong = fields + `,"round_to":` + each("0", "-100", "1000001", "2.5", "null", `"100"`)
   date = each("2027-07-20", "2028-03-10")
-  expect is_refused_for("round_to", reply_for(wrong, plain_totals, ask, date))
-  expect reply_for(fields + `,"round_to":100`, plain_totals, ask, "2028-03-10")
+  expect is_refused_for("round_to", reply_for(wrong, through_june, ask, date))
+  expect reply_for(fields + `,"round_to":100`, through_june, ask, "2028-03-10")
     == `{"status":"no_table","id":7,"date":"2028-03-10"}`
 }
 
 test "a question about withholding has nothing to round" {
-  expect is_refused_for("round_to", reply_for(`"pay":500000,"round_to":100`, plain_totals))
+  expect is_refused_for("round_to", reply_for(`"pay":500000,"round_to":100`, through_june))
 }
 
 const empty_deductions = `"deductions":{},`
@@ -612,15 +687,17 @@ const each_kind: List<(Text, Text)> = [
 fn tables_through_2028() -> Tables { tables_with("2027-12-31", "2028-12-31") }
 
 // A reply's totals, exactly as they came.
-fn totals_json(reply: Str) -> Text { json.parse(reply).at("year_to_date").json() }
+fn totals_json(reply: Str) -> json.RawJson { json.decode<ReplyTotals>(reply).year_to_date }
+
+data ReplyTotals is Json { year_to_date: json.RawJson }
 
 test "December's totals are refused in January, and the terminal is told to start again" {
-  so_far = [5_500_000, 860_000, 0, 0, 0]
+  so_far = Totals { ..through_november, pension: 0, before_tax: 0 }
   december = reply_for(empty_deductions + `"pay":500000`, so_far, date: "2027-12-20")
   (ask, paid) = each(each_kind)
   fields = each<Text>("", empty_deductions) + paid
   january =
-    reply_for_json(fields, totals_json(december), ask, "2028-01-20", tables: tables_through_2028())
+    reply_for(fields, totals_json(december), ask, "2028-01-20", tables: tables_through_2028())
   expect is_refused_for("year_to_date.year", january)
   expect january.contains("start again from 0 on 1 January")
 }
@@ -638,11 +715,12 @@ test "a reply's totals are taken all through its own year, and in no other" (
   dates = days.map(at => samples.day("2027-01-01").plus_days(at) else never)
   fields = `"first_period":1,"pay_to_come":0,`
     + "\"pay\":{pay},\"bonus\":{bonus},\"deductions\":{json.encode(asked)}"
-  sent = totals_json(reply_for(fields, [0; 5], "withholding", "{dates[0]}", frequency.name, tables))
+  sent = totals_json(
+    reply_for(fields, nothing_paid_or_deducted, "withholding", "{dates[0]}", frequency.name, tables)
+  )
 
   (ask, paid) = each(each_kind)
-  reply =
-    reply_for_json(`"first_period":1,` + paid, sent, ask, "{dates[1]}", frequency.name, tables)
+  reply = reply_for(`"first_period":1,` + paid, sent, ask, "{dates[1]}", frequency.name, tables)
   if dates[0].year == dates[1].year {
     expect reply.starts_with(`{"status":"ok",`)
   } else {
@@ -652,26 +730,30 @@ test "a reply's totals are taken all through its own year, and in no other" (
 
 test "a reply's totals have its date's year, whether or not the question's did" {
   fields = empty_deductions + `"pay":500000`
-  (date, so_far, expected) = each<(Str, List<Int>, List<Int>)>(
-    ("2027-12-20", [5_500_000, 860_000, 0, 0, 0], [6_000_000, 940_800, 0, 0, 0, 2027]),
-    ("2027-12-20", [5_500_000, 860_000, 0, 0, 0, 2027], [6_000_000, 940_800, 0, 0, 0, 2027]),
-    ("2028-01-20", [0, 0, 0, 0, 0, 2028], [500_000, 80_800, 0, 0, 0, 2028]),
+  november = Totals { ..through_november, pension: 0, before_tax: 0 }
+  december = Totals { ..through_december, pension: 0, before_tax: 0, year: 2027 }
+  new_year = Totals { ..nothing_paid_or_deducted, year: 2028 }
+  (date, so_far, expected) = each(
+    ("2027-12-20", november, december),
+    ("2027-12-20", Totals { ..november, year: 2027 }, december),
+    ("2028-01-20", new_year, Totals { ..new_year, pay: 500_000, pay_tax: 80_800 }),
   )
   reply = reply_for(fields, so_far, date: date, tables: tables_through_2028())
   expect amounts(reply).pay_tax == 80_800 and new_totals(reply) == expected
 }
 
 test "totals with no year are taken on trust" {
-  so_far = [6_000_000, 940_800, 0, 0, 0]
+  so_far = Totals { ..through_december, pension: 0, before_tax: 0 }
   expect reply_for(`"pay":500000`, so_far, date: "2028-01-20", tables: tables_through_2028())
     .contains(`"pay_tax":500000,`)
 }
 
 test "a year that's anything but the date's is refused" {
   year = each("2027", "2029", "0", "-2028", "2028.5", "null", `"2028"`, "9".repeat(30))
-  so_far = totals([0, 0, 0, 0, 0, 2028]).replace("2028", year)
+  text = json.encode(Totals { ..nothing_paid_or_deducted, year: 2028 }).replace("2028", year)
+  so_far = json.decode<json.RawJson>(text)
   (ask, paid) = each(each_kind)
-  reply = reply_for_json(paid, so_far, ask, "2028-01-20", tables: tables_through_2028())
+  reply = reply_for(paid, so_far, ask, "2028-01-20", tables: tables_through_2028())
   expect is_refused_for("year_to_date.year", reply)
 }
 
@@ -679,18 +761,18 @@ test "another year's totals are refused before a payday with no table, and a mis
   (ask, paid) = each(each_kind)
   expect is_refused_for(
     "year_to_date.year",
-    reply_for(paid, [0, 0, 0, 0, 0, 2028], ask, "2029-01-20"),
+    reply_for(paid, Totals { ..nothing_paid_or_deducted, year: 2028 }, ask, "2029-01-20"),
   )
-  expect reply_for(paid, [0, 0, 0, 0, 0, 2029], ask, "2029-01-20")
+  expect reply_for(paid, Totals { ..nothing_paid_or_deducted, year: 2029 }, ask, "2029-01-20")
     == `{"status":"no_table","id":7,"date":"2029-01-20"}`
 
-  so_far = `{"pay":0,"pay_tax":0,"bonus":0,"year":2026}`
-  expect is_refused_for("year_to_date.year", reply_for_json(empty_deductions + paid, so_far, ask))
+  so_far = Totals { pay: 0, year: 2026 }
+  expect is_refused_for("year_to_date.year", reply_for(empty_deductions + paid, so_far, ask))
 }
 
 test "a missing pay to come is refused with what to send for a worker who hasn't started" {
   (ask, paid) = each(("withholding", `"bonus":1000000`), ("gross_bonus", `"take_home":663800`))
-  reply = reply_for(each("", `"first_period":7,`) + `"pay":0,` + paid, [0, 0, 0], ask)
+  reply = reply_for(each("", `"first_period":7,`) + `"pay":0,` + paid, nothing_paid, ask)
   expect is_refused_for("pay_to_come", reply)
   expect reply.contains("hasn't started") and reply.contains("one period's expected pay")
   expect reply.contains("the bonus's own period as first_period")
@@ -698,11 +780,13 @@ test "a missing pay to come is refused with what to send for a worker who hasn't
 
 test "a signing bonus sits on a period's expected pay, and pay is counted from when it began" {
   signing = `"pay":0,"bonus":1000000,"first_period":7,"pay_to_come":`
-  expect amounts(reply_for(signing + "500000", [0, 0, 0]))
+  expect amounts(reply_for(signing + "500000", nothing_paid))
     == Amounts { pay: 0, bonus: 1_000_000, pay_tax: 0, bonus_tax: 336_200, take_home: 663_800 }
-  expect amounts(reply_for(signing + "0", [0, 0, 0]))
+  expect amounts(reply_for(signing + "0", nothing_paid))
     == Amounts { pay: 0, bonus: 1_000_000, pay_tax: 0, take_home: 1_000_000 }
-  expect amounts(reply_for(`"pay":500000,"first_period":8`, [0, 0, 1_000_000], date: "2027-08-20"))
+
+  after_bonus = Totals { pay: 0, bonus: 1_000_000 }
+  expect amounts(reply_for(`"pay":500000,"first_period":8`, after_bonus, date: "2027-08-20"))
     == Amounts { pay: 500_000, pay_tax: 80_800, take_home: 419_200 }
 }
 
@@ -723,14 +807,14 @@ test "a period after the year's last is refused, and the refusal names the last"
     ("weekly", "2027-12-31", 54, 53),
   )
   (ask, paid) = each(each_kind)
-  reply = reply_for(paid + ",\"period\":{period}", [6_000_000, 940_800, 0], ask, date, frequency)
+  reply = reply_for(paid + ",\"period\":{period}", through_december, ask, date, frequency)
   expect is_refused_for("period", reply) and reply.contains(" {last}")
 }
 
 test "a period that's far beyond the year's last, or the date's, is told the last too" {
   frequency = each(Frequency.all)
   fields = `"pay":500000,"period":` + "{each(frequency.last_period + 1, 54, 1000)}"
-  reply = reply_for(fields, plain_totals, frequency: frequency.name)
+  reply = reply_for(fields, through_june, frequency: frequency.name)
   expect is_refused_for("period", reply)
   expect reply.contains("after {frequency.last_period},")
     or reply.contains(" {frequency.last_period} for {frequency.name}")
@@ -738,46 +822,54 @@ test "a period that's far beyond the year's last, or the date's, is told the las
 
 test "a period after the year's last ranks as other wrong periods do" {
   fields = `"pay":500000,"period":13`
-  expect reply_for(fields, plain_totals, date: "2029-12-20")
+  expect reply_for(fields, through_june, date: "2029-12-20")
     == `{"status":"no_table","id":7,"date":"2029-12-20"}`
 
   tables = tables_with("2027-06-30", "2027-05-31")
   unknown = fields + `,"allowances":{"child":true}`
-  expect is_refused_for("period", reply_for(unknown, [0, 0, 0], date: "2027-12-20", tables: tables))
+  expect is_refused_for(
+    "period",
+    reply_for(unknown, nothing_paid, date: "2027-12-20", tables: tables),
+  )
 }
 
 test "a period number outside 1 to 53 is refused, even on a payday with no table" {
   field = each("period", "first_period")
   (ask, paid) = each(each_kind)
   fields = paid + ",\"{field}\":"
-  expect is_refused_for(field, reply_for(fields + each("0", "54"), plain_totals, ask, "2029-12-20"))
-  expect reply_for(fields + "53", plain_totals, ask, "2029-12-20").contains("no_table")
+  expect is_refused_for(field, reply_for(fields + each("0", "54"), through_june, ask, "2029-12-20"))
+  expect reply_for(fields + "53", through_june, ask, "2029-12-20").contains("no_table")
 }
 
 test "an extra check in December shares its period" {
   fields = `"pay":500000` + each("", `,"period":12`)
-  expect amounts(reply_for(fields, [6_000_000, 940_800, 0], date: "2027-12-20")).pay_tax == 153_100
+  expect amounts(reply_for(fields, through_december, date: "2027-12-20")).pay_tax == 153_100
 }
 
 test "a payroll that's a period ahead of the calendar can reach the year's last" {
+  through_week_52 = Totals { pay: 5_980_000, pay_tax: 937_300 }
   (frequency, date, fields, so_far, pay_tax) = each(
-    ("weekly", "2027-12-30", `"pay":115000,"period":53`, [5_980_000, 937_300, 0], 18_554),
-    ("weekly", "2027-12-31", `"pay":115000,"period":53`, [5_980_000, 937_300, 0], 18_554),
-    ("biweekly", "2027-12-31", `"pay":230000,"period":27`, [5_980_000, 937_300, 0], 38_208),
-    ("monthly", "2027-11-30", `"pay":500000,"period":12`, [5_500_000, 860_000, 0], 80_800),
+    ("weekly", "2027-12-30", `"pay":115000,"period":53`, through_week_52, 18_554),
+    ("weekly", "2027-12-31", `"pay":115000,"period":53`, through_week_52, 18_554),
+    ("biweekly", "2027-12-31", `"pay":230000,"period":27`, through_week_52, 38_208),
+    ("monthly", "2027-11-30", `"pay":500000,"period":12`, through_november, 80_800),
   )
   expect amounts(reply_for(fields, so_far, date: date, frequency: frequency)).pay_tax == pay_tax
 }
 
 test "totals with more taken out than was paid are refused, even on a payday with no table" {
-  so_far = each<List<Int>>([456_000, 3_000_000, 0], [3_000_000, 2_760_001, 0, 150_000, 90_000])
+  so_far = each(
+    Totals { pay: 456_000, pay_tax: 3_000_000 },
+    Totals { ..through_june_deducted, pay_tax: 2_760_001 },
+  )
   (ask, paid) = each(each_kind)
   date = each("2027-07-20", "2029-07-20")
   expect is_refused_for("year_to_date", reply_for(paid, so_far, ask, date))
 }
 
 test "totals with all of the pay taken out are accepted" {
-  expect amounts(reply_for(`"pay":500000`, [3_000_000, 2_760_000, 0, 150_000, 90_000]))
+  so_far = Totals { ..through_june_deducted, pay_tax: 2_760_000 }
+  expect amounts(reply_for(`"pay":500000`, so_far))
     == Amounts { pay: 500_000, pay_tax: 0, take_home: 500_000 }
 }
 
@@ -789,7 +881,8 @@ test "totals are accepted just if their pay covers all that was taken from it" (
 ) {
   sent = untaxed[..each(0..=2)].map(amount => Int(amount))
   pay = Size.of(Int(pay_tax) + sent.sum() + left) else return
-  reply = reply_for(`"pay":500000,"first_period":1`, [pay, pay_tax, bonus] + sent)
+  so_far = Totals { pay, pay_tax, bonus, pension: sent.get(0), before_tax: sent.get(1) }
+  reply = reply_for(`"pay":500000,"first_period":1`, so_far)
   if left >= 0 {
     expect reply.starts_with(`{"status":"ok",`)
   } else {
@@ -799,17 +892,19 @@ test "totals are accepted just if their pay covers all that was taken from it" (
 
 test "tax that a check can't cover is caught up later, from totals that are accepted" {
   fields = empty_deductions + `"pay":500000`
-  july = reply_for(fields, [3_000_000, 0, 0, 0, 0])
+  july = reply_for(fields, Totals { pay: 3_000_000, pension: 0, before_tax: 0 })
   expect amounts(july).pay_tax == 500_000
-  expect new_totals(july) == [3_500_000, 500_000, 0, 0, 0, 2027]
-  expect amounts(reply_for_json(fields, totals_json(july), date: "2027-08-20")).pay_tax == 117_600
+  expect new_totals(july)
+    == Totals { pay: 3_500_000, pay_tax: 500_000, pension: 0, before_tax: 0, year: 2027 }
+  expect amounts(reply_for(fields, totals_json(july), date: "2027-08-20")).pay_tax == 117_600
 }
 
 test "totals are accepted back after a check that had all of its pay taken" {
   fields = usual_deductions + `"pay":10000`
-  july = reply_for(fields, [3_000_000, 0, 0, 0, 3_000_000])
-  expect new_totals(july) == [3_010_000, 0, 0, 500, 3_009_500, 2027]
-  expect shares(reply_for_json(fields, totals_json(july), date: "2027-08-20")) == shares(july)
+  july = reply_for(fields, Totals { pay: 3_000_000, pension: 0, before_tax: 3_000_000 })
+  expect new_totals(july)
+    == Totals { pay: 3_010_000, pension: 500, before_tax: 3_009_500, year: 2027 }
+  expect shares(reply_for(fields, totals_json(july), date: "2027-08-20")) == shares(july)
 }
 
 test "a backdated table doesn't correct earlier bonuses or pension contributions" {
@@ -821,10 +916,10 @@ test "a backdated table doesn't correct earlier bonuses or pension contributions
 
   tables = Tables { tables: [sample_tables().tables[0], july] }
   (so_far, pay_tax) = each(
-    ([3_000_000, 456_000, 0, 0], 109_600),
-    ([3_000_000, 456_000, 1_000_000, 0], 109_600),
-    ([3_000_000, 423_000, 0, 100_000], 118_590),
-    ([3_000_000, 423_000, 0, 150_000], 106_592),
+    (Totals { ..through_june, pension: 0 }, 109_600),
+    (Totals { ..through_june, bonus: 1_000_000, pension: 0 }, 109_600),
+    (Totals { pay: 3_000_000, pay_tax: 423_000, pension: 100_000 }, 118_590),
+    (Totals { pay: 3_000_000, pay_tax: 423_000, pension: 150_000 }, 106_592),
   )
   expect amounts(reply_for(`"pay":500000`, so_far, tables: tables))
     == Amounts { pay: 500_000, pay_tax, take_home: 500_000 - pay_tax }
