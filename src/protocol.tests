@@ -2,10 +2,14 @@ import ./answer { figures }
 import ./calendar { Frequency }
 import ./deductions { Deductions, PensionRule }
 import ./money { Cents }
-import ./samples { sample_tables, tables_with }
+import ./replies/asking {
+  Amounts, Shares, Totals, amounts, each_kind, empty_deductions, is_refused_for, large_pension,
+  new_totals, nothing_paid, nothing_paid_or_deducted, one_cent_paid, reply_for, shares,
+  through_april_saving, through_december, through_february, through_july_deducted, through_june,
+  through_june_deducted, through_november, totals_json, usual_deductions,
+}
+import ./samples { sample_tables, tables_with, tables_without_june }
 import ./tables { NoTable, RateTable }
-import ./totals { NewTotals }
-import ./withholding { Paycheck }
 
 const valid_question = `{"id":7,"ask":"gross_bonus","date":"2027-09-30","frequency":"weekly","period":40,"first_period":2,"pay":100000,"take_home":250000,"year_to_date":{"pay":3800000,"pay_tax":500000,"bonus":10000}}`
 
@@ -45,73 +49,6 @@ test "no kind of reply is answered, even if it's padded" (id: Int, message: Text
     Answer.too_short(Padding { pad_to: 1200 }),
   )
   expect reply_to(sample_tables(), encode(id, answer).pad_end(1200)) is none
-}
-
-// The year's totals in a question or a reply. Unlike a YearToDate, these may be invalid.
-data Totals is Json {
-  pay: Int,
-  pay_tax: Int = 0,
-  bonus: Int = 0,
-  pension: Int? = none,
-  before_tax: Int? = none,
-  year: Int? = none,
-}
-
-const nothing_paid = Totals { pay: 0 }
-
-// A question with deductions needs these two totals as well.
-const nothing_paid_or_deducted = Totals { pay: 0, pension: 0, before_tax: 0 }
-
-// This is the least pay with which a question needs no `first_period`.
-const one_cent_paid = Totals { pay: 1 }
-
-// A worker has had $5,000 a month since January, with no deductions.
-const through_february = Totals { pay: 1_000_000, pay_tax: 152_000 }
-const through_june = Totals { pay: 3_000_000, pay_tax: 456_000 }
-const through_november = Totals { pay: 5_500_000, pay_tax: 860_000 }
-const through_december = Totals { pay: 6_000_000, pay_tax: 940_800 }
-
-// The same worker has had `usual_deductions` taken from each check.
-const through_june_deducted = Totals {
-  pay: 3_000_000,
-  pay_tax: 403_200,
-  pension: 150_000,
-  before_tax: 90_000,
-}
-
-const through_july_deducted = Totals {
-  pay: 3_500_000,
-  pay_tax: 474_400,
-  pension: 175_000,
-  before_tax: 105_000,
-}
-
-// The same worker has had `large_pension` taken, and is $1,000 short of the year's limit.
-const through_april_saving = Totals {
-  pay: 2_000_000,
-  pay_tax: 194_000,
-  pension: 500_000,
-  before_tax: 0,
-}
-
-// The reply to a question with these fields. `so_far` is a Totals, or RawJson to send exact bytes.
-fn reply_for<T: Json>(
-  fields: Str,
-  so_far: T,
-  ask: Str = "withholding",
-  date: Str = "2027-07-20",
-  frequency: Str = "monthly",
-  tables: Tables = sample_tables(),
-) -> Text {
-  datagram = """
-    \{"id":7,"ask":"{ask}","date":"{date}","frequency":"{frequency}",{fields},
-    "year_to_date":{json.encode(so_far)}}
-    """
-  reply_to(tables, datagram.pad_end(1200)) else panic("a question gets a reply")
-}
-
-fn is_refused_for(field: Str, reply: Str) -> Bool {
-  reply.starts_with(`{"status":"bad_request","id":7,"message":"\"` + field + `\": `)
 }
 
 test "a starter's bonus sits on the pay that's still to come, forward and backward" {
@@ -178,11 +115,7 @@ test "a question about gross pay can't have pay to come" {
 
 test "a first paycheck after the first period has to say when the worker started" {
   date = "2027-12-30"
-  (ask, fields) = each(
-    ("withholding", `"pay":500000`),
-    ("gross_pay", `"take_home":419200`),
-    ("gross_bonus", `"pay":500000,"take_home":600000`),
-  )
+  (ask, fields) = each(each_kind)
   expect is_refused_for(
     "first_period",
     reply_for(fields, Totals { pay: 0, bonus: each(0, 100_000) }, ask, date),
@@ -208,7 +141,7 @@ test "a missing field ranks after a payday with no table, and before an earlier 
   expect reply_for(`"pay":0,"bonus":500`, nothing_paid, date: "2028-03-10")
     == `{"status":"no_table","id":7,"date":"2028-03-10"}`
 
-  tables = tables_with("2027-06-30", "2027-05-31")
+  tables = tables_without_june()
   expect is_refused_for(
     "pay_to_come",
     reply_for(`"pay":0,"bonus":500`, one_cent_paid, tables: tables),
@@ -258,7 +191,7 @@ test "a choice of allowances covers a bonus on top, and working backward" {
 
 test "an allowance that's in no table is refused by name, and ranks as a wrong period does" {
   fields = `"pay":500000,"allowances":{"work":true,"child":` + each("true", "false") + "}"
-  tables = each(sample_tables(), tables_with("2027-06-30", "2027-05-31"))
+  tables = each(sample_tables(), tables_without_june())
   expect is_refused_for("allowances.child", reply_for(fields, one_cent_paid, tables: tables))
   expect reply_for(fields, one_cent_paid, date: "2028-03-10").contains("no_table")
 }
@@ -282,7 +215,7 @@ test "a choice of allowances that's malformed is refused" {
     ("allowances.carer", `{"carer":null}`),
     ("allowances.carer", `{"carer":1}`),
   )
-  (ask, paid) = each(("withholding", `"pay":1`), ("gross_pay", `"take_home":1`))
+  (ask, paid) = each(each_kind)
   expect is_refused_for(field, reply_for(paid + `,"allowances":` + choices, one_cent_paid, ask))
 }
 
@@ -303,8 +236,9 @@ test "the totals can't have had more deducted than was paid, even on a payday wi
 test "a new total that's null or out of range is refused" {
   total = each("pension", "before_tax")
   wrong = "\"{total}\":" + each("null", "-1", "10000000001")
-  datagram = valid_question.replace(`"bonus":10000`, `"bonus":10000,` + wrong)
-  expect is_refused_for("year_to_date.{total}", reply_to(sample_tables(), datagram) else never)
+  so_far = json.decode<json.RawJson>(json.encode(through_june).replace("}", ",{wrong}}"))
+  (ask, paid) = each(each_kind)
+  expect is_refused_for("year_to_date.{total}", reply_for(paid, so_far, ask))
 }
 
 test "a reply only has deductions and totals if its question had deductions, even empty ones" {
@@ -343,11 +277,7 @@ test "the least pay that leaves a cent covers both deductions" {
 
 test "deductions need both of their totals, even on a payday with no table" {
   date = each("2027-07-20", "2028-03-10")
-  (ask, paid) = each(
-    ("withholding", `"pay":1`),
-    ("gross_pay", `"take_home":1`),
-    ("gross_bonus", `"pay":1,"take_home":1`),
-  )
+  (ask, paid) = each(each_kind)
   fields = paid + `,"deductions":{}`
   expect is_refused_for("year_to_date.pension", reply_for(fields, one_cent_paid, ask, date))
   expect is_refused_for(
@@ -369,42 +299,11 @@ test "deductions that are malformed are refused" {
     ("deductions.after_tax", `{"after_tax":10000000001}`),
     ("deductions.dues", `{"dues":1}`),
   )
-  (ask, paid) = each(("withholding", `"pay":1`), ("gross_pay", `"take_home":1`))
+  (ask, paid) = each(each_kind)
   expect is_refused_for(
     field,
     reply_for(paid + `,"deductions":` + asked, through_june_deducted, ask),
   )
-}
-
-const usual_deductions = `"deductions":{"pension_rate":0.05,"before_tax":15000,"after_tax":2000},`
-const large_pension = `"deductions":{"pension_rate":0.25},`
-
-// Where a check's gross went, in the order that its pay is used up.
-data Shares {
-  pension: Int = 0,
-  before_tax: Int = 0,
-  pay_tax: Int = 0,
-  after_tax: Int = 0,
-  take_home: Int,
-}
-
-fn shares(reply: Str) -> Shares {
-  paycheck = json.decode<Paycheck>(reply)
-  taken = paycheck.deducted else panic("the question had deductions")
-  Shares {
-    pension: taken.pension,
-    before_tax: taken.before_tax,
-    pay_tax: paycheck.pay_tax,
-    after_tax: taken.after_tax,
-    take_home: paycheck.take_home,
-  }
-}
-
-// It fails unless the reply has all six.
-fn new_totals(reply: Str) -> Totals {
-  NewTotals { pay, pay_tax, bonus, pension, before_tax, year } =
-    totals_json(reply).decode<NewTotals>()
-  Totals { pay, pay_tax, bonus, pension, before_tax, year }
 }
 
 test "each reply's totals are ready for the next question" {
@@ -581,13 +480,6 @@ fn least_reply(fields: Str, so_far: Totals, ask: Str, date: Str = "2027-07-20") 
   reply.replace(`,"is_least":true`, "")
 }
 
-data Amounts { pay: Int, bonus: Int = 0, pay_tax: Int, bonus_tax: Int = 0, take_home: Int }
-
-fn amounts(reply: Str) -> Amounts {
-  Paycheck { pay, bonus, pay_tax, bonus_tax, take_home, .. } = json.decode<Paycheck>(reply)
-  Amounts { pay, bonus, pay_tax, bonus_tax, take_home }
-}
-
 test "a gross pay is rounded up, and the whole reply is for the rounded pay" {
   (round_to, pay, pay_tax, take_home) = each(
     ("", 475_288, 75_288, 400_000),
@@ -675,21 +567,7 @@ test "a question about withholding has nothing to round" {
   expect is_refused_for("round_to", reply_for(`"pay":500000,"round_to":100`, through_june))
 }
 
-const empty_deductions = `"deductions":{},`
-
-// Each kind of question, with the fields that it needs.
-const each_kind: List<(Text, Text)> = [
-  ("withholding", `"pay":500000`),
-  ("gross_pay", `"take_home":419200`),
-  ("gross_bonus", `"pay":500000,"take_home":519200`),
-]
-
 fn tables_through_2028() -> Tables { tables_with("2027-12-31", "2028-12-31") }
-
-// A reply's totals, exactly as they came.
-fn totals_json(reply: Str) -> json.RawJson { json.decode<ReplyTotals>(reply).year_to_date }
-
-data ReplyTotals is Json { year_to_date: json.RawJson }
 
 test "December's totals are refused in January, and the terminal is told to start again" {
   so_far = Totals { ..through_november, pension: 0, before_tax: 0 }
@@ -825,7 +703,7 @@ test "a period after the year's last ranks as other wrong periods do" {
   expect reply_for(fields, through_june, date: "2029-12-20")
     == `{"status":"no_table","id":7,"date":"2029-12-20"}`
 
-  tables = tables_with("2027-06-30", "2027-05-31")
+  tables = tables_without_june()
   unknown = fields + `,"allowances":{"child":true}`
   expect is_refused_for(
     "period",

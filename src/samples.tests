@@ -22,6 +22,8 @@ pub fn tables_with(before: Str, after: Str) -> Tables {
   json.decode_strict<Tables>(sample_json.replace(before, after))
 }
 
+pub fn tables_without_june() -> Tables { tables_with("2027-06-30", "2027-05-31") }
+
 // The basis of a question about this payday, which has to pass the same checks as any other.
 pub fn basis_for(
   tables: Tables,

@@ -1,4 +1,4 @@
-import ./samples { basis_for, day, sample_tables, tables_with }
+import ./samples { basis_for, day, sample_tables, tables_with, tables_without_june }
 import ./tables { NoTable, Tables }
 
 fn monthly(date: Str, pay: Cents = 0, pay_tax: Cents = 0, first_period: Period = 1) -> Basis {
@@ -80,7 +80,7 @@ test "a payday is taxed by its own date's table, even if that changes later in i
 }
 
 test "an earlier period without a table is refused, unless the totals leave it out" {
-  tables = tables_with("2027-06-30", "2027-05-31")
+  tables = tables_without_june()
   payday = Payday { date: day("2027-07-28"), frequency: :monthly, first_period: 1 }
   nothing = YearToDate { pay: 0, pay_tax: 0, bonus: 0 }
   expect basis_for(tables, payday, nothing) fails NoTable { date: Date { month: 6, day: 30, .. } }
