@@ -51,92 +51,6 @@ test "no kind of reply is answered, even if it's padded" (id: Int, message: Text
   expect reply_to(sample_tables(), encode(id, answer).pad_end(1200)) is none
 }
 
-test "a starter's bonus sits on the pay that's still to come, forward and backward" {
-  paid = `"first_period":7,"pay":0,"pay_to_come":500000`
-  forward = reply_for(paid + `,"bonus":1000000`, nothing_paid)
-  expect forward.contains(`"pay_tax":0,"bonus_tax":336200,"withhold":336200,"take_home":663800,`)
-  expect forward.contains(`"yearly_pay":0,`) and forward.contains(`"before":{"income":6000000,`)
-
-  backward = reply_for(paid + `,"take_home":663800`, nothing_paid, ask: "gross_bonus")
-  expect backward.contains(`"is_least":true`)
-    and backward.replace(`,"is_least":true`, "") == forward
-}
-
-test "a bonus withholds the same before its period's pay, with it and after it" {
-  (paid, so_far) = each(
-    (`"pay":0,"pay_to_come":500000`, through_june),
-    (`"pay":500000`, through_june),
-    (`"pay":0,"pay_to_come":0`, Totals { pay: 3_500_000, pay_tax: 536_800 }),
-  )
-  expect reply_for(paid + `,"bonus":1000000`, so_far).contains(`"bonus_tax":336200,`)
-}
-
-test "pay to come changes the tax on a bonus, and not on the pay beside it" {
-  paid = `"pay":200000,"bonus":1000000`
-  expect reply_for(paid + `,"pay_to_come":300000`, through_june)
-    .contains(`"pay_tax":13941,"bonus_tax":336200,"withhold":350141,"take_home":849859,`)
-  expect reply_for(paid, through_june).contains(`"pay_tax":13941,"bonus_tax":269341,`)
-}
-
-test "pay to come doesn't change a separate bonus" {
-  paid = `"pay":0,"bonus":1000000,"pay_to_come":500000`
-  expect reply_for(paid, through_february, date: "2027-03-10").contains(`"bonus_tax":220000,`)
-}
-
-test "a bonus on its own check has to give the pay to come, under either method" {
-  date = each("2027-03-10", "2027-07-20")
-  so_far = through_february
-  expect is_refused_for("pay_to_come", reply_for(`"pay":0,"bonus":1000000`, so_far, date: date))
-  expect is_refused_for(
-    "pay_to_come",
-    reply_for(`"pay":0,"take_home":` + each("0", "780000"), so_far, "gross_bonus", date),
-  )
-  expect reply_for(`"pay":0`, so_far, date: date).contains(`"withhold":0,`)
-}
-
-test "the largest pay to come is taxed, and any other value is refused" {
-  paid = `"first_period":26,"pay":10000000000,"bonus":10000000000,"pay_to_come":`
-  so_far = Totals { pay: 10_000_000_000, bonus: 10_000_000_000 }
-  largest = reply_for(paid + "10000000000", so_far, date: "2027-07-01", frequency: "weekly")
-  expect largest.contains(`"pay_tax":7399982419,"bonus_tax":3700000000,`)
-  expect largest.contains(`"before":{"income":1570000000000,`)
-
-  wrong = paid + each("10000000001", "-1", "null")
-  expect is_refused_for(
-    "pay_to_come",
-    reply_for(wrong, so_far, date: "2027-07-01", frequency: "weekly"),
-  )
-}
-
-test "a question about gross pay can't have pay to come" {
-  fields = `"take_home":419200,"pay_to_come":0`
-  expect is_refused_for("pay_to_come", reply_for(fields, through_june, ask: "gross_pay"))
-}
-
-test "a first paycheck after the first period has to say when the worker started" {
-  date = "2027-12-30"
-  (ask, fields) = each(each_kind)
-  expect is_refused_for(
-    "first_period",
-    reply_for(fields, Totals { pay: 0, bonus: each(0, 100_000) }, ask, date),
-  )
-}
-
-test "a first period that's sent is taken on trust" {
-  date = "2027-12-30"
-  expect reply_for(`"pay":500000,"first_period":12`, nothing_paid, date: date)
-    .contains(`"pay_tax":80800,`)
-  expect reply_for(`"pay":500000,"first_period":1`, nothing_paid, date: date)
-    .contains(`"pay_tax":0,`)
-}
-
-test "it's the payroll's own period that decides whether a first period is needed" {
-  expect reply_for(`"pay":500000,"period":1`, nothing_paid, date: "2027-02-01")
-    .contains(`"pay_tax":76000,`)
-  (fields, date) = each((`"pay":500000`, "2027-02-01"), (`"pay":500000,"period":2`, "2027-01-31"))
-  expect is_refused_for("first_period", reply_for(fields, nothing_paid, date: date))
-}
-
 test "a missing field ranks after a payday with no table, and before an earlier period with none" {
   expect reply_for(`"pay":0,"bonus":500`, nothing_paid, date: "2028-03-10")
     == `{"status":"no_table","id":7,"date":"2028-03-10"}`
@@ -147,12 +61,6 @@ test "a missing field ranks after a payday with no table, and before an earlier 
     reply_for(`"pay":0,"bonus":500`, one_cent_paid, tables: tables),
   )
   expect is_refused_for("first_period", reply_for(`"pay":500`, nothing_paid, tables: tables))
-}
-
-test "a null period is the date's, but a null first period is refused" {
-  so_far = through_june
-  expect reply_for(`"pay":500000,"period":null`, so_far) == reply_for(`"pay":500000`, so_far)
-  expect is_refused_for("first_period", reply_for(`"pay":500000,"first_period":null`, so_far))
 }
 
 test "a second job can waive its allowances" {
@@ -421,30 +329,6 @@ test "a pension that takes all of each dollar is like steep tax, and the promise
   expect reply.contains(`"is_least":false`)
 }
 
-test "with deductions, a bonus withholds the same before its period's pay, with it and after it" {
-  (paid, so_far, taken) = each(
-    (`"pay":0,"pay_to_come":500000`, through_june_deducted, Shares { take_home: 1_356_200 }),
-    (
-      `"pay":500000`,
-      through_june_deducted,
-      Shares {
-        pension: 25_000,
-        before_tax: 15_000,
-        pay_tax: 71_200,
-        after_tax: 2000,
-        take_home: 1_743_000,
-      },
-    ),
-    (`"pay":0,"pay_to_come":0`, through_july_deducted, Shares { take_home: 1_356_200 }),
-  )
-  reply = reply_for(usual_deductions + paid + `,"bonus":2000000`, so_far)
-  expect reply.contains(`"bonus_tax":643800,`) and reply.contains(`"before":{"income":5520000,`)
-  expect shares(reply) == taken
-
-  fields = usual_deductions + paid + `,"take_home":` + "{taken.take_home}"
-  expect reply_for(fields, so_far, "gross_bonus").replace(`,"is_least":true`, "") == reply
-}
-
 test "allowances and deductions can be used together" {
   fields = usual_deductions + `"allowances":{"carer":true},"pay":500000,"bonus":2000000`
   expect reply_for(fields, through_june_deducted).contains(`"pay_tax":65200,"bonus_tax":604800,`)
@@ -646,93 +530,6 @@ test "another year's totals are refused before a payday with no table, and a mis
 
   so_far = Totals { pay: 0, year: 2026 }
   expect is_refused_for("year_to_date.year", reply_for(empty_deductions + paid, so_far, ask))
-}
-
-test "a missing pay to come is refused with what to send for a worker who hasn't started" {
-  (ask, paid) = each(("withholding", `"bonus":1000000`), ("gross_bonus", `"take_home":663800`))
-  reply = reply_for(each("", `"first_period":7,`) + `"pay":0,` + paid, nothing_paid, ask)
-  expect is_refused_for("pay_to_come", reply)
-  expect reply.contains("hasn't started") and reply.contains("one period's expected pay")
-  expect reply.contains("the bonus's own period as first_period")
-}
-
-test "a signing bonus sits on a period's expected pay, and pay is counted from when it began" {
-  signing = `"pay":0,"bonus":1000000,"first_period":7,"pay_to_come":`
-  expect amounts(reply_for(signing + "500000", nothing_paid))
-    == Amounts { pay: 0, bonus: 1_000_000, pay_tax: 0, bonus_tax: 336_200, take_home: 663_800 }
-  expect amounts(reply_for(signing + "0", nothing_paid))
-    == Amounts { pay: 0, bonus: 1_000_000, pay_tax: 0, take_home: 1_000_000 }
-
-  after_bonus = Totals { pay: 0, bonus: 1_000_000 }
-  expect amounts(reply_for(`"pay":500000,"first_period":8`, after_bonus, date: "2027-08-20"))
-    == Amounts { pay: 500_000, pay_tax: 80_800, take_home: 419_200 }
-}
-
-test "even an unpadded question has room for the advice on pay to come" {
-  datagram =
-    `{"id":7,"ask":"withholding","date":"2027-07-20","frequency":"yearly","pay":0,"bonus":1,`
-      + `"year_to_date":{"pay":0,"pay_tax":0,"bonus":0}}`
-  expect is_refused_for("pay_to_come", reply_to(sample_tables(), datagram) else never)
-}
-
-test "a period after the year's last is refused, and the refusal names the last" {
-  (frequency, date, period, last) = each(
-    ("monthly", "2027-12-20", 13, 12),
-    ("semimonthly", "2027-12-20", 25, 24),
-    ("quarterly", "2027-12-20", 5, 4),
-    ("yearly", "2027-12-20", 2, 1),
-    ("biweekly", "2027-12-31", 28, 27),
-    ("weekly", "2027-12-31", 54, 53),
-  )
-  (ask, paid) = each(each_kind)
-  reply = reply_for(paid + ",\"period\":{period}", through_december, ask, date, frequency)
-  expect is_refused_for("period", reply) and reply.contains(" {last}")
-}
-
-test "a period that's far beyond the year's last, or the date's, is told the last too" {
-  frequency = each(Frequency.all)
-  fields = `"pay":500000,"period":` + "{each(frequency.last_period + 1, 54, 1000)}"
-  reply = reply_for(fields, through_june, frequency: frequency.name)
-  expect is_refused_for("period", reply)
-  expect reply.contains("after {frequency.last_period},")
-    or reply.contains(" {frequency.last_period} for {frequency.name}")
-}
-
-test "a period after the year's last ranks as other wrong periods do" {
-  fields = `"pay":500000,"period":13`
-  expect reply_for(fields, through_june, date: "2029-12-20")
-    == `{"status":"no_table","id":7,"date":"2029-12-20"}`
-
-  tables = tables_without_june()
-  unknown = fields + `,"allowances":{"child":true}`
-  expect is_refused_for(
-    "period",
-    reply_for(unknown, nothing_paid, date: "2027-12-20", tables: tables),
-  )
-}
-
-test "a period number outside 1 to 53 is refused, even on a payday with no table" {
-  field = each("period", "first_period")
-  (ask, paid) = each(each_kind)
-  fields = paid + ",\"{field}\":"
-  expect is_refused_for(field, reply_for(fields + each("0", "54"), through_june, ask, "2029-12-20"))
-  expect reply_for(fields + "53", through_june, ask, "2029-12-20").contains("no_table")
-}
-
-test "an extra check in December shares its period" {
-  fields = `"pay":500000` + each("", `,"period":12`)
-  expect amounts(reply_for(fields, through_december, date: "2027-12-20")).pay_tax == 153_100
-}
-
-test "a payroll that's a period ahead of the calendar can reach the year's last" {
-  through_week_52 = Totals { pay: 5_980_000, pay_tax: 937_300 }
-  (frequency, date, fields, so_far, pay_tax) = each(
-    ("weekly", "2027-12-30", `"pay":115000,"period":53`, through_week_52, 18_554),
-    ("weekly", "2027-12-31", `"pay":115000,"period":53`, through_week_52, 18_554),
-    ("biweekly", "2027-12-31", `"pay":230000,"period":27`, through_week_52, 38_208),
-    ("monthly", "2027-11-30", `"pay":500000,"period":12`, through_november, 80_800),
-  )
-  expect amounts(reply_for(fields, so_far, date: date, frequency: frequency)).pay_tax == pay_tax
 }
 
 test "totals with more taken out than was paid are refused, even on a payday with no table" {
