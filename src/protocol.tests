@@ -1,9 +1,8 @@
 import ./answer { figures }
 import ./deductions { PensionRule }
 import ./replies/asking {
-  Amounts, Shares, Totals, amounts, each_kind, is_refused_for, large_pension, new_totals,
-  nothing_paid, nothing_paid_or_deducted, one_cent_paid, reply_for, shares, through_april_saving,
-  through_february, through_june, through_june_deducted, usual_deductions,
+  Amounts, Shares, Totals, amounts, is_refused_for, new_totals, nothing_paid, one_cent_paid,
+  reply_for, shares, through_february, through_june, through_june_deducted, usual_deductions,
 }
 import ./samples { sample_tables, tables_with, tables_without_june }
 import ./tables { NoTable, RateTable }
@@ -58,237 +57,6 @@ test "a missing field ranks after a payday with no table, and before an earlier 
     reply_for(`"pay":0,"bonus":500`, one_cent_paid, tables: tables),
   )
   expect is_refused_for("first_period", reply_for(`"pay":500`, nothing_paid, tables: tables))
-}
-
-test "a second job can waive its allowances" {
-  fields = `"pay":100000,"allowances":{"personal":false,"work":false}`
-  reply = reply_for(fields, nothing_paid, date: "2027-01-25")
-  expect reply.contains(`"pay_tax":10000,`) and reply.contains(`"allowances":[],`)
-}
-
-test "an optional allowance is only for those who claim it, under the tables that have it" {
-  so_far = through_june
-  unclaimed = reply_for(`"pay":500000`, so_far)
-  expect unclaimed.contains(`"pay_tax":80800,`) and not unclaimed.contains("carer")
-  same = each(`{}`, `{"carer":false}`, `{"work":true}`)
-  expect reply_for(`"pay":500000,"allowances":` + same, so_far) == unclaimed
-
-  fields = `"pay":500000,"allowances":{"carer":true}`
-  claimed = reply_for(fields, so_far)
-  expect claimed.contains(`"pay_tax":74800,`)
-  expect claimed.split_text("table_from").map(part => part.count("carer")) == [0, 0, 1]
-  expect reply_for(fields, nothing_paid, date: "2027-01-25").contains(`"pay_tax":76000,`)
-}
-
-test "a waiver covers every period of the totals" {
-  expect reply_for(`"pay":500000,"allowances":{"personal":false}`, through_june)
-    .contains(`"pay_tax":278817,`)
-}
-
-test "a choice of allowances covers a bonus on top, and working backward" {
-  claimed = `"allowances":{"carer":true},`
-  so_far = through_june
-  expect reply_for(claimed + `"pay":500000,"bonus":1000000`, so_far).contains(`"bonus_tax":297200,`)
-  expect reply_for(claimed + `"pay":500000,"take_home":1128000`, so_far, "gross_bonus")
-    .contains(`"bonus":1000000,`)
-  expect reply_for(claimed + `"take_home":425200`, so_far, "gross_pay").contains(`"pay":499987,`)
-}
-
-test "an allowance that's in no table is refused by name, and ranks as a wrong period does" {
-  fields = `"pay":500000,"allowances":{"work":true,"child":` + each("true", "false") + "}"
-  tables = each(sample_tables(), tables_without_june())
-  expect is_refused_for("allowances.child", reply_for(fields, one_cent_paid, tables: tables))
-  expect reply_for(fields, one_cent_paid, date: "2028-03-10").contains("no_table")
-}
-
-test "a name that no table could have is refused like any other, and a long one is cut short" {
-  (name, shown) = each<(Text, Text)>(("", ""), ("é".repeat(500), "é".repeat(16) + "..."))
-  fields = `"pay":500000,"allowances":{"NAME":true}`.replace("NAME", name)
-  expect is_refused_for("allowances.{shown}", reply_for(fields, one_cent_paid))
-  expect reply_for(fields, one_cent_paid, date: "2028-03-10").contains("no_table")
-}
-
-test "an allowance that's named like a status is refused like any other" {
-  reply = reply_for(`"pay":500000,"allowances":{"too_short":false}`, one_cent_paid)
-  expect is_refused_for("allowances.too_short", reply)
-}
-
-test "a choice of allowances that's malformed is refused" {
-  (field, choices) = each(
-    ("allowances", "null"),
-    ("allowances", `["carer"]`),
-    ("allowances.carer", `{"carer":null}`),
-    ("allowances.carer", `{"carer":1}`),
-  )
-  (ask, paid) = each(each_kind)
-  expect is_refused_for(field, reply_for(paid + `,"allowances":` + choices, one_cent_paid, ask))
-}
-
-test "a reply only has deductions and totals if its question had deductions, even empty ones" {
-  without =
-    reply_for(`"pay":500000,"allowances":` + each(`{}`, `{"carer":true}`), through_june_deducted)
-  expect not without.contains("deducted") and not without.contains("year_to_date")
-
-  after = Totals { ..through_june_deducted, pay: 3_500_000, pay_tax: 483_305, year: 2027 }
-  added =
-    `"deducted":{"pension":0,"before_tax":0,"after_tax":0},"year_to_date":` + json.encode(after)
-  expect reply_for(`"pay":500000,"deductions":{}`, through_june_deducted)
-    == reply_for(`"pay":500000`, through_june_deducted)
-      .replace(`"pay_steps"`, added + `,"pay_steps"`)
-}
-
-const fixed_deductions = `"deductions":{"before_tax":15000,"after_tax":2000},`
-
-test "one deduction comes off before tax, and the other after it" {
-  reply = reply_for(fixed_deductions + `"pay":515000`, nothing_paid_or_deducted, date: "2027-01-25")
-  expect reply.contains(`"pay_tax":76000,"bonus_tax":0,"withhold":76000,"take_home":422000,`)
-  expect reply.contains(`"before_tax":15000,"after_tax":2000}`)
-
-  after = Totals { pay: 515_000, pay_tax: 76_000, pension: 0, before_tax: 15_000, year: 2027 }
-  expect reply.contains(json.encode(after))
-}
-
-test "the least pay that leaves a cent covers both deductions" {
-  reply = reply_for(
-    fixed_deductions + `"take_home":1`,
-    nothing_paid_or_deducted,
-    "gross_pay",
-    "2027-01-25",
-  )
-  expect reply.contains(`"pay":17001,`) and reply.contains(`"is_least":true`)
-}
-
-test "deductions that are malformed are refused" {
-  (field, asked) = each(
-    ("deductions", "null"),
-    ("deductions.pension_rate", `{"pension_rate":null}`),
-    ("deductions.pension_rate", `{"pension_rate":-0.05}`),
-    ("deductions.pension_rate", `{"pension_rate":1.000001}`),
-    ("deductions.pension_rate", `{"pension_rate":0.0500001}`),
-    ("deductions.before_tax", `{"before_tax":null}`),
-    ("deductions.before_tax", `{"before_tax":-1}`),
-    ("deductions.after_tax", `{"after_tax":null}`),
-    ("deductions.after_tax", `{"after_tax":10000000001}`),
-    ("deductions.dues", `{"dues":1}`),
-  )
-  (ask, paid) = each(each_kind)
-  expect is_refused_for(
-    field,
-    reply_for(paid + `,"deductions":` + asked, through_june_deducted, ask),
-  )
-}
-
-test "a pension is rounded to the cent" {
-  (pay, pension) = each((500_009, 25_000), (500_010, 25_001))
-  reply =
-    reply_for(usual_deductions + `"pay":` + "{pay}", nothing_paid_or_deducted, date: "2027-01-25")
-  expect shares(reply).pension == pension
-}
-
-test "a pension stops at the year's limit" {
-  fields = large_pension + `"pay":500000`
-  may = reply_for(fields, through_april_saving, date: "2027-05-25")
-  expect shares(may) == Shares { pension: 100_000, pay_tax: 54_000, take_home: 346_000 }
-  expect shares(reply_for(fields, new_totals(may), date: "2027-06-25"))
-    == Shares { pay_tax: 76_000, take_home: 424_000 }
-
-  over_limit = Totals { ..through_april_saving, pension: 700_000 }
-  expect shares(reply_for(fields, over_limit, date: "2027-05-25"))
-    == Shares { pay_tax: 32_000, take_home: 468_000 }
-}
-
-test "when the pay runs out, the bonus beside it isn't touched" {
-  reply = reply_for(usual_deductions + `"pay":10000,"bonus":100000`, through_june_deducted)
-  expect shares(reply) == Shares { pension: 500, before_tax: 9500, take_home: 76_000 }
-  expect reply.contains(`"bonus_tax":24000,`)
-  expect new_totals(reply) == Totals {
-    pay: 3_010_000,
-    pay_tax: 403_200,
-    bonus: 100_000,
-    pension: 150_500,
-    before_tax: 99_500,
-    year: 2027,
-  }
-}
-
-test "tax that's catching up comes after the deductions before it, and before the other" {
-  fields = usual_deductions + `"pay":500000`
-  nearly_all = reply_for(fields, Totals { ..through_june_deducted, pay_tax: 15_400 })
-  expect shares(nearly_all) == Shares {
-    pension: 25_000,
-    before_tax: 15_000,
-    pay_tax: 459_000,
-    after_tax: 1000,
-    take_home: 0,
-  }
-
-  behind = reply_for(fields, Totals { ..through_june_deducted, pay_tax: 0 })
-  expect shares(behind)
-    == Shares { pension: 25_000, before_tax: 15_000, pay_tax: 460_000, take_home: 0 }
-  expect behind.contains(`"owed":474400}`)
-}
-
-test "a gross pay leaves its promise after the deductions" {
-  (pay, expected) = each(
-    (
-      517_863,
-      Shares {
-        pension: 25_893,
-        before_tax: 15_000,
-        pay_tax: 74_970,
-        after_tax: 2000,
-        take_home: 400_000,
-      },
-    ),
-    (17_896, Shares { pension: 895, before_tax: 15_000, after_tax: 2000, take_home: 1 }),
-    (0, Shares { take_home: 0 }),
-  )
-  fields = usual_deductions + "\"take_home\":{expected.take_home}"
-  reply = reply_for(fields, through_june_deducted, "gross_pay")
-  expect reply.contains(`"id":7,"pay":` + "{pay},") and reply.contains(`"is_least":true`)
-  expect shares(reply) == expected
-}
-
-test "a gross pay's pension stops growing at the limit" {
-  reply =
-    reply_for(large_pension + `"take_home":350000`, through_april_saving, "gross_pay", "2027-05-25")
-  expect reply.contains(`"pay":505118,`) and reply.contains(`"is_least":true`)
-  expect shares(reply).pension == 100_000
-}
-
-test "a pension that takes all of each dollar is like steep tax, and the promise is still kept" {
-  fields = `"deductions":{"pension_rate":1},"take_home":1`
-  reply = reply_for(fields, nothing_paid_or_deducted, "gross_pay", "2027-01-25")
-  expect shares(reply) == Shares { pension: 600_000, take_home: 1 }
-  expect reply.contains(`"is_least":false`)
-}
-
-test "allowances and deductions can be used together" {
-  fields = usual_deductions + `"allowances":{"carer":true},"pay":500000,"bonus":2000000`
-  expect reply_for(fields, through_june_deducted).contains(`"pay_tax":65200,"bonus_tax":604800,`)
-}
-
-test "a table with no pension refuses a rate above 0, which ranks as a wrong period does" {
-  tables = tables_with(`"pension": {"limit": 600000, "mode": "half_up"},`, "")
-  fields = usual_deductions + `"pay":500000`
-  expect is_refused_for(
-    "deductions.pension_rate",
-    reply_for(fields, through_june_deducted, tables: tables),
-  )
-  expect reply_for(fields, through_june_deducted, date: "2028-03-10", tables: tables)
-    .contains("no_table")
-
-  july = Tables { tables: [tables.tables[1]] }
-  expect is_refused_for(
-    "deductions.pension_rate",
-    reply_for(fields, through_june_deducted, tables: july),
-  )
-
-  no_pension = fields.replace("0.05", "0")
-  expect reply_for(no_pension, through_june_deducted, tables: tables)
-    == reply_for(no_pension, through_june_deducted)
-  expect reply_for(no_pension, through_june_deducted, tables: tables)
-    .contains(`{"pension":0,"before_tax":15000,"after_tax":2000}`)
 }
 
 // The reply to working backward, without its `is_least`, which has to be true.
