@@ -12,6 +12,8 @@ import ./worker { Worker }
 
 pub const sample_json: [u8] = embed "../tables.json"
 
+pub const empty_totals = YearToDate { pay: 0, pay_tax: 0, bonus: 0 }
+
 pub fn day(text: Str) -> Date { Date.read(text) else panic("that isn't a date") }
 
 pub fn sample_tables() -> Tables { json.decode_strict<Tables>(sample_json) }
@@ -28,7 +30,7 @@ pub fn tables_without_june() -> Tables { tables_with("2027-06-30", "2027-05-31")
 pub fn basis_for(
   tables: Tables,
   payday: Payday,
-  so_far: YearToDate,
+  so_far: YearToDate = empty_totals,
   worker: Worker = Worker {},
 ) -> Basis {
   asked = WithholdingQuestion {

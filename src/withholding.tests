@@ -1,4 +1,4 @@
-import ./samples { basis_for, day, sample_tables, tables_with, tables_without_june }
+import ./samples { basis_for, day, empty_totals, sample_tables, tables_with, tables_without_june }
 import ./tables { NoTable, Tables }
 
 fn monthly(date: Str, pay: Cents = 0, pay_tax: Cents = 0, first_period: Period = 1) -> Basis {
@@ -8,7 +8,7 @@ fn monthly(date: Str, pay: Cents = 0, pay_tax: Cents = 0, first_period: Period =
 
 // Pays these amounts on the 28th of each month from January, and returns what each withheld.
 fn withheld_by_month(tables: Tables, pays: [Cents]) -> List<Int> {
-  var so_far = YearToDate { pay: 0, pay_tax: 0, bonus: 0 }, withheld = List<Int>()
+  var so_far = empty_totals, withheld = List<Int>()
   for at, pay in pays {
     payday = Payday { date: day("2027-{(at + 1).zero_pad(2)}-28"), frequency: :monthly }
     paycheck = basis_for(tables, payday, so_far).paycheck(pay)
@@ -48,13 +48,9 @@ test "too little withheld never takes more than the paycheck" {
 
 test "a 53rd payday is taxed like the others" {
   payday = Payday { date: day("2027-12-31"), frequency: :weekly }
-  first = basis_for(
-    sample_tables(),
-    Payday { ..payday, first_period: 53 },
-    YearToDate { pay: 0, pay_tax: 0, bonus: 0 },
-  )
-  steps = basis_for(sample_tables(), payday, YearToDate { pay: 52 * 100_000, pay_tax: 0, bonus: 0 })
-    .pay_steps(100_000)
+  first = basis_for(sample_tables(), Payday { ..payday, first_period: 53 })
+  so_far = YearToDate { ..empty_totals, pay: 52 * 100_000 }
+  steps = basis_for(sample_tables(), payday, so_far).pay_steps(100_000)
   expect steps.periods == 53 and steps.yearly_pay == first.pay_steps(100_000).yearly_pay
 }
 
@@ -72,19 +68,17 @@ test "a backdated change catches up in the first paycheck after it, and not befo
 
 test "a payday is taxed by its own date's table, even if that changes later in its period" {
   payday = Payday { date: day("2027-06-30"), frequency: :weekly, first_period: 1 }
-  nothing = YearToDate { pay: 0, pay_tax: 0, bonus: 0 }
-  expect basis_for(sample_tables(), payday, nothing).terms.map(term => Int(term.periods)) == [26]
+  expect basis_for(sample_tables(), payday).terms.map(term => Int(term.periods)) == [26]
 
   next = Payday { ..payday, date: day("2027-07-07") }
-  expect basis_for(sample_tables(), next, nothing).terms.map(term => Int(term.periods)) == [25, 2]
+  expect basis_for(sample_tables(), next).terms.map(term => Int(term.periods)) == [25, 2]
 }
 
 test "an earlier period without a table is refused, unless the totals leave it out" {
   tables = tables_without_june()
   payday = Payday { date: day("2027-07-28"), frequency: :monthly, first_period: 1 }
-  nothing = YearToDate { pay: 0, pay_tax: 0, bonus: 0 }
-  expect basis_for(tables, payday, nothing) fails NoTable { date: Date { month: 6, day: 30, .. } }
-  expect basis_for(tables, Payday { ..payday, first_period: 7 }, nothing).terms.size == 1
+  expect basis_for(tables, payday) fails NoTable { date: Date { month: 6, day: 30, .. } }
+  expect basis_for(tables, Payday { ..payday, first_period: 7 }).terms.size == 1
 }
 
 test "a bonus doesn't change the tax on the pay beside it" {
@@ -101,7 +95,7 @@ test "a bonus that's paid by itself, after the month's pay, owes only its own ta
 test "rounding up never takes more than the bonus" {
   tables = tables_with(`"cents": 1, "mode": "half_up"`, `"cents": 100, "mode": "up"`)
   payday = Payday { date: day("2027-01-28"), frequency: :monthly }
-  paycheck = basis_for(tables, payday, YearToDate { pay: 0, pay_tax: 0, bonus: 0 }).paycheck(0, 30)
+  paycheck = basis_for(tables, payday).paycheck(0, 30)
   expect paycheck.bonus_tax == 30 and paycheck.take_home == 0
 }
 
@@ -120,7 +114,7 @@ fn dated_tables(dates: [(Str, Str, Bool)]) -> Tables {
 // Says which table, by its first day, each run of months up to this payday falls under.
 fn monthly_terms(tables: Tables, date: Str) -> Text {
   payday = Payday { date: day(date), frequency: :monthly, first_period: 1 }
-  basis = basis_for(tables, payday, YearToDate { pay: 0, pay_tax: 0, bonus: 0 })
+  basis = basis_for(tables, payday)
   basis.terms.map(term => "{term.periods} under {term.rates.from}").join(", ")
 }
 
