@@ -1,6 +1,9 @@
 // The allowances that a worker claims or waives.
-import ../samples { sample_tables, tables_without_june }
-import ./asking { each_kind, is_refused_for, nothing_paid, one_cent_paid, reply_for, through_june }
+import ../samples { day, sample_tables, tables_with, tables_without_june }
+import ../tables { RateTable, Tables }
+import ./asking {
+  amounts, each_kind, is_refused_for, nothing_paid, one_cent_paid, reply_for, through_june,
+}
 
 test "a second job can waive its allowances" {
   fields = `"pay":100000,"allowances":{"personal":false,"work":false}`
@@ -34,6 +37,27 @@ test "a choice of allowances covers a bonus on top, and working backward" {
   expect reply_for(claimed + `"pay":500000,"take_home":1128000`, so_far, "gross_bonus")
     .contains(`"bonus":1000000,`)
   expect reply_for(claimed + `"take_home":425200`, so_far, "gross_pay").contains(`"pay":499987,`)
+}
+
+test "a waiver follows an allowance's name, so it stops working when a table renames it" {
+  july = tables_with(`"personal"`, `"basic"`).tables[1]
+  tables = Tables { tables: [sample_tables().tables[0], july] }
+  (name, pay_tax) = each(("personal", 80_800), ("basic", 108_817))
+  fields = `"pay":500000,"first_period":7,"allowances":{"NAME":false}`.replace("NAME", name)
+  expect amounts(reply_for(fields, nothing_paid, tables: tables)).pay_tax == pay_tax
+}
+
+test "a name is known if another year's table has it, but only as it's spelled there" {
+  [january, july] = sample_tables().tables else never
+  next_year = RateTable { ..january, from: day("2028-01-01"), through: day("2028-12-31") }
+  tables = Tables { tables: [january, july, next_year] }
+  fields = `"pay":500000,"allowances":{"carer":true}`
+  expect amounts(reply_for(fields, nothing_paid, date: "2028-01-20", tables: tables)).pay_tax
+    == 76_000
+
+  misspelled = fields.replace("carer", "Carer")
+  reply = reply_for(misspelled, nothing_paid, date: "2028-01-20", tables: tables)
+  expect is_refused_for("allowances.Carer", reply)
 }
 
 test "an allowance that's in no table is refused by name, and ranks as a wrong period does" {

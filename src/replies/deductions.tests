@@ -3,8 +3,9 @@ import json
 import ../samples { tables_with }
 import ../tables { Tables }
 import ./asking {
-  Shares, Totals, each_kind, is_refused_for, large_pension, new_totals, nothing_paid_or_deducted,
-  reply_for, shares, through_april_saving, through_june_deducted, usual_deductions,
+  Shares, Totals, each_kind, empty_deductions, is_refused_for, large_pension, new_totals,
+  nothing_paid_or_deducted, reply_for, shares, through_april_saving, through_june_deducted,
+  totals_json, usual_deductions,
 }
 
 const fixed_deductions = `"deductions":{"before_tax":15000,"after_tax":2000},`
@@ -29,6 +30,20 @@ test "one deduction comes off before tax, and the other after it" {
 
   after = Totals { pay: 515_000, pay_tax: 76_000, pension: 0, before_tax: 15_000, year: 2027 }
   expect reply.contains(json.encode(after))
+}
+
+test "fixed deductions are taken from each check of a period's pay that they're sent with" {
+  pay = `"pay":250000`
+  first = reply_for(fixed_deductions + pay, nothing_paid_or_deducted, date: "2027-01-10")
+  expect shares(first)
+    == Shares { before_tax: 15_000, pay_tax: 17_700, after_tax: 2000, take_home: 215_300 }
+
+  again = reply_for(fixed_deductions + pay, totals_json(first), date: "2027-01-25")
+  expect shares(again)
+    == Shares { before_tax: 15_000, pay_tax: 51_700, after_tax: 2000, take_home: 181_300 }
+
+  once = reply_for(empty_deductions + pay, totals_json(first), date: "2027-01-25")
+  expect shares(once) == Shares { pay_tax: 55_000, take_home: 195_000 }
 }
 
 test "a pension is rounded to the cent" {

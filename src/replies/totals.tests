@@ -124,6 +124,16 @@ test "the totals can't have had more deducted than was paid, even on a payday wi
     .contains(`"pay_to_date":500,`)
 }
 
+test "a total that passes the largest amount is given exactly, but can't be sent back" {
+  fields = empty_deductions + `"pay":100`
+  july = reply_for(fields, Totals { ..nothing_paid_or_deducted, pay: 10_000_000_000 })
+  expect amounts(july).pay_tax == 100 and new_totals(july).pay == 10_000_000_100
+  expect is_refused_for(
+    "year_to_date.pay",
+    reply_for(fields, totals_json(july), date: "2027-08-20"),
+  )
+}
+
 test "a new total that's null or out of range is refused" {
   total = each("pension", "before_tax")
   wrong = "\"{total}\":" + each("null", "-1", "10000000001")
