@@ -3,7 +3,7 @@ import format { Flat }
 import json { Json }
 import time { Date }
 import ./calendar { Payday, current_period, first_covered, period_holding }
-import ./gross_up { OutOfReach, Step, Unknown }
+import ./gross_up { OutOfReach, RoundTo, Unknown }
 import ./law {
   Case, basis_follows_the_law, case_of, is_lawful, leaves, search_follows_the_law,
   stated_pay_to_come, taxable_pay,
@@ -130,8 +130,8 @@ pub fn figures(tables: Tables, question: Question) -> Figures {
   }
 }
 
-fn work_backward(basis: Basis, unknown: Unknown, promised: Cents, step: Step) -> Figures {
-  solution = gross_up.solve(basis, unknown, promised, step)
+fn work_backward(basis: Basis, unknown: Unknown, promised: Cents, round_to: RoundTo) -> Figures {
+  solution = gross_up.solve(basis, unknown, promised, round_to)
   Figures { paycheck: Flat(unknown.paycheck(basis, solution.gross)), is_least: solution.is_least }
 }
 

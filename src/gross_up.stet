@@ -5,8 +5,8 @@
 // is less than the promise plus those on a figure that was too low, and the search climbs by
 // repeating that sum.
 //
-// Rounding its answer up to a multiple of a step can break the promise too. Then it searches again,
-// and only tries multiples.
+// Rounding its answer up to a multiple of `round_to` can break the promise too. Then it searches
+// again, and only tries multiples.
 import ./bonus { larger_bonus_never_owes_less }
 import ./money { Cents, max_cents, max_income }
 import ./withholding {
@@ -26,10 +26,10 @@ const stride_divisor = 1000
 pub type Unknown = pay | bonus(beside: Cents)
 
 // The gross has to be a multiple of this many cents.
-pub type Step = Int where 1 <= it <= 1_000_000
+pub type RoundTo = Int where 1 <= it <= 1_000_000
 
-// If `is_least` is false, a step less would break the promise, but some lower figure might keep it
-// narrowly.
+// If `is_least` is false, the next lower multiple would break the promise, but some lower one might
+// keep it narrowly.
 pub data Solution { gross: Cents, is_least: Bool }
 
 pub data OutOfReach {}
@@ -67,105 +67,116 @@ fn Unknown.markup(self, basis: Basis, tried: Paycheck) -> Int {
   }
 }
 
-pub fn solve(basis: Basis, unknown: Unknown, promised: Cents, step: Step = 1) -> Solution {
-  claim if succeeds { is_solution(basis, unknown, promised, step, result) }
-  claim if fails { has_no_easy_solution(basis, unknown, promised, step) }
+pub fn solve(basis: Basis, unknown: Unknown, promised: Cents, round_to: RoundTo = 1) -> Solution {
+  claim if succeeds { is_solution(basis, unknown, promised, round_to, result) }
+  claim if fails { has_no_easy_solution(basis, unknown, promised, round_to) }
 
-  // Less than a step is left over, unless the pay beside a bonus already exceeds the promise.
+  // Less than `round_to` is left over, unless the pay beside a bonus already exceeds the promise.
   claim if succeeds and result.gross > 0 {
-    take_home_from(basis, unknown, result.gross) < promised + step
+    take_home_from(basis, unknown, result.gross) < promised + round_to
   } by {
-    a_step_adds_at_most_a_step(basis, unknown, step, result.gross)
+    one_multiple_adds_at_most_round_to(basis, unknown, round_to, result.gross)
   }
 
-  // It's the gross to the cent, rounded up, wherever that keeps the promise and a step less
-  // doesn't.
+  // It's the gross to the cent, rounded up, wherever that keeps the promise and the next lower
+  // multiple doesn't.
   claim if search(basis, unknown, promised, 1) returns exact {
-    up = exact.gross.round_up(step)
-    if up <= max_cents and is_crossing(basis, unknown, promised, step, up) {
+    up = exact.gross.round_up(round_to)
+    if up <= max_cents and is_crossing(basis, unknown, promised, round_to, up) {
       succeeds and result.gross == up and (result.is_least or not exact.is_least)
     }
   }
 
-  if step == 1 { return search(basis, unknown, promised, 1) }
-  rounded =
-    round_up(basis, unknown, promised, step) else return search(basis, unknown, promised, step)
+  if round_to == 1 { return search(basis, unknown, promised, 1) }
+  rounded = nearby_multiple(basis, unknown, promised, round_to)
+    else return search(basis, unknown, promised, round_to)
 
   if rounded.is_least { return rounded }
 
   // There are fewer multiples than cents, so it may still be shown to be the least of those.
-  multiple = search(basis, unknown, promised, step) catch _ { return rounded }
+  multiple = search(basis, unknown, promised, round_to) catch _ { return rounded }
   if multiple.gross == rounded.gross { multiple } else { rounded }
 }
 
 // The gross that's found to the cent, rounded up, if that's allowed and still keeps the promise.
-fn round_up(basis: Basis, unknown: Unknown, promised: Cents, step: Step) -> Solution? {
-  claim if result is some(rounded) { is_solution(basis, unknown, promised, step, rounded) }
+fn nearby_multiple(
+  basis: Basis,
+  unknown: Unknown,
+  promised: Cents,
+  round_to: RoundTo,
+) -> Solution? {
+  claim if result is some(rounded) { is_solution(basis, unknown, promised, round_to, rounded) }
 
   exact = search(basis, unknown, promised, 1) catch _ { return none }
-  gross = try Cents.of(exact.gross.round_up(step))
+  gross = try Cents.of(exact.gross.round_up(round_to))
   if unknown.paycheck(basis, gross).take_home < promised { return none }
 
   // If `exact` isn't the least, the multiple below it can keep the promise too.
-  if gross > 0 and unknown.paycheck(basis, gross - step).take_home >= promised {
-    lower = bisect(basis, unknown, promised, step, 0, gross - step)
+  if gross > 0 and unknown.paycheck(basis, gross - round_to).take_home >= promised {
+    lower = bisect(basis, unknown, promised, round_to, 0, gross - round_to)
     return Solution { gross: lower, is_least: false }
   }
 
   Solution { gross, is_least: exact.is_least }
 }
 
-fn search(basis: Basis, unknown: Unknown, promised: Cents, step: Step) -> Solution {
-  claim if succeeds { is_solution(basis, unknown, promised, step, result) }
-  claim if fails { has_no_easy_solution(basis, unknown, promised, step) }
+fn search(basis: Basis, unknown: Unknown, promised: Cents, round_to: RoundTo) -> Solution {
+  claim if succeeds { is_solution(basis, unknown, promised, round_to, result) }
+  claim if fails { has_no_easy_solution(basis, unknown, promised, round_to) }
 
   var gross: Cents = 0, too_low: Cents = 0
   for round in 0..max_rounds {
     // No multiple below `gross` keeps the promise, so the first that does is the least.
-    invariant all_fall_short(basis, unknown, promised, step, gross)
+    invariant all_fall_short(basis, unknown, promised, round_to, gross)
     invariant round == 0 or take_home_from(basis, unknown, too_low) < promised
-    invariant too_low <= gross and too_low % step == 0 and gross % step == 0
+    invariant too_low <= gross and too_low % round_to == 0 and gross % round_to == 0
 
     tried = unknown.paycheck(basis, gross)
     if tried.take_home >= promised { return Solution { gross, is_least: true } }
-    proof climbing_skips_no_answer(basis, unknown, promised, step, gross)
+    proof climbing_skips_no_answer(basis, unknown, promised, round_to, gross)
     too_low = gross
     next = promised + unknown.markup(basis, tried)
-    gross = Cents.of(next.round_up(step)) else fail OutOfReach {}
+    gross = Cents.of(next.round_up(round_to)) else fail OutOfReach {}
   }
 
-  Solution { gross: stride(basis, unknown, promised, step, too_low), is_least: false }
+  Solution { gross: stride(basis, unknown, promised, round_to, too_low), is_least: false }
 }
 
-fn largest_gross(step: Step) -> Cents { max_cents - max_cents % step }
+fn largest_gross(round_to: RoundTo) -> Cents { max_cents - max_cents % round_to }
 
 // For a stretch of pay where tax and pension take nearly all of each extra dollar, and climbing
 // would crawl. A cent of gross adds at most a cent to take home, so a short stride can't pass over
 // much.
-fn stride(basis: Basis, unknown: Unknown, promised: Cents, step: Step, too_low: Cents) -> Cents {
-  proved require too_low % step == 0 and take_home_from(basis, unknown, too_low) < promised
-  proved require all_fall_short(basis, unknown, promised, step, too_low)
-  claim if succeeds { is_crossing(basis, unknown, promised, step, result) }
+fn stride(
+  basis: Basis,
+  unknown: Unknown,
+  promised: Cents,
+  round_to: RoundTo,
+  too_low: Cents,
+) -> Cents {
+  proved require too_low % round_to == 0 and take_home_from(basis, unknown, too_low) < promised
+  proved require all_fall_short(basis, unknown, promised, round_to, too_low)
+  claim if succeeds { is_crossing(basis, unknown, promised, round_to, result) }
   claim if succeeds {
-    none_has_much_to_spare(basis, unknown, promised, step, result)
+    none_has_much_to_spare(basis, unknown, promised, round_to, result)
   }
 
-  claim if fails { has_no_easy_solution(basis, unknown, promised, step) }
+  claim if fails { has_no_easy_solution(basis, unknown, promised, round_to) }
 
-  largest = largest_gross(step)
+  largest = largest_gross(round_to)
   var low = too_low
   while low < largest {
     // `low` falls short.
-    invariant low % step == 0 and take_home_from(basis, unknown, low) < promised
+    invariant low % round_to == 0 and take_home_from(basis, unknown, low) < promised
 
     // Nothing that was passed on the way to it had much to spare.
-    invariant none_has_much_to_spare(basis, unknown, promised, step, low)
+    invariant none_has_much_to_spare(basis, unknown, promised, round_to, low)
     decreases max_cents - low
 
-    high: Cents = min((low + low / stride_divisor + 1).round_up(step), largest)
-    proof a_stride_skips_little(basis, unknown, promised, step, low, high)
+    high: Cents = min((low + low / stride_divisor + 1).round_up(round_to), largest)
+    proof a_stride_skips_little(basis, unknown, promised, round_to, low, high)
     if unknown.paycheck(basis, high).take_home >= promised {
-      return bisect(basis, unknown, promised, step, low, high)
+      return bisect(basis, unknown, promised, round_to, low, high)
     }
 
     low = high
@@ -178,24 +189,24 @@ fn bisect(
   basis: Basis,
   unknown: Unknown,
   promised: Cents,
-  step: Step,
+  round_to: RoundTo,
   too_low: Cents,
   enough: Cents,
 ) -> Cents {
-  proved require too_low < enough and too_low % step == 0 and enough % step == 0
+  proved require too_low < enough and too_low % round_to == 0 and enough % round_to == 0
   proved require take_home_from(basis, unknown, too_low) < promised
   proved require take_home_from(basis, unknown, enough) >= promised
   claim too_low < result <= enough
-  claim is_crossing(basis, unknown, promised, step, result)
+  claim is_crossing(basis, unknown, promised, round_to, result)
 
   var low = too_low, high = enough
-  while high - low > step {
+  while high - low > round_to {
     // Take-home pay needn't rise steadily, but it crosses the promise somewhere between the two.
     invariant take_home_from(basis, unknown, low) < promised <= take_home_from(basis, unknown, high)
-    invariant low < high and low % step == 0 and high % step == 0
+    invariant low < high and low % round_to == 0 and high % round_to == 0
     decreases high - low
 
-    middle = low + (high - low) / step / 2 * step
+    middle = low + (high - low) / round_to / 2 * round_to
     if unknown.paycheck(basis, middle).take_home >= promised { high = middle } else { low = middle }
   }
 
@@ -223,35 +234,46 @@ spec fn is_solution(
   basis: Basis,
   unknown: Unknown,
   promised: Int,
-  step: Step,
+  round_to: RoundTo,
   found: Solution,
 ) -> Bool {
-  is_crossing(basis, unknown, promised, step, found.gross)
-    and (not found.is_least or all_fall_short(basis, unknown, promised, step, found.gross))
-    and none_has_much_to_spare(basis, unknown, promised, step, found.gross)
+  is_crossing(basis, unknown, promised, round_to, found.gross)
+    and (not found.is_least or all_fall_short(basis, unknown, promised, round_to, found.gross))
+    and none_has_much_to_spare(basis, unknown, promised, round_to, found.gross)
 }
 
-spec fn has_no_easy_solution(basis: Basis, unknown: Unknown, promised: Int, step: Step) -> Bool {
-  take_home_from(basis, unknown, largest_gross(step)) < promised
-    and none_has_much_to_spare(basis, unknown, promised, step, largest_gross(step))
+spec fn has_no_easy_solution(
+  basis: Basis,
+  unknown: Unknown,
+  promised: Int,
+  round_to: RoundTo,
+) -> Bool {
+  take_home_from(basis, unknown, largest_gross(round_to)) < promised
+    and none_has_much_to_spare(basis, unknown, promised, round_to, largest_gross(round_to))
 }
 
-// `gross` is a multiple of `step` that keeps the promise, and a step less doesn't.
-spec fn is_crossing(basis: Basis, unknown: Unknown, promised: Int, step: Step, gross: Int) -> Bool {
-  gross % step == 0
+// `gross` is a multiple of `round_to` that keeps the promise, and the next lower one doesn't.
+spec fn is_crossing(
+  basis: Basis,
+  unknown: Unknown,
+  promised: Int,
+  round_to: RoundTo,
+  gross: Int,
+) -> Bool {
+  gross % round_to == 0
     and take_home_from(basis, unknown, gross) >= promised
-    and (gross == 0 or take_home_from(basis, unknown, gross - step) < promised)
+    and (gross == 0 or take_home_from(basis, unknown, gross - round_to) < promised)
 }
 
 spec fn all_fall_short(
   basis: Basis,
   unknown: Unknown,
   promised: Int,
-  step: Step,
+  round_to: RoundTo,
   below: Int,
 ) -> Bool {
   every gross in 0..below {
-    if gross % step == 0 { take_home_from(basis, unknown, gross) < promised }
+    if gross % round_to == 0 { take_home_from(basis, unknown, gross) < promised }
   }
 }
 
@@ -259,11 +281,11 @@ spec fn none_has_much_to_spare(
   basis: Basis,
   unknown: Unknown,
   promised: Int,
-  step: Step,
+  round_to: RoundTo,
   below: Int,
 ) -> Bool {
   every gross in 0..below {
-    if gross % step == 0 {
+    if gross % round_to == 0 {
       stride_divisor * (take_home_from(basis, unknown, gross) - promised) < gross
     }
   }
@@ -286,13 +308,19 @@ proof fn more_gross_never_owes_less(basis: Basis, unknown: Unknown, low: Int, hi
   }
 }
 
-proof fn a_step_adds_at_most_a_step(basis: Basis, unknown: Unknown, step: Step, gross: Int) {
-  claim if gross >= step {
-    take_home_from(basis, unknown, gross) <= take_home_from(basis, unknown, gross - step) + step
+proof fn one_multiple_adds_at_most_round_to(
+  basis: Basis,
+  unknown: Unknown,
+  round_to: RoundTo,
+  gross: Int,
+) {
+  claim if gross >= round_to {
+    take_home_from(basis, unknown, gross)
+      <= take_home_from(basis, unknown, gross - round_to) + round_to
   }
 
-  if gross >= step {
-    more_gross_never_owes_less(basis, unknown, gross - step, gross)
+  if gross >= round_to {
+    more_gross_never_owes_less(basis, unknown, gross - round_to, gross)
   }
 }
 
@@ -300,14 +328,14 @@ proof fn climbing_skips_no_answer(
   basis: Basis,
   unknown: Unknown,
   promised: Int,
-  step: Step,
+  round_to: RoundTo,
   tried: Int,
 ) {
   require tried >= 0, take_home_from(basis, unknown, tried) < promised
-  require all_fall_short(basis, unknown, promised, step, tried)
+  require all_fall_short(basis, unknown, promised, round_to, tried)
 
   spec next = promised - other_take_home(basis, unknown) + gross_owes(basis, unknown, tried)
-  claim next > tried and all_fall_short(basis, unknown, promised, step, next)
+  claim next > tried and all_fall_short(basis, unknown, promised, round_to, next)
 
   more_gross_never_owes_less(basis, unknown, tried, tried)
   prove every gross in tried..next { take_home_from(basis, unknown, gross) < promised } by {
@@ -319,14 +347,14 @@ proof fn a_stride_skips_little(
   basis: Basis,
   unknown: Unknown,
   promised: Int,
-  step: Step,
+  round_to: RoundTo,
   low: Int,
   high: Int,
 ) {
-  require 0 <= low < high <= low + low / stride_divisor + step and high % step == 0
+  require 0 <= low < high <= low + low / stride_divisor + round_to and high % round_to == 0
   require take_home_from(basis, unknown, low) < promised
-  require none_has_much_to_spare(basis, unknown, promised, step, low)
-  claim none_has_much_to_spare(basis, unknown, promised, step, high)
+  require none_has_much_to_spare(basis, unknown, promised, round_to, low)
+  claim none_has_much_to_spare(basis, unknown, promised, round_to, high)
 
   prove every gross in low..high {
     take_home_from(basis, unknown, gross) < promised + gross - low

@@ -151,22 +151,22 @@ test "it finds what trying every multiple would, when tax is rounded to dollars"
   tables = tables_with(`"cents": 1, "mode": "half_up"`, `"cents": 100, "mode": "up"`)
   basis = basis_on(tables, "2027-07-07", :weekly, pay: 640_000)
   unknown = each(Unknown.pay, Unknown.bonus(20_000))
-  step = each(7, 100, 2500)
+  round_to = each(7, 100, 2500)
   var gross = 0
   for promised in 0..24_000 by 11 {
-    while unknown.paycheck(basis, gross).take_home < promised { gross += step }
-    expect solve(basis, unknown, promised, step) == least(gross)
+    while unknown.paycheck(basis, gross).take_home < promised { gross += round_to }
+    expect solve(basis, unknown, promised, round_to) == least(gross)
   }
 }
 
-test "past a flat stretch, a multiple keeps the promise and a step less doesn't" {
+test "past a flat stretch, a multiple keeps the promise and the next lower one doesn't" {
   basis = steep_year("0.666667")
   promised = basis.paycheck(10_000_000).take_home + 500
-  step = each(2, 7, 100, 1001)
-  solution = solve(basis, :pay, promised, step)
-  expect not solution.is_least and solution.gross % step == 0
+  round_to = each(2, 7, 100, 1001)
+  solution = solve(basis, :pay, promised, round_to)
+  expect not solution.is_least and solution.gross % round_to == 0
   expect basis.paycheck(solution.gross).take_home >= promised
-  expect basis.paycheck(solution.gross - step).take_home < promised
+  expect basis.paycheck(solution.gross - round_to).take_home < promised
 }
 
 test "a promise that no multiple can keep is refused" {
@@ -184,13 +184,13 @@ test "the least multiple is found for any take-home amount that one can reach" (
   unknown: Unknown,
   so_far: YearToDate,
   amount: Cents,
-  step: Step,
+  round_to: RoundTo,
 ) {
   basis = september_basis(frequency, so_far)
-  gross = amount - amount % step
+  gross = amount - amount % round_to
   promised = Cents.of(unknown.paycheck(basis, gross).take_home) else return
-  solution = solve(basis, unknown, promised, step)
-  expect solution.is_least and solution.gross <= gross and solution.gross % step == 0
+  solution = solve(basis, unknown, promised, round_to)
+  expect solution.is_least and solution.gross <= gross and solution.gross % round_to == 0
   expect unknown.paycheck(basis, solution.gross).take_home >= promised
 }
 
@@ -199,14 +199,14 @@ test "where tax is very steep, it's still the gross to the cent that's rounded u
   var rounded_up = 0, lowered = 0
   for promised in 400_000..1_000_000 by 10_007 {
     exact = solve(basis, :pay, promised)
-    for step in [2, 5, 100, 5000, 5003] {
-      up = exact.gross.round_up(step)
-      found = solve(basis, :pay, promised, step).gross
-      expect found % step == 0 and basis.paycheck(found).take_home >= promised
-      expect basis.paycheck(found - step).take_home < promised
+    for round_to in [2, 5, 100, 5000, 5003] {
+      up = exact.gross.round_up(round_to)
+      found = solve(basis, :pay, promised, round_to).gross
+      expect found % round_to == 0 and basis.paycheck(found).take_home >= promised
+      expect basis.paycheck(found - round_to).take_home < promised
       if basis.paycheck(up).take_home < promised { continue }
 
-      if basis.paycheck(up - step).take_home < promised {
+      if basis.paycheck(up - round_to).take_home < promised {
         expect found == up
         if not exact.is_least { rounded_up += 1 }
       } else {

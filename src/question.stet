@@ -2,7 +2,7 @@
 import format { Flat }
 import json { Json }
 import ./calendar { Payday }
-import ./gross_up { Step }
+import ./gross_up { RoundTo }
 import ./money { Cents }
 import ./totals { YearToDate }
 import ./worker { Worker }
@@ -31,7 +31,7 @@ pub data PayQuestion {
   payday: Flat<Payday>,
   year_to_date: YearToDate,
   take_home: Cents,
-  round_to: Step = 1,
+  round_to: RoundTo = 1,
   worker: Flat<Worker>,
 }
 
@@ -41,7 +41,7 @@ pub data BonusQuestion {
   year_to_date: YearToDate,
   pay: Cents,
   take_home: Cents,
-  round_to: Step = 1,
+  round_to: RoundTo = 1,
   pay_to_come: Cents? = none,
   worker: Flat<Worker>,
 }

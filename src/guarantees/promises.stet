@@ -3,16 +3,16 @@
 part of answer
 
 // What a question that works backward is after.
-spec data Goal { unknown: Unknown, promised: Int, step: Step }
+spec data Goal { unknown: Unknown, promised: Int, round_to: RoundTo }
 
 spec fn goal_of(question: Question) -> Goal? {
   match question {
     :withholding(_) => none
-    :gross_pay(asked) => Goal { unknown: :pay, promised: asked.take_home, step: asked.round_to }
+    :gross_pay(asked) => Goal { unknown: :pay, promised: asked.take_home, round_to: asked.round_to }
     :gross_bonus(asked) => Goal {
       unknown: :bonus(asked.pay),
       promised: asked.take_home,
-      step: asked.round_to,
+      round_to: asked.round_to,
     }
   }
 }
@@ -24,7 +24,7 @@ spec fn falls_short(case: Case, goal: Goal, gross: Int) -> Bool {
 // No multiple under `below` keeps the promise with a thousandth of itself to spare.
 spec fn none_keeps_it_easily(case: Case, goal: Goal, below: Int) -> Bool {
   every gross in 0..below {
-    if gross % goal.step == 0 {
+    if gross % goal.round_to == 0 {
       1000 * (leaves(case, goal.unknown, gross) - goal.promised) < gross
     }
   }
@@ -35,18 +35,18 @@ spec fn keeps_promise(case: Case, goal: Goal, found: Figures) -> Bool {
   gross = if goal.unknown is :pay { paycheck.pay } else { paycheck.bonus }
   is_least = found.is_least else return false
   extra = paycheck.take_home - goal.promised
-  gross % goal.step == 0
+  gross % goal.round_to == 0
     and extra >= 0
-    and (gross == 0 or (extra < goal.step and falls_short(case, goal, gross - goal.step)))
+    and (gross == 0 or (extra < goal.round_to and falls_short(case, goal, gross - goal.round_to)))
     and (not is_least or every lower in 0..gross {
-      if lower % goal.step == 0 { falls_short(case, goal, lower) }
+      if lower % goal.round_to == 0 { falls_short(case, goal, lower) }
     })
     and none_keeps_it_easily(case, goal, gross)
 }
 
 // The limit is the README's, and not the code's constant.
 spec fn is_out_of_reach(case: Case, goal: Goal) -> Bool {
-  largest = 10_000_000_000 / goal.step * goal.step
+  largest = 10_000_000_000 / goal.round_to * goal.round_to
   falls_short(case, goal, largest) and none_keeps_it_easily(case, goal, largest)
 }
 
