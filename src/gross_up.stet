@@ -34,6 +34,9 @@ pub data Solution { gross: Cents, is_least: Bool }
 
 pub data OutOfReach {}
 
+// What one search is after: a multiple of `round_to` that leaves at least `promised`.
+data Target { basis: read Basis, unknown: Unknown, promised: Cents, round_to: RoundTo }
+
 pub fn Unknown.paycheck(self, basis: Basis, gross: Cents) -> Paycheck {
   claim result.take_home == take_home_from(basis, self, gross)
   claim @markup(basis, result) == gross_owes(basis, self, gross) - other_take_home(basis, self)
@@ -68,146 +71,126 @@ fn Unknown.markup(self, basis: Basis, tried: Paycheck) -> Int {
 }
 
 pub fn solve(basis: Basis, unknown: Unknown, promised: Cents, round_to: RoundTo = 1) -> Solution {
-  claim if succeeds { is_solution(basis, unknown, promised, round_to, result) }
-  claim if fails { has_no_easy_solution(basis, unknown, promised, round_to) }
+  spec wanted = Target { basis, unknown, promised, round_to }
+  claim if succeeds { is_solution(wanted, result) }
+  claim if fails { has_no_easy_solution(wanted) }
 
   // Less than `round_to` is left over, unless the pay beside a bonus already exceeds the promise.
-  claim if succeeds and result.gross > 0 {
-    take_home_from(basis, unknown, result.gross) < promised + round_to
-  } by {
-    one_multiple_adds_at_most_round_to(basis, unknown, round_to, result.gross)
+  claim if succeeds and result.gross > 0 { to_spare(wanted, result.gross) < round_to } by {
+    one_multiple_adds_at_most_round_to(wanted, result.gross)
   }
 
   // It's the gross to the cent, rounded up, wherever that keeps the promise and the next lower
   // multiple doesn't.
-  claim if search(basis, unknown, promised, 1) returns exact {
+  claim if wanted.to_the_cent().search() returns exact {
     up = exact.gross.round_up(round_to)
-    if up <= max_cents and is_crossing(basis, unknown, promised, round_to, up) {
+    if up <= max_cents and is_crossing(wanted, up) {
       succeeds and result.gross == up and (result.is_least or not exact.is_least)
     }
   }
 
-  if round_to == 1 { return search(basis, unknown, promised, 1) }
-  rounded = nearby_multiple(basis, unknown, promised, round_to)
-    else return search(basis, unknown, promised, round_to)
-
+  target = Target { basis, unknown, promised, round_to }
+  if round_to == 1 { return target.to_the_cent().search() }
+  rounded = target.nearby_multiple() else return target.search()
   if rounded.is_least { return rounded }
 
   // There are fewer multiples than cents, so it may still be shown to be the least of those.
-  multiple = search(basis, unknown, promised, round_to) catch _ { return rounded }
+  multiple = target.search() catch _ { return rounded }
   if multiple.gross == rounded.gross { multiple } else { rounded }
 }
 
-// The gross that's found to the cent, rounded up, if that's allowed and still keeps the promise.
-fn nearby_multiple(
-  basis: Basis,
-  unknown: Unknown,
-  promised: Cents,
-  round_to: RoundTo,
-) -> Solution? {
-  claim if result is some(rounded) { is_solution(basis, unknown, promised, round_to, rounded) }
+fn Target.to_the_cent(self) -> Target { Target { ..self, round_to: 1 } }
 
-  exact = search(basis, unknown, promised, 1) catch _ { return none }
-  gross = try Cents.of(exact.gross.round_up(round_to))
-  if unknown.paycheck(basis, gross).take_home < promised { return none }
+fn Target.is_met_by(self, gross: Cents) -> Bool {
+  claim result == (to_spare(self, gross) >= 0)
+
+  @unknown.paycheck(@basis, gross).take_home >= @promised
+}
+
+fn Target.largest_gross(self) -> Cents { max_cents - max_cents % @round_to }
+
+// The gross that's found to the cent, rounded up, if that's allowed and still keeps the promise.
+fn Target.nearby_multiple(self) -> Solution? {
+  claim if result is some(rounded) { is_solution(self, rounded) }
+
+  exact = @to_the_cent().search() catch _ { return none }
+  gross = try Cents.of(exact.gross.round_up(@round_to))
+  if not @is_met_by(gross) { return none }
 
   // If `exact` isn't the least, the multiple below it can keep the promise too.
-  if gross > 0 and unknown.paycheck(basis, gross - round_to).take_home >= promised {
-    lower = bisect(basis, unknown, promised, round_to, 0, gross - round_to)
-    return Solution { gross: lower, is_least: false }
+  if gross > 0 and @is_met_by(gross - @round_to) {
+    return Solution { gross: @bisect(0, gross - @round_to), is_least: false }
   }
 
   Solution { gross, is_least: exact.is_least }
 }
 
-fn search(basis: Basis, unknown: Unknown, promised: Cents, round_to: RoundTo) -> Solution {
-  claim if succeeds { is_solution(basis, unknown, promised, round_to, result) }
-  claim if fails { has_no_easy_solution(basis, unknown, promised, round_to) }
+fn Target.search(self) -> Solution {
+  claim if succeeds { is_solution(self, result) }
+  claim if fails { has_no_easy_solution(self) }
 
   var gross: Cents = 0, too_low: Cents = 0
   for round in 0..max_rounds {
     // No multiple below `gross` keeps the promise, so the first that does is the least.
-    invariant all_fall_short(basis, unknown, promised, round_to, gross)
-    invariant round == 0 or take_home_from(basis, unknown, too_low) < promised
-    invariant too_low <= gross and too_low % round_to == 0 and gross % round_to == 0
+    invariant all_fall_short(self, gross)
+    invariant round == 0 or to_spare(self, too_low) < 0
+    invariant too_low <= gross and too_low % @round_to == 0 and gross % @round_to == 0
 
-    tried = unknown.paycheck(basis, gross)
-    if tried.take_home >= promised { return Solution { gross, is_least: true } }
-    proof climbing_skips_no_answer(basis, unknown, promised, round_to, gross)
+    tried = @unknown.paycheck(@basis, gross)
+    if tried.take_home >= @promised { return Solution { gross, is_least: true } }
+    proof climbing_skips_no_answer(self, gross)
     too_low = gross
-    next = promised + unknown.markup(basis, tried)
-    gross = Cents.of(next.round_up(round_to)) else fail OutOfReach {}
+    next = @promised + @unknown.markup(@basis, tried)
+    gross = Cents.of(next.round_up(@round_to)) else fail OutOfReach {}
   }
 
-  Solution { gross: stride(basis, unknown, promised, round_to, too_low), is_least: false }
+  Solution { gross: @stride(too_low), is_least: false }
 }
-
-fn largest_gross(round_to: RoundTo) -> Cents { max_cents - max_cents % round_to }
 
 // For a stretch of pay where tax and pension take nearly all of each extra dollar, and climbing
 // would crawl. A cent of gross adds at most a cent to take home, so a short stride can't pass over
 // much.
-fn stride(
-  basis: Basis,
-  unknown: Unknown,
-  promised: Cents,
-  round_to: RoundTo,
-  too_low: Cents,
-) -> Cents {
-  proved require too_low % round_to == 0 and take_home_from(basis, unknown, too_low) < promised
-  proved require all_fall_short(basis, unknown, promised, round_to, too_low)
-  claim if succeeds { is_crossing(basis, unknown, promised, round_to, result) }
-  claim if succeeds {
-    none_has_much_to_spare(basis, unknown, promised, round_to, result)
-  }
+fn Target.stride(self, too_low: Cents) -> Cents {
+  proved require too_low % @round_to == 0 and to_spare(self, too_low) < 0
+  proved require all_fall_short(self, too_low)
+  claim if succeeds { is_crossing(self, result) }
+  claim if succeeds { none_has_much_to_spare(self, result) }
+  claim if fails { has_no_easy_solution(self) }
 
-  claim if fails { has_no_easy_solution(basis, unknown, promised, round_to) }
-
-  largest = largest_gross(round_to)
+  largest = @largest_gross()
   var low = too_low
   while low < largest {
     // `low` falls short.
-    invariant low % round_to == 0 and take_home_from(basis, unknown, low) < promised
+    invariant low % @round_to == 0 and to_spare(self, low) < 0
 
     // Nothing that was passed on the way to it had much to spare.
-    invariant none_has_much_to_spare(basis, unknown, promised, round_to, low)
+    invariant none_has_much_to_spare(self, low)
     decreases max_cents - low
 
-    high: Cents = min((low + low / stride_divisor + 1).round_up(round_to), largest)
-    proof a_stride_skips_little(basis, unknown, promised, round_to, low, high)
-    if unknown.paycheck(basis, high).take_home >= promised {
-      return bisect(basis, unknown, promised, round_to, low, high)
-    }
-
+    high: Cents = min((low + low / stride_divisor + 1).round_up(@round_to), largest)
+    proof a_stride_skips_little(self, low, high)
+    if @is_met_by(high) { return @bisect(low, high) }
     low = high
   }
 
   fail OutOfReach {}
 }
 
-fn bisect(
-  basis: Basis,
-  unknown: Unknown,
-  promised: Cents,
-  round_to: RoundTo,
-  too_low: Cents,
-  enough: Cents,
-) -> Cents {
-  proved require too_low < enough and too_low % round_to == 0 and enough % round_to == 0
-  proved require take_home_from(basis, unknown, too_low) < promised
-  proved require take_home_from(basis, unknown, enough) >= promised
+fn Target.bisect(self, too_low: Cents, enough: Cents) -> Cents {
+  proved require too_low < enough and too_low % @round_to == 0 and enough % @round_to == 0
+  proved require to_spare(self, too_low) < 0 <= to_spare(self, enough)
   claim too_low < result <= enough
-  claim is_crossing(basis, unknown, promised, round_to, result)
+  claim is_crossing(self, result)
 
   var low = too_low, high = enough
-  while high - low > round_to {
+  while high - low > @round_to {
     // Take-home pay needn't rise steadily, but it crosses the promise somewhere between the two.
-    invariant take_home_from(basis, unknown, low) < promised <= take_home_from(basis, unknown, high)
-    invariant low < high and low % round_to == 0 and high % round_to == 0
+    invariant to_spare(self, low) < 0 <= to_spare(self, high)
+    invariant low < high and low % @round_to == 0 and high % @round_to == 0
     decreases high - low
 
-    middle = low + (high - low) / round_to / 2 * round_to
-    if unknown.paycheck(basis, middle).take_home >= promised { high = middle } else { low = middle }
+    middle = low + (high - low) / @round_to / 2 * @round_to
+    if @is_met_by(middle) { high = middle } else { low = middle }
   }
 
   high
@@ -229,70 +212,48 @@ pub spec fn take_home_from(basis: Basis, unknown: Unknown, gross: Int) -> Int {
   other_take_home(basis, unknown) + gross - collected(gross_owes(basis, unknown, gross), gross)
 }
 
-// The promise is kept, and the employer pays no more than they have to.
-spec fn is_solution(
-  basis: Basis,
-  unknown: Unknown,
-  promised: Int,
-  round_to: RoundTo,
-  found: Solution,
-) -> Bool {
-  is_crossing(basis, unknown, promised, round_to, found.gross)
-    and (not found.is_least or all_fall_short(basis, unknown, promised, round_to, found.gross))
-    and none_has_much_to_spare(basis, unknown, promised, round_to, found.gross)
+// What `gross` leaves beyond the promise, which is negative if it falls short.
+spec fn to_spare(target: Target, gross: Int) -> Int {
+  take_home_from(target.basis, target.unknown, gross) - target.promised
 }
 
-spec fn has_no_easy_solution(
-  basis: Basis,
-  unknown: Unknown,
-  promised: Int,
-  round_to: RoundTo,
-) -> Bool {
-  take_home_from(basis, unknown, largest_gross(round_to)) < promised
-    and none_has_much_to_spare(basis, unknown, promised, round_to, largest_gross(round_to))
+// The promise is kept, and the employer pays no more than they have to.
+spec fn is_solution(target: Target, found: Solution) -> Bool {
+  is_crossing(target, found.gross)
+    and (not found.is_least or all_fall_short(target, found.gross))
+    and none_has_much_to_spare(target, found.gross)
+}
+
+spec fn has_no_easy_solution(target: Target) -> Bool {
+  largest = target.largest_gross()
+  to_spare(target, largest) < 0 and none_has_much_to_spare(target, largest)
 }
 
 // `gross` is a multiple of `round_to` that keeps the promise, and the next lower one doesn't.
-spec fn is_crossing(
-  basis: Basis,
-  unknown: Unknown,
-  promised: Int,
-  round_to: RoundTo,
-  gross: Int,
-) -> Bool {
-  gross % round_to == 0
-    and take_home_from(basis, unknown, gross) >= promised
-    and (gross == 0 or take_home_from(basis, unknown, gross - round_to) < promised)
+spec fn is_crossing(target: Target, gross: Int) -> Bool {
+  gross % target.round_to == 0
+    and to_spare(target, gross) >= 0
+    and (gross == 0 or to_spare(target, gross - target.round_to) < 0)
 }
 
-spec fn all_fall_short(
-  basis: Basis,
-  unknown: Unknown,
-  promised: Int,
-  round_to: RoundTo,
-  below: Int,
-) -> Bool {
+spec fn all_fall_short(target: Target, below: Int) -> Bool {
   every gross in 0..below {
-    if gross % round_to == 0 { take_home_from(basis, unknown, gross) < promised }
+    if gross % target.round_to == 0 { to_spare(target, gross) < 0 }
   }
 }
 
-spec fn none_has_much_to_spare(
-  basis: Basis,
-  unknown: Unknown,
-  promised: Int,
-  round_to: RoundTo,
-  below: Int,
-) -> Bool {
+spec fn none_has_much_to_spare(target: Target, below: Int) -> Bool {
   every gross in 0..below {
-    if gross % round_to == 0 {
-      stride_divisor * (take_home_from(basis, unknown, gross) - promised) < gross
-    }
+    if gross % target.round_to == 0 { stride_divisor * to_spare(target, gross) < gross }
   }
 }
 
-proof fn more_gross_never_owes_less(basis: Basis, unknown: Unknown, low: Int, high: Int) {
+proof fn more_gross_never_owes_less(target: Target, low: Int, high: Int) {
+  spec basis = target.basis
+  spec unknown = target.unknown
+
   require 0 <= low <= high
+
   claim 0 <= gross_owes(basis, unknown, low) <= gross_owes(basis, unknown, high)
 
   match unknown {
@@ -308,57 +269,36 @@ proof fn more_gross_never_owes_less(basis: Basis, unknown: Unknown, low: Int, hi
   }
 }
 
-proof fn one_multiple_adds_at_most_round_to(
-  basis: Basis,
-  unknown: Unknown,
-  round_to: RoundTo,
-  gross: Int,
-) {
-  claim if gross >= round_to {
-    take_home_from(basis, unknown, gross)
-      <= take_home_from(basis, unknown, gross - round_to) + round_to
+proof fn one_multiple_adds_at_most_round_to(target: Target, gross: Int) {
+  spec lower = gross - target.round_to
+  claim if lower >= 0 {
+    to_spare(target, gross) <= to_spare(target, lower) + target.round_to
   }
 
-  if gross >= round_to {
-    more_gross_never_owes_less(basis, unknown, gross - round_to, gross)
+  if lower >= 0 { more_gross_never_owes_less(target, lower, gross) }
+}
+
+proof fn climbing_skips_no_answer(target: Target, tried: Int) {
+  require tried >= 0, to_spare(target, tried) < 0
+  require all_fall_short(target, tried)
+
+  spec owed = gross_owes(target.basis, target.unknown, tried)
+  spec next = target.promised - other_take_home(target.basis, target.unknown) + owed
+  claim next > tried and all_fall_short(target, next)
+
+  more_gross_never_owes_less(target, tried, tried)
+  prove every gross in tried..next { to_spare(target, gross) < 0 } by {
+    more_gross_never_owes_less(target, tried, gross)
   }
 }
 
-proof fn climbing_skips_no_answer(
-  basis: Basis,
-  unknown: Unknown,
-  promised: Int,
-  round_to: RoundTo,
-  tried: Int,
-) {
-  require tried >= 0, take_home_from(basis, unknown, tried) < promised
-  require all_fall_short(basis, unknown, promised, round_to, tried)
+proof fn a_stride_skips_little(target: Target, low: Int, high: Int) {
+  require 0 <= low < high <= low + low / stride_divisor + target.round_to
+  require high % target.round_to == 0 and to_spare(target, low) < 0
+  require none_has_much_to_spare(target, low)
+  claim none_has_much_to_spare(target, high)
 
-  spec next = promised - other_take_home(basis, unknown) + gross_owes(basis, unknown, tried)
-  claim next > tried and all_fall_short(basis, unknown, promised, round_to, next)
-
-  more_gross_never_owes_less(basis, unknown, tried, tried)
-  prove every gross in tried..next { take_home_from(basis, unknown, gross) < promised } by {
-    more_gross_never_owes_less(basis, unknown, tried, gross)
-  }
-}
-
-proof fn a_stride_skips_little(
-  basis: Basis,
-  unknown: Unknown,
-  promised: Int,
-  round_to: RoundTo,
-  low: Int,
-  high: Int,
-) {
-  require 0 <= low < high <= low + low / stride_divisor + round_to and high % round_to == 0
-  require take_home_from(basis, unknown, low) < promised
-  require none_has_much_to_spare(basis, unknown, promised, round_to, low)
-  claim none_has_much_to_spare(basis, unknown, promised, round_to, high)
-
-  prove every gross in low..high {
-    take_home_from(basis, unknown, gross) < promised + gross - low
-  } by {
-    more_gross_never_owes_less(basis, unknown, low, gross)
+  prove every gross in low..high { to_spare(target, gross) < gross - low } by {
+    more_gross_never_owes_less(target, low, gross)
   }
 }
