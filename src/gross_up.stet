@@ -82,7 +82,7 @@ pub fn solve(basis: Basis, unknown: Unknown, promised: Cents, round_to: RoundTo 
 
   // It's the gross to the cent, rounded up, wherever that keeps the promise and the next lower
   // multiple doesn't.
-  claim if wanted.to_the_cent().search() returns exact {
+  claim if wanted.to_the_cent().search() is some(exact) {
     up = exact.gross.round_up(round_to)
     if up <= max_cents and is_crossing(wanted, up) {
       succeeds and result.gross == up and (result.is_least or not exact.is_least)
@@ -90,13 +90,28 @@ pub fn solve(basis: Basis, unknown: Unknown, promised: Cents, round_to: RoundTo 
   }
 
   target = Target { basis, unknown, promised, round_to }
-  if round_to == 1 { return target.to_the_cent().search() }
-  rounded = target.nearby_multiple() else return target.search()
-  if rounded.is_least { return rounded }
+  unrounded = target.to_the_cent().search()
+  found = if round_to == 1 { unrounded } else { target.round_figure(unrounded) }
+  found else fail OutOfReach {}
+}
 
-  // There are fewer multiples than cents, so it may still be shown to be the least of those.
-  multiple = target.search() catch _ { return rounded }
-  if multiple.gross == rounded.gross { multiple } else { rounded }
+// Chooses between the multiple next to the gross that was found to the cent, and the one that a
+// search of just the multiples finds.
+fn Target.round_figure(self, unrounded: Solution?) -> Solution? {
+  proved require if unrounded is some(exact) { is_solution(@to_the_cent(), exact) }
+
+  nearby: Solution? = if unrounded is some(exact) { @nearby_multiple(exact) } else { none }
+
+  // Rounding up gave the least multiple.
+  if nearby is some(least) and least.is_least { return least }
+
+  searched = @search()
+
+  // Rounding up broke the promise or passed the largest gross, or there was nothing to round.
+  if nearby is none { return searched }
+
+  // There are fewer multiples than cents, so the search may show that the same one is the least.
+  if searched?.gross == nearby?.gross { searched } else { nearby }
 }
 
 fn Target.to_the_cent(self) -> Target { Target { ..self, round_to: 1 } }
@@ -109,11 +124,11 @@ fn Target.is_met_by(self, gross: Cents) -> Bool {
 
 fn Target.largest_gross(self) -> Cents { max_cents - max_cents % @round_to }
 
-// The gross that's found to the cent, rounded up, if that's allowed and still keeps the promise.
-fn Target.nearby_multiple(self) -> Solution? {
+// `exact` rounded up, if that's allowed and still keeps the promise.
+fn Target.nearby_multiple(self, exact: Solution) -> Solution? {
+  proved require is_solution(@to_the_cent(), exact)
   claim if result is some(rounded) { is_solution(self, rounded) }
 
-  exact = @to_the_cent().search() catch _ { return none }
   gross = try Cents.of(exact.gross.round_up(@round_to))
   if not @is_met_by(gross) { return none }
 
@@ -125,9 +140,10 @@ fn Target.nearby_multiple(self) -> Solution? {
   Solution { gross, is_least: exact.is_least }
 }
 
-fn Target.search(self) -> Solution {
-  claim if succeeds { is_solution(self, result) }
-  claim if fails { has_no_easy_solution(self) }
+// Climbs toward the least gross, and strides if that stalls. Returns none if it's out of reach.
+fn Target.search(self) -> Solution? {
+  claim if result is some(found) { is_solution(self, found) }
+  claim if result is none { has_no_easy_solution(self) }
 
   var gross: Cents = 0, too_low: Cents = 0
   for round in 0..max_rounds {
@@ -141,21 +157,21 @@ fn Target.search(self) -> Solution {
     proof climbing_skips_no_answer(self, gross)
     too_low = gross
     next = @promised + @unknown.markup(@basis, tried)
-    gross = Cents.of(next.round_up(@round_to)) else fail OutOfReach {}
+    gross = try Cents.of(next.round_up(@round_to))
   }
 
-  Solution { gross: @stride(too_low), is_least: false }
+  Solution { gross: try @stride(too_low), is_least: false }
 }
 
 // For a stretch of pay where tax and pension take nearly all of each extra dollar, and climbing
 // would crawl. A cent of gross adds at most a cent to take home, so a short stride can't pass over
 // much.
-fn Target.stride(self, too_low: Cents) -> Cents {
+fn Target.stride(self, too_low: Cents) -> Cents? {
   proved require too_low % @round_to == 0 and to_spare(self, too_low) < 0
   proved require all_fall_short(self, too_low)
-  claim if succeeds { is_crossing(self, result) }
-  claim if succeeds { none_has_much_to_spare(self, result) }
-  claim if fails { has_no_easy_solution(self) }
+  claim if result is some(gross) { is_crossing(self, gross) }
+  claim if result is some(gross) { none_has_much_to_spare(self, gross) }
+  claim if result is none { has_no_easy_solution(self) }
 
   largest = @largest_gross()
   var low = too_low
@@ -173,7 +189,7 @@ fn Target.stride(self, too_low: Cents) -> Cents {
     low = high
   }
 
-  fail OutOfReach {}
+  none
 }
 
 fn Target.bisect(self, too_low: Cents, enough: Cents) -> Cents {
