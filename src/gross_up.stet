@@ -10,8 +10,8 @@
 import ./bonus { larger_bonus_never_owes_less }
 import ./money { Cents, max_cents, max_income }
 import ./withholding {
-  Basis, Paycheck, bonus_beside_owes, collected, more_pay_is_never_charged_less, pay_charges,
-  projected, taxable_part,
+  Basis, Paycheck, bonus_beside_owes, collected, max_owed, more_pay_is_never_charged_less,
+  pay_charges, projected, taxable_part,
 }
 
 // Each round closes the gap by the share of an extra dollar that the worker keeps. This many are
@@ -52,7 +52,7 @@ pub fn Unknown.paycheck(self, basis: Basis, gross: Cents) -> Paycheck {
 // cents.
 fn Unknown.markup(self, basis: Basis, tried: Paycheck) -> Int {
   proved require 0 <= (tried.bonus_steps?.owed() else 0) <= 2 * max_income
-  proved require tried.pay_steps.owed <= 55 * max_income
+  proved require tried.pay_steps.owed <= max_owed
   proved require 0 <= (tried.deducted?.pension else 0) <= tried.pay
   proved require 0 <= tried.bonus_tax <= tried.bonus and 0 <= tried.take_home <= 2 * max_cents
   claim never panics

@@ -16,6 +16,10 @@ import ./totals { NewTotals, YearToDate, taxable_so_far }
 import ./worker { Worker }
 import ./yearly { YearlySteps, yearly_tax, yearly_tax_never_falls }
 
+// A bound on what pay can owe, for the proofs that nothing overflows. Each of up to 53 periods owes
+// at most `max_income`, and rounding their sum adds less than one more.
+pub const max_owed = (53 + 1) * max_income
+
 // All that a paycheck's tax depends on, apart from the paycheck's own amounts. `rates` is the
 // table in force on the payday, and `pay_to_come` is this period's pay that's on a later check, or
 // one period's expected pay if the worker hasn't started.
@@ -103,7 +107,7 @@ fn Basis.yearly_pay(self, taxable: Int) -> Int {
 
 fn Basis.pay_steps(self, taxable: Cents) -> PaySteps {
   claim never panics
-  claim result.owed <= 55 * max_income
+  claim result.owed <= max_owed
   claim result.yearly_pay == projected(self, taxable)
   claim result.owed == pay_owes(self, taxable)
 
@@ -138,7 +142,7 @@ fn Basis.pay_steps(self, taxable: Cents) -> PaySteps {
 
 pub fn Basis.paycheck(self, pay: Cents, bonus: Cents = 0) -> Paycheck {
   claim never panics
-  claim result.pay_steps.owed <= 55 * max_income
+  claim result.pay_steps.owed <= max_owed
   claim 0 <= (result.bonus_steps?.owed() else 0) <= 2 * max_income
 
   // No cent appears or disappears.
