@@ -32,53 +32,66 @@ pub data Figures { paycheck: Flat<Paycheck>, is_least: Bool? = none }
 pub data Explanation { message: Text }
 pub data Padding { pad_to: Int }
 
+// The numbered rules are those in NOTES.md. Rules 5 and 6 are about datagrams, so their claims are
+// in protocol.stet and main.stet. The parts of rules 1, 7 and 10 that compare two questions are
+// proved in guarantees/.
 pub fn answer_to(tables: Tables, question: Question) -> Answer {
   spec case = case_of(tables, question)
 
-  // Figures are for the amounts that were asked about, and their tax is what the tables say.
-  claim if result is :ok(found) {
-    is_lawful(case, found.paycheck.value) and fits_question(question, found)
-  }
-
-  // Working backward keeps the promise, and what it says of other figures is true.
+  // Rule 1: working backward keeps the promise, and what it says of other figures is true.
   claim if result is :ok(found) and goal_of(question) is some(goal) {
     keeps_promise(case, goal, found)
   }
 
-  // No cent appears or disappears, and no paycheck takes a pension past its limit.
-  claim if result is :ok(found) { adds_up(found.paycheck.value) }
-  claim if result is :ok(found) { respects_pension_limit(case, found.paycheck.value) }
+  claim if result is :out_of_reach {
+    goal_of(question) is some(goal) and is_out_of_reach(case, goal)
+  }
 
-  // A bonus on its own check is never taxed by a guess at its period's pay.
+  // Rule 2: no cent appears or disappears.
+  claim if result is :ok(found) { adds_up(found.paycheck.value) }
+
+  // Rule 3: figures are for the amounts that were asked about, and their tax is what the tables
+  // say.
+  claim if result is :ok(found) {
+    is_lawful(case, found.paycheck.value) and fits_question(question, found)
+  }
+
+  // Rule 4: a date without a table is refused. `is_answerable` below implies this, but only if
+  // `table_for` is right, so this says it from the tables' dates alone.
+  claim if result is :ok(_) {
+    any rates in tables.tables { rates.from <= case.payday.date <= rates.through }
+  }
+
+  // Rule 7: a bonus on its own check is never taxed by a guess at its period's pay.
   claim if result is :ok(found) and found.paycheck.value.pay == 0 {
     found.paycheck.value.bonus == 0 or stated_pay_to_come(question) is not none
   }
 
-  // The year's first pay is only spread over earlier periods if the terminal says so.
+  // Rule 8: the year's first pay is only spread over earlier periods if the terminal says so.
   claim if result is :ok(found) and case.so_far.pay == 0 and case.payday.first_period is none {
     found.paycheck.value.pay_steps.periods == 1
   }
 
-  // Nobody is given allowances for a period that even a leap year doesn't have.
+  // Rule 9: no paycheck takes a pension past its limit.
+  claim if result is :ok(found) { respects_pension_limit(case, found.paycheck.value) }
+
+  // Rule 10: totals that say they're another year's never decide the tax, and a reply's totals
+  // never have more taken out than was paid. YearToDate's `where` keeps such totals out of a
+  // question.
+  claim if result is :ok(_) and case.so_far.year is some(year) { year == case.payday.date.year }
+  claim if result is :ok(found) and found.paycheck.value.year_to_date is some(totals) {
+    totals.pay_tax + totals.pension + totals.before_tax <= totals.pay
+  }
+
+  // Rule 11: nobody is given allowances for a period that even a leap year doesn't have.
   claim if result is :ok(found) {
     most = period_holding(case.payday.frequency, Date { year: 2028, month: 12, day: 31 })
     current_period(case.payday) <= most and found.paycheck.value.pay_steps.periods <= most
   }
 
-  // Totals that say they're another year's never decide the tax.
-  claim if result is :ok(_) and case.so_far.year is some(year) { year == date_of(question).year }
-
-  // A reply's totals never have more taken out than was paid.
-  claim if result is :ok(found) and found.paycheck.value.year_to_date is some(totals) {
-    totals.pay_tax + totals.pension + totals.before_tax <= totals.pay
-  }
-
-  // A valid question on covered dates gets figures, unless its promise is out of reach. No other
-  // does.
+  // Refusing everything would keep those rules. So a valid question on covered dates gets figures,
+  // unless its promise is out of reach. No other does.
   claim (result is :ok(_) | :out_of_reach) == is_answerable(tables, question)
-  claim if result is :out_of_reach {
-    goal_of(question) is some(goal) and is_out_of_reach(case, goal)
-  }
 
   // A refusal gives a true reason.
   claim if result is :no_table(missing) { lacks_table_on(tables, case.payday, missing.date) }
@@ -102,11 +115,6 @@ pub fn answer_to(tables: Tables, question: Question) -> Answer {
 pub fn figures(tables: Tables, question: Question) -> Figures {
   claim never panics
   claim terminates
-
-  // A date without a table is refused.
-  claim if succeeds {
-    any rates in tables.tables { rates.from <= date_of(question) <= rates.through }
-  }
 
   spec case = case_of(tables, question)
   claim if succeeds { is_lawful(case, result.paycheck.value) }
@@ -165,13 +173,5 @@ spec fn respects_pension_limit(case: Case, paycheck: Paycheck) -> Bool {
     if rates.from <= case.payday.date <= rates.through {
       rates.pension is some(rule) and earlier + taken <= rule.limit
     }
-  }
-}
-
-spec fn date_of(question: Question) -> Date {
-  match question {
-    :withholding(asked) => asked.payday.value.date
-    :gross_pay(asked) => asked.payday.value.date
-    :gross_bonus(asked) => asked.payday.value.date
   }
 }

@@ -14,6 +14,7 @@ data Reply is Json { id: Int, answer: Flat<Answer> }
 // Only a question gets a reply. No reply has an "ask", so a forged sender can't start two servers
 // refusing each other's refusals forever.
 pub fn reply_to(tables: Tables, datagram: [u8]) -> Text? uses nothing {
+  // Rule 6 of NOTES.md. Rule 5 follows from `uses nothing`.
   claim if result is some(reply) { reply.size <= 3 * datagram.size }
 
   // A question that's read, and is padded enough, is sent its own answer.

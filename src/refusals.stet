@@ -17,11 +17,6 @@ pub fn accept(tables: Tables, question: Question) -> Basis {
   claim never panics
   claim succeeds == is_answerable(tables, question)
   claim if succeeds { is_made_for(result, case) }
-  claim if succeeds {
-    tables.tables.has(result.rates)
-      and result.rates.from <= case.payday.date <= result.rates.through
-  }
-
   claim if fails Mistake(mistake) { has_mistake(tables, question, mistake) }
   claim if fails NoTable(missing) { lacks_table_on(tables, case.payday, missing.date) }
 

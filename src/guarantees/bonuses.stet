@@ -1,4 +1,4 @@
-// Proofs that a bonus's tax doesn't depend on which check it's paid on.
+// Rule 7 of NOTES.md: a bonus's tax doesn't depend on which check it's paid on.
 part of answer
 
 // The year's taxable pay by the end of this period, whichever checks it's on.

@@ -1,5 +1,5 @@
-// What it means to keep a promised take-home amount, and proofs that the gross that's found keeps
-// it when it's run forward.
+// Rule 1 of NOTES.md: what it means to keep a promised take-home amount, and that the gross that's
+// found keeps it when it's run forward.
 part of answer
 
 // What a question that works backward is after.
