@@ -74,10 +74,10 @@ with running(largest_tables(0.999999)), terminal() as client:
         print(f"a slow {asked['ask']} took {(time.monotonic() - began) * 1000:.0f} ms")
         assert reply["take_home"] == 100 and not reply["is_least"]
 
-        for step in [2, 999_999]:
-            rounded = question(2, take_home=100, year_to_date=so_far, round_to=step, **asked)
+        for round_to in [2, 999_999]:
+            rounded = question(2, take_home=100, year_to_date=so_far, round_to=round_to, **asked)
             reply = ask(client, rounded, MAX_DATAGRAM)
-            assert reply[asked["ask"].removeprefix("gross_")] % step == 0
+            assert reply[asked["ask"].removeprefix("gross_")] % round_to == 0
             assert reply["take_home"] >= 100
 
 # The slowest question strides over every allowed gross, because none of them leaves a cent.

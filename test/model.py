@@ -247,38 +247,77 @@ def random_question(id, years, tables):
     return question | dict(first_period=first) if first else question
 
 
-def check_backward(reply, question, unknown, forward):
-    promised, step = question["take_home"], question.get("round_to", 1)
+def variants_of(question):
+    """One question of each kind, and then one that works backward again, with `round_to`."""
+    pay, bonus, promised = amount(), amount(), amount()
+    to_come = random.choice([{}, dict(pay_to_come=amount(10))])
+    withholding = question | dict(ask="withholding", pay=pay, bonus=bonus) | to_come
+    gross_pay = question | dict(ask="gross_pay", take_home=promised)
+    gross_bonus = question | dict(ask="gross_bonus", pay=pay, take_home=promised) | to_come
+    round_to = random.choice([1, 100, 5000, 10**6, 1 + amount(6)])
+    again = random.choice([gross_pay, gross_bonus]) | dict(round_to=round_to)
+    return [withholding, gross_pay, gross_bonus, again]
+
+
+def unknown_of(question):
+    """The field of the reply that working backward finds."""
+    return question["ask"].removeprefix("gross_")
+
+
+def run_forward(each_period, question, gross):
+    """The reply about withholding, if `gross` were the figure that this question is after."""
+    amounts = dict(pay=question.get("pay"), bonus=0) | {unknown_of(question): gross}
+    return paycheck(each_period, question, **amounts)
+
+
+def keeps_promise(each_period, question, gross):
+    return run_forward(each_period, question, gross)["take_home"] >= question["take_home"]
+
+
+def refused_field(reply):
+    """The field that a `bad_request` names, or None for any other reply."""
+    return reply["message"].split('"')[1] if reply["status"] == "bad_request" else None
+
+
+def check_backward(reply, each_period, question):
+    round_to = question.get("round_to", 1)
     if reply["status"] == "out_of_reach":
-        assert forward(MAX_CENTS // step * step)["take_home"] < promised
+        assert not keeps_promise(each_period, question, MAX_CENTS // round_to * round_to)
         return
-    gross, extra = reply[unknown], reply["take_home"] - promised
-    assert gross % step == 0 and reply == forward(gross) | dict(is_least=reply["is_least"])
-    assert extra >= 0 and (extra < step or gross == 0)
-    steps_down = [1] + ([2 + amount(3) for _ in range(5)] if reply["is_least"] else [])
-    lower = [gross - steps * step for steps in steps_down]
-    assert all(forward(each)["take_home"] < promised for each in lower if each >= 0)
+    gross, extra = reply[unknown_of(question)], reply["take_home"] - question["take_home"]
+    assert gross % round_to == 0
+    assert reply == run_forward(each_period, question, gross) | dict(is_least=reply["is_least"])
+    assert extra >= 0 and (extra < round_to or gross == 0)
+    multiples_down = [1] + ([2 + amount(3) for _ in range(5)] if reply["is_least"] else [])
+    lower = [gross - count * round_to for count in multiples_down]
+    assert not any(keeps_promise(each_period, question, each) for each in lower if each >= 0)
 
 
-def check_rounding(exact, reply, question, each_period):
-    """Compares the replies without `round_to` and with it, and names how the gross was rounded."""
+def rounded_up(exact, question):
+    """The gross of the reply without `round_to`, rounded up."""
+    return -(-exact[unknown_of(question)] // question["round_to"]) * question["round_to"]
+
+
+def rounding_case(exact, each_period, question):
+    """Names what happens when the gross to the cent is rounded up, or is None if there's none."""
     if exact["status"] != "ok":
-        return []
-    promised, step = question["take_home"], question["round_to"]
-    unknown = question["ask"].removeprefix("gross_")
+        return None
+    up = rounded_up(exact, question)
+    if up > MAX_CENTS or not keeps_promise(each_period, question, up):
+        return "falls short"
+    if up > 0 and keeps_promise(each_period, question, up - question["round_to"]):
+        return "a lower multiple is enough"
+    return "rounded up"
 
-    def keeps_promise(gross):
-        amounts = dict(pay=question.get("pay"), bonus=0) | {unknown: gross}
-        return paycheck(each_period, question, **amounts)["take_home"] >= promised
 
-    up = -(-exact[unknown] // step) * step
-    if up > MAX_CENTS or not keeps_promise(up):
-        return ["rounding up falls short"]
-    if up > 0 and keeps_promise(up - step):
-        assert not exact["is_least"] and reply[unknown] < up
-        return ["a step less is enough"]
-    assert reply[unknown] == up and (reply["is_least"] or not exact["is_least"])
-    return ["rounded up"]
+def check_rounding(exact, reply, each_period, question):
+    """Compares the replies without `round_to` and with it."""
+    case = rounding_case(exact, each_period, question)
+    if case == "a lower multiple is enough":
+        assert not exact["is_least"] and reply[unknown_of(question)] < rounded_up(exact, question)
+    elif case == "rounded up":
+        assert reply[unknown_of(question)] == rounded_up(exact, question)
+        assert reply["is_least"] or not exact["is_least"]
 
 
 def unstated_fields(question):
@@ -314,51 +353,47 @@ def wrong_on_any_payday(question):
 
 
 def check_reply(reply, tables, days, each_period, question):
-    forward = functools.partial(paycheck, each_period, question)
     too_late = ["period"] if question.get("period", 1) > LAST_PERIOD[question["frequency"]] else []
     mistakes = (too_late + not_offered(tables, each_period[-1] or {}, question)
                 + unstated_fields(question))
     if wrong := wrong_on_any_payday(question):
-        assert reply["status"] == "bad_request" and reply["message"].split('"')[1] == wrong[0]
+        assert refused_field(reply) == wrong[0]
     elif mistakes and each_period[-1]:
-        assert reply["status"] == "bad_request" and reply["message"].split('"')[1] == mistakes[0]
+        assert refused_field(reply) == mistakes[0]
     elif None in each_period:
         missing = days[each_period.index(None)] if each_period[-1] else question["date"]
         assert reply == dict(status="no_table", id=question["id"], date=missing)
     elif question["ask"] == "withholding":
-        assert reply == forward(question["pay"], question["bonus"])
-    elif question["ask"] == "gross_pay":
-        check_backward(reply, question, "pay", lambda gross: forward(gross, 0))
+        assert reply == paycheck(each_period, question, question["pay"], question["bonus"])
     else:
-        check_backward(reply, question, "bonus", lambda gross: forward(question["pay"], gross))
+        check_backward(reply, each_period, question)
 
 
-def check(client, tables, question):
-    pay, bonus, promised = amount(), amount(), amount()
-    to_come = random.choice([{}, dict(pay_to_come=amount(10))])
-    questions = [question | asked for asked in [
-        dict(ask="withholding", pay=pay, bonus=bonus) | to_come,
-        dict(ask="gross_pay", take_home=promised),
-        dict(ask="gross_bonus", pay=pay, take_home=promised) | to_come,
-    ]]
-    round_to = random.choice([1, 100, 5000, 10**6, 1 + amount(6)])
-    backward = random.choice([1, 2])
-    questions.append(questions[backward] | dict(round_to=round_to))
-    replies = [ask(client, asked) for asked in questions]
-    days, each_period = table_of_each_period(tables, question)
-    for asked, reply in zip(questions, replies):
-        check_reply(reply, tables, days, each_period, asked)
-    rounding = check_rounding(replies[backward], replies[-1], questions[-1], each_period)
-    not_least = ["not least" for reply in replies if reply.get("is_least") is False]
-    refused = [reply["message"].split('"')[1] for reply in replies if "message" in reply]
-    at_limit = ["reached the limit" for reply in replies if reply.get("deducted", {}).get("pension")
-                and reply["year_to_date"]["pension"] == each_period[-1]["pension"]["limit"]]
-    return [reply["status"] for reply in replies] + not_least + refused + at_limit + rounding
+def exact_reply(questions, replies):
+    """The reply to the question that's the same as the last, but has no `round_to`."""
+    kinds = [question["ask"] for question in questions]
+    return replies[kinds.index(kinds[-1])]
 
 
-def hard_cases(tables, question):
+def check_replies(tables, questions, replies):
+    days, each_period = table_of_each_period(tables, questions[0])
+    for question, reply in zip(questions, replies):
+        check_reply(reply, tables, days, each_period, question)
+    check_rounding(exact_reply(questions, replies), replies[-1], each_period, questions[-1])
+
+
+def remarks_on(reply, payday_table):
+    """Names what's unusual about a reply's figures."""
+    if reply.get("is_least") is False:
+        yield "not least"
+    if reply.get("deducted", {}).get("pension"):
+        if reply["year_to_date"]["pension"] == payday_table["pension"]["limit"]:
+            yield "reached the limit"
+
+
+def hard_cases(tables, each_period, question):
     """Names what's hard about a question's tables, to show that the random ones get there."""
-    year, (_, each_period) = question["date"][:4], table_of_each_period(tables, question)
+    year = question["date"][:4]
     backdated_years = {table["from"][:4] for table in tables if table["backdated"]}
     if None in each_period:
         if each_period[-1] and min(backdated_years, default=year) < year:
@@ -376,28 +411,57 @@ def hard_cases(tables, question):
             yield "a backdated table after another year's"
 
 
+class Coverage:
+    """Counts what the random questions reached, so that they can't all be easy ones."""
+
+    def __init__(self):
+        self.statuses = collections.Counter()
+        self.refused_fields = collections.Counter()
+        self.remarks = collections.Counter()
+        self.rounding_cases = collections.Counter()
+        self.hard_cases = collections.Counter()
+
+    def count(self, tables, questions, replies):
+        _, each_period = table_of_each_period(tables, questions[0])
+        self.statuses.update(reply["status"] for reply in replies)
+        self.refused_fields.update(filter(None, map(refused_field, replies)))
+        for reply in replies:
+            self.remarks.update(remarks_on(reply, each_period[-1]))
+        if case := rounding_case(exact_reply(questions, replies), each_period, questions[-1]):
+            self.rounding_cases[case] += 1
+        self.hard_cases.update(hard_cases(tables, each_period, questions[0]))
+
+    def check(self):
+        statuses, refused = self.statuses, self.refused_fields
+        assert statuses["ok"] > 10000
+        assert statuses["no_table"] > 200 and statuses["out_of_reach"] > 200
+        for field in ["period", "first_period", "pay_to_come", "deductions.pension_rate",
+                      "year_to_date", "year_to_date.year", "year_to_date.pension",
+                      "year_to_date.before_tax"]:
+            assert refused[field] > 200, field
+        assert all(refused[f"allowances.{name}"] > 50 for name in NAMES)
+        assert self.remarks["reached the limit"] > 100
+        assert self.remarks["not least"] < statuses["ok"] / 100
+        assert self.rounding_cases["rounded up"] > 2000 and self.rounding_cases["falls short"] > 10
+        assert len(self.hard_cases) == 5 and min(self.hard_cases.values()) >= 20
+
+
 # 2000 and 2028 are leap years, 2100 isn't, and 9999 is the last year that a date can have.
 SPANS = [[2028]] * 100 + [range(first, first + 3) for first in [1999, 2027, 2099, 9997]] * 25
 
 random.seed(1)
-statuses, reached = collections.Counter(), collections.Counter()
+coverage = Coverage()
 for years in SPANS:
     tables = random_tables(years)
     with running(tables), terminal() as client:
         for id in range(40):
-            question = random_question(id, years, tables)
+            questions = variants_of(random_question(id, years, tables))
+            replies = [ask(client, question) for question in questions]
             try:
-                statuses.update(check(client, tables, question))
+                check_replies(tables, questions, replies)
             except AssertionError as error:
-                raise AssertionError(f"{question} with {tables}") from error
-            reached.update(hard_cases(tables, question))
-print(dict(statuses), dict(reached))
-assert statuses["ok"] > 10000 and statuses["no_table"] > 200 and statuses["out_of_reach"] > 200
-assert statuses["pay_to_come"] > 200 and statuses["first_period"] > 200
-assert all(statuses[f"allowances.{name}"] > 50 for name in NAMES)
-assert statuses["year_to_date.pension"] > 200 and statuses["year_to_date.before_tax"] > 200
-assert all(statuses[field] > 200 for field in ["year_to_date", "year_to_date.year", "period"])
-assert statuses["deductions.pension_rate"] > 200 and statuses["reached the limit"] > 100
-assert statuses["not least"] < statuses["ok"] / 100
-assert statuses["rounded up"] > 2000 and statuses["rounding up falls short"] > 10
-assert len(reached) == 5 and min(reached.values()) >= 20
+                raise AssertionError(f"{questions} with {tables}") from error
+            coverage.count(tables, questions, replies)
+for name, counts in vars(coverage).items():
+    print(name, dict(counts))
+coverage.check()
