@@ -1,117 +1,120 @@
 # Withholding in One Question
 
-A stateless UDP server for payroll terminals. It calculates the tax to withhold from a paycheck, shows
-its steps, and works backward from a promised take-home amount to the gross pay or bonus.
+This server tells an employer's payroll terminal how much tax to withhold from a paycheck, and shows its
+steps. It can also work backward, from a promised take-home amount to the gross pay or bonus. A tax authority
+runs it with its own rate tables, so that every terminal gets the same answer without implementing the rules.
+
+A terminal sends one question over UDP and gets one reply. The server remembers nothing, so each question
+includes the worker's totals for the year so far. The tax arithmetic is proved, and reading and writing JSON
+is only tested. [What's proved](#whats-proved) has the details.
+
+## An ordinary paycheck
+Build the server, and start it with the made-up rates in tables.json. Leave it running while you ask it
+questions, and stop it with Ctrl-C when you're done.
 
     stet build
     tmp/main --listen 127.0.0.1:7400 --tables tables.json
 
-The rates in tables.json are made up. This asks about $5,000 of monthly pay, just after a midyear change:
+In a second shell, define a command that sends a question and prints the reply.
 
 ```sh
-python3 - <<'END'
-import socket
-question = b'''{"id":1,"ask":"withholding","date":"2027-07-30","frequency":"monthly","pay":500000,
-  "year_to_date":{"pay":3000000,"pay_tax":456000,"bonus":0}}'''
+ask() {
+  python3 -c '
+import socket, sys
 terminal = socket.socket(socket.AF_INET, socket.SOCK_DGRAM)
 terminal.settimeout(2)
-terminal.sendto(question.ljust(1200), ("127.0.0.1", 7400))
-print(terminal.recv(65507).decode())
-END
+terminal.sendto(sys.argv[1].encode().ljust(1200), ("127.0.0.1", 7400))
+print(terminal.recv(65507).decode())' "$1"
+}
 ```
 
-The reply, with line breaks added, says to withhold $808:
+All amounts are in cents. This asks about March's pay of $5,000, for a worker who was paid $10,000 in January
+and February together, and had $1,520 withheld from that.
+
+```sh
+ask '{"id":1,"ask":"withholding","date":"2027-03-25","frequency":"monthly","pay":500000,
+  "year_to_date":{"pay":1000000,"pay_tax":152000,"bonus":0}}'
+```
+
+The reply, shown here with line breaks added, says to withhold $760, which leaves the worker $4,240.
 
 ```json
-{"status":"ok","id":1,"pay":500000,"bonus":0,"pay_tax":80800,"bonus_tax":0,"withhold":80800,
-"take_home":419200,"pay_steps":{"period":7,"periods":7,"periods_per_year":12,"pay_to_date":3500000,
-"yearly_pay":6000000,"terms":[
-{"table_from":"2027-01-01","periods":6,"year":{"income":6000000,
+{"status":"ok","id":1,"pay":500000,"bonus":0,"pay_tax":76000,"bonus_tax":0,"withhold":76000,
+"take_home":424000,"pay_steps":{"period":3,"periods":3,"periods_per_year":12,"pay_to_date":1500000,
+"yearly_pay":6000000,"terms":[{"table_from":"2027-01-01","periods":3,"year":{"income":6000000,
 "allowances":[{"name":"personal","amount":1000000},{"name":"work","amount":200000}],
 "taxable":4800000,"bands":[{"over":0,"amount":1200000,"rate":0.100000},
-{"over":1200000,"amount":3600000,"rate":0.220000}],"tax":912000}},
-{"table_from":"2027-07-01","periods":1,"year":{"income":6000000,
-"allowances":[{"name":"personal","amount":1000000},{"name":"work","amount":260000}],
-"taxable":4740000,"bands":[{"over":0,"amount":1200000,"rate":0.100000},
-{"over":1200000,"amount":3540000,"rate":0.240000}],"tax":969600}}],
-"tax_to_date":536800,"owed":80800}}
+{"over":1200000,"amount":3600000,"rate":0.220000}],"tax":912000}}],
+"tax_to_date":228000,"owed":76000}}
+```
+
+Its steps say why. At this rate the worker earns $60,000 a year, which owes $9,120 of tax. Three months owe
+$2,280 of that, and $760 of it hasn't been withheld yet.
+
+## Working backward
+This asks what pay would leave the same worker $4,000 in March.
+
+```sh
+ask '{"id":2,"ask":"gross_pay","date":"2027-03-25","frequency":"monthly","take_home":400000,
+  "year_to_date":{"pay":1000000,"pay_tax":152000,"bonus":0}}'
+```
+
+The answer is $4,692.24. The reply is the one that `withholding` gives for that pay, with `is_least` added
+to say that no lower pay keeps the promise. Its steps are left out here.
+
+```
+{"status":"ok","id":2,"pay":469224,"bonus":0,"pay_tax":69224,"bonus_tax":0,"withhold":69224,
+"take_home":400000,"pay_steps":{...},"is_least":true}
 ```
 
 ## Questions
 A question is one datagram of JSON, and so is its reply. If no reply comes, ask again. Amounts are whole
-cents, and each one that you send is from 0 to 10,000,000,000.
+cents, and each one that you send is from 0 to 10,000,000,000. Every question has these fields.
+
+| Field | Meaning |
+|-|-|
+| `id` | Any 64-bit signed integer, which the reply repeats |
+| `ask` | The kind of question |
+| `date` | The payday |
+| `frequency` | `weekly`, `biweekly`, `semimonthly`, `monthly`, `quarterly` or `yearly` |
+| `year_to_date` | The totals of the year's earlier paychecks |
+
+The totals are the sums of `pay`, `pay_tax` and `bonus`. Their `pay` is gross, and their `pay_tax` leaves out
+the tax on bonuses. The server takes them on trust, unless they have more taken out than was paid, or say
+that they're another year's.
+
+There are three kinds of question.
 
 | `ask` | Also send | It finds |
 |-|-|-|
-| `withholding` | `pay`, and `bonus` if there is one | the tax to withhold |
-| `gross_pay` | `take_home` | the `pay` that leaves that much, with no bonus |
-| `gross_bonus` | `pay`, which may be 0, and `take_home` | the `bonus` with which the whole paycheck leaves that much |
+| `withholding` | `pay`, and `bonus` if there is one | The tax to withhold |
+| `gross_pay` | `take_home` | The `pay` that leaves that much, with no bonus |
+| `gross_bonus` | `pay`, which may be 0, and `take_home` | The `bonus` with which the whole paycheck leaves that much |
 
-`withholding` and `gross_bonus` also take `pay_to_come`, which is this period's gross ordinary pay that will
-be paid on a later check. It only affects the tax on an `on_top` bonus. It's required, though it may be 0,
-if `pay` is 0 and the question is a `gross_bonus` or has a `bonus` above 0, whatever the tables' bonus
-method. Elsewhere the default is 0.
+Any other field is for one of the [special cases](#special-cases), such as a worker who started midyear. A
+field that the server doesn't know is refused.
 
-**For a bonus before the period of a worker's first pay,** such as a signing bonus, `pay_to_come` is one
-period's expected pay, and `first_period` is the bonus's own period. Questions about pay then send the period
-in which pay began. A `pay_to_come` of 0 is taken on trust, and can leave such a bonus untaxed for good.
-With tables.json, a worker who starts in August on $5,000 a month, and gets $10,000 on 20 July, has:
-
-| `date` | `pay` | `bonus` | `pay_to_come` | `first_period` | `year_to_date.bonus` | The reply's `withhold` |
-|-|-|-|-|-|-|-|
-| 2027-07-20 | 0 | 1000000 | 500000 | 7 | 0 | 336200 |
-| 2027-08-20 | 500000 | 0 | 0 | 8 | 1000000 | 80800 |
-
-`gross_pay` and `gross_bonus` also take `round_to`, for a round figure. It's a whole number of cents from 1
-to 1,000,000, so 100 means whole dollars, and the default is 1. The gross that's found is rounded up to a
-multiple of it, and the worker keeps the extra. The `pay` beside a bonus is never rounded. The whole reply
-is for the rounded gross. `is_least` and `out_of_reach` speak only of multiples, and the largest gross
-allowed is the largest multiple up to 10,000,000,000.
-
-**A round figure always keeps the promise.** A higher gross can leave less, where tax is rounded or an
-allowance shrinks. If the rounded gross would leave too little, the server looks for a multiple that leaves
-enough. With tables.json, January's monthly pay of $4,999.99 leaves $4,240.01, but $5,000 leaves $4,240.00,
-so for that promise a `round_to` of 100 finds $5,001.
-
-| Every question has | |
-|-|-|
-| `id` | Any 64-bit signed integer, which the reply repeats |
-| `date` | The payday |
-| `frequency` | `weekly`, `biweekly`, `semimonthly`, `monthly`, `quarterly` or `yearly` |
-| `year_to_date` | The sums of `pay`, `pay_tax` and `bonus` in the year's earlier paychecks. `pay` is gross, and `pay_tax` leaves out the tax on bonuses. It also has the `pension` and `before_tax` that were really taken. Both are required with `deductions`, and otherwise default to 0. Together with `pay_tax`, they can't exceed `pay`. Its `year` is optional, and must be the year of `date` |
-| `first_period`, sometimes required | The first period that those totals cover, for a worker who started midyear. It's required if this period's number is above 1 and `year_to_date.pay` is 0, and a 1 that's sent is taken on trust. Elsewhere the default is 1 |
-| `period`, optional | This period's number. The default is the date's, counting weeks from 1 January and splitting months after the 15th. Send it if your paydays don't fall one in each period, as when they're on the 1st and the 15th. It must be within 1 of the date's, and can't be after the year's last |
-| `allowances`, optional | The allowances that this worker claims or waives, as in `{"carer":true,"personal":false}`. Other names keep each table's default. The choice covers every period in the totals, and an `on_top` bonus. Each name must be in one of the server's tables, even another year's, and claiming it gives nothing under the others |
-| `deductions`, optional | What to take from this check's pay: `pension_rate`, which is a rate like a table's, and the amounts `before_tax` and `after_tax`. Each defaults to 0. A rate above 0 needs a `pension` in the payday's table |
-
-**An extra check at the year's end shares the last period,** as a thirteenth month's salary shares December.
-The last period is 53 for weekly pay, 27 for biweekly, 24 for semimonthly, 12 for monthly, 4 for quarterly
-and 1 for yearly.
-
-**From a worker's first pay on, send the same `first_period` all year.** Once they've been paid, the server
-can't notice that it's missing. It then spreads their pay back to January, which can withhold too little.
-
-`withhold` is only tax, and `take_home` is after deductions, in a question as in a reply. If `deductions`
-was sent, even empty, an `ok` reply also has `deducted`, which is the `pension`, `before_tax` and
-`after_tax` that were taken, and `year_to_date`, which is all five totals with this check and the `year`
-of its `date`, to send in that year's next question. A total that has passed 10,000,000,000 is still given
-exactly, but can't be sent back.
-
-**Totals start again from 0 on 1 January.** Totals whose `year` isn't the date's are refused. Those with no
-`year` are taken on trust, so the server can't notice that they're last year's. It then taxes last year's
-pay as this year's, which can withhold a whole paycheck.
-
+## Replies
 | `status` | Meaning |
 |-|-|
-| `ok` | The paycheck and its steps. Working backward adds `is_least`, which is true if no lower gross keeps the promise. Where tax and pension together take nearly all of each extra dollar it can be false, and then `round_to` cents less wouldn't, but a lower gross might narrowly |
-| `no_table` | No table covers `date`, which is the payday or the end of an earlier period that the totals cover |
+| `ok` | The reply has the paycheck and its steps |
+| `bad_request` | The reply's `message` says what's wrong with the question |
+| `no_table` | No table covers the reply's `date` |
 | `out_of_reach` | No gross was found, and the largest allowed leaves too little |
-| `bad_request` | `message` says what's wrong. An unknown field is refused |
-| `too_short` | Add spaces to make the question `pad_to` bytes, and send it again |
+| `too_short` | The question needs more padding |
 
-If several refusals apply, the first of these is given. Those that don't say `no_table` are `bad_request`.
-1. The question can't be read, because a field is unknown, missing, malformed or out of range. That includes a
-   `period` or `first_period` outside 1 to 53, and totals with more taken out than was paid.
+`withhold` is only tax. `take_home` is what's left after tax and deductions, in a question as in a reply.
+The `date` of a `no_table` is the payday, or the end of an earlier period that the totals cover.
+
+A reply is at most three times the size of its question, which limits flooding from a forged address. So pad
+each question with spaces. Padding to 1,200 bytes is usually enough, and if it isn't, a `too_short` reply
+gives the size to use as `pad_to`. A datagram gets no reply unless it's a JSON object with an integer `id`,
+an `ask` that isn't null, and no repeated name.
+
+If several refusals apply, the first of these is given. Each is a `bad_request` unless it says `no_table`.
+1. The question can't be read, because a field is unknown, malformed or out of range, or one that it always
+   needs is missing. That includes a `period` or `first_period` outside 1 to 53, and totals with more taken
+   out than was paid.
 2. The totals are another year's.
 3. The question has `deductions`, and its totals lack `pension`, or else `before_tax`.
 4. The payday has no table (`no_table`).
@@ -123,9 +126,101 @@ If several refusals apply, the first of these is given. Those that don't say `no
 9. `first_period` is needed and missing.
 10. An earlier period has no table (`no_table`). If several have none, the earliest is named.
 
-A reply is at most three times the size of its question, which limits flooding from a forged address.
-Padding to 1,200 bytes is usually enough. A datagram gets no reply unless it's a JSON object with an
-integer `id`, an `ask` that isn't null, and no repeated name.
+## Special cases
+
+### A worker who started midyear
+`first_period` is the number of the first period that the totals cover. It's required if this period's number
+is above 1 and `year_to_date.pay` is 0, and elsewhere the default is 1. A 1 that's sent is taken on trust.
+
+From a worker's first pay on, send the same `first_period` all year. Once they've been paid, the server can't
+notice that it's missing. It then spreads their pay back to January, which can withhold too little.
+
+### Paydays that don't fall one in each period
+The server numbers a payday's period by its date, counting weeks from 1 January and splitting months after the
+15th. If your paydays don't fall one in each period, as when they're on the 1st and the 15th, send the number
+as `period`. It must be within 1 of the date's, and can't be after the year's last.
+
+A payday that's moved for a holiday can need `period` too. In 2027 each week begins on a Friday, so a Friday's
+pay that's moved to Thursday would otherwise count as the week before's.
+
+The year's last period is 53 for weekly pay, 27 for biweekly, 24 for semimonthly, 12 for monthly, 4 for
+quarterly and 1 for yearly. An extra check at the year's end shares that period, as a thirteenth month's
+salary shares December.
+
+### A new year
+Totals start again from 0 on 1 January. They may have a `year`, and are refused if that isn't the year of
+`date`. Without one, the server can't notice that they're last year's. It then taxes last year's pay as this
+year's, which can withhold a whole paycheck.
+
+### Claiming or waiving an allowance
+`allowances` names the allowances that this worker claims or waives, as in `{"carer":true,"personal":false}`.
+The others keep each table's default. The choice covers every period in the totals, and an `on_top` bonus.
+Each name must be in one of the server's tables, even another year's, and claiming it gives nothing under
+the tables that lack it.
+
+A waiver follows an allowance's name, so it stops working when a table renames that allowance. The old name
+is still accepted while any table has it.
+
+### Pensions and other deductions
+`deductions` says what to take from this check's pay. It has a `pension_rate`, which is a rate like a table's,
+and the fixed amounts `before_tax` and `after_tax`. Each defaults to 0. A rate above 0 needs a `pension` in
+the payday's table. That table limits the year's pension, but `before_tax` has no limit.
+
+Fixed deductions are taken from every check that has pay, so a terminal that splits a period's pay over
+several checks sends them once.
+
+With `deductions`, the totals must also have the `pension` and `before_tax` that were really taken. In any
+other question those default to 0. Together with `pay_tax`, they can't exceed the totals' `pay`.
+
+If `deductions` was sent, even empty, an `ok` reply has two more fields. `deducted` has the `pension`,
+`before_tax` and `after_tax` that were taken. `year_to_date` has all five totals with this check, and the
+`year` of its `date`, to send in that year's next question. A total that has passed 10,000,000,000 is still
+given exactly, but can't be sent back.
+
+### A bonus that comes before its period's pay
+A table can tax a bonus `on_top` of the year's pay, and then the server has to know all of this period's pay.
+So `withholding` and `gross_bonus` take `pay_to_come`, which is this period's gross ordinary pay that will be
+paid on a later check. It only affects the tax on an `on_top` bonus.
+
+It's required, though it may be 0, if `pay` is 0 and the question is a `gross_bonus` or has a `bonus` above 0,
+whatever the tables' bonus method. Elsewhere the default is 0.
+
+### A signing bonus
+For a bonus before the period of a worker's first pay, send one period's expected pay as `pay_to_come`, and
+the bonus's own period as `first_period`. Questions about pay then send the period in which pay began. A
+`pay_to_come` of 0 is taken on trust, and can leave such a bonus untaxed for good.
+
+With tables.json, these are the first two questions for a worker who gets $10,000 on 20 July, and starts in
+August on $5,000 a month.
+
+| `date` | `pay` | `bonus` | `pay_to_come` | `first_period` | `year_to_date.bonus` | The reply's `withhold` |
+|-|-|-|-|-|-|-|
+| 2027-07-20 | 0 | 1000000 | 500000 | 7 | 0 | 336200 |
+| 2027-08-20 | 500000 | 0 | 0 | 8 | 1000000 | 80800 |
+
+### Working backward to a round figure
+`gross_pay` and `gross_bonus` take `round_to`, which is a whole number of cents from 1 to 1,000,000. The
+default is 1, and 100 means whole dollars. The gross that's found is rounded up to a multiple of it, and the
+worker keeps the extra. The `pay` beside a bonus is never rounded. The whole reply is for the rounded gross.
+`is_least` and `out_of_reach` speak only of multiples, and the largest gross allowed is the largest multiple
+up to 10,000,000,000.
+
+A round figure always keeps the promise. A higher gross can leave less, where tax is rounded or an allowance
+shrinks. If the rounded gross would leave too little, the server looks for a multiple that leaves enough.
+With tables.json, January's monthly pay of $4,999.99 leaves $4,240.01, but $5,000 leaves $4,240.00, so for
+that promise a `round_to` of 100 finds $5,001.
+
+### Working backward when tax is behind
+If too little was withheld earlier in the year, this paycheck catches up. Working backward makes the gross
+cover that tax too, so the employer pays it.
+
+### Very steep tables
+The server accepts tables under which tax and pension together take nearly all of each extra dollar. There
+`is_least` can be false. That means that `round_to` cents less wouldn't keep the promise, but a lower gross
+might narrowly keep it.
+
+Working backward is also slow under such tables. The server works on one question at a time, so slow questions
+can hold up other terminals.
 
 ## The calculation
 A check's `pay`, and never its bonus, is used up in this order. A deduction that can't be taken isn't carried
@@ -146,8 +241,8 @@ Each step of the tax that can leave a fraction of a cent is rounded by the table
 3. Each period owes its share of that yearly tax, under its own table, and the shares are added up
    (**tax_to_date**). This period's table is the payday's, and an earlier period's is that of its last
    day, or the payday's if that day is still to come. Once a `backdated` table is in force, it replaces
-   all of that year's earlier ones, and fills their gaps, in this step alone. It doesn't correct the tax on earlier bonuses, or
-   earlier pension contributions, which stay untaxed even if they're over its `limit`.
+   all of that year's earlier ones, and fills their gaps, in this step alone. It doesn't correct the tax
+   on earlier bonuses, or earlier pension contributions, which stay untaxed even if they're over its `limit`.
 4. What hasn't been withheld yet is `owed`. `pay_tax` is that, but from 0 to the taxable pay. So there are
    no refunds, and catching up can take all of a check's taxable pay.
 5. A bonus owes the rise that it causes (**bonus_tax**), up to the whole bonus. With the method
@@ -178,7 +273,8 @@ or an option is wrong, with 1 if it can't listen, and with 0 on SIGTERM.
 
 ## What's proved
 These hold for any tables that the server accepts, and for any question once it has been read from its
-JSON. Most of the claims are in src/protocol.stet, and src/law.stet gives them the calculation.
+JSON. Most of the claims are in src/answer.stet and src/guarantees/, and src/law.stet gives them the
+calculation.
 - A question gets figures if its period numbers are valid, it has the fields that it needs, its totals don't
   name another year, the tables offer its allowances and pension, and each of its periods has a table. The
   one exception is `out_of_reach`, when working backward.
@@ -230,14 +326,10 @@ less than that 0.1%. The reply is then `out_of_reach`, or a higher gross with `i
 be much more than 0.1% higher. With a top rate of 66.66% and a shrinking allowance, one was 3% higher.
 The server accepts such tables.
 
-**Only tested:**
+**These are only tested.**
 - The steps that a reply shows, its messages, and the size that `too_short` asks for.
 - Which refusal is given when several apply.
 - That at ordinary rates the least gross is found, and `is_least` is true.
-- That a valid question with no allowances, deductions or totals of them gets the reply that it got before
-  those existed, if the tables have no optional allowance.
-- That a valid question with no `round_to`, or with 1, gets the figures that it got before that existed. Where
-  `is_least` is true, the proofs leave no other answer.
 - Reading and writing JSON, including the tables' file, the fields' defaults and a reply's `id`, and that
   a reply is never answered.
 - That the largest reply fits in a datagram, that each datagram that arrives is handled once, and that
@@ -246,6 +338,9 @@ The server accepts such tables.
 test/model.py compares whole replies of the built server with a model in exact fractions, on random
 tables that span one year or three. test/limits.py tries the largest tables and questions.
 
-**Checked at run time:** the ranges of a question's and a table's numbers, that the totals' `pay_tax`,
-`pension` and `before_tax` fit in their `pay`, that the tables and their brackets are in order, and that no
-table names an allowance twice. The proofs rely on those checks, which are made as the JSON is read.
+**Some rules are checked as the JSON is read,** and the proofs rely on those checks. They are that a
+question's and a table's numbers are in range, that the totals' `pay_tax`, `pension` and `before_tax` fit in
+their `pay`, that the tables and their brackets are in order, and that no table names an allowance twice.
+
+To check it all, run `stet prove --thorough` and then `stet test --thorough --scripts`. AGENTS.md has a map
+of the code, and NOTES.md has the rules that must always hold.

@@ -37,7 +37,37 @@ test "a question is answered with its id" {
   })
 }
 
-test "the README's example has every step" {
+// The README's examples are about this worker's pay in March.
+fn in_march(asked: Str) -> Text {
+  asked
+    .replace("2027-01-29", "2027-03-25")
+    .replace(`"pay":0,"pay_tax":0`, `"pay":1000000,"pay_tax":152000`)
+}
+
+test "the README's ordinary paycheck has every step" {
+  expected = """
+    \{"status":"ok","id":1,"pay":500000,"bonus":0,"pay_tax":76000,"bonus_tax":0,"withhold":76000,
+    "take_home":424000,"pay_steps":\{"period":3,"periods":3,"periods_per_year":12,"pay_to_date":1500000,
+    "yearly_pay":6000000,"terms":[\{"table_from":"2027-01-01","periods":3,"year":\{"income":6000000,
+    "allowances":[\{"name":"personal","amount":1000000},\{"name":"work","amount":200000}],
+    "taxable":4800000,"bands":[\{"over":0,"amount":1200000,"rate":0.100000},
+    \{"over":1200000,"amount":3600000,"rate":0.220000}],"tax":912000}}],
+    "tax_to_date":228000,"owed":76000}}
+    """
+  with_server(() => {
+    expect send("a", in_march(question(1))) == expected.replace("\n", "")
+  })
+}
+
+test "the README's example of working backward finds the least pay" {
+  with_server(() => {
+    reply = send("a", in_march(pay_question(400_000)))
+    expect reply.contains(`"pay":469224,"bonus":0,"pay_tax":69224,"bonus_tax":0,"withhold":69224,`)
+    expect reply.contains(`"take_home":400000,`) and reply.ends_with(`,"is_least":true}`)
+  })
+}
+
+test "a paycheck after a midyear change has the steps under each table" {
   asked =
     question(1, date: "2027-07-30").replace(`"pay":0,"pay_tax":0`, `"pay":3000000,"pay_tax":456000`)
   expected = """
